@@ -7,6 +7,13 @@
   --font-size: 15px;
 }
 
+textarea { min-height: 6rem }
+dialog:has(> form) { width: 34rem }
+h1, h2, h3 { overflow-wrap: anywhere }
+
+/* Text that someone typed keeps its line breaks, and can't widen the page. */
+.written { white-space: pre-wrap; overflow-wrap: anywhere }
+
 .own-name { max-width: 10rem; overflow: hidden; text-overflow: ellipsis }
 
 .porch { max-width: 28rem; padding-top: 10vh }

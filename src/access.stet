@@ -17,3 +17,8 @@ pub fn check_is_lead(rank: Int) {
 pub fn house_rules(db: State, _user: User) -> List<(Text, HouseRule)> {
   db.house_rules.all().to_list()
 }
+
+pub fn rule_to_change(db: State, user: User, id: Str) -> HouseRule {
+  check_is_lead(user.role)
+  db.house_rules.get(id) else fail calls.not_found("There's no such house rule.")
+}

@@ -37,6 +37,8 @@ const only_for_leads = """
   /_calls/people/set_disabled
   """
 
+const changing_rules = "/_calls/house_rules/* except /_calls/house_rules/list"
+
 // This is called for each of two users, on one server. If the test can't make an export work, it
 // prints a line to add here, and a release waits for that.
 fn set_up_users(name: Str) -> Customer {
@@ -47,8 +49,8 @@ fn set_up_users(name: Str) -> Customer {
   Customer {
     people: [user],
     staff: [copy lead, copy clerk],  // They may see every user's data.
-    staff_only: ["/_calls/people/*"],
-    refused: [(signed_out, "/_calls/account/me"), (clerk, only_for_leads)],
+    staff_only: ["/_calls/people/*", changing_rules],
+    refused: [(signed_out, "/_calls/account/me"), (clerk, only_for_leads), (clerk, changing_rules)],
     leavers: [(leaver, lead.new_call(Server.people.set_disabled(leaver_id, true)))],
   }
 }

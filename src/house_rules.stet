@@ -1,11 +1,46 @@
 // The house rules, which posts are flagged and judged under.
-import server/backend { User }
+import calls { Edit }
+import unicode
+import server/backend { Tx, User }
 import ./access
-import ./state { State, Wording }
+import ./state { HouseRule, State, Wording }
 
 pub data ListedRule { key id: Text, wording: Wording, is_retired: Bool }
 
 export query list(user: User, db: State) -> List<ListedRule> {
-  access.house_rules(db, user)
-    .map(((id, rule)) => ListedRule { id, wording: rule.wording, is_retired: rule.is_retired })
+  access.house_rules(db, user).map(((id, rule)) => {
+    ListedRule { id, wording: rule.wording, is_retired: rule.is_retired }
+  })
+}
+
+export mutation add(user: User, edit db: State, edit tx: Tx, wording: Wording) -> Text {
+  access.check_is_lead(user.role)
+  id = tx.new_id()
+  check_title_is_free(db, user, id, wording.title)
+  db.house_rules.insert(id, HouseRule { wording })
+  id
+}
+
+export mutation reword(user: User, edit db: State, id: Text, change: Edit<Wording>) -> Wording {
+  rule = access.rule_to_change(db, user, id)
+  wording = change.over(rule.wording)
+  check_title_is_free(db, user, id, wording.title)
+  db.house_rules.put(id, HouseRule { ..rule, wording })
+  wording
+}
+
+export mutation set_retired(user: User, edit db: State, id: Text, is_retired: Bool) {
+  rule = access.rule_to_change(db, user, id)
+  db.house_rules.put(id, HouseRule { ..rule, is_retired })
+}
+
+// Two rules with one title couldn't be told apart in the chart, which has the retired ones too.
+fn check_title_is_free(db: State, user: User, id: Str, title: Str) {
+  is_taken = access.house_rules(db, user).any(((other_id, other)) => {
+    other_id != id and unicode.name_key(other.wording.title) == unicode.name_key(title)
+  })
+
+  if is_taken {
+    fail calls.invalid("There's already a rule with that title.", field: "title")
+  }
 }

@@ -1,12 +1,55 @@
-import test_tabs { open_tab }
-import server/scenarios
-import ./account { join_by_form }
+import test_tabs { css, open_tab }
+import server/scenarios { TestClient }
+import ./account { join_by_form, joined, signed_in }
 import ./main { play }
+import ./people { invited }
 
 test "a new forum has no house rules" with scenarios, test_tabs {
   play(() => {
     tab = open_tab("/")
     join_by_form(tab, "ann")
     expect tab.is_visible("There are no house rules yet.")
+  })
+}
+
+// Returns the new rule's id.
+pub fn add_rule(lead: TestClient, title: Str) -> Text {
+  lead.send(Server.house_rules.add(Wording { title, text: "What {title} means." }))
+}
+
+test "the lead adds, rewords and retires rules, and a member reads them" with scenarios, test_tabs {
+  play(() => {
+    tab = signed_in("lead").open_tab("/")
+    for title in ["No spam", "Be nice"] {
+      tab.click("New rule")
+      tab.type("Title", title)
+      tab.type("What it means", "Just that.")
+      tab.click("Add rule")
+    }
+
+    tab.click("Reword Be nice")
+    tab.type("Title", "NO SPAM")
+    tab.click("Save")
+    expect tab.is_visible("There's already a rule with that title.")
+    tab.type("Title", "Be kind")
+    tab.click("Save")
+    tab.click("Retire No spam")
+
+    member = joined("ann").open_tab("/")
+    expect member.texts(css(".rule h2, .rule .badge")) == ["Be kind", "No spam", "Retired"]
+    expect member.count(css("main button")) == 0
+  })
+}
+
+test "neither a member nor a moderator can change the house rules" with scenarios {
+  play(() => {
+    id = add_rule(signed_in("lead"), "No spam")
+    (other, _) = invited("ann", each(:member, :moderator))
+    (was, now) =
+      (other.send(Server.house_rules.list())[0].wording, Wording { title: "a", text: "b" })
+    expect other.send(Server.house_rules.add(now)) fails e and e.kind is :forbidden
+    expect other.send(Server.house_rules.reword(id, Edit.of(was, now))) fails e
+      and e.kind is :forbidden
+    expect other.send(Server.house_rules.set_retired(id, true)) fails e and e.kind is :forbidden
   })
 }

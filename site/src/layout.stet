@@ -28,3 +28,23 @@ pub view Porch(children: view()) in Layout {
 // An input and its label. If what's typed is refused, Stet puts the reason after the label, inside
 // the div.
 pub view Field(label: Str, ...input) {<div><label>{label} <input .../></label></div>}
+
+pub view LongField(label: Str, ...textarea) {
+  <div><label>{label} <textarea rows="4" ...></textarea></label></div>
+}
+
+pub view FormButtons(submit: Str, on.cancel) {
+  <footer>
+    <button type="button" on.click={on.cancel()}>"Cancel"</button>
+    <button class="primary">{submit}</button>
+  </footer>
+}
+
+// Takes the place of a list that has nothing in it.
+pub view Empty(icon: icons.Drawing, title: Str, children: view()) {
+  <div class="empty">
+    <Icon name={icon}/>
+    <h2>{title}</h2>
+    <p>children()</p>
+  </div>
+}

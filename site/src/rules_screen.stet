@@ -1,15 +1,72 @@
-// The house rules.
-import ../../src/house_rules
+// The house rules, which everyone reads and the lead writes.
+import icons { Icon }
+import ../../src/house_rules { ListedRule }
+import ./layout { Empty }
+import ./rule_forms { NewRuleDialog, RewordDialog }
 import ./shell { Shell }
+import ../../src/account
 
 view RulesScreen() at "/" in Shell {
+  live me = await Server.account.me()
   live rules = await Server.house_rules.list()
+  live is_lead = @me.role is :lead
+  var is_adding = false
 
   <title>"House rules"</title>
-  <h1>"House rules"</h1>
-  if @rules.is_empty() { <p class="empty">"There are no house rules yet."</p> }
-  for rule in @rules {
-    <h2>{rule.wording.title}</h2>
-    <p>{rule.wording.text}</p>
+  <header>
+    <hgroup>
+      <h1>"House rules"</h1>
+      <p>"A flagged post is judged under the one rule that it was flagged for."</p>
+    </hgroup>
+    if @is_lead {
+      <button class="primary" on.click={@is_adding = true}>
+        <Icon name={icons.plus}/>"New rule"
+      </button>
+    }
+  </header>
+  if @rules.is_empty() {
+    <Empty icon={icons.book_open} title="There are no house rules yet.">
+      "Posts can be flagged once the lead has written one."
+    </Empty>
+  }
+  for rule in @rules.sorted_by(rule => rule.is_retired) {
+    <RuleCard rule={rule} is_lead={@is_lead}/>
+  }
+  if @is_adding { <NewRuleDialog on.close={@is_adding = false}/> }
+}
+
+view RuleCard(rule: ListedRule, is_lead: Bool) {
+  <article class="card stack rule" class.muted={rule.is_retired}>
+    <div class="row">
+      <h2>{rule.wording.title}</h2>
+      if rule.is_retired { <span class="badge">"Retired"</span> }
+      if is_lead { <RuleButtons rule={rule}/> }
+    </div>
+    <p class="written">{rule.wording.text}</p>
+  </article>
+}
+
+view RuleButtons(rule: ListedRule) {
+  live verb = if rule.is_retired { "Restore" } else { "Retire" }
+  var is_editing = false
+
+  <div class="row end">
+    <button
+      class="ghost small"
+      aria-label="Reword {rule.wording.title}"
+      on.click={@is_editing = true}
+    >
+      "Reword"
+    </button>
+    <button
+      class="ghost small"
+      aria-label="{@verb} {rule.wording.title}"
+      on.click={await Server.house_rules.set_retired(rule.id, not rule.is_retired)}
+    >
+      {@verb}
+    </button>
+  </div>
+  if @is_editing {
+    <RewordDialog rule={rule} on.close={@is_editing = false}/>
   }
 }
