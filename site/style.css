@@ -14,6 +14,22 @@ h1, h2, h3 { overflow-wrap: anywhere }
 /* Text that someone typed keeps its line breaks, and can't widen the page. */
 .written { white-space: pre-wrap; overflow-wrap: anywhere }
 
+/* A row's title is a link that covers the whole row. */
+.list > li:has(.row-title) { position: relative; align-items: start; padding-block: 1rem }
+.list > li > div { min-width: 0 }
+.row-title { font: 600 1.1rem var(--font-heading); color: inherit; text-decoration: none; overflow-wrap: anywhere }
+.row-title::after { content: ""; position: absolute; inset: 0 }
+.row-title:hover { color: var(--primary-text) }
+.excerpt { margin-block: .15rem; overflow: hidden; white-space: nowrap; text-overflow: ellipsis; contain: inline-size }
+
+.back { display: inline-flex; align-items: center; gap: .3rem; margin-bottom: .5rem; text-decoration: none }
+
+.post {
+  display: grid; grid-template-columns: auto minmax(0, 1fr); gap: .25rem .75rem; align-items: center;
+  padding-block: 1.1rem; border-top: 1px solid var(--border);
+}
+.post > :not(:first-child) { grid-column: 2 }
+
 .own-name { max-width: 10rem; overflow: hidden; text-overflow: ellipsis }
 
 .porch { max-width: 28rem; padding-top: 10vh }

@@ -3,7 +3,8 @@ import calls { Edit }
 import unicode
 import server/backend { Tx, User }
 import ./access
-import ./state { HouseRule, State, Wording }
+import ./state { HouseRule, State }
+import ./texts { Wording }
 
 pub data ListedRule { key id: Text, wording: Wording, is_retired: Bool }
 

@@ -6,7 +6,7 @@ import ./people { invited }
 
 test "a new forum has no house rules" with scenarios, test_tabs {
   play(() => {
-    tab = open_tab("/")
+    tab = open_tab("/rules")
     join_by_form(tab, "ann")
     expect tab.is_visible("There are no house rules yet.")
   })
@@ -19,7 +19,7 @@ pub fn add_rule(lead: TestClient, title: Str) -> Text {
 
 test "the lead adds, rewords and retires rules, and a member reads them" with scenarios, test_tabs {
   play(() => {
-    tab = signed_in("lead").open_tab("/")
+    tab = signed_in("lead").open_tab("/rules")
     for title in ["No spam", "Be nice"] {
       tab.click("New rule")
       tab.type("Title", title)
@@ -35,7 +35,7 @@ test "the lead adds, rewords and retires rules, and a member reads them" with sc
     tab.click("Save")
     tab.click("Retire No spam")
 
-    member = joined("ann").open_tab("/")
+    member = joined("ann").open_tab("/rules")
     expect member.texts(css(".rule h2, .rule .badge")) == ["Be kind", "No spam", "Retired"]
     expect member.count(css("main button")) == 0
   })

@@ -3,10 +3,16 @@
 
 const wording = Wording { title: "Be kind", text: "No insults." }
 
+fn post_by(author_id: Str, text: Str = "Help.") -> Post {
+  Post { topic_id: "post", author_id, text, posted_at: Moment.epoch() }
+}
+
 // Returns whether the rules let `user_id` make this edit.
 fn is_allowed(user_id: Str, role: Int = 0, make_edit: fn(edit State)) -> Bool {
   var before = State {}
   before.house_rules.insert("kind", HouseRule { wording })
+  before.topics.insert("post", Topic { title: "Slugs", last_post_id: "post" })
+  before.posts.insert("post", post_by("ann"))
   var after = copy before, tx = saved_state.fake_tx(user_id, Moment.epoch(), role)
   make_edit(edit after)
   saved_state.run_rules(before, after, edit tx)
@@ -25,4 +31,18 @@ test "only a lead changes a house rule, and none is deleted" {
   expect is_allowed("lee", Role.lead.rank(), db => db.house_rules.put(id, retired))
   expect not is_allowed("mo", Role.moderator.rank(), db => db.house_rules.put(id, retired))
   expect not is_allowed("lee", Role.lead.rank(), db => db.house_rules.remove("kind"))
+}
+
+test "nobody posts in someone else's name" {
+  expect is_allowed("bo", db => db.posts.put("reply", post_by("bo")))
+  expect not is_allowed("bo", db => db.posts.put("reply", post_by("ann")))
+}
+
+test "a post is never edited or deleted" {
+  expect not is_allowed("ann", db => db.posts.put("post", post_by("ann", "Other words.")))
+  expect not is_allowed("ann", db => db.posts.remove("post"))
+  expect not is_allowed("ann", db => db.topics.put("post", Topic {
+    title: "Snails",
+    last_post_id: "post",
+  }))
 }

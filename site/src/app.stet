@@ -2,12 +2,14 @@
 // import that file here.
 import calls { CallError }
 import site
+import ./forum_screen
 import ./layout { Porch }
 import ./account_screen
 import ./people_screen
 import ./reset_screens
 import ./rules_screen
 import ./sign_in { SignInForm }
+import ./topic_screen
 
 // The page's settings, which an ordinary app leaves as they are.
 const config = site.Config {}

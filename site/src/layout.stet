@@ -1,5 +1,8 @@
 // What the screens share.
 import icons { Icon }
+import extra/data_table/pagination { Pagination }
+import widgets/relative_time { RelativeTime }
+import ../../src/forum { Paging }
 import ./sign_in { SignInAgain }
 
 // Goes around every screen.
@@ -47,4 +50,16 @@ pub view Empty(icon: icons.Drawing, title: Str, children: view()) {
     <h2>{title}</h2>
     <p>children()</p>
   </div>
+}
+
+pub view Ago(at: Moment) { <RelativeTime at={at} is_past={true}/> }
+
+pub view BackLink(children: view(), ...a) {
+  <a class="back" ...><Icon name={icons.arrow_left}/>children()</a>
+}
+
+pub view Pages(paging: Paging, edit page: Int) {
+  if paging.page_count > 1 {
+    <Pagination page={paging.page} page_count={paging.page_count} on.change={@page = value}/>
+  }
 }

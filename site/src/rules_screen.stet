@@ -6,7 +6,7 @@ import ./rule_forms { NewRuleDialog, RewordDialog }
 import ./shell { Shell }
 import ../../src/account
 
-view RulesScreen() at "/" in Shell {
+view RulesScreen() at "/rules" in Shell {
   live me = await Server.account.me()
   live rules = await Server.house_rules.list()
   live is_lead = @me.role is :lead

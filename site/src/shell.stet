@@ -17,7 +17,8 @@ pub view Shell(children: view()) in Layout {
     <header>
       <a class="brand" href="/"><Icon name={icons.scale}/>"Second Look"</a>
       <nav aria-label="Main">
-        <a href="/" aria-current={current([""])}><Icon name={icons.book_open}/>"Rules"</a>
+        <NavLink href="/" icon={icons.messages_square} label="Forum" sections={["", "topics"]}/>
+        <NavLink href="/rules" icon={icons.book_open} label="Rules" sections={["rules"]}/>
       </nav>
       <div class="row"><AccountMenu me={@me}/></div>
     </header>
@@ -27,9 +28,12 @@ pub view Shell(children: view()) in Layout {
   <toasts.ToastList/>
 }
 
-// Marks a link if the address begins with one of these segments.
-fn current(sections: [Str]) -> Literal? {
-  if sections.has(router.segments().first() else "") { "page" } else { none }
+// The link is marked as current if the address begins with one of its `sections`.
+view NavLink(icon: icons.Drawing, label: Str, sections: [Str], ...a) {
+  <a aria-current={if sections.has(router.segments().first() else "") { "page" }} ...>
+    <Icon name={icon}/>
+    {label}
+  </a>
 }
 
 view AccountMenu(me: Me) {

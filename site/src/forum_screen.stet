@@ -1,0 +1,71 @@
+// The first screen, which lists the topics.
+import avatar { Avatar }
+import icons { Icon }
+import router
+import widgets/dialog { Dialog }
+import ../../src/forum { ListedTopic }
+import ./layout { Ago, Empty, Field, FormButtons, LongField, Pages }
+import ./shell { Shell }
+
+view ForumScreen(edit search: Text = "", edit page: Int = 1) at "/" in Shell {
+  live list = await Server.forum.topics(@search, @page)
+  var is_writing = false
+
+  <title>"Forum"</title>
+  <header>
+    <h1>"Forum"</h1>
+    <button class="primary" on.click={@is_writing = true}>
+      <Icon name={icons.plus}/>"New topic"
+    </button>
+  </header>
+  <input
+    type="search"
+    aria-label="Search titles"
+    placeholder="Search titles"
+    value={edit @search}
+    on.input={@page = 1}
+  />
+  if @list.topics.is_empty() {
+    <Empty
+      icon={icons.messages_square}
+      title={if @search.is_blank() { "Nobody has posted yet." } else { "No topic matches." }}
+    >
+      "Start a topic, and get the conversation going."
+    </Empty>
+  }
+  <ul class="list topics">
+    for topic in @list.topics { <TopicRow topic={topic}/> }
+  </ul>
+  <Pages paging={@list.paging} page={edit @page}/>
+  if @is_writing { <NewTopicDialog on.close={@is_writing = false}/> }
+}
+
+view TopicRow(topic: ListedTopic) {
+  <li>
+    <Avatar name={topic.author}/>
+    <div>
+      <a class="row-title" href="/topics/{topic.id}">{topic.title}</a>
+      <p class="excerpt">{topic.excerpt}</p>
+      <small>
+        "{topic.author} · {topic.reply_count.with_noun("reply", "replies")} · "
+        <Ago at={topic.last_post_at}/>
+      </small>
+    </div>
+  </li>
+}
+
+view NewTopicDialog(on.close) {
+  <Dialog aria-label="Start a topic" on.close={on.close()}>
+    <form
+      on.submit={
+        id = await Server.forum.start_topic(form)
+        router.push("/topics/{id}")
+      }
+    >
+      <h2>"Start a topic"</h2>
+      <Field label="Title" name="title" required autofocus/>
+      <LongField label="Your post" name="text" required/>
+      <FormButtons submit="Post" on.cancel={on.close()}/>
+    </form>
+  </Dialog>
+}

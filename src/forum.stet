@@ -1,0 +1,117 @@
+// Topics and their replies.
+import text_search
+import server/backend { Tx, User }
+import ./access
+import ./account
+import ./state { Post, State, Topic }
+import ./texts { PostText, TopicTitle }
+
+const page_size = 25
+
+pub data ShownPost { key id: Text, author: Text, posted_at: Moment, text: Text }
+
+fn shown_post(db: State, user: User, id: Str) -> ShownPost {
+  post = access.post(db, user, id)
+  ShownPost {
+    id,
+    author: account.name_of(db, post.author_id),
+    posted_at: post.posted_at,
+    text: post.text,
+  }
+}
+
+// ## The list of topics
+
+pub data ListedTopic {
+  key id: Text,
+  title: Text,
+  author: Text,
+  excerpt: Text,
+  reply_count: Int,
+  last_post_at: Moment,
+}
+
+pub data TopicList { topics: List<ListedTopic>, paging: Paging }
+
+// The topic with the latest post comes first.
+export query topics(user: User, db: State, search: Text, page: Int) -> TopicList {
+  found = access.topics(db, user).filter(((_, topic)) => text_search.contains(topic.title, search))
+  paging = Paging(page, found.size)
+  topics = paging.items(found).map(((id, topic)) => listed_topic(db, user, id, topic))
+  TopicList { topics, paging }
+}
+
+fn listed_topic(db: State, user: User, id: Str, topic: Topic) -> ListedTopic {
+  first = shown_post(db, user, id)
+  ListedTopic {
+    id,
+    title: topic.title,
+    author: first.author,
+    excerpt: first.text.first_bytes(300),
+    reply_count: access.post_ids(db, user, id).size - 1,
+    last_post_at: access.post(db, user, topic.last_post_id).posted_at,
+  }
+}
+
+// ## One topic
+
+pub data Thread { title: Text, posts: List<ShownPost>, paging: Paging }
+
+export query thread(user: User, db: State, id: Text, page: Int) -> Thread {
+  title = access.topic_title(db, user, id)
+  post_ids = access.post_ids(db, user, id)
+  paging = Paging(page, post_ids.size)
+  posts = paging.items(post_ids).map(post_id => shown_post(db, user, post_id))
+  Thread { title, posts, paging }
+}
+
+// Returns the topic's id, which is also its first post's.
+export mutation start_topic(
+  user: User,
+  edit db: State,
+  edit tx: Tx,
+  title: TopicTitle,
+  text: PostText,
+) -> Text {
+  id = tx.new_id()
+  db.topics.insert(id, Topic { title, last_post_id: id })
+  db.posts.insert(id, Post { topic_id: id, author_id: user.id, text, posted_at: tx.now })
+  id
+}
+
+export mutation reply(
+  user: User,
+  edit db: State,
+  edit tx: Tx,
+  topic_id: Text,
+  text: PostText,
+) -> Place {
+  topic = access.topic_to_reply_to(db, user, topic_id)
+  id = tx.new_id()
+  db.topics.put(topic_id, Topic { ..topic, last_post_id: id })
+  db.posts.insert(id, Post { topic_id, author_id: user.id, text, posted_at: tx.now })
+  place_of(db, user, id)
+}
+
+// ## Pages
+
+// Where a link to a post leads.
+pub data Place { topic_id: Text, page: Int, post_id: Text }
+
+pub fn place_of(db: State, user: User, post_id: Str) -> Place {
+  topic_id = access.post(db, user, post_id).topic_id
+  position = access.post_ids(db, user, topic_id).find(post_id) else panic("a post is in its topic")
+  Place { topic_id, page: position / page_size + 1, post_id }
+}
+
+pub data Paging { page: Size, page_count: Size }
+
+// A page that doesn't exist, as in a mistyped address, gives the nearest one that does.
+fn Paging.new(wanted: Int, item_count: Size) -> Paging {
+  page_count = max(1, item_count.ceil_div(page_size))
+  Paging { page: wanted.clamp(1, page_count), page_count }
+}
+
+fn Paging.items<T>(self, all: [T]) -> [T] {
+  all[(@page - 1) * page_size..min(@page * page_size, all.size)]
+}

@@ -1,0 +1,61 @@
+import test_tabs { css }
+import server/scenarios { anonymous }
+import ./account { joined }
+import ./main { play }
+
+with scenarios
+
+test "a reply shows in its topic, and brings that to the top of the list" with test_tabs {
+  play(() => {
+    (tab, bo) = (joined("ann").open_tab("/"), joined("bo"))
+    expect tab.is_visible("Nobody has posted yet.")
+    tab.click("New topic")
+    tab.type("Title", "Slugs")
+    tab.type("Your post", "They ate everything.")
+    tab.click("Post")
+    _ = bo.send(Server.forum.start_topic("Beans", "Which kind?"))
+
+    other = bo.open_tab("/")
+    expect other.texts(css(".topics a")) == ["Beans", "Slugs"]
+    other.click("Slugs")
+    other.type("Your reply", " ")
+    other.click("Reply")
+    expect other.is_visible("Write a post of up to 5,000 characters.")
+    other.type("Your reply", "Try copper tape.")
+    other.click("Reply")
+    expect other.texts(css(".post strong, .post p"))
+      == ["ann", "They ate everything.", "bo", "Try copper tape."]
+
+    other.click("All topics")
+    expect other.texts(css(".topics a")) == ["Slugs", "Beans"]
+    details = other.texts(css(".topics small"))
+    expect details[0].starts_with("ann · 1 reply") and details[1].starts_with("bo · 0 replies")
+    other.visit("/?search=bean")
+    expect other.texts(css(".topics a")) == ["Beans"]
+  })
+}
+
+test "a reply that starts a new page takes its writer there" with test_tabs {
+  play(() => {
+    ann = joined("ann")
+    id = ann.send(Server.forum.start_topic("Counting", "1"))
+    for number in 2..=25 {
+      expect ann.send(Server.forum.reply(id, "{number}")).page == 1
+    }
+
+    tab = ann.open_tab("/topics/{id}?page=-3")
+    expect tab.count(css(".post")) == 25
+    tab.type("Your reply", "26")
+    tab.click("Reply")
+    expect tab.texts(css(".post p")) == ["26"]
+    expect ann.send(Server.forum.thread(id, Int.max_value())).paging.page == 2
+  })
+}
+
+test "a visitor can neither read nor post" {
+  play(() => {
+    id = joined("ann").send(Server.forum.start_topic("Slugs", "Help."))
+    expect anonymous().send(Server.forum.thread(id, 1)) fails e and e.kind is :signed_out
+    expect anonymous().send(Server.forum.reply(id, "Hello")) fails e and e.kind is :signed_out
+  })
+}
