@@ -16,3 +16,6 @@ pub type RuleText = Text
   where not it.is_blank() and it.char_count() <= 600, "Explain the rule in up to 600 characters."
 
 pub data Wording { title: RuleTitle, text: RuleText }
+
+pub type NoteText = Text
+  where not it.is_blank() and it.char_count() <= 400, "Write a note of up to 400 characters."

@@ -1,0 +1,96 @@
+// A case is one post, flagged under one house rule. It takes one of these paths:
+//
+//     unreviewed → decided                        two cases in three
+//     unreviewed → sealed → compared              every third
+//     unreviewed → sealed → compared → settled    the same, if its verdicts differ
+import ./texts { NoteText, Wording }
+
+pub type Choice = keep | remove
+
+pub data Verdict { moderator_id: Text, choice: Choice, given_at: Moment }
+
+pub data DoubleCheck { first: Verdict, second: Verdict }
+  where first.moderator_id != second.moderator_id
+
+pub fn DoubleCheck.is_split(self) -> Bool { @first.choice != @second.choice }
+
+pub data Settlement { lead_id: Text, choice: Choice, note: NoteText, settled_at: Moment }
+
+// A sealed case says who gave its first verdict, but not what that was. The verdict waits in
+// `State.sealed_verdicts`, so nothing that's worked out from a Case can give it away.
+pub type Stage =
+  | unreviewed
+  | decided(Verdict)
+  | sealed(moderator_id: Text)
+  | compared(DoubleCheck)
+  | settled(DoubleCheck, Settlement)
+
+// What's being judged. `wording` is the rule's when the case was opened, so that both moderators go
+// by the same words.
+pub data Subject { post_id: Text, rule_id: Text, wording: Wording }
+
+// Cases are numbered from 1, in the order that they were opened.
+pub data Case { number: Int, subject: Subject, opened_at: Moment, stage: Stage = :unreviewed }
+  where is_on_path(number, stage)
+
+fn is_on_path(number: Int, stage: Stage) -> Bool {
+  match stage {
+    :unreviewed => true
+    :decided(_) => not is_double_checked(number)
+    :sealed(_) | :compared(_) => is_double_checked(number)
+    :settled(both, _) => is_double_checked(number) and both.is_split()
+  }
+}
+
+pub fn is_double_checked(number: Int) -> Bool { number % 3 == 0 }
+
+// ## Reading a case
+
+pub fn Case.needs_verdict(self) -> Bool { @stage is :unreviewed | :sealed(_) }
+
+pub fn Case.needs_settling(self) -> Bool { @stage is :compared(both) and both.is_split() }
+
+pub fn Case.is_reviewed_by(self, user_id: Str) -> Bool {
+  match @stage {
+    :unreviewed => false
+    :decided(verdict) => verdict.moderator_id == user_id
+    :sealed(moderator_id) => moderator_id == user_id
+    :compared(both) | :settled(both, _) =>
+      both.first.moderator_id == user_id or both.second.moderator_id == user_id
+  }
+}
+
+// The two original verdicts, once both are in.
+pub fn Case.double_check(self) -> DoubleCheck? {
+  match @stage {
+    :compared(both) | :settled(both, _) => both
+    :unreviewed | :decided(_) | :sealed(_) => none
+  }
+}
+
+pub fn Case.settlement(self) -> Settlement? {
+  if @stage is :settled(_, settlement) { settlement } else { none }
+}
+
+pub fn Case.outcome(self) -> Choice? {
+  // Every third case has no outcome until two moderators have answered.
+  claim if @number % 3 == 0 and result is not none {
+    @double_check() is some(pair) and pair.first.moderator_id != pair.second.moderator_id
+  }
+
+  // Nobody can overrule two moderators who agree, and only the lead can end a split.
+  claim if @double_check() is some(pair) {
+    if pair.first.choice == pair.second.choice {
+      result == pair.first.choice
+    } else {
+      result == @settlement()?.choice
+    }
+  }
+
+  match @stage {
+    :unreviewed | :sealed(_) => none
+    :decided(verdict) => verdict.choice
+    :compared(both) => if both.is_split() { none } else { both.first.choice }
+    :settled(_, settlement) => settlement.choice
+  }
+}

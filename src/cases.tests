@@ -1,0 +1,38 @@
+pub const wording = Wording { title: "Be kind", text: "No insults." }
+
+pub fn verdict(moderator_id: Str, choice: Choice) -> Verdict {
+  Verdict { moderator_id, choice, given_at: Moment.epoch() }
+}
+
+// Mo answers first, and Nia second.
+pub fn mo_and_nia(first: Choice, second: Choice) -> DoubleCheck {
+  DoubleCheck { first: verdict("mo", first), second: verdict("nia", second) }
+}
+
+pub fn settlement(lead_id: Str, choice: Choice, note: Str = "Jokes are fine.") -> Settlement {
+  Settlement { lead_id, choice, note, settled_at: Moment.epoch() }
+}
+
+pub fn case_at(number: Int, stage: Stage, post_id: Str = "post", rule_id: Str = "kind") -> Case {
+  Case { number, subject: Subject { post_id, rule_id, wording }, opened_at: Moment.epoch(), stage }
+}
+
+test "the third, sixth and ninth cases are double-checked" {
+  expect [1, 2, 3, 4, 5, 6, 7, 8, 9, 10].filter(is_double_checked) == [3, 6, 9]
+}
+
+test "a case can't skip its double check, get one out of turn, or be settled without a split" {
+  expect not is_on_path(3, :decided(verdict("mo", :keep)))
+  expect not is_on_path(4, :sealed("mo"))
+  expect not is_on_path(3, :settled(mo_and_nia(:keep, :keep), settlement("lee", :remove)))
+}
+
+test "each stage has the right outcome" {
+  split = mo_and_nia(:remove, :keep)
+  expect case_at(1, :unreviewed).outcome() is none
+  expect case_at(1, :decided(verdict("mo", :remove))).outcome() == :remove
+  expect case_at(3, :sealed("mo")).outcome() is none
+  expect case_at(3, :compared(mo_and_nia(:keep, :keep))).outcome() == :keep
+  expect case_at(3, :compared(split)).outcome() is none
+  expect case_at(3, :settled(split, settlement("lee", :keep))).outcome() == :keep
+}
