@@ -1,8 +1,11 @@
 // What the server saves, and the rules that it follows. Rows are held in memory, and each change is
 // synced to a log on disk before the reply is sent.
 import server/members
+import server/private_rows { Private }
 import server/saved_state
 import server/store
+import ./case_rules { Actor }
+import ./cases { Case, Verdict }
 import ./roles { Role }
 import ./texts { PostText, TopicTitle, UserName, Wording }
 
@@ -23,12 +26,25 @@ pub PostIndexes is store.Indexes<Text, Post> {
   fn add_keys(edit self, _id: Text, post: Post) { @topic.add(post.topic_id) }
 }
 
+pub data CaseIndexes { number: store.Index<Int>, post_and_rule: store.Index<(Text, Text)> }
+
+pub CaseIndexes is store.Indexes<Text, Case> {
+  fn add_keys(edit self, _id: Text, case: Case) {
+    @number.add_unique(case.number)
+    @post_and_rule.add_unique((case.subject.post_id, case.subject.rule_id))
+  }
+}
+
 pub type State {
   // By user id. Show these to others, and not email addresses.
   pub names: store.Table<Text, UserName> = store.Table(),
   pub house_rules: store.Table<Text, HouseRule> = store.Table(),
   pub topics: store.Table<Text, Topic, store.InMemory, TopicIndexes> = store.Table(),
   pub posts: store.Table<Text, Post, store.InMemory, PostIndexes> = store.Table(),
+  pub cases: store.Table<Text, Case, store.InMemory, CaseIndexes> = store.Table(),
+
+  // The first verdict of each double check, by case id. Its owner is the moderator who gave it.
+  pub sealed_verdicts: store.Table<Text, Private<Verdict>> = store.Table(),
 }
 
 pub State is store.Tables
@@ -51,10 +67,10 @@ pub State is saved_state.Stored {
   staff_role = Role.moderator.rank()  // The lowest rank for an export that takes `Staff`.
 
   // This runs after every change, whichever mutation, job or sign-up made it. If a rule is broken,
-  // nothing is saved. To add a rule, copy one of these, and test it in state.tests.
+  // nothing is saved. Each `proved require` also shows that no mutation can break its rule.
   fn rules(before: State, after: State, edit tx: saved_state.Tx) {
     // A new table won't compile until it's listed here. Give it a rule, or write `name: _`.
-    State { names, house_rules, topics, posts } = after
+    State { names, house_rules, topics, posts, cases: _, sealed_verdicts } = after
 
     only_own_name = names.all_changes(before.names, (member_id, _, _) => member_id == tx.user_id)
     tx.guard_rule(
@@ -81,5 +97,73 @@ pub State is saved_state.Stored {
       )
     kept_words_stay = tx.keeps_rule("a post is never edited or deleted", words_stay)
     proved require kept_words_stay
+
+    in_turn = after.cases.all_changes(before.cases, (_, was, now) => {
+      was is not none or (now is some(case) and before.is_next_case(case))
+    })
+
+    kept_in_turn = tx.keeps_rule("a new case takes the next number, and has no verdict", in_turn)
+    proved require kept_in_turn
+
+    cases_stay = after.all_case_edits(before, (_, was, now) => case_rules.is_same_case(was, now))
+    kept_cases_stay = tx.keeps_rule("a case keeps its number, its post and its rule", cases_stay)
+    proved require kept_cases_stay
+
+    verdicts_stay = sealed_verdicts.all_old_rows(before.sealed_verdicts, _ => false)
+      and after.all_case_edits(before, (id, was, now) => {
+        row = before.sealed_verdicts.get(id) else return case_rules.keeps_verdicts(was, now, none)
+        case_rules.keeps_verdicts(was, now, row.read(private_rows.read_as(row.owner)))
+      })
+
+    kept_verdicts_stay = tx.keeps_rule("a verdict is never changed or taken back", verdicts_stay)
+    proved require kept_verdicts_stay
+
+    actor = Actor { id: tx.user_id, rank: tx.role }
+    fair_verdicts = after.all_case_edits(before, (_, was, now) => {
+      case_rules.is_fair_verdict(was, now, actor, before.posts.get(was.subject.post_id)?.author_id)
+    })
+
+    kept_fair_verdicts = tx.keeps_rule(
+      "only a moderator judges a case, once, and not on their own post",
+      fair_verdicts,
+    )
+    proved require kept_fair_verdicts
+
+    fair_settlements =
+      after.all_case_edits(before, (_, was, now) => case_rules.is_fair_settlement(was, now, actor))
+    kept_fair_settlements =
+      tx.keeps_rule("a split is settled once, by a lead who didn't judge it", fair_settlements)
+    proved require kept_fair_settlements
   }
+
+  fn invariants(before: State, after: State, edit checks: saved_state.Checks) {
+    seals_match = after.cases.all_changes(before.cases, (id, _, _) => after.seal_matches(id))
+      and after.sealed_verdicts.all_changes(
+        before.sealed_verdicts,
+        (id, _, _) => after.seal_matches(id),
+      )
+    checks.guard_rule("a sealed case has a sealed verdict, from the same moderator", seals_match)
+  }
+}
+
+fn State.is_next_case(self, case: Case) -> Bool {
+  case.number == @cases.size() + 1
+    and case.stage is :unreviewed
+    and @posts.has(case.subject.post_id)
+    and @house_rules.get(case.subject.rule_id) == HouseRule { wording: case.subject.wording }
+}
+
+// Tests each case that was there before and has changed. None may be deleted.
+fn State.all_case_edits(self, before: State, rule: fn(Text, Case, Case) -> Bool) -> Bool {
+  @cases.all_changes(before.cases, (id, old_case, new_case) => {
+    was = old_case else return true
+    new_case is some(now) and rule(id, was, now)
+  })
+}
+
+fn State.seal_matches(self, case_id: Str) -> Bool {
+  owner = @sealed_verdicts.get(case_id)?.owner
+  case = @cases.get(case_id) else return owner is none
+  if case.stage is :sealed(moderator_id) { return owner == moderator_id }
+  owner == case.double_check()?.first.moderator_id
 }

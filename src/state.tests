@@ -3,7 +3,7 @@
 
 const wording = Wording { title: "Be kind", text: "No insults." }
 
-fn post_by(author_id: Str, text: Str = "Help.") -> Post {
+pub fn post_by(author_id: Str, text: Str = "Help.") -> Post {
   Post { topic_id: "post", author_id, text, posted_at: Moment.epoch() }
 }
 
