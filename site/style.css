@@ -30,6 +30,17 @@ h1, h2, h3 { overflow-wrap: anywhere }
 }
 .post > :not(:first-child) { grid-column: 2 }
 
+/* Radio buttons that are drawn as cards. */
+.options { display: grid; gap: .5rem; padding: 0; border: 0 }
+.option {
+  display: flex; align-items: start; gap: .75rem; width: auto; padding: .75rem 1rem;
+  border: 1px solid var(--border); border-radius: var(--radius); cursor: pointer; overflow-wrap: anywhere;
+}
+.option:hover { background: var(--muted) }
+.option:has(:checked) { border-color: var(--ring); background: var(--selected) }
+.option input { flex: none; margin-top: .2rem }
+.option small { display: block; color: var(--muted-foreground) }
+
 .own-name { max-width: 10rem; overflow: hidden; text-overflow: ellipsis }
 
 .porch { max-width: 28rem; padding-top: 10vh }

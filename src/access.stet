@@ -2,8 +2,10 @@
 // test the user themselves.
 import calls
 import server/backend { User }
+import server/private_rows { Private }
+import ./cases { Choice, Subject }
 import ./roles { Role }
-import ./state { HouseRule, Post, State, Topic }
+import ./state { Flag, HouseRule, Post, State, Topic }
 
 // ## Roles
 
@@ -45,4 +47,44 @@ pub fn post_ids(db: State, _user: User, topic_id: Str) -> List<Text> {
 
 pub fn post(db: State, _user: User, id: Str) -> Post {
   db.posts.get(id) else fail calls.not_found("There's no such post.")
+}
+
+// ## Flags
+
+pub fn subject_to_flag(db: State, user: User, post_id: Str, rule_id: Str) -> Subject {
+  if flag_refusal(db, user, post_id) is some(reason) { fail calls.forbidden(reason) }
+  rule = db.house_rules.get(rule_id) else fail calls.invalid("Choose one of the house rules.")
+  if rule.is_retired { fail calls.invalid("That rule has been retired.") }
+  Subject { post_id, rule_id, wording: rule.wording }
+}
+
+// Returns why the user may not flag this post, or none if they may.
+pub fn flag_refusal(db: State, user: User, post_id: Str) -> Text? {
+  if post(db, user, post_id).author_id == user.id { return "You can't flag your own post." }
+  none
+}
+
+// The oldest comes first.
+pub fn own_flags(db: State, user: User) -> List<Flag> {
+  db.flags.all().under(user.id).values().filter_map(row => own(user, row))
+}
+
+// This is the only way for a query to look inside a private row.
+pub fn own<T: Copy + Owned>(user: User, row: Private<T>) -> T? {
+  claim if result is not none { row.owner == user.id }
+
+  row.read(private_rows.read_as(user.id))
+}
+
+// All that a member may know of a case.
+pub data PublicCase { subject: Subject, outcome: Choice? }
+
+pub fn public_case(db: State, id: Str) -> PublicCase {
+  case = db.cases.get(id) else panic("a case is never deleted")
+  PublicCase { subject: case.subject, outcome: case.outcome() }
+}
+
+pub fn case_id_for(db: State, subject: Subject) -> Text? {
+  (id, _) = try db.cases.find(it => it.post_and_rule, (subject.post_id, subject.rule_id))
+  id
 }

@@ -12,6 +12,8 @@ test "each route keeps users apart" with scenarios {
   access_test.run(play, set_up_users, [
     :shared("/_calls/account/join"),
     :shared("/_calls/reset/*"),
+    :shared("/_calls/flags/add"),
+    :shared_reply("/_calls/flags/mine"),  // It quotes the posts that were flagged.
     :shared("/_calls/forum/*"),
     :shared("/_calls/house_rules/list"),
   ])

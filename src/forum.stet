@@ -8,18 +8,6 @@ import ./texts { PostText, TopicTitle }
 
 const page_size = 25
 
-pub data ShownPost { key id: Text, author: Text, posted_at: Moment, text: Text }
-
-fn shown_post(db: State, user: User, id: Str) -> ShownPost {
-  post = access.post(db, user, id)
-  ShownPost {
-    id,
-    author: account.name_of(db, post.author_id),
-    posted_at: post.posted_at,
-    text: post.text,
-  }
-}
-
 // ## The list of topics
 
 pub data ListedTopic {
@@ -42,11 +30,11 @@ export query topics(user: User, db: State, search: Text, page: Int) -> TopicList
 }
 
 fn listed_topic(db: State, user: User, id: Str, topic: Topic) -> ListedTopic {
-  first = shown_post(db, user, id)
+  first = access.post(db, user, id)
   ListedTopic {
     id,
     title: topic.title,
-    author: first.author,
+    author: account.name_of(db, first.author_id),
     excerpt: first.text.first_bytes(300),
     reply_count: access.post_ids(db, user, id).size - 1,
     last_post_at: access.post(db, user, topic.last_post_id).posted_at,
@@ -55,14 +43,37 @@ fn listed_topic(db: State, user: User, id: Str, topic: Topic) -> ListedTopic {
 
 // ## One topic
 
+pub data ShownPost {
+  key id: Text,
+  author: Text,
+  posted_at: Moment,
+  text: Text,
+  may_flag: Bool,
+  is_flagged_by_me: Bool,
+}
+
 pub data Thread { title: Text, posts: List<ShownPost>, paging: Paging }
 
 export query thread(user: User, db: State, id: Text, page: Int) -> Thread {
   title = access.topic_title(db, user, id)
   post_ids = access.post_ids(db, user, id)
   paging = Paging(page, post_ids.size)
-  posts = paging.items(post_ids).map(post_id => shown_post(db, user, post_id))
+  flagged =
+    access.own_flags(db, user).map(flag => access.public_case(db, flag.case_id).subject.post_id)
+  posts = paging.items(post_ids).map(post_id => shown_post(db, user, post_id, flagged.has(post_id)))
   Thread { title, posts, paging }
+}
+
+fn shown_post(db: State, user: User, id: Str, is_flagged_by_me: Bool) -> ShownPost {
+  post = access.post(db, user, id)
+  ShownPost {
+    id,
+    author: account.name_of(db, post.author_id),
+    posted_at: post.posted_at,
+    text: post.text,
+    may_flag: access.flag_refusal(db, user, id) is none,
+    is_flagged_by_me,
+  }
 }
 
 // Returns the topic's id, which is also its first post's.
@@ -96,12 +107,12 @@ export mutation reply(
 // ## Pages
 
 // Where a link to a post leads.
-pub data Place { topic_id: Text, page: Int, post_id: Text }
+pub data Place { topic_id: Text, page: Int }
 
 pub fn place_of(db: State, user: User, post_id: Str) -> Place {
   topic_id = access.post(db, user, post_id).topic_id
   position = access.post_ids(db, user, topic_id).find(post_id) else panic("a post is in its topic")
-  Place { topic_id, page: position / page_size + 1, post_id }
+  Place { topic_id, page: position / page_size + 1 }
 }
 
 pub data Paging { page: Size, page_count: Size }

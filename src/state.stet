@@ -35,6 +35,8 @@ pub CaseIndexes is store.Indexes<Text, Case> {
   }
 }
 
+pub data Flag { case_id: Text, flagged_at: Moment }
+
 pub type State {
   // By user id. Show these to others, and not email addresses.
   pub names: store.Table<Text, UserName> = store.Table(),
@@ -45,6 +47,9 @@ pub type State {
 
   // The first verdict of each double check, by case id. Its owner is the moderator who gave it.
   pub sealed_verdicts: store.Table<Text, Private<Verdict>> = store.Table(),
+
+  // By the member's id and one of its own, since a key isn't private and mustn't name the case.
+  pub flags: store.Table<(Text, Text), Private<Flag>> = store.Table(),
 }
 
 pub State is store.Tables
@@ -70,7 +75,7 @@ pub State is saved_state.Stored {
   // nothing is saved. Each `proved require` also shows that no mutation can break its rule.
   fn rules(before: State, after: State, edit tx: saved_state.Tx) {
     // A new table won't compile until it's listed here. Give it a rule, or write `name: _`.
-    State { names, house_rules, topics, posts, cases: _, sealed_verdicts } = after
+    State { names, house_rules, topics, posts, cases: _, sealed_verdicts, flags } = after
 
     only_own_name = names.all_changes(before.names, (member_id, _, _) => member_id == tx.user_id)
     tx.guard_rule(
@@ -89,6 +94,11 @@ pub State is saved_state.Stored {
     own_posts = posts.all_new_values(before.posts, post => post.author_id, id => id == tx.user_id)
     kept_own_posts = tx.keeps_rule("nobody posts in someone else's name", own_posts)
     proved require kept_own_posts
+
+    own_flags = flags.all_old_rows(before.flags, _ => false)
+      and flags.all_new_values(before.flags, flag => flag.owner, id => id == tx.user_id)
+    kept_own_flags = tx.keeps_rule("nobody flags in someone else's name", own_flags)
+    proved require kept_own_flags
 
     words_stay = posts.all_old_rows(before.posts, _ => false)
       and topics.all_changes(

@@ -46,3 +46,9 @@ test "a post is never edited or deleted" {
     last_post_id: "post",
   }))
 }
+
+test "nobody flags in someone else's name" {
+  flag = Private("ann", Flag { case_id: "case", flagged_at: Moment.epoch() })
+  expect is_allowed("ann", db => db.flags.put(("ann", "1"), flag))
+  expect not is_allowed("bo", db => db.flags.put(("ann", "1"), flag))
+}

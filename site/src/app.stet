@@ -2,6 +2,7 @@
 // import that file here.
 import calls { CallError }
 import site
+import ./activity_screen
 import ./forum_screen
 import ./layout { Porch }
 import ./account_screen

@@ -19,6 +19,7 @@ pub view Shell(children: view()) in Layout {
       <nav aria-label="Main">
         <NavLink href="/" icon={icons.messages_square} label="Forum" sections={["", "topics"]}/>
         <NavLink href="/rules" icon={icons.book_open} label="Rules" sections={["rules"]}/>
+        <NavLink href="/activity" icon={icons.flag} label="Activity" sections={["activity"]}/>
       </nav>
       <div class="row"><AccountMenu me={@me}/></div>
     </header>

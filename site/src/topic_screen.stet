@@ -1,11 +1,16 @@
 // One topic, with its replies.
 import avatar { Avatar }
+import icons { Icon }
 import ../../src/forum { ShownPost }
+import ../../src/house_rules { ListedRule }
+import ./flag_dialog { FlagDialog }
 import ./layout { Ago, BackLink, LongField, Pages }
 import ./shell { Shell }
 
 view TopicScreen(id: Text, edit page: Int = 1) at "/topics/{id}" in Shell {
   live thread = await Server.forum.thread(id, @page)
+  live all_rules = await Server.house_rules.list()
+  live rules = @all_rules.filter(rule => not rule.is_retired)
 
   <title>{@thread.title}</title>
   <hgroup>
@@ -13,21 +18,32 @@ view TopicScreen(id: Text, edit page: Int = 1) at "/topics/{id}" in Shell {
     <h1>{@thread.title}</h1>
   </hgroup>
   <div>
-    for post in @thread.posts { <PostView post={post}/> }
+    for post in @thread.posts { <PostView post={post} rules={@rules}/> }
   </div>
   <Pages paging={@thread.paging} page={edit @page}/>
   <ReplyForm topic_id={id} on.reply={@page = value}/>
 }
 
-view PostView(post: ShownPost) {
+view PostView(post: ShownPost, rules: List<ListedRule>) {
+  var is_flagging = false
+
   <article class="post">
     <Avatar name={post.author}/>
     <div class="row">
       <strong>{post.author}</strong>
       <small class="muted"><Ago at={post.posted_at}/></small>
+      if post.is_flagged_by_me { <span class="badge">"You flagged this"</span> }
+      if post.may_flag and not rules.is_empty() {
+        <button class="ghost small end muted" on.click={@is_flagging = true}>
+          <Icon name={icons.flag}/>"Flag"
+        </button>
+      }
     </div>
     <p class="written">{post.text}</p>
   </article>
+  if @is_flagging {
+    <FlagDialog post_id={post.id} rules={rules} on.close={@is_flagging = false}/>
+  }
 }
 
 // `on.reply` is given the number of the page that the reply is on.

@@ -1,0 +1,39 @@
+// Where a member says which house rule a post breaks.
+import widgets/dialog { Dialog }
+import widgets/toasts
+import ../../src/flags
+import ../../src/house_rules { ListedRule }
+import ./layout { FormButtons }
+
+pub view FlagDialog(post_id: Text, rules: List<ListedRule>, on.close) {
+  <Dialog aria-label="Flag this post" on.close={on.close()}>
+    <form
+      key={post_id}
+      on.submit={
+        await Server.flags.add(post_id, form)
+        toasts.show("Thank you. The moderators will take a look.", kind: :success)
+        on.close()
+      }
+    >
+      <hgroup>
+        <h2>"Which rule does it break?"</h2>
+        <p>"Nobody is shown who flagged a post, not even the moderators."</p>
+      </hgroup>
+      <fieldset class="options" aria-label="House rules">
+        for rule in rules {
+          <label class="option">
+            <input
+              type="radio"
+              name="rule_id"
+              value={rule.id}
+              aria-label={rule.wording.title}
+              required
+            />
+            <span><strong>{rule.wording.title}</strong><small>{rule.wording.text}</small></span>
+          </label>
+        }
+      </fieldset>
+      <FormButtons submit="Send flag" on.cancel={on.close()}/>
+    </form>
+  </Dialog>
+}
