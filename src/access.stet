@@ -1,9 +1,10 @@
 // Who may see and do what. Queries and mutations get their rows from these functions, and don't
 // test the user themselves.
 import calls
-import server/backend { User }
+import server/backend { Staff, User }
 import server/private_rows { Private }
-import ./cases { Choice, Subject }
+import ./case_rules { Actor }
+import ./cases { Case, Choice, Subject }
 import ./roles { Role }
 import ./state { Flag, HouseRule, Post, State, Topic }
 
@@ -11,6 +12,13 @@ import ./state { Flag, HouseRule, Post, State, Topic }
 
 pub fn check_is_lead(rank: Int) {
   if rank != Role.lead.rank() { fail calls.forbidden("Only the lead can do that.") }
+}
+
+const only_moderators = "Only moderators give verdicts."
+
+// This refuses a lead too, who would otherwise have to settle their own splits.
+pub fn check_is_moderator(rank: Int) {
+  if rank != Role.moderator.rank() { fail calls.forbidden(only_moderators) }
 }
 
 // ## House rules
@@ -45,7 +53,9 @@ pub fn post_ids(db: State, _user: User, topic_id: Str) -> List<Text> {
   db.posts.all_with_key(it => it.topic, topic_id).keys()
 }
 
-pub fn post(db: State, _user: User, id: Str) -> Post {
+pub fn post(db: State, _user: User, id: Str) -> Post { saved_post(db, id) }
+
+fn saved_post(db: State, id: Str) -> Post {
   db.posts.get(id) else fail calls.not_found("There's no such post.")
 }
 
@@ -87,4 +97,57 @@ pub fn public_case(db: State, id: Str) -> PublicCase {
 pub fn case_id_for(db: State, subject: Subject) -> Text? {
   (id, _) = try db.cases.find(it => it.post_and_rule, (subject.post_id, subject.rule_id))
   id
+}
+
+// ## Reviewing
+
+// Returns why the actor may not give a verdict on this case, or none if they may.
+fn review_refusal(db: State, actor: Actor, case: Case) -> Text? {
+  // `State.rules` would hold if every verdict were refused, so this says exactly when one isn't.
+  claim (result is none)
+    == (actor.rank == Role.moderator.rank()
+      and case.needs_verdict()
+      and not case.is_reviewed_by(actor.id)
+      and db.posts.row(case.subject.post_id)?.author_id != actor.id)
+
+  if actor.rank != Role.moderator.rank() { return only_moderators }
+  if case.is_reviewed_by(actor.id) { return "You've given your verdict on this case." }
+  if not case.needs_verdict() { return "Another moderator has already answered this case." }
+  if db.posts.get(case.subject.post_id)?.author_id == actor.id {
+    return "You can't judge your own post."
+  }
+
+  none
+}
+
+pub fn case_to_review(db: State, actor: Actor, id: Str) -> Case {
+  case = saved_case(db, id)
+  if review_refusal(db, actor, case) is some(reason) { fail calls.forbidden(reason) }
+  case
+}
+
+// The oldest comes first.
+pub fn cases_to_review(db: State, staff: Staff) -> List<(Text, Case)> {
+  check_is_moderator(staff.role)
+  db.cases
+    .all_by(it => it.needs_verdict)
+    .to_list()
+    .filter(((_, case)) => review_refusal(db, Actor(staff), case) is none)
+}
+
+fn saved_case(db: State, id: Str) -> Case {
+  db.cases.get(id) else fail calls.not_found("There's no such case.")
+}
+
+// A case's post, and what it was answering.
+pub data Evidence { post: Post, topic_title: Text, in_reply_to: Text? }
+
+pub fn evidence(db: State, _staff: Staff, case: Case) -> Evidence {
+  flagged = saved_post(db, case.subject.post_id)
+  is_reply = flagged.topic_id != case.subject.post_id
+  Evidence {
+    topic_title: saved_topic(db, flagged.topic_id).title,
+    in_reply_to: if is_reply { saved_post(db, flagged.topic_id).text } else { none },
+    post: flagged,
+  }
 }

@@ -1,10 +1,13 @@
 // How one change may alter a case. `State.rules` applies these to every case that a change touches,
 // as it `was` before and is `now`.
+import server/backend { Staff }
 import ./cases { Case, Settlement, Verdict }
 import ./roles { Role }
 
 // Whoever is making the change.
 pub data Actor { id: Text, rank: Int }
+
+pub fn Actor.new(staff: Staff) -> Actor { Actor { id: staff.id, rank: staff.role } }
 
 pub fn is_same_case(was: Case, now: Case) -> Bool {
   now.number == was.number and now.subject == was.subject and now.opened_at == was.opened_at

@@ -14,11 +14,13 @@ import server/private_rows
 import server/saved_state
 import ./access
 import ./people
+import ./reviews
 import ./routes
 import ./state { database }
 
-// Only these can look inside a private row, such as a sealed verdict.
-claim never uses private_rows.read_as except [access.own, state.State.rules]
+// Only these can look inside a sealed verdict or a flag. The first gives a user just their own, and
+// the other two return nothing.
+claim never uses private_rows.read_as except [access.own, reviews.give_verdict, state.State.rules]
 
 fn main() {
   system.private_file_modes()  // so that this machine's other users can't read what it saves

@@ -26,12 +26,17 @@ pub PostIndexes is store.Indexes<Text, Post> {
   fn add_keys(edit self, _id: Text, post: Post) { @topic.add(post.topic_id) }
 }
 
-pub data CaseIndexes { number: store.Index<Int>, post_and_rule: store.Index<(Text, Text)> }
+pub data CaseIndexes {
+  number: store.Index<Int>,
+  post_and_rule: store.Index<(Text, Text)>,
+  needs_verdict: store.Index<Int>,
+}
 
 pub CaseIndexes is store.Indexes<Text, Case> {
   fn add_keys(edit self, _id: Text, case: Case) {
     @number.add_unique(case.number)
     @post_and_rule.add_unique((case.subject.post_id, case.subject.rule_id))
+    if case.needs_verdict() { @needs_verdict.add(case.number) }
   }
 }
 

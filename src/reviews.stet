@@ -1,0 +1,74 @@
+// The moderators' queue, and giving a verdict.
+import server/backend { Staff, Tx }
+import server/private_rows { Private }
+import ./access
+import ./case_rules { Actor }
+import ./cases { Case, Choice, DoubleCheck, Stage, Verdict }
+import ./state { State }
+import ./texts { Wording }
+
+// What a moderator judges by. It has no number and no stage, so it's the same for the second
+// moderator as it was for the first.
+pub data Brief {
+  key id: Text,
+  rule_id: Text,
+  rule: Wording,
+  topic_title: Text,
+  in_reply_to: Text?,  // The topic's first post, unless this is it.
+  text: Text,
+  opened_at: Moment,
+}
+
+pub fn brief(db: State, staff: Staff, id: Str, case: Case) -> Brief {
+  evidence = access.evidence(db, staff, case)
+  Brief {
+    id,
+    rule_id: case.subject.rule_id,
+    rule: case.subject.wording,
+    topic_title: evidence.topic_title,
+    in_reply_to: evidence.in_reply_to,
+    text: evidence.post.text,
+    opened_at: case.opened_at,
+  }
+}
+
+const max_listed = 50
+
+// `oldest` has the start of a long queue, and `size` counts all of it.
+pub data Queue { oldest: List<Brief>, size: Int }
+
+export query queue(staff: Staff, db: State) -> Queue {
+  waiting = access.cases_to_review(db, staff)
+  oldest = waiting[..min(waiting.size, max_listed)].map(((id, case)) => brief(db, staff, id, case))
+  Queue { oldest, size: waiting.size }
+}
+
+// Someone else may decide a case while it's on the screen, so that's an answer and not a failure.
+pub type Review = open(Brief) | closed(reason: Text)
+
+export query one(staff: Staff, db: State, id: Text) -> Review {
+  access.check_is_moderator(staff.role)
+  case = access.case_to_review(db, Actor(staff), id) catch refusal {
+    return :closed(refusal.message)
+  }
+
+  :open(brief(db, staff, id, case))
+}
+
+// The second verdict breaks the seal on the first, in the same change that saves it.
+export mutation give_verdict(_: Staff, edit db: State, edit tx: Tx, id: Text, choice: Choice) {
+  case = access.case_to_review(db, Actor { id: tx.user_id, rank: tx.role }, id)
+  verdict = Verdict { moderator_id: tx.user_id, choice, given_at: tx.now }
+  stage: Stage = if not cases.is_double_checked(case.number) {
+    :decided(verdict)
+  } else if case.stage is :unreviewed {
+    db.sealed_verdicts.insert(id, Private(tx.user_id, verdict))
+    :sealed(tx.user_id)
+  } else {
+    sealed = db.sealed_verdicts.get(id) else panic("a sealed case has a sealed verdict")
+    first = sealed.read(private_rows.read_as(sealed.owner)) else panic("its owner may read it")
+    :compared(DoubleCheck { first, second: verdict })
+  }
+
+  db.cases.put(id, Case { ..case, stage })
+}

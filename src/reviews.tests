@@ -1,0 +1,76 @@
+import calls { Edit }
+import server/scenarios
+import ./flags
+import ./forum
+import ./house_rules { add_rule }
+import ./main { play }
+import ./people { invited }
+import ./team { Team, judge, queued }
+
+with scenarios
+
+test "every third case goes on to another moderator, who gets just what the first did" {
+  play(() => {
+    team = Team()
+    for number in 1..=7 { _ = team.open_case("{number}") }
+    briefs = team.mo.send(Server.reviews.queue()).oldest
+    for shown in briefs { judge(team.mo, shown.id, :remove) }
+    expect queued(team.mo).is_empty()
+    expect queued(team.nia) == ["3", "6"]
+    expect team.nia.send(Server.reviews.queue()).oldest[0] == briefs[2]
+  })
+}
+
+test "a moderator can't answer twice, and a third can't answer at all" {
+  play(() => {
+    (team, (oz, _)) = (Team(), invited("Oz", :moderator))
+    id = team.open_third_case("Rude").id
+    judge(team.mo, id, :keep)
+    expect judge(team.mo, id, :remove) fails e
+      and e.message == "You've given your verdict on this case."
+    judge(team.nia, id, :remove)
+    expect judge(oz, id, :keep) fails e and e.message.starts_with("Another moderator has already")
+  })
+}
+
+test "neither a member, the lead nor the post's author can give a verdict" {
+  play(() => {
+    team = Team()
+    id = team.flag(team.mo.send(Server.forum.start_topic("Mine", "By Mo")))
+    expect queued(team.mo).is_empty() and queued(team.nia) == ["By Mo"]
+    expect judge(team.mo, id, :keep) fails e and e.message == "You can't judge your own post."
+    for outsider in [team.bo, team.lead] {
+      expect judge(outsider, id, :keep) fails e and e.kind is :forbidden
+      expect queued(outsider) fails e and e.kind is :forbidden
+    }
+  })
+}
+
+test "a second flag joins the open case, unless it's under another rule" {
+  play(() => {
+    team = Team()
+    case = team.open_case("Rude")
+    team.lead.send(Server.flags.add(case.post_id, team.rule_id))
+    expect queued(team.mo) == ["Rude"]
+
+    judge(team.mo, case.id, :keep)
+    expect team.lead.send(Server.flags.mine())[0].outcome == :keep
+    expect team.nia.send(Server.flags.add(case.post_id, team.rule_id)) fails e
+      and e.message.contains("already kept")
+    _ = team.flag(case.post_id, add_rule(team.lead, "No spam"))
+    expect team.mo.send(Server.reviews.queue()).oldest.map(it => it.rule.title) == ["No spam"]
+  })
+}
+
+test "a case keeps its rule's wording, even if that's reworded and retired" {
+  play(() => {
+    team = Team()
+    id = team.open_case("Rude").id
+    was = team.lead.send(Server.house_rules.list())[0].wording
+    change = Edit.of(was, Wording { title: "Be civil", text: "New words." })
+    _ = team.lead.send(Server.house_rules.reword(team.rule_id, change))
+    team.lead.send(Server.house_rules.set_retired(team.rule_id, true))
+    expect team.mo.send(Server.reviews.one(id)) is :open(shown) and shown.rule == was
+    judge(team.mo, id, :keep)
+  })
+}

@@ -1,0 +1,60 @@
+// The people that most scenes need.
+import server/scenarios { TestClient }
+import ./account { joined, signed_in }
+import ./cases { Choice }
+import ./flags
+import ./forum
+import ./house_rules { add_rule }
+import ./people { invited }
+import ./reviews
+
+// Mo and Nia moderate. Ann writes the posts, and Bo flags them.
+pub data Team {
+  lead: TestClient,
+  mo: TestClient,
+  nia: TestClient,
+  ann: TestClient,
+  bo: TestClient,
+  rule_id: Text,
+}
+
+pub fn Team.new() -> Team {
+  lead = signed_in("lead")
+  Team {
+    mo: invited("Mo", :moderator).0,
+    nia: invited("Nia", :moderator).0,
+    ann: joined("Ann"),
+    bo: joined("Bo"),
+    rule_id: add_rule(lead, "Be kind"),
+    lead,
+  }
+}
+
+pub data Opened { id: Text, post_id: Text }
+
+// Opens the next case, on a new topic.
+pub fn Team.open_case(self, text: Str, rule_id: Text? = none) -> Opened {
+  post_id = @ann.send(Server.forum.start_topic("About {text}", text))
+  Opened { id: @flag(post_id, rule_id), post_id }
+}
+
+// Returns the id of the case that the flag opens.
+pub fn Team.flag(self, post_id: Str, rule_id: Text? = none) -> Text {
+  @bo.send(Server.flags.add(post_id, rule_id else @rule_id))
+  @nia.send(Server.reviews.queue()).oldest.last()?.id else panic("no case was opened")
+}
+
+// On a new forum, or after a double check, this has Mo keep two posts and opens a third case.
+pub fn Team.open_third_case(self, text: Str, rule_id: Text? = none) -> Opened {
+  for _ in 0..2 { judge(@mo, @open_case("Harmless").id, :keep) }
+  @open_case(text, rule_id)
+}
+
+pub fn judge(moderator: TestClient, case_id: Str, choice: Choice) {
+  moderator.send(Server.reviews.give_verdict(case_id, choice))
+}
+
+// The texts of the posts in a moderator's queue.
+pub fn queued(moderator: TestClient) -> List<Text> {
+  moderator.send(Server.reviews.queue()).oldest.map(brief => brief.text)
+}
