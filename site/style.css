@@ -41,6 +41,27 @@ h1, h2, h3 { overflow-wrap: anywhere }
 .option input { flex: none; margin-top: .2rem }
 .option small { display: block; color: var(--muted-foreground) }
 
+.choices { grid-template-columns: repeat(auto-fit, minmax(13rem, 1fr)) }
+.option.keep:has(:checked) { border-color: var(--success); background: var(--success-soft) }
+.option.remove:has(:checked) { border-color: var(--destructive); background: var(--destructive-soft) }
+
+/* A case, with its rule beside it. On a phone the rule comes first. */
+.bench { display: grid; grid-template-columns: minmax(0, 1fr); gap: 1.5rem 2.5rem; align-items: start }
+@media (min-width: 52rem) {
+  .bench { grid-template-columns: minmax(0, 1fr) 20rem }
+  .bench > aside { order: 1 }
+}
+.rule-panel { padding: 1.25rem; border-radius: var(--radius); background: var(--muted) }
+.eyebrow { font: 600 .75rem var(--font-sans); letter-spacing: .05em; text-transform: uppercase; color: var(--muted-foreground) }
+
+.flagged { display: grid; gap: .75rem; margin: 0; padding: 1.25rem 1.5rem; border: 1px solid var(--border); border-radius: var(--radius) }
+.flagged figcaption { color: var(--muted-foreground); overflow-wrap: anywhere }
+.flagged blockquote { margin: 0; padding: 0; border: 0; font: 1.3rem/1.5 var(--font-heading); color: inherit }
+
+.count {
+  min-width: 1.25rem; padding-inline: .35rem; border-radius: 1rem; text-align: center;
+  font: 600 .75rem/1.25rem var(--font-sans); background: var(--primary); color: var(--primary-foreground);
+}
 .own-name { max-width: 10rem; overflow: hidden; text-overflow: ellipsis }
 
 .porch { max-width: 28rem; padding-top: 10vh }

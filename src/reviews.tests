@@ -1,5 +1,6 @@
 import calls { Edit }
-import server/scenarios
+import test_tabs { css }
+import server/scenarios { wait }
 import ./flags
 import ./forum
 import ./house_rules { add_rule }
@@ -72,5 +73,57 @@ test "a case keeps its rule's wording, even if that's reworded and retired" {
     team.lead.send(Server.house_rules.set_retired(team.rule_id, true))
     expect team.mo.send(Server.reviews.one(id)) is :open(shown) and shown.rule == was
     judge(team.mo, id, :keep)
+  })
+}
+
+// ## Through the page
+
+test "a moderator works through the queue, oldest first" with test_tabs {
+  play(() => {
+    team = Team()
+    rude = team.open_case("Rude")
+    reply = team.ann.send(Server.forum.reply(rude.post_id, "Blunt"))
+    _ = team.flag(team.bo.send(Server.forum.thread(reply.topic_id, 1)).posts[1].id)
+    tab = team.mo.open_tab("/queue")
+    expect tab.texts(css(".queue p")) == ["Rude", "Blunt"] and tab.texts(css("nav .count")) == ["2"]
+
+    tab.click("Start reviewing")
+    expect tab.texts(css(".rule-panel h2, blockquote")) == ["Be kind", "Rude"]
+    tab.click("Remove")
+    tab.click("Give verdict")
+    expect tab.texts(css("figcaption, blockquote")) == ["A reply in About Rude", "Blunt"]
+    expect not tab.is_checked("Remove") and not tab.is_checked("Keep")
+    tab.click("Keep")
+    tab.click("Give verdict")
+    expect tab.is_visible("You're all caught up.") and tab.count(css("nav .count")) == 0
+    expect team.bo.open_tab("/activity").texts(css(".flags .badge"))
+      == ["Kept under this rule", "Removed"]
+  })
+}
+
+test "a moderator is told if someone else decides the case that they're reading" with test_tabs {
+  play(() => {
+    team = Team()
+    id = team.open_case("Rude").id
+    tab = team.nia.open_tab("/queue/{id}")
+    tab.click("Remove")
+    tab.set_network(:late_request(2s))
+    tab.click("Give verdict")
+    judge(team.mo, id, :keep)
+    wait(10s)
+    expect tab.has_text(css("main"), "Another moderator has already answered this case.")
+    expect team.bo.send(Server.flags.mine())[0].outcome == :keep
+  })
+}
+
+test "a verdict counts once, whatever the network does" with test_tabs {
+  play(() => {
+    team = Team()
+    tab = team.mo.open_tab("/queue/{team.open_third_case("Rude").id}")
+    tab.click("Remove")
+    tab.set_network(each(:lost_request(1), :lost_reply(1), :repeat(5s)))
+    tab.click("Give verdict")
+    wait(45s)
+    expect tab.is_visible("You're all caught up.") and queued(team.nia) == ["Rude"]
   })
 }

@@ -8,6 +8,7 @@ import ./layout { Porch }
 import ./account_screen
 import ./people_screen
 import ./reset_screens
+import ./review_screens
 import ./rules_screen
 import ./sign_in { SignInForm }
 import ./topic_screen

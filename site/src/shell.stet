@@ -6,6 +6,7 @@ import widgets/dialog
 import widgets/menus
 import widgets/toasts
 import ../../src/account { Me }
+import ../../src/reviews
 import ./layout { Layout }
 
 pub view Shell(children: view()) in Layout {
@@ -18,6 +19,7 @@ pub view Shell(children: view()) in Layout {
       <a class="brand" href="/"><Icon name={icons.scale}/>"Second Look"</a>
       <nav aria-label="Main">
         <NavLink href="/" icon={icons.messages_square} label="Forum" sections={["", "topics"]}/>
+        if @me.role is :moderator { <QueueLink/> }
         <NavLink href="/rules" icon={icons.book_open} label="Rules" sections={["rules"]}/>
         <NavLink href="/activity" icon={icons.flag} label="Activity" sections={["activity"]}/>
       </nav>
@@ -30,11 +32,24 @@ pub view Shell(children: view()) in Layout {
 }
 
 // The link is marked as current if the address begins with one of its `sections`.
-view NavLink(icon: icons.Drawing, label: Str, sections: [Str], ...a) {
+view NavLink(icon: icons.Drawing, label: Str, sections: [Str], count: Int = 0, ...a) {
   <a aria-current={if sections.has(router.segments().first() else "") { "page" }} ...>
     <Icon name={icon}/>
     {label}
+    if count > 0 { <span class="count">"{count}"</span> }
   </a>
+}
+
+view QueueLink() {
+  live queue = Server.reviews.queue()
+
+  <NavLink
+    href="/queue"
+    icon={icons.inbox}
+    label="Queue"
+    sections={["queue"]}
+    count={@queue?.size else 0}
+  />
 }
 
 view AccountMenu(me: Me) {

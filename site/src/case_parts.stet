@@ -1,0 +1,58 @@
+// The pieces of a case that several screens draw.
+import icons { Icon }
+import ../../src/cases { Choice }
+import ../../src/reviews { Brief }
+
+pub table choice_label(choice: Choice) -> Str {
+  :keep   => "Keep"
+  :remove => "Remove"
+}
+
+pub view FlaggedPost(brief: Brief) {
+  <figure class="flagged">
+    <figcaption>
+      if brief.in_reply_to is none { "The first post of " } else { "A reply in " }
+      <strong>{brief.topic_title}</strong>
+    </figcaption>
+    <blockquote class="written">{brief.text}</blockquote>
+    if brief.in_reply_to is some(first_post) {
+      <details>
+        <summary>"How the topic began"</summary>
+        <p class="written">{first_post}</p>
+      </details>
+    }
+  </figure>
+}
+
+pub view RulePanel(brief: Brief) {
+  <aside class="stack rule-panel">
+    <hgroup>
+      <p class="eyebrow">"Flagged under"</p>
+      <h2>{brief.rule.title}</h2>
+    </hgroup>
+    <p class="written">{brief.rule.text}</p>
+  </aside>
+}
+
+// A form's field called "choice". Neither option starts out chosen, so as not to sway anyone.
+pub view ChoiceField(question: Str) {
+  <fieldset class="options choices">
+    <legend>{question}</legend>
+    <ChoiceOption choice={:keep} icon={icons.check} hint="It's within the rule."/>
+    <ChoiceOption choice={:remove} icon={icons.x} hint="It breaks the rule."/>
+  </fieldset>
+}
+
+view ChoiceOption(choice: Choice, icon: icons.Drawing, hint: Str) {
+  <label class="option {choice.name}">
+    <input
+      type="radio"
+      name="choice"
+      value={choice.name}
+      aria-label={choice_label(choice)}
+      required
+    />
+    <span><strong>{choice_label(choice)}</strong><small>{hint}</small></span>
+    <Icon name={icon} class="end"/>
+  </label>
+}
