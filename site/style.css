@@ -29,6 +29,7 @@ h1, h2, h3 { overflow-wrap: anywhere }
   padding-block: 1.1rem; border-top: 1px solid var(--border);
 }
 .post > :not(:first-child) { grid-column: 2 }
+.removal { padding: .5rem .75rem; border: 1px dashed var(--input); border-radius: var(--radius); color: var(--muted-foreground) }
 
 /* Radio buttons that are drawn as cards. */
 .options { display: grid; gap: .5rem; padding: 0; border: 0 }

@@ -35,14 +35,26 @@ pub fn rule_to_change(db: State, user: User, id: Str) -> HouseRule {
 
 // ## The forum
 
-// The topic with the latest post comes first.
+// The topics that haven't been removed. The one with the latest post comes first.
 pub fn topics(db: State, _user: User) -> List<(Text, Topic)> {
-  db.topics.all_by(it => it.last_post).reversed().to_list()
+  all = db.topics.all_by(it => it.last_post).reversed().to_list()
+  all.filter(((id, _)) => removed_under(db, id) is none)
 }
 
-pub fn topic_title(db: State, _user: User, id: Str) -> Text { saved_topic(db, id).title }
+// A title is part of its topic's first post, and is hidden along with that.
+pub fn topic_title(db: State, user: User, id: Str) -> Text? {
+  topic = saved_topic(db, id)
+  if post(db, user, id).text is none { none } else { topic.title }
+}
 
-pub fn topic_to_reply_to(db: State, _user: User, id: Str) -> Topic { saved_topic(db, id) }
+pub fn topic_to_reply_to(db: State, _user: User, id: Str) -> Topic {
+  topic = saved_topic(db, id)
+  if removed_under(db, id) is not none {
+    fail calls.forbidden("This topic has been removed, so it takes no more replies.")
+  }
+
+  topic
+}
 
 fn saved_topic(db: State, id: Str) -> Topic {
   db.topics.get(id) else fail calls.not_found("There's no such topic.")
@@ -53,7 +65,42 @@ pub fn post_ids(db: State, _user: User, topic_id: Str) -> List<Text> {
   db.posts.all_with_key(it => it.topic, topic_id).keys()
 }
 
-pub fn post(db: State, _user: User, id: Str) -> Post { saved_post(db, id) }
+// `text` is none if the post has been removed, unless it's the user's own.
+pub data VisiblePost {
+  topic_id: Text,
+  author_id: Text,
+  posted_at: Moment,
+  text: Text?,
+  removed_under: Text?,
+}
+
+pub fn post(db: State, user: User, id: Str) -> VisiblePost {
+  claim if succeeds {
+    (result.text is none) == (result.removed_under is not none and result.author_id != user.id)
+  }
+
+  Post { topic_id, author_id, text, posted_at } = saved_post(db, id)
+  rule = removed_under(db, id)
+  may_read = rule is none or author_id == user.id
+  VisiblePost {
+    topic_id,
+    author_id,
+    posted_at,
+    text: if may_read { text } else { none },
+    removed_under: rule,
+  }
+}
+
+// The title of the rule that a post was removed under, or none if it's still up.
+fn removed_under(db: State, post_id: Str) -> Text? {
+  db.cases.all_with_key(it => it.removed_post, post_id).values().first()?.subject.wording.title
+}
+
+// The newest comes first.
+pub fn own_removed_post_ids(db: State, user: User) -> List<Text> {
+  own_ids = db.posts.all_with_key(it => it.author, user.id).reversed().keys()
+  own_ids.filter(id => removed_under(db, id) is not none)
+}
 
 fn saved_post(db: State, id: Str) -> Post {
   db.posts.get(id) else fail calls.not_found("There's no such post.")
@@ -70,7 +117,9 @@ pub fn subject_to_flag(db: State, user: User, post_id: Str, rule_id: Str) -> Sub
 
 // Returns why the user may not flag this post, or none if they may.
 pub fn flag_refusal(db: State, user: User, post_id: Str) -> Text? {
-  if post(db, user, post_id).author_id == user.id { return "You can't flag your own post." }
+  target = post(db, user, post_id)
+  if target.author_id == user.id { return "You can't flag your own post." }
+  if target.removed_under is not none { return "That post has already been removed." }
   none
 }
 

@@ -34,7 +34,7 @@ fn open_case(edit db: State, edit tx: Tx, subject: Subject) -> Text {
 }
 
 // `outcome` is none for as long as the case is open, however far it has got.
-pub data OwnFlag { place: Place, text: Text, rule: Text, flagged_at: Moment, outcome: Choice? }
+pub data OwnFlag { place: Place, text: Text?, rule: Text, flagged_at: Moment, outcome: Choice? }
 
 // The newest comes first.
 export query mine(user: User, db: State) -> List<OwnFlag> {

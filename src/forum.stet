@@ -35,7 +35,7 @@ fn listed_topic(db: State, user: User, id: Str, topic: Topic) -> ListedTopic {
     id,
     title: topic.title,
     author: account.name_of(db, first.author_id),
-    excerpt: first.text.first_bytes(300),
+    excerpt: first.text?.first_bytes(300) else "",
     reply_count: access.post_ids(db, user, id).size - 1,
     last_post_at: access.post(db, user, topic.last_post_id).posted_at,
   }
@@ -47,21 +47,23 @@ pub data ShownPost {
   key id: Text,
   author: Text,
   posted_at: Moment,
-  text: Text,
+  text: Text?,
+  removed_under: Text?,
   may_flag: Bool,
   is_flagged_by_me: Bool,
 }
 
-pub data Thread { title: Text, posts: List<ShownPost>, paging: Paging }
+pub data Thread { title: Text, is_removed: Bool, posts: List<ShownPost>, paging: Paging }
 
 export query thread(user: User, db: State, id: Text, page: Int) -> Thread {
-  title = access.topic_title(db, user, id)
+  title = access.topic_title(db, user, id) else "A removed topic"
+  is_removed = access.post(db, user, id).removed_under is not none
   post_ids = access.post_ids(db, user, id)
   paging = Paging(page, post_ids.size)
   flagged =
     access.own_flags(db, user).map(flag => access.public_case(db, flag.case_id).subject.post_id)
   posts = paging.items(post_ids).map(post_id => shown_post(db, user, post_id, flagged.has(post_id)))
-  Thread { title, posts, paging }
+  Thread { title, is_removed, posts, paging }
 }
 
 fn shown_post(db: State, user: User, id: Str, is_flagged_by_me: Bool) -> ShownPost {
@@ -71,6 +73,7 @@ fn shown_post(db: State, user: User, id: Str, is_flagged_by_me: Bool) -> ShownPo
     author: account.name_of(db, post.author_id),
     posted_at: post.posted_at,
     text: post.text,
+    removed_under: post.removed_under,
     may_flag: access.flag_refusal(db, user, id) is none,
     is_flagged_by_me,
   }
@@ -102,6 +105,17 @@ export mutation reply(
   db.topics.put(topic_id, Topic { ..topic, last_post_id: id })
   db.posts.insert(id, Post { topic_id, author_id: user.id, text, posted_at: tx.now })
   place_of(db, user, id)
+}
+
+// ## The user's own removed posts
+
+pub data RemovedPost { post: ShownPost, place: Place }
+
+export query my_removed_posts(user: User, db: State) -> List<RemovedPost> {
+  access.own_removed_post_ids(db, user).map(id => RemovedPost {
+    post: shown_post(db, user, id, is_flagged_by_me: false),
+    place: place_of(db, user, id),
+  })
 }
 
 // ## Pages

@@ -1,7 +1,11 @@
 import test_tabs { css }
 import server/scenarios { anonymous }
 import ./account { joined }
+import ./cases { Choice }
+import ./flags
+import ./house_rules { add_rule }
 import ./main { play }
+import ./team { Team, judge }
 
 with scenarios
 
@@ -57,5 +61,51 @@ test "a visitor can neither read nor post" {
     id = joined("ann").send(Server.forum.start_topic("Slugs", "Help."))
     expect anonymous().send(Server.forum.thread(id, 1)) fails e and e.kind is :signed_out
     expect anonymous().send(Server.forum.reply(id, "Hello")) fails e and e.kind is :signed_out
+  })
+}
+
+// ## Removal
+
+test "a removed topic leaves the list, and only its author can still read it" with test_tabs {
+  play(() => {
+    team = Team()
+    case = team.open_case("Rude")
+    judge(team.mo, case.id, :remove)
+
+    tab = team.bo.open_tab("/")
+    expect tab.count(css(".topics li")) == 0
+    tab.visit("/topics/{case.post_id}")
+    expect tab.texts(css("h1, .post p")) == ["A removed topic", "Removed under “Be kind”."]
+    expect not tab.is_visible("Reply") and not tab.is_visible("Flag")
+    tab.click("Activity")
+    expect not tab.received_text().contains("Rude")
+    expect team.bo.send(Server.forum.reply(case.post_id, "Hi")) fails e and e.kind is :forbidden
+    expect team.lead.send(Server.flags.add(case.post_id, team.rule_id)) fails e
+      and e.message == "That post has already been removed."
+    expect team.ann.open_tab("/activity").texts(css(".removed :is(a, p)")) == ["Be kind", "Rude"]
+  })
+}
+
+test "a double-checked post stays up until both moderators have said to remove it" {
+  play(() => {
+    team = Team()
+    case = team.open_third_case("Rude")
+    judge(team.mo, case.id, :remove)
+    expect team.is_up(case) and team.bo.send(Server.flags.mine())[0].outcome is none
+
+    second: Choice = each(:keep, :remove)
+    judge(team.nia, case.id, second)
+    expect team.is_up(case) == (second is :keep)
+  })
+}
+
+test "keeping a post under one rule doesn't undo its removal under another" {
+  play(() => {
+    team = Team()
+    case = team.open_case("Rude")
+    other_id = team.flag(case.post_id, add_rule(team.lead, "No spam"))
+    judge(team.mo, case.id, :remove)
+    judge(team.nia, other_id, :keep)
+    expect not team.is_up(case)
   })
 }

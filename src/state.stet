@@ -20,16 +20,20 @@ pub TopicIndexes is store.Indexes<Text, Topic> {
 }
 
 pub data Post { topic_id: Text, author_id: Text, text: PostText, posted_at: Moment }
-pub data PostIndexes { topic: store.Index<Text> }
+pub data PostIndexes { topic: store.Index<Text>, author: store.Index<Text> }
 
 pub PostIndexes is store.Indexes<Text, Post> {
-  fn add_keys(edit self, _id: Text, post: Post) { @topic.add(post.topic_id) }
+  fn add_keys(edit self, _id: Text, post: Post) {
+    @topic.add(post.topic_id)
+    @author.add(post.author_id)
+  }
 }
 
 pub data CaseIndexes {
   number: store.Index<Int>,
   post_and_rule: store.Index<(Text, Text)>,
   needs_verdict: store.Index<Int>,
+  removed_post: store.Index<Text>,  // Nothing else records that a post was removed.
 }
 
 pub CaseIndexes is store.Indexes<Text, Case> {
@@ -37,6 +41,7 @@ pub CaseIndexes is store.Indexes<Text, Case> {
     @number.add_unique(case.number)
     @post_and_rule.add_unique((case.subject.post_id, case.subject.rule_id))
     if case.needs_verdict() { @needs_verdict.add(case.number) }
+    if case.outcome() == :remove { @removed_post.add(case.subject.post_id) }
   }
 }
 

@@ -50,6 +50,11 @@ pub fn Team.open_third_case(self, text: Str, rule_id: Text? = none) -> Opened {
   @open_case(text, rule_id)
 }
 
+// Whether a member can read the case's post.
+pub fn Team.is_up(self, case: Opened) -> Bool {
+  @bo.send(Server.forum.thread(case.post_id, 1)).posts[0].text is not none
+}
+
 pub fn judge(moderator: TestClient, case_id: Str, choice: Choice) {
   moderator.send(Server.reviews.give_verdict(case_id, choice))
 }

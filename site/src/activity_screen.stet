@@ -1,17 +1,27 @@
-// What became of a member's flags.
+// What became of a member's flags and posts.
 import icons
 import ../../src/flags { OwnFlag }
+import ../../src/forum { Place, RemovedPost }
 import ./layout { Ago, Empty }
 import ./shell { Shell }
 
 view ActivityScreen() at "/activity" in Shell {
   live own_flags = await Server.flags.mine()
+  live removed = await Server.forum.my_removed_posts()
 
   <title>"Your activity"</title>
   <hgroup>
     <h1>"Your activity"</h1>
     <p>"Only you can see this page."</p>
   </hgroup>
+  if not @removed.is_empty() {
+    <section>
+      <h2>"Posts of yours that were removed"</h2>
+      <ul class="list removed">
+        for own in @removed key own.post.id { <RemovedRow own={own}/> }
+      </ul>
+    </section>
+  }
   <section>
     <h2>"Posts that you flagged"</h2>
     if @own_flags.is_empty() {
@@ -28,10 +38,8 @@ view ActivityScreen() at "/activity" in Shell {
 view FlagRow(flag: OwnFlag) {
   <li>
     <div>
-      <a class="row-title" href="/topics/{flag.place.topic_id}?page={flag.place.page}">
-        {flag.rule}
-      </a>
-      <p class="excerpt">{flag.text}</p>
+      <PlaceLink place={flag.place} title={flag.rule}/>
+      if flag.text is some(text) { <p class="excerpt">{text}</p> }
       <small>"Flagged " <Ago at={flag.flagged_at}/></small>
     </div>
     match flag.outcome {
@@ -40,4 +48,18 @@ view FlagRow(flag: OwnFlag) {
       some(:remove) => <span class="badge danger">"Removed"</span>
     }
   </li>
+}
+
+view RemovedRow(own: RemovedPost) {
+  <li>
+    <div>
+      <PlaceLink place={own.place} title={own.post.removed_under else ""}/>
+      <p class="excerpt">{own.post.text else ""}</p>
+      <small>"Posted " <Ago at={own.post.posted_at}/></small>
+    </div>
+  </li>
+}
+
+view PlaceLink(place: Place, title: Str) {
+  <a class="row-title" href="/topics/{place.topic_id}?page={place.page}">{title}</a>
 }

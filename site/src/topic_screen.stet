@@ -21,7 +21,11 @@ view TopicScreen(id: Text, edit page: Int = 1) at "/topics/{id}" in Shell {
     for post in @thread.posts { <PostView post={post} rules={@rules}/> }
   </div>
   <Pages paging={@thread.paging} page={edit @page}/>
-  <ReplyForm topic_id={id} on.reply={@page = value}/>
+  if @thread.is_removed {
+    <p class="alert">"This topic has been removed, so it takes no more replies."</p>
+  } else {
+    <ReplyForm topic_id={id} on.reply={@page = value}/>
+  }
 }
 
 view PostView(post: ShownPost, rules: List<ListedRule>) {
@@ -39,7 +43,13 @@ view PostView(post: ShownPost, rules: List<ListedRule>) {
         </button>
       }
     </div>
-    <p class="written">{post.text}</p>
+    if post.removed_under is some(rule) {
+      <p class="removal">
+        "Removed under “{rule}”."
+        if post.text is not none { " Other members can't read it." }
+      </p>
+    }
+    if post.text is some(text) { <p class="written">{text}</p> }
   </article>
   if @is_flagging {
     <FlagDialog post_id={post.id} rules={rules} on.close={@is_flagging = false}/>
