@@ -59,6 +59,10 @@ h1, h2, h3 { overflow-wrap: anywhere }
 .flagged figcaption { color: var(--muted-foreground); overflow-wrap: anywhere }
 .flagged blockquote { margin: 0; padding: 0; border: 0; font: 1.3rem/1.5 var(--font-heading); color: inherit }
 
+.verdicts { display: grid; grid-template-columns: repeat(auto-fit, minmax(13rem, 1fr)); gap: .5rem }
+.verdict { display: flex; align-items: center; gap: .75rem; padding: .75rem 1rem; border-radius: var(--radius); background: var(--muted) }
+.verdict > div { display: grid; flex: 1; overflow-wrap: anywhere }
+
 .count {
   min-width: 1.25rem; padding-inline: .35rem; border-radius: 1rem; text-align: center;
   font: 600 .75rem/1.25rem var(--font-sans); background: var(--primary); color: var(--primary-foreground);

@@ -200,3 +200,34 @@ pub fn evidence(db: State, _staff: Staff, case: Case) -> Evidence {
     post: flagged,
   }
 }
+
+// ## Settling
+
+// The oldest comes first.
+pub fn splits(db: State, staff: Staff) -> List<(Text, Case)> {
+  check_is_lead(staff.role)
+  db.cases.all_by(it => it.needs_settling).to_list()
+}
+
+// Returns why the actor may not settle this case, or none if they may.
+pub fn settling_refusal(actor: Actor, case: Case) -> Text? {
+  claim (result is none)
+    == (actor.rank == Role.lead.rank()
+      and case.needs_settling()
+      and not case.is_reviewed_by(actor.id))
+
+  if actor.rank != Role.lead.rank() { return "Only the lead settles splits." }
+  if case.settlement() is not none { return "This split has already been settled." }
+  if not case.needs_settling() { return "There's no split to settle in this case." }
+  if case.is_reviewed_by(actor.id) {
+    return "You gave one of these verdicts, so another lead has to settle it."
+  }
+
+  none
+}
+
+pub fn case_to_settle(db: State, actor: Actor, id: Str) -> Case {
+  case = saved_case(db, id)
+  if settling_refusal(actor, case) is some(reason) { fail calls.forbidden(reason) }
+  case
+}

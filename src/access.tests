@@ -52,7 +52,7 @@ fn set_up_users(name: Str) -> Customer {
   Customer {
     people: [user],
     staff: [copy lead, copy clerk],  // They may see every user's data.
-    staff_only: ["/_calls/people/*", "/_calls/reviews/*", changing_rules],
+    staff_only: ["/_calls/people/*", "/_calls/reviews/*", "/_calls/splits/*", changing_rules],
     refused: [(signed_out, "/_calls/account/me"), (clerk, only_for_leads), (clerk, changing_rules)],
     leavers: [(leaver, lead.new_call(Server.people.set_disabled(leaver_id, true)))],
   }

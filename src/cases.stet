@@ -68,6 +68,15 @@ pub fn Case.double_check(self) -> DoubleCheck? {
   }
 }
 
+// The verdicts that the team may see, in the order that they were given.
+pub fn Case.verdicts(self) -> List<Verdict> {
+  match @stage {
+    :unreviewed | :sealed(_) => []
+    :decided(verdict) => [verdict]
+    :compared(both) | :settled(both, _) => [both.first, both.second]
+  }
+}
+
 pub fn Case.settlement(self) -> Settlement? {
   if @stage is :settled(_, settlement) { settlement } else { none }
 }
@@ -93,4 +102,15 @@ pub fn Case.outcome(self) -> Choice? {
     :compared(both) => if both.is_split() { none } else { both.first.choice }
     :settled(_, settlement) => settlement.choice
   }
+}
+
+// ## Settling a split
+
+pub fn Case.settled(self, settlement: Settlement) -> Case {
+  proved require @double_check() is some(pair) and pair.is_split()
+  claim result.outcome() == settlement.choice
+  claim result.double_check() == @double_check()
+
+  both = @double_check() else never
+  Case { ..self, stage: :settled(both, settlement) }
 }

@@ -33,6 +33,7 @@ pub data CaseIndexes {
   number: store.Index<Int>,
   post_and_rule: store.Index<(Text, Text)>,
   needs_verdict: store.Index<Int>,
+  needs_settling: store.Index<Int>,
   removed_post: store.Index<Text>,  // Nothing else records that a post was removed.
 }
 
@@ -41,6 +42,7 @@ pub CaseIndexes is store.Indexes<Text, Case> {
     @number.add_unique(case.number)
     @post_and_rule.add_unique((case.subject.post_id, case.subject.rule_id))
     if case.needs_verdict() { @needs_verdict.add(case.number) }
+    if case.needs_settling() { @needs_settling.add(case.number) }
     if case.outcome() == :remove { @removed_post.add(case.subject.post_id) }
   }
 }

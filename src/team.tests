@@ -50,6 +50,20 @@ pub fn Team.open_third_case(self, text: Str, rule_id: Text? = none) -> Opened {
   @open_case(text, rule_id)
 }
 
+// Opens a third case, and has Mo and then Nia judge it.
+pub fn Team.double_check(
+  self,
+  text: Str,
+  by_mo: Choice,
+  by_nia: Choice,
+  rule_id: Text? = none,
+) -> Opened {
+  case = @open_third_case(text, rule_id)
+  judge(@mo, case.id, by_mo)
+  judge(@nia, case.id, by_nia)
+  case
+}
+
 // Whether a member can read the case's post.
 pub fn Team.is_up(self, case: Opened) -> Bool {
   @bo.send(Server.forum.thread(case.post_id, 1)).posts[0].text is not none

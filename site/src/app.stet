@@ -11,6 +11,7 @@ import ./reset_screens
 import ./review_screens
 import ./rules_screen
 import ./sign_in { SignInForm }
+import ./splits_screen
 import ./topic_screen
 
 // The page's settings, which an ordinary app leaves as they are.

@@ -1,7 +1,10 @@
 // The pieces of a case that several screens draw.
+import avatar { Avatar }
 import icons { Icon }
 import ../../src/cases { Choice }
 import ../../src/reviews { Brief }
+import ../../src/splits { NamedVerdict }
+import ./layout { Ago }
 
 pub table choice_label(choice: Choice) -> Str {
   :keep   => "Keep"
@@ -32,6 +35,26 @@ pub view RulePanel(brief: Brief) {
     </hgroup>
     <p class="written">{brief.rule.text}</p>
   </aside>
+}
+
+pub view ChoiceBadge(choice: Choice) {
+  <span class="badge" class.success={choice is :keep} class.danger={choice is :remove}>
+    {choice_label(choice)}
+  </span>
+}
+
+pub view Verdicts(verdicts: List<NamedVerdict>) {
+  <div class="verdicts">
+    for i, verdict in verdicts key i {
+      <div class="verdict">
+        <Avatar name={verdict.name}/>
+        <div>
+          <strong>{verdict.name}</strong><small class="muted"><Ago at={verdict.given_at}/></small>
+        </div>
+        <ChoiceBadge choice={verdict.choice}/>
+      </div>
+    }
+  </div>
 }
 
 // A form's field called "choice". Neither option starts out chosen, so as not to sway anyone.

@@ -7,6 +7,7 @@ import widgets/menus
 import widgets/toasts
 import ../../src/account { Me }
 import ../../src/reviews
+import ../../src/splits
 import ./layout { Layout }
 
 pub view Shell(children: view()) in Layout {
@@ -20,6 +21,7 @@ pub view Shell(children: view()) in Layout {
       <nav aria-label="Main">
         <NavLink href="/" icon={icons.messages_square} label="Forum" sections={["", "topics"]}/>
         if @me.role is :moderator { <QueueLink/> }
+        if @me.role is :lead { <SplitsLink/> }
         <NavLink href="/rules" icon={icons.book_open} label="Rules" sections={["rules"]}/>
         <NavLink href="/activity" icon={icons.flag} label="Activity" sections={["activity"]}/>
       </nav>
@@ -49,6 +51,18 @@ view QueueLink() {
     label="Queue"
     sections={["queue"]}
     count={@queue?.size else 0}
+  />
+}
+
+view SplitsLink() {
+  live waiting = Server.splits.waiting()
+
+  <NavLink
+    href="/splits"
+    icon={icons.split}
+    label="Splits"
+    sections={["splits"]}
+    count={@waiting?.size else 0}
   />
 }
 

@@ -1,0 +1,62 @@
+// Where the lead settles the cases that two moderators judged differently.
+import icons
+import widgets/toasts
+import ../../src/splits { Split }
+import ./case_parts { ChoiceField, FlaggedPost, RulePanel, Verdicts }
+import ./layout { Empty, LongField }
+import ./shell { Shell }
+
+view SplitsScreen() at "/splits" in Shell {
+  live waiting = await Server.splits.waiting()
+
+  <title>"Splits"</title>
+  <hgroup>
+    <h1>"Splits"</h1>
+    <p>"When two moderators differ, the post stays up until you decide."</p>
+  </hgroup>
+  if @waiting.is_empty() {
+    <Empty icon={icons.handshake} title="There's nothing to settle.">
+      "A case comes here when its two verdicts differ."
+    </Empty>
+  }
+  for split in @waiting key split.brief.id { <SplitView split={split}/> }
+}
+
+view SplitView(split: Split) {
+  <section aria-label="Case {split.number}">
+    <h2>"Case {split.number}"</h2>
+    <div class="bench">
+      <RulePanel brief={split.brief}/>
+      <div class="stack">
+        <FlaggedPost brief={split.brief}/>
+        <Verdicts verdicts={split.verdicts}/>
+        match split.refusal {
+          some(reason) => <p class="alert warning">{reason}</p>
+          none => <SettleForm id={split.brief.id} number={split.number}/>
+        }
+      </div>
+    </div>
+  </section>
+}
+
+view SettleForm(id: Text, number: Int) {
+  <form
+    key={id}
+    on.submit={
+      await Server.splits.settle(id, form)
+      toasts.show("Case {number} is settled.", kind: :success)
+    }
+  >
+    <ChoiceField question="Your decision"/>
+    <LongField
+      label="A note for next time"
+      name="note"
+      placeholder="Where does the line fall? Moderators will see this beside the rule."
+      required
+    />
+    <div class="row">
+      <button class="primary">"Settle case {number}"</button>
+      <small class="muted">"It will still count as a split in the chart."</small>
+    </div>
+  </form>
+}
