@@ -63,6 +63,10 @@ h1, h2, h3 { overflow-wrap: anywhere }
 .verdict { display: flex; align-items: center; gap: .75rem; padding: .75rem 1rem; border-radius: var(--radius); background: var(--muted) }
 .verdict > div { display: grid; flex: 1; overflow-wrap: anywhere }
 
+.notes { display: grid; gap: .75rem }
+.notes > button { justify-self: start }
+.note { padding-inline-start: .75rem; border-inline-start: 3px solid var(--ring) }
+
 .count {
   min-width: 1.25rem; padding-inline: .35rem; border-radius: 1rem; text-align: center;
   font: 600 .75rem/1.25rem var(--font-sans); background: var(--primary); color: var(--primary-foreground);

@@ -231,3 +231,13 @@ pub fn case_to_settle(db: State, actor: Actor, id: Str) -> Case {
   if settling_refusal(actor, case) is some(reason) { fail calls.forbidden(reason) }
   case
 }
+
+// The one that was settled last comes first.
+pub fn settled_cases(db: State, _staff: Staff, rule_id: Str) -> List<(Text, Case)> {
+  db.cases.all_by(it => it.settled).under(rule_id).reversed().to_list()
+}
+
+pub fn case_to_annotate(db: State, staff: Staff, id: Str) -> Case {
+  check_is_lead(staff.role)
+  saved_case(db, id)
+}

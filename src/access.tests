@@ -35,6 +35,11 @@ test "only the team can tell what a member's email address is" with scenarios {
 }
 
 // List what a lower role may use after `except`, so that a route that's added later is refused too.
+const only_for_the_team = """
+  /_calls/* except /_calls/account/* /_calls/reset/* /_calls/session /_calls/sign_out
+  /_calls/forum/* /_calls/flags/* /_calls/house_rules/list
+  """
+
 const only_for_leads = """
   /_calls/people/* except /_calls/people/list /_calls/people/invite /_calls/people/withdraw
   /_calls/people/set_disabled
@@ -52,7 +57,7 @@ fn set_up_users(name: Str) -> Customer {
   Customer {
     people: [user],
     staff: [copy lead, copy clerk],  // They may see every user's data.
-    staff_only: ["/_calls/people/*", "/_calls/reviews/*", "/_calls/splits/*", changing_rules],
+    staff_only: [only_for_the_team],
     refused: [(signed_out, "/_calls/account/me"), (clerk, only_for_leads), (clerk, changing_rules)],
     leavers: [(leaver, lead.new_call(Server.people.set_disabled(leaver_id, true)))],
   }

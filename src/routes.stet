@@ -6,6 +6,7 @@ import ./account_mail
 import ./flags
 import ./forum
 import ./house_rules
+import ./notes
 import ./people
 import ./reset
 import ./reviews
@@ -25,6 +26,7 @@ pub fn add(edit router: backend.Router) {
   flags.add_routes(edit router)
   forum.add_routes(edit router)
   house_rules.add_routes(edit router)
+  notes.add_routes(edit router)
   people.add_routes(edit router)
   reset.add_routes(edit router)
   reviews.add_routes(edit router)

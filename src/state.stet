@@ -34,7 +34,8 @@ pub data CaseIndexes {
   post_and_rule: store.Index<(Text, Text)>,
   needs_verdict: store.Index<Int>,
   needs_settling: store.Index<Int>,
-  removed_post: store.Index<Text>,  // Nothing else records that a post was removed.
+  settled: store.Index<(Text, Moment)>,  // by rule
+  removed_post: store.Index<Text>,       // Nothing else records that a post was removed.
 }
 
 pub CaseIndexes is store.Indexes<Text, Case> {
@@ -43,6 +44,10 @@ pub CaseIndexes is store.Indexes<Text, Case> {
     @post_and_rule.add_unique((case.subject.post_id, case.subject.rule_id))
     if case.needs_verdict() { @needs_verdict.add(case.number) }
     if case.needs_settling() { @needs_settling.add(case.number) }
+    if case.settlement() is some(settlement) {
+      @settled.add((case.subject.rule_id, settlement.settled_at))
+    }
+
     if case.outcome() == :remove { @removed_post.add(case.subject.post_id) }
   }
 }

@@ -5,6 +5,7 @@ import ../../src/cases { Choice }
 import ../../src/reviews { Brief }
 import ../../src/splits { NamedVerdict }
 import ./layout { Ago }
+import ./rule_notes { RuleNotes }
 
 pub table choice_label(choice: Choice) -> Str {
   :keep   => "Keep"
@@ -34,6 +35,7 @@ pub view RulePanel(brief: Brief) {
       <h2>{brief.rule.title}</h2>
     </hgroup>
     <p class="written">{brief.rule.text}</p>
+    <RuleNotes rule_id={brief.rule_id}/>
   </aside>
 }
 

@@ -1,15 +1,16 @@
 // The house rules, which everyone reads and the lead writes.
 import icons { Icon }
 import ../../src/house_rules { ListedRule }
+import ../../src/roles { Role }
 import ./layout { Empty }
 import ./rule_forms { NewRuleDialog, RewordDialog }
+import ./rule_notes { RuleNotes }
 import ./shell { Shell }
 import ../../src/account
 
 view RulesScreen() at "/rules" in Shell {
   live me = await Server.account.me()
   live rules = await Server.house_rules.list()
-  live is_lead = @me.role is :lead
   var is_adding = false
 
   <title>"House rules"</title>
@@ -18,7 +19,7 @@ view RulesScreen() at "/rules" in Shell {
       <h1>"House rules"</h1>
       <p>"A flagged post is judged under the one rule that it was flagged for."</p>
     </hgroup>
-    if @is_lead {
+    if @me.role is :lead {
       <button class="primary" on.click={@is_adding = true}>
         <Icon name={icons.plus}/>"New rule"
       </button>
@@ -30,19 +31,22 @@ view RulesScreen() at "/rules" in Shell {
     </Empty>
   }
   for rule in @rules.sorted_by(rule => rule.is_retired) {
-    <RuleCard rule={rule} is_lead={@is_lead}/>
+    <RuleCard rule={rule} role={@me.role}/>
   }
   if @is_adding { <NewRuleDialog on.close={@is_adding = false}/> }
 }
 
-view RuleCard(rule: ListedRule, is_lead: Bool) {
+view RuleCard(rule: ListedRule, role: Role) {
   <article class="card stack rule" class.muted={rule.is_retired}>
     <div class="row">
       <h2>{rule.wording.title}</h2>
       if rule.is_retired { <span class="badge">"Retired"</span> }
-      if is_lead { <RuleButtons rule={rule}/> }
+      if role is :lead { <RuleButtons rule={rule}/> }
     </div>
     <p class="written">{rule.wording.text}</p>
+    if role is not :member {
+      <RuleNotes rule_id={rule.id} may_reword={role is :lead}/>
+    }
   </article>
 }
 
