@@ -241,3 +241,10 @@ pub fn case_to_annotate(db: State, staff: Staff, id: Str) -> Case {
   check_is_lead(staff.role)
   saved_case(db, id)
 }
+
+// ## Looking back
+
+// The double checks whose second verdict was given at `since` or later.
+pub fn compared_cases(db: State, _staff: Staff, since: Moment) -> List<Case> {
+  db.cases.all_by(it => it.compared).from(since).values()
+}

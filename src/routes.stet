@@ -3,6 +3,7 @@ import server/backend
 import server/http
 import ./account
 import ./account_mail
+import ./agreement
 import ./flags
 import ./forum
 import ./house_rules
@@ -23,6 +24,7 @@ pub fn config() -> http.Config {
 // A file's add_routes serves its queries and mutations.
 pub fn add(edit router: backend.Router) {
   account.add_routes(edit router)
+  agreement.add_routes(edit router)
   flags.add_routes(edit router)
   forum.add_routes(edit router)
   house_rules.add_routes(edit router)

@@ -34,6 +34,7 @@ pub data CaseIndexes {
   post_and_rule: store.Index<(Text, Text)>,
   needs_verdict: store.Index<Int>,
   needs_settling: store.Index<Int>,
+  compared: store.Index<Moment>,         // by when the second verdict was given
   settled: store.Index<(Text, Moment)>,  // by rule
   removed_post: store.Index<Text>,       // Nothing else records that a post was removed.
 }
@@ -44,6 +45,7 @@ pub CaseIndexes is store.Indexes<Text, Case> {
     @post_and_rule.add_unique((case.subject.post_id, case.subject.rule_id))
     if case.needs_verdict() { @needs_verdict.add(case.number) }
     if case.needs_settling() { @needs_settling.add(case.number) }
+    if case.double_check() is some(both) { @compared.add(both.second.given_at) }
     if case.settlement() is some(settlement) {
       @settled.add((case.subject.rule_id, settlement.settled_at))
     }

@@ -1,0 +1,78 @@
+// Counts agreement, for each rule and each pair of moderators.
+import ../share/tally { Tally }
+import ./cases { Case, Choice, Settlement }
+
+// The moderator with the lower id is on the left, so it doesn't matter who answered first.
+pub data Pairing { rule_id: Text, left_id: Text, right_id: Text }
+
+// All that a double check adds to the count.
+data Comparison { pairing: Pairing, left: Choice, right: Choice }
+
+fn comparison(case: Case) -> Comparison? {
+  both = try case.double_check()
+  is_in_order = both.first.moderator_id < both.second.moderator_id
+  (left, right) = if is_in_order { (both.first, both.second) } else { (both.second, both.first) }
+  pairing = Pairing {
+    rule_id: case.subject.rule_id,
+    left_id: left.moderator_id,
+    right_id: right.moderator_id,
+  }
+
+  Comparison { pairing, left: left.choice, right: right.choice }
+}
+
+pub fn tallies(all_cases: [Case]) -> Map<Pairing, Tally> {
+  claim every pairing: Pairing {
+    is_right(result.get(pairing) else Tally {}, all_cases, pairing)
+  }
+
+  var found = Map<Pairing, Tally>()
+  for at, case in all_cases {
+    invariant every pairing: Pairing {
+      is_right(found.get(pairing) else Tally {}, all_cases[..at], pairing)
+    }
+
+    compared = comparison(case) else continue
+    edit counts = found.get_or_insert(compared.pairing, Tally {})
+    match (compared.left, compared.right) {
+      (:keep, :keep) => counts.both_kept += 1
+      (:remove, :remove) => counts.both_removed += 1
+      (:remove, :keep) => counts.left_stricter += 1
+      (:keep, :remove) => counts.right_stricter += 1
+    }
+  }
+
+  found
+}
+
+// ## What's proved
+
+spec fn is_right(counts: Tally, all_cases: [Case], pairing: Pairing) -> Bool {
+  counts.both_kept == all_cases.count(case => said(case, pairing, :keep, :keep))
+    and counts.both_removed == all_cases.count(case => said(case, pairing, :remove, :remove))
+    and counts.left_stricter == all_cases.count(case => said(case, pairing, :remove, :keep))
+    and counts.right_stricter == all_cases.count(case => said(case, pairing, :keep, :remove))
+}
+
+// Whether these were the pair's original verdicts on a case under their rule, in either order.
+spec fn said(case: Case, pairing: Pairing, left: Choice, right: Choice) -> Bool {
+  Pairing { rule_id, left_id, right_id } = pairing
+  case.subject.rule_id == rule_id
+    and left_id < right_id
+    and gave(case, left_id, left)
+    and gave(case, right_id, right)
+}
+
+spec fn gave(case: Case, moderator_id: Str, choice: Choice) -> Bool {
+  match case.stage {
+    :compared(both) | :settled(both, _) => (both.first.moderator_id == moderator_id
+        and both.first.choice == choice)
+      or (both.second.moderator_id == moderator_id and both.second.choice == choice)
+    else => false
+  }
+}
+
+// Whatever the lead decides, no moderator looks better or worse for it.
+pub proof fn settling_changes_no_count(case: Case, settlement: Settlement) {
+  claim if case.needs_settling() { comparison(case.settled(settlement)) == comparison(case) }
+}
