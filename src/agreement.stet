@@ -81,7 +81,13 @@ fn leanings(rows: [Row]) -> List<Leaning> {
     add_splits(edit found, row.pairing.right_id, row.right, right_stricter, left_stricter)
   }
 
-  found.values().sorted_by(leaning => leaning.gentler - leaning.stricter)
+  found.values().sorted_by(leaning => -percent_stricter(leaning))
+}
+
+// Someone who has had no splits leans neither way.
+fn percent_stricter(leaning: Leaning) -> Int {
+  splits = leaning.stricter + leaning.gentler
+  if splits == 0 { 50 } else { leaning.stricter * 100 / splits }
 }
 
 fn add_splits(edit found: Map<Text, Leaning>, id: Str, name: Str, stricter: Int, gentler: Int) {

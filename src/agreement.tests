@@ -1,6 +1,10 @@
-import server/scenarios { wait }
+import test_tabs { BrowserTab, css }
+import server/scenarios { TestClient, wait }
 import ./account { signed_in }
+import ./cases { Choice }
+import ./house_rules { add_rule }
 import ./main { play }
+import ./people { invited }
 import ./splits
 import ./team { Team, judge }
 
@@ -57,5 +61,85 @@ test "a double check is dated by its second verdict" {
       wait(24h * days)
       expect Period.all.map(period => leads_report(period).total.total()) == counts
     }
+  })
+}
+
+// ## Through the page
+
+// Under "Be kind", Mo and Nia agree on 1 of 4, and Nia and Oz on 0 of 1. Under "No spam", Mo and
+// Nia agree on 2 of 2, and Mo and Oz on 0 of 2.
+fn team_with_history() -> Team {
+  (team, (oz, _)) = (Team(), invited("Oz", :moderator))
+  (mo, nia, kind, spam) = (team.mo, team.nia, team.rule_id, add_rule(team.lead, "No spam"))
+  compare(team, spam, mo, :remove, nia, :remove)
+  compare(team, spam, nia, :remove, mo, :remove)
+  compare(team, spam, mo, :remove, oz, :keep)
+  compare(team, spam, oz, :remove, mo, :keep)
+  compare(team, kind, mo, :keep, nia, :keep)
+  compare(team, kind, mo, :remove, nia, :keep)
+  compare(team, kind, nia, :keep, mo, :remove)
+  compare(team, kind, nia, :remove, mo, :keep)
+  compare(team, kind, nia, :keep, oz, :remove)
+  team
+}
+
+fn compare(
+  team: Team,
+  rule_id: Text,
+  first: TestClient,
+  by_first: Choice,
+  second: TestClient,
+  by_second: Choice,
+) {
+  id = team.open_third_case("Rude", rule_id).id
+  judge(first, id, by_first)
+  judge(second, id, by_second)
+}
+
+fn has_width(tab: BrowserTab, selector: Str, percent: Int) -> Bool {
+  (tab.attribute(css(selector), "style") else "").contains("width: {percent}%")
+}
+
+test "the chart shows the figures that were worked out by hand" with test_tabs {
+  play(() => {
+    tab = team_with_history().mo.open_tab("/agreement")
+    expect tab.texts(css(".stats dd")) == ["33%", "9", "1", "2", "6"]
+    expect tab.texts(css(".by-rule :is(span, strong, small)"))
+      == ["Be kind", "20%", "1 of 5", "No spam", "50%", "2 of 4"]
+    expect has_width(tab, ".by-rule li:first-child .agreed", 20)
+    expect tab.texts(css(".leanings li + li :is(span, small)")).join(" ") == "Oz 1 2 Mo 2 3 Nia 3 1"
+    expect has_width(tab, ".leanings li:last-child .gentler", 100)
+
+    expect tab.texts(css(".group .row > *"))
+      == ["Be kind", "20% agreement", "No spam", "50% agreement", "Few cases so far"]
+    expect tab.texts(css(".pair > span")).join(" ") == "Nia Oz Mo Nia Mo Oz Mo Nia"
+    expect tab.texts(css(".pair strong"))
+      == ["Agreed on 0 of 1", "Agreed on 1 of 4", "Agreed on 0 of 2", "Agreed on 2 of 2"]
+    expect tab.texts(css(".pair small")) == [
+      "Oz was stricter, 1 to 0",
+      "Mo was stricter, 2 to 1",
+      "Neither was stricter, 1 each",
+      "No splits",
+    ]
+    mo_and_nia = ".group:first-child .pair:last-child .bar"
+    expect has_width(tab, "{mo_and_nia} .stricter:first-child", 50)
+    expect has_width(tab, "{mo_and_nia} .agreed", 25)
+    expect has_width(tab, "{mo_and_nia} .stricter:last-child", 25)
+
+    tab.click("By pair")
+    expect tab.texts(css(".group :is(h3, h4)"))
+      == ["Mo and Oz", "No spam", "Nia and Oz", "Be kind", "Mo and Nia", "Be kind", "No spam"]
+    expect tab.texts(css(".group .row .muted")) == ["0% agreement", "0% agreement", "50% agreement"]
+  })
+}
+
+test "a period with no double checks says so" with test_tabs {
+  play(() => {
+    _ = Team().double_check("Rude", :keep, :keep)
+    wait(24h * 31)
+    tab = signed_in("lead").open_tab("/agreement")
+    expect tab.texts(css(".stats dd"))[0] == "100%"
+    tab.click("30 days")
+    expect tab.is_visible("There's nothing to compare yet.")
   })
 }

@@ -3,6 +3,7 @@
 import calls { CallError }
 import site
 import ./activity_screen
+import ./agreement_screen
 import ./forum_screen
 import ./layout { Porch }
 import ./account_screen

@@ -22,6 +22,14 @@ pub view Shell(children: view()) in Layout {
         <NavLink href="/" icon={icons.messages_square} label="Forum" sections={["", "topics"]}/>
         if @me.role is :moderator { <QueueLink/> }
         if @me.role is :lead { <SplitsLink/> }
+        if @me.role is not :member {
+          <NavLink
+            href="/agreement"
+            icon={icons.chart_bar}
+            label="Agreement"
+            sections={["agreement"]}
+          />
+        }
         <NavLink href="/rules" icon={icons.book_open} label="Rules" sections={["rules"]}/>
         <NavLink href="/activity" icon={icons.flag} label="Activity" sections={["activity"]}/>
       </nav>

@@ -1,0 +1,95 @@
+// Which house rules the team applies differently.
+import icons
+import widgets/tabs
+import ../../share/tally { Tally }
+import ../../src/agreement { Period, Report }
+import ./chart { GroupChart, LeaningChart, Legend, RuleChart, percent }
+import ./layout { Empty }
+import ./shell { Shell }
+
+type Grouping = rule | pair
+
+table period_label(period: Period) -> Str {
+  :all_time     => "All time"
+  :last_90_days => "90 days"
+  :last_30_days => "30 days"
+}
+
+view AgreementScreen(
+  edit period: Period = :all_time,
+  edit group: Grouping = :rule,
+) at "/agreement" in Shell {
+  live report = await Server.agreement.report(@period)
+
+  <title>"Do our moderators agree?"</title>
+  <header>
+    <hgroup>
+      <h1>"Do our moderators agree?"</h1>
+      <p>"Only the two blind verdicts count, whatever the lead decided afterward."</p>
+    </hgroup>
+    <div class="segmented" role="group" aria-label="Period">
+      for choice in Period.all {
+        <button aria-pressed={choice == @period} on.click={@period = choice}>
+          {period_label(choice)}
+        </button>
+      }
+    </div>
+  </header>
+  if @report.by_rule.is_empty() {
+    <Empty icon={icons.scale} title="There's nothing to compare yet.">
+      "Every third case goes to two moderators, and is counted here once both have answered."
+    </Empty>
+  } else {
+    <Totals total={@report.total}/>
+    <div class="columns">
+      <section class="wide">
+        <hgroup>
+          <h2>"How often they agree"</h2><p>"The rule that divides them most is first."</p>
+        </hgroup>
+        <RuleChart groups={@report.by_rule}/>
+      </section>
+      <section>
+        <hgroup>
+          <h2>"Who is stricter"</h2><p>"What each moderator said in their splits."</p>
+        </hgroup>
+        <LeaningChart leanings={@report.leanings}/>
+      </section>
+    </div>
+    <Breakdown report={@report} grouping={edit @group}/>
+  }
+}
+
+view Totals(total: Tally) {
+  <dl class="stats">
+    <div><dt>"Agreement"</dt><dd>{percent(total)}</dd></div>
+    <div><dt>"Double checks"</dt><dd>"{total.total()}"</dd></div>
+    <div><dt>"Both kept"</dt><dd>"{total.both_kept}"</dd></div>
+    <div><dt>"Both removed"</dt><dd>"{total.both_removed}"</dd></div>
+    <div><dt>"Splits"</dt><dd>"{total.splits()}"</dd></div>
+  </dl>
+}
+
+view Breakdown(report: Report, edit grouping: Grouping) {
+  live groups = if @grouping is :rule { report.by_rule } else { report.by_pair }
+
+  <section>
+    <hgroup>
+      <h2>"Each rule and each pair"</h2>
+      <Legend/>
+    </hgroup>
+    <tabs.Tabs
+      id="breakdown"
+      aria-label="Grouping"
+      items={Grouping.all}
+      selected={@grouping}
+      on.select={@grouping = value}
+    >
+      view label(choice) { "By {choice.name}" }
+    </tabs.Tabs>
+    <tabs.Panel id="breakdown">
+      for group in @groups {
+        <GroupChart group={group} names_rules={@grouping is :pair}/>
+      }
+    </tabs.Panel>
+  </section>
+}
