@@ -4,7 +4,7 @@ import calls
 import server/backend { Staff, User }
 import server/private_rows { Private }
 import ./case_rules { Actor }
-import ./cases { Case, Choice, Subject }
+import ./cases { Case, Choice, Subject, Verdict }
 import ./roles { Role }
 import ./state { Flag, HouseRule, Post, State, Topic }
 
@@ -247,4 +247,25 @@ pub fn case_to_annotate(db: State, staff: Staff, id: Str) -> Case {
 // The double checks whose second verdict was given at `since` or later.
 pub fn compared_cases(db: State, _staff: Staff, since: Moment) -> List<Case> {
   db.cases.all_by(it => it.compared).from(since).values()
+}
+
+// A moderator who could still be asked for a verdict sees only the brief. The record would tell
+// them whether they're the second.
+fn may_see_record(staff: Staff, case: Case) -> Bool {
+  staff.role == Role.lead.rank() or not case.needs_verdict() or case.is_reviewed_by(staff.id)
+}
+
+// The oldest comes first.
+pub fn visible_cases(db: State, staff: Staff) -> List<(Text, Case)> {
+  db.cases.all_by(it => it.number).to_list().filter(((_, case)) => may_see_record(staff, case))
+}
+
+pub fn visible_case(db: State, staff: Staff, id: Str) -> Case {
+  case = saved_case(db, id)
+  if not may_see_record(staff, case) { fail calls.forbidden("This case is still being reviewed.") }
+  case
+}
+
+pub fn own_sealed_verdict(db: State, user: User, case_id: Str) -> Verdict? {
+  own(user, try db.sealed_verdicts.get(case_id))
 }

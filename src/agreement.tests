@@ -110,7 +110,7 @@ test "the chart shows the figures that were worked out by hand" with test_tabs {
     expect tab.texts(css(".leanings li + li :is(span, small)")).join(" ") == "Oz 1 2 Mo 2 3 Nia 3 1"
     expect has_width(tab, ".leanings li:last-child .gentler", 100)
 
-    expect tab.texts(css(".group .row > *"))
+    expect tab.texts(css(".group .row > :is(h3, span)"))
       == ["Be kind", "20% agreement", "No spam", "50% agreement", "Few cases so far"]
     expect tab.texts(css(".pair > span")).join(" ") == "Nia Oz Mo Nia Mo Oz Mo Nia"
     expect tab.texts(css(".pair strong"))

@@ -4,6 +4,8 @@ import calls { CallError }
 import site
 import ./activity_screen
 import ./agreement_screen
+import ./case_screen
+import ./cases_screen
 import ./forum_screen
 import ./layout { Porch }
 import ./account_screen

@@ -1,6 +1,7 @@
 // The pieces of a case that several screens draw.
 import avatar { Avatar }
 import icons { Icon }
+import ../../src/case_log { Status }
 import ../../src/cases { Choice }
 import ../../src/reviews { Brief }
 import ../../src/splits { NamedVerdict }
@@ -10,6 +11,25 @@ import ./rule_notes { RuleNotes }
 pub table choice_label(choice: Choice) -> Str {
   :keep   => "Keep"
   :remove => "Remove"
+}
+
+pub table status_label(status: Status) -> Str {
+  :needs_verdict        => "Needs a verdict"
+  :needs_second_verdict => "Needs a second verdict"
+  :needs_settling       => "With the lead"
+  :kept                 => "Kept"
+  :removed              => "Removed"
+}
+
+pub view StatusBadge(status: Status) {
+  <span
+    class="badge"
+    class.success={status is :kept}
+    class.danger={status is :removed}
+    class.warning={status is :needs_settling}
+  >
+    {status_label(status)}
+  </span>
 }
 
 pub view FlaggedPost(brief: Brief) {

@@ -1,4 +1,5 @@
 // The bars on the agreement screen. Their styles are in chart.css.
+import extra/data_table { Query }
 import ../../share/tally { Tally }
 import ../../src/agreement { Group, Leaning, Row }
 
@@ -66,6 +67,12 @@ pub view GroupChart(group: Group, names_rules: Bool) {
       <h3>{group.title}</h3>
       <span class="muted">"{percent(group.total)} agreement"</span>
       if group.total.total() < enough_cases { <span class="badge">"Few cases so far"</span> }
+      if not names_rules {
+        filter = Query {}.with_filter_value("rule", group.id).filter
+        <a class="end" href="/cases?filter={filter}" aria-label="Cases under {group.title}">
+          "Cases"
+        </a>
+      }
     </div>
     for i, row in group.rows key i {
       if names_rules { <h4>{row.rule}</h4> }

@@ -32,7 +32,7 @@ view NoteView(note: Note, may_reword: Bool) {
     } else {
       <p class="written">{note.text}</p>
       <small class="muted">
-        "Case {note.number}"
+        <a href="/cases/{note.case_id}">"Case {note.number}"</a>
         if note.choice is :keep { " · kept" } else { " · removed" }
         if may_reword {
           " · "

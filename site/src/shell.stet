@@ -23,6 +23,7 @@ pub view Shell(children: view()) in Layout {
         if @me.role is :moderator { <QueueLink/> }
         if @me.role is :lead { <SplitsLink/> }
         if @me.role is not :member {
+          <NavLink href="/cases" icon={icons.folder_open} label="Cases" sections={["cases"]}/>
           <NavLink
             href="/agreement"
             icon={icons.chart_bar}

@@ -1,0 +1,108 @@
+// The team's record of cases, and what happened in each.
+import fields
+import text_search
+import extra/data_table { Query, ServerPage }
+import server/backend { Staff, User }
+import ./access
+import ./account
+import ./cases { Case, Choice, Settlement }
+import ./forum { Place }
+import ./reviews { Brief }
+import ./splits { NamedVerdict }
+import ./state { State }
+
+pub type Status = needs_verdict | needs_second_verdict | needs_settling | kept | removed
+
+// How a case's double check went. It's `single` for a case that doesn't have one.
+pub type Check = single | pending | agreed | split
+
+fn status_of(case: Case) -> Status {
+  match (case.outcome(), case.stage) {
+    (some(:keep), _) => :kept
+    (some(:remove), _) => :removed
+    (none, :unreviewed) => :needs_verdict
+    (none, :sealed(_)) => :needs_second_verdict
+    (none, _) => :needs_settling
+  }
+}
+
+fn check_of(case: Case) -> Check {
+  if not cases.is_double_checked(case.number) { return :single }
+  both = case.double_check() else return :pending
+  if both.is_split() { :split } else { :agreed }
+}
+
+// ## The list
+
+pub data Entry { id: Text, number: Int, text: Text, rule: Text, check: Check, status: Status }
+pub Entry is fields.Fields
+
+export query list(staff: Staff, db: State, query: Query) -> ServerPage<Entry> {
+  words = query.search_words()
+  var entries = access.visible_cases(db, staff)
+    .filter(((_, case)) => passes_filters(case, query))
+    .map(((id, case)) => entry(db, staff, id, case))
+
+  entries.retain(found => words.all(word => text_search.contains(found.text, word)))
+  if query.order("-number").is_descending { entries.reverse() }
+  query.page_of(entries)
+}
+
+fn passes_filters(case: Case, query: Query) -> Bool {
+  passes(query, "rule", case.subject.rule_id)
+    and passes(query, "check", check_of(case).name)
+    and passes(query, "status", status_of(case).name)
+}
+
+fn passes(query: Query, field: Str, value: Str) -> Bool {
+  wanted = query.filter_values(field)
+  wanted.is_empty() or wanted.has(value)
+}
+
+fn entry(db: State, staff: Staff, id: Str, case: Case) -> Entry {
+  Entry {
+    id,
+    number: case.number,
+    text: access.evidence(db, staff, case).post.text,
+    rule: case.subject.wording.title,
+    check: check_of(case),
+    status: status_of(case),
+  }
+}
+
+// ## One case
+
+pub data Ruling { decision: NamedVerdict, note: Text }
+
+pub data CaseFile {
+  brief: Brief,
+  number: Int,
+  author: Text,
+  place: Place,
+  status: Status,
+  verdicts: List<NamedVerdict>,
+  own_sealed_choice: Choice?,  // This is none unless the user gave the first of two verdicts.
+  ruling: Ruling?,
+}
+
+export query one(staff: Staff, db: State, id: Text) -> CaseFile {
+  (user, case) = (User.of_staff(staff), access.visible_case(db, staff, id))
+  CaseFile {
+    brief: reviews.brief(db, staff, id, case),
+    number: case.number,
+    author: account.name_of(db, access.evidence(db, staff, case).post.author_id),
+    place: forum.place_of(db, user, case.subject.post_id),
+    status: status_of(case),
+    verdicts: case.verdicts().map(verdict => splits.named(db, verdict)),
+    own_sealed_choice: access.own_sealed_verdict(db, user, id)?.choice,
+    ruling: ruling(db, case),
+  }
+}
+
+fn ruling(db: State, case: Case) -> Ruling? {
+  Settlement { lead_id, choice, note, settled_at } = try case.settlement()
+  Ruling {
+    decision: NamedVerdict { name: account.name_of(db, lead_id), choice, given_at: settled_at },
+    note,
+  }
+}

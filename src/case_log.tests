@@ -1,0 +1,55 @@
+import test_tabs { css }
+import server/scenarios
+import ./house_rules { add_rule }
+import ./main { play }
+import ./team { Team, judge }
+
+with scenarios
+
+test "the table shows how far each case has got, and can be narrowed" with test_tabs {
+  play(() => {
+    team = Team()
+    spam = add_rule(team.lead, "No spam")
+    _ = team.double_check("Rude", :remove, :keep)
+    _ = team.double_check("Buy now", :remove, :remove, spam)
+    _ = team.open_case("Blunt")
+
+    tab = team.lead.open_tab("/cases")
+    expect tab.texts(css("tbody tr:nth-of-type(1) td"))
+      == ["7", "Blunt", "Be kind", "None", "Needs a verdict"]
+    tab.visit("/cases?filter={Query {}.with_filter_value("check", "split").filter}")
+    expect tab.texts(css("tbody td")) == ["3", "Rude", "Be kind", "Split", "With the lead"]
+    tab.visit("/cases?search=harmless&sort=number")
+    expect tab.texts(css("tbody td:first-child")) == ["1", "2", "4", "5"]
+    tab.visit("/agreement")
+    tab.click("Cases under No spam")
+    expect tab.texts(css("tbody td")) == ["6", "Buy now", "No spam", "Agreed", "Removed"]
+  })
+}
+
+test "until both verdicts are in, only its moderator sees the first" with test_tabs {
+  play(() => {
+    team = Team()
+    id = team.open_third_case("Rude").id
+    judge(team.mo, id, :remove)
+    sealed = "The first verdict is sealed until the second is in."
+    expect team.mo.open_tab("/cases/{id}").texts(css(".verdict")) == ["You said remove. {sealed}"]
+    expect team.lead.open_tab("/cases/{id}").texts(css(".verdict")) == [sealed]
+    expect team.nia.open_tab("/cases/{id}").is_visible("This case is still being reviewed.")
+    expect team.nia.send(Server.case_log.list(Query {})).rows.map(row => row.number) == [2, 1]
+    expect team.bo.send(Server.case_log.one(id)) fails e and e.kind is :forbidden
+  })
+}
+
+test "a settled case still shows both original verdicts" with test_tabs {
+  play(() => {
+    team = Team()
+    id = team.double_check("Rude", :remove, :keep).id
+    team.lead.send(Server.splits.settle(id, :keep, "Jokes are fine."))
+    tab = team.nia.open_tab("/rules")
+    tab.click("Case 3")
+    expect tab.texts(css("hgroup .badge, p.note")) == ["Kept", "Jokes are fine."]
+    expect tab.texts(css(".verdict :is(strong, .badge)")).join(" ")
+      == "Mo Remove Nia Keep Lead Keep"
+  })
+}
