@@ -12,7 +12,7 @@ dialog:has(> form) { width: 34rem }
 h1, h2, h3 { overflow-wrap: anywhere }
 
 /* Text that someone typed keeps its line breaks, and can't widen the page. */
-.written { white-space: pre-wrap; overflow-wrap: anywhere }
+.written { margin-block: 0; white-space: pre-wrap; overflow-wrap: anywhere }
 
 /* A row's title is a link that covers the whole row. */
 .list > li:has(.row-title) { position: relative; align-items: start; padding-block: 1rem }
@@ -24,12 +24,13 @@ h1, h2, h3 { overflow-wrap: anywhere }
 
 .back { display: inline-flex; align-items: center; gap: .3rem; margin-bottom: .5rem; text-decoration: none }
 
+main:has(.post), main:has(> .rule), main:has(.queue), main:has(.flags) { max-width: 54rem }
 .post {
   display: grid; grid-template-columns: auto minmax(0, 1fr); gap: .25rem .75rem; align-items: center;
   padding-block: 1.1rem; border-top: 1px solid var(--border);
 }
 .post > :not(:first-child) { grid-column: 2 }
-.removal { padding: .5rem .75rem; border: 1px dashed var(--input); border-radius: var(--radius); color: var(--muted-foreground) }
+.removal { margin: 0; padding: .5rem .75rem; border: 1px dashed var(--input); border-radius: var(--radius); color: var(--muted-foreground) }
 
 /* Radio buttons that are drawn as cards. */
 .options { display: grid; gap: .5rem; padding: 0; border: 0 }
@@ -46,16 +47,28 @@ h1, h2, h3 { overflow-wrap: anywhere }
 .option.keep:has(:checked) { border-color: var(--success); background: var(--success-soft) }
 .option.remove:has(:checked) { border-color: var(--destructive); background: var(--destructive-soft) }
 
-/* A case, with its rule beside it. On a phone the rule comes first. */
-.bench { display: grid; grid-template-columns: minmax(0, 1fr); gap: 1.5rem 2.5rem; align-items: start }
-@media (min-width: 52rem) {
-  .bench { grid-template-columns: minmax(0, 1fr) 20rem }
+/* The topics or a case, with the rules beside them. */
+.forum, .bench { display: grid; grid-template-columns: minmax(0, 1fr); gap: 1.5rem 2.5rem; align-items: start }
+.forum > aside, .bench > aside > * { --gap: .75rem; padding: 1.25rem; border-radius: var(--radius); background: var(--muted) }
+.bench > aside > :first-child { --gap: .25rem; background: var(--selected) }
+@media (width >= 52rem) {
+  .forum, .bench { grid-template-columns: minmax(0, 1fr) 20rem }
   .bench > aside { order: 1 }
 }
-.rule-panel { padding: 1.25rem; border-radius: var(--radius); background: var(--muted) }
+
+/* On a phone, a case's rule comes before it, and the notes come after. */
+@media (width < 52rem) {
+  .bench > aside { display: contents }
+  .bench .notes { order: 1 }
+}
+
+.overview { --column-width: 22rem }
+.rule { --gap: .5rem }
+.rule .notes { margin-top: .75rem }
 .eyebrow { font: 600 .75rem var(--font-sans); letter-spacing: .05em; text-transform: uppercase; color: var(--muted-foreground) }
 
-.flagged { display: grid; gap: .75rem; margin: 0; padding: 1.25rem 1.5rem; border: 1px solid var(--border); border-radius: var(--radius) }
+.flagged { display: grid; gap: .75rem; margin: 0; padding: 1.25rem 1.5rem; border: 1px solid var(--border); border-radius: var(--radius); background: var(--card) }
+.flagged details { border: 0; padding: 0 }
 .flagged figcaption { color: var(--muted-foreground); overflow-wrap: anywhere }
 .flagged blockquote { margin: 0; padding: 0; border: 0; font: 1.3rem/1.5 var(--font-heading); color: inherit }
 
@@ -63,13 +76,17 @@ h1, h2, h3 { overflow-wrap: anywhere }
 .verdict { display: flex; align-items: center; gap: .75rem; padding: .75rem 1rem; border-radius: var(--radius); background: var(--muted) }
 .verdict > div { display: grid; flex: 1; overflow-wrap: anywhere }
 
-.notes { display: grid; gap: .75rem }
+.notes { display: grid; gap: 1rem }
 .notes > button { justify-self: start }
 .note { padding-inline-start: .75rem; border-inline-start: 3px solid var(--ring) }
 
 .count {
   min-width: 1.25rem; padding-inline: .35rem; border-radius: 1rem; text-align: center;
   font: 600 .75rem/1.25rem var(--font-sans); background: var(--primary); color: var(--primary-foreground);
+}
+@media (width < 52rem) {
+  nav a:has(.count) { position: relative }
+  .count { position: absolute; top: .15rem; inset-inline-start: calc(50% + .4rem) }
 }
 .own-name { max-width: 10rem; overflow: hidden; text-overflow: ellipsis }
 

@@ -88,7 +88,7 @@ test "a moderator works through the queue, oldest first" with test_tabs {
     expect tab.texts(css(".queue p")) == ["Rude", "Blunt"] and tab.texts(css("nav .count")) == ["2"]
 
     tab.click("Start reviewing")
-    expect tab.texts(css(".rule-panel h2, blockquote")) == ["Be kind", "Rude"]
+    expect tab.texts(css("aside h2, blockquote")) == ["Be kind", "Rude"]
     tab.click("Remove")
     tab.click("Give verdict")
     expect tab.texts(css("figcaption, blockquote")) == ["A reply in About Rude", "Blunt"]

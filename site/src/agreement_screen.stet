@@ -41,8 +41,8 @@ view AgreementScreen(
     </Empty>
   } else {
     <Totals total={@report.total}/>
-    <div class="columns">
-      <section class="wide">
+    <div class="columns overview">
+      <section>
         <hgroup>
           <h2>"How often they agree"</h2><p>"The rule that divides them most is first."</p>
         </hgroup>

@@ -49,12 +49,14 @@ pub view FlaggedPost(brief: Brief) {
 }
 
 pub view RulePanel(brief: Brief) {
-  <aside class="stack rule-panel">
-    <hgroup>
-      <p class="eyebrow">"Flagged under"</p>
-      <h2>{brief.rule.title}</h2>
-    </hgroup>
-    <p class="written">{brief.rule.text}</p>
+  <aside class="stack">
+    <div class="stack">
+      <hgroup>
+        <p class="eyebrow">"Flagged under"</p>
+        <h2>{brief.rule.title}</h2>
+      </hgroup>
+      <p class="written">{brief.rule.text}</p>
+    </div>
     <RuleNotes rule_id={brief.rule_id}/>
   </aside>
 }

@@ -7,7 +7,7 @@ import ./shell { Shell }
 
 table check_label(check: Check) -> Str {
   :single  => "None"
-  :pending => "Under way"
+  :pending => "Pending"
   :agreed  => "Agreed"
   :split   => "Split"
 }

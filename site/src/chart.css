@@ -31,7 +31,9 @@ small:is(.to-keep, .to-remove) { padding: 0 .5rem; color: var(--muted-foreground
 .pair .left { text-align: end }
 .pair p { display: grid }
 .bar { display: flex; height: 1.75rem; overflow: hidden; border-radius: 4px }
-.bar > div { display: grid; place-items: center; overflow: hidden; white-space: nowrap; font-size: .8rem; font-weight: 600 }
+.bar > div { display: flex; gap: .3rem; align-items: center; justify-content: center; overflow: hidden; white-space: nowrap; font-size: .8rem; font-weight: 600 }
+.from-left::before { content: "←" }
+.from-right::after { content: "→" }
 
 @media (max-width: 52rem) {
   .pair { grid-template-columns: 1fr 1fr; margin-bottom: .75rem }

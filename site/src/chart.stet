@@ -56,7 +56,7 @@ pub view LeaningChart(leanings: List<Leaning>) {
 pub view Legend() {
   <p class="legend">
     <span><i class="agreed"></i>"They agreed"</span>
-    <span><i class="stricter"></i>"Only the moderator at that end said remove"</span>
+    <span><i class="stricter"></i>"They split, and the arrow points to whoever said remove"</span>
   </p>
 }
 
@@ -87,9 +87,9 @@ view PairBar(row: Row) {
   <div class="pair">
     <span class="left">{row.left}</span>
     <div class="bar" aria-hidden="true">
-      <Segment class="stricter" count={row.tally.left_stricter} total={@total}/>
+      <Segment class="stricter from-left" count={row.tally.left_stricter} total={@total}/>
       <Segment class="agreed" count={row.tally.agreed()} total={@total}/>
-      <Segment class="stricter" count={row.tally.right_stricter} total={@total}/>
+      <Segment class="stricter from-right" count={row.tally.right_stricter} total={@total}/>
     </div>
     <span class="right">{row.right}</span>
     <p>

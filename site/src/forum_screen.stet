@@ -3,12 +3,14 @@ import avatar { Avatar }
 import icons { Icon }
 import router
 import widgets/dialog { Dialog }
-import ../../src/forum { ListedTopic }
+import ../../src/forum { ListedTopic, TopicList }
+import ../../src/house_rules { ListedRule }
 import ./layout { Ago, Empty, Field, FormButtons, LongField, Pages }
 import ./shell { Shell }
 
 view ForumScreen(edit search: Text = "", edit page: Int = 1) at "/" in Shell {
   live list = await Server.forum.topics(@search, @page)
+  live rules = await Server.house_rules.list()
   var is_writing = false
 
   <title>"Forum"</title>
@@ -18,26 +20,52 @@ view ForumScreen(edit search: Text = "", edit page: Int = 1) at "/" in Shell {
       <Icon name={icons.plus}/>"New topic"
     </button>
   </header>
-  <input
-    type="search"
-    aria-label="Search titles"
-    placeholder="Search titles"
-    value={edit @search}
-    on.input={@page = 1}
-  />
-  if @list.topics.is_empty() {
-    <Empty
-      icon={icons.messages_square}
-      title={if @search.is_blank() { "Nobody has posted yet." } else { "No topic matches." }}
-    >
-      "Start a topic, and get the conversation going."
-    </Empty>
-  }
-  <ul class="list topics">
-    for topic in @list.topics { <TopicRow topic={topic}/> }
-  </ul>
-  <Pages paging={@list.paging} page={edit @page}/>
+  <div class="forum">
+    <Topics list={@list} search={edit @search} page={edit @page}/>
+    <RulesInBrief rules={@rules.filter(rule => not rule.is_retired)}/>
+  </div>
   if @is_writing { <NewTopicDialog on.close={@is_writing = false}/> }
+}
+
+view Topics(list: TopicList, edit search: Text, edit page: Int) {
+  <div class="stack">
+    <input
+      type="search"
+      aria-label="Search titles"
+      placeholder="Search titles"
+      value={edit @search}
+      on.input={@page = 1}
+    />
+    if list.topics.is_empty() {
+      title = if @search.is_blank() { "Nobody has posted yet." } else { "No topic matches." }
+      <Empty icon={icons.messages_square} title={title}>
+        "Start a topic, and get the conversation going."
+      </Empty>
+    }
+    <ul class="list topics">
+      for topic in list.topics { <TopicRow topic={topic}/> }
+    </ul>
+    <Pages paging={list.paging} page={edit @page}/>
+  </div>
+}
+
+view RulesInBrief(rules: List<ListedRule>) {
+  <aside class="stack">
+    <h2 class="eyebrow">"House rules"</h2>
+    for rule in rules {
+      <div>
+        <strong class="written">{rule.wording.title}</strong>
+        <p class="written muted">{rule.wording.text}</p>
+      </div>
+    }
+    <small>
+      if rules.is_empty() {
+        "The lead hasn't written any yet."
+      } else {
+        "If a post breaks one, flag it. A moderator will decide, and every third case gets a second look."
+      }
+    </small>
+  </aside>
 }
 
 view TopicRow(topic: ListedTopic) {

@@ -18,7 +18,7 @@ pub view Layout(children: view()) {
 }
 
 // Goes around the screens that a visitor may see.
-pub view Porch(children: view()) in Layout {
+pub view Porch(children: view()) {
   <main class="flow narrow porch">
     <hgroup>
       <a href="/"><Icon name={icons.scale}/>"Second Look"</a>
@@ -27,6 +27,8 @@ pub view Porch(children: view()) in Layout {
     children()
   </main>
 }
+
+pub view PorchLayout(children: view()) in Layout { <Porch>children()</Porch> }
 
 // An input and its label. If what's typed is refused, Stet puts the reason after the label, inside
 // the div.
