@@ -184,6 +184,15 @@ pub fn cases_to_review(db: State, staff: Staff) -> List<(Text, Case)> {
     .filter(((_, case)) => review_refusal(db, Actor(staff), case) is none)
 }
 
+// Counts the cases that need more verdicts than these moderators may give.
+pub fn count_stuck_cases(db: State, staff: Staff, moderator_ids: [Text]) -> Int {
+  check_is_lead(staff.role)
+  moderators = moderator_ids.map(id => Actor { id, rank: Role.moderator.rank() })
+  db.cases.all_by(it => it.needs_verdict).values().count(case => {
+    moderators.count(it => review_refusal(db, it, case) is none) < case.verdicts_needed()
+  })
+}
+
 fn saved_case(db: State, id: Str) -> Case {
   db.cases.get(id) else fail calls.not_found("There's no such case.")
 }

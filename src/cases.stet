@@ -46,7 +46,15 @@ pub fn is_double_checked(number: Int) -> Bool { number % 3 == 0 }
 
 // ## Reading a case
 
-pub fn Case.needs_verdict(self) -> Bool { @stage is :unreviewed | :sealed(_) }
+pub fn Case.verdicts_needed(self) -> Int {
+  match @stage {
+    :unreviewed => if is_double_checked(@number) { 2 } else { 1 }
+    :sealed(_) => 1
+    :decided(_) | :compared(_) | :settled(_, _) => 0
+  }
+}
+
+pub fn Case.needs_verdict(self) -> Bool { @verdicts_needed() > 0 }
 
 pub fn Case.needs_settling(self) -> Bool { @stage is :compared(both) and both.is_split() }
 

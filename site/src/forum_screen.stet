@@ -3,12 +3,15 @@ import avatar { Avatar }
 import icons { Icon }
 import router
 import widgets/dialog { Dialog }
+import ../../src/account
 import ../../src/forum { ListedTopic, TopicList }
 import ../../src/house_rules { ListedRule }
 import ./layout { Ago, Empty, Field, FormButtons, LongField, Pages }
+import ./lead_alerts { LeadAlerts }
 import ./shell { Shell }
 
 view ForumScreen(edit search: Text = "", edit page: Int = 1) at "/" in Shell {
+  live me = await Server.account.me()
   live list = await Server.forum.topics(@search, @page)
   live rules = await Server.house_rules.list()
   var is_writing = false
@@ -20,6 +23,7 @@ view ForumScreen(edit search: Text = "", edit page: Int = 1) at "/" in Shell {
       <Icon name={icons.plus}/>"New topic"
     </button>
   </header>
+  if @me.role is :lead { <LeadAlerts/> }
   <div class="forum">
     <Topics list={@list} search={edit @search} page={edit @page}/>
     <RulesInBrief rules={@rules.filter(rule => not rule.is_retired)}/>

@@ -4,6 +4,7 @@ import widgets/toasts
 import ../../src/splits { Split }
 import ./case_parts { ChoiceField, FlaggedPost, RulePanel, Verdicts }
 import ./layout { Empty, LongField }
+import ./lead_alerts { LeadAlerts }
 import ./shell { Shell }
 
 view SplitsScreen() at "/splits" in Shell {
@@ -14,6 +15,7 @@ view SplitsScreen() at "/splits" in Shell {
     <h1>"Splits"</h1>
     <p>"When two moderators differ, the post stays up until you decide."</p>
   </hgroup>
+  <LeadAlerts/>
   if @waiting.is_empty() {
     <Empty icon={icons.handshake} title="There's nothing to settle.">
       "A case comes here when its two verdicts differ."
