@@ -93,3 +93,13 @@ test "a sign-out clears every tab" with scenarios, test_tabs {
     expect tab.is_visible("Sign in") and not tab.is_visible("Your menu")
   })
 }
+
+test "the first lead can take a name of their own" with scenarios, test_tabs {
+  play(() => {
+    lead = signed_in("lead")
+    tab = lead.open_tab("/account")
+    tab.type("What others see", "Lee")
+    tab.click("Change name")
+    expect lead.send(Server.account.me()).name == "Lee"
+  })
+}
