@@ -41,24 +41,27 @@ const only_for_the_team = """
   """
 
 const only_for_leads = """
-  /_calls/people/* except /_calls/people/list /_calls/people/invite /_calls/people/withdraw
-  /_calls/people/set_disabled
+  /_calls/people/* /_calls/house_rules/* /_calls/splits/* /_calls/staffing/* /_calls/notes/*
+  except /_calls/people/list /_calls/people/invite /_calls/people/withdraw
+  /_calls/people/set_disabled /_calls/house_rules/list /_calls/notes/for_rule
   """
-
-const changing_rules = "/_calls/house_rules/* except /_calls/house_rules/list"
 
 // This is called for each of two users, on one server. If the test can't make an export work, it
 // prints a line to add here, and a release waits for that.
 fn set_up_users(name: Str) -> Customer {
   (user, signed_out, lead) = (joined(name), joined("old-{name}"), signed_in("lead"))
   expect signed_out.post("/_calls/sign_out", "").status() == 204
-  ((clerk, _), (leaver, leaver_id)) =
-    (invited("clerk-{name}", :moderator), invited("left-{name}", :moderator))
+  ((moderator, _), (leaver, leaver_id)) =
+    (invited("moderator-{name}", :moderator), invited("left-{name}", :moderator))
   Customer {
     people: [user],
-    staff: [copy lead, copy clerk],  // They may see every user's data.
+    staff: [copy lead, copy moderator],  // They may see every user's data.
     staff_only: [only_for_the_team],
-    refused: [(signed_out, "/_calls/account/me"), (clerk, only_for_leads), (clerk, changing_rules)],
+    refused: [
+      (signed_out, "/_calls/account/me"),
+      (moderator, only_for_leads),
+      (copy lead, "/_calls/reviews/*"),
+    ],
     leavers: [(leaver, lead.new_call(Server.people.set_disabled(leaver_id, true)))],
   }
 }
