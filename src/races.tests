@@ -1,0 +1,89 @@
+// Several people act at once, and the server crashes.
+import tasks
+import extra/data_table { Query }
+import server/scenarios { kill, start }
+import ./case_log
+import ./cases { Choice }
+import ./flags
+import ./forum
+import ./main { play }
+import ./people { invited }
+import ./reviews
+import ./splits
+import ./team { Team, judge, queued }
+
+with scenarios
+
+test "three moderators each answer a double check twice at once, and two different ones count" {
+  play(() => {
+    team = Team()
+    moderators = [team.mo, team.nia, invited("Oz", :moderator).0]
+    id = team.open_third_case("Rude").id
+    replies = simulate(only: [], () => {
+      tasks.map_index(
+        6,
+        i => moderators[i / 2].post_call(Server.reviews.give_verdict(id, Choice.all[i % 2])),
+      )
+    })
+
+    expect replies.count(reply => reply.status() == 200) == 2
+    expect replies.count(reply => reply.status() == 403) == 4
+    verdicts = team.lead.send(Server.case_log.one(id)).verdicts
+    expect verdicts.size == 2 and verdicts[0].name != verdicts[1].name
+  })
+}
+
+test "two people flag three posts at once, and open three cases with one double check" {
+  play(() => {
+    team = Team()
+    flaggers = [team.bo, team.lead]
+    posts = ["a", "b", "c"].map(text => team.ann.send(Server.forum.start_topic(text, text)))
+    replies = simulate(only: [], () => {
+      tasks.map_index(
+        6,
+        i => flaggers[i % 2].post_call(Server.flags.add(posts[i / 2], team.rule_id)),
+      )
+    })
+
+    expect replies.all(reply => reply.status() == 200)
+    rows = team.lead.send(Server.case_log.list(Query {})).rows
+    expect rows.map(row => "{row.number} {row.check.name}") == ["3 pending", "2 single", "1 single"]
+  })
+}
+
+test "two leads settle a split opposite ways at once, and only one of them does" {
+  play(() => {
+    team = Team()
+    leads = [team.lead, invited("Lou", :lead).0]
+    case = team.double_check("Rude", :keep, :remove)
+    replies = simulate(only: [], () => {
+      tasks.map_index(
+        2,
+        i => leads[i].post_call(Server.splits.settle(case.id, Choice.all[i], "Mine.")),
+      )
+    })
+
+    expect replies.map(reply => reply.status()).sorted() == [200, 403]
+    expect team.is_up(case) == (replies[0].status() == 200)
+  })
+}
+
+test "a sealed verdict is saved once through any crash, and a restart doesn't lose the count" {
+  set_time_limit(2m)
+  play(() => {
+    team = Team()
+    case = team.open_third_case("Rude")
+    same_call = team.mo.with_header("idempotency-key", "first-verdict")
+    _ = simulate(() => same_call.post_call(Server.reviews.give_verdict(case.id, :remove)))
+    judge(same_call, case.id, :remove)
+    judge(team.mo, team.open_case("4").id, :keep)
+    kill()
+    start([])
+
+    for text in ["5", "6"] { judge(team.mo, team.open_case(text).id, :keep) }
+    expect queued(team.mo).is_empty() and queued(team.nia) == ["Rude", "6"]
+    expect team.is_up(case)
+    judge(team.nia, case.id, :remove)
+    expect not team.is_up(case)
+  })
+}
