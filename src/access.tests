@@ -2,8 +2,11 @@ import server/access_test { Customer }
 import server/scenarios { anonymous }
 import server/two_worlds
 import ./account { joined, signed_in }
+import ./house_rules { add_rule }
 import ./main { play }
 import ./people { invited }
+import ./splits
+import ./team { Team }
 
 // This finds each export by itself, and fails if a user can see or change what's another's, or use
 // what's only for the team. What's meant for everyone is listed as shared.
@@ -53,6 +56,14 @@ fn set_up_users(name: Str) -> Customer {
   expect signed_out.post("/_calls/sign_out", "").status() == 204
   ((moderator, _), (leaver, leaver_id)) =
     (invited("moderator-{name}", :moderator), invited("left-{name}", :moderator))
+
+  // These give the team's routes a settled case, a split and an open case to work on.
+  rule_id = add_rule(lead, "Rule {name.size}")
+  team = Team { lead, mo: leaver, nia: moderator, ann: user, bo: lead, rule_id }
+  lead.send(Server.splits.settle(team.double_check(name, :keep, :remove).id, :keep, "Close."))
+  _ = team.double_check(name, :keep, :remove)
+  _ = team.open_third_case(name)
+
   Customer {
     people: [user],
     staff: [copy lead, copy moderator],  // They may see every user's data.

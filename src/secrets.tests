@@ -1,15 +1,24 @@
 // Each of these plays a scene twice, changing only a secret. The outsiders then try every query and
 // mutation, and the test fails if they're sent anything different.
-import server/scenarios { anonymous }
+import calls { Edit }
+import server/scenarios { TestClient, anonymous }
 import server/two_worlds
 import ./flags
 import ./forum
 import ./main { play }
+import ./notes
 import ./people { invited }
 import ./reviews
 import ./team { Team, judge }
 
 with scenarios
+
+// The test can't make up this call by itself.
+fn try_rewording(outsiders: [TestClient], case_id: Str) {
+  for outsider in outsiders {
+    _ = outsider.post_call(Server.notes.reword(case_id, Edit.of("a", "b")))
+  }
+}
 
 test "nobody else can tell what the first verdict of a double check was" {
   set_time_limit(5m)
@@ -18,12 +27,14 @@ test "nobody else can tell what the first verdict of a double check was" {
   two_worlds.run(play, except: ["POST /_calls/reviews/give_verdict"], worlds => {
     team = Team()
     id = team.open_third_case("Rude").id
+    outsiders = [team.nia, team.lead, team.ann, team.bo, anonymous()]
     _ = worlds.secretly_either(
       owner: team.mo,
-      outsiders: [team.nia, team.lead, team.ann, team.bo, anonymous()],
+      outsiders: outsiders,
       () => team.mo.post_call(Server.reviews.give_verdict(id, :keep)),
       () => team.mo.post_call(Server.reviews.give_verdict(id, :remove)),
     )
+    try_rewording(outsiders, id)
   })
 }
 
@@ -46,12 +57,14 @@ test "a member can't tell which moderator removed a post" {
   two_worlds.run(play, worlds => {
     team = Team()
     id = team.open_case("Rude").id
+    outsiders = [team.ann, team.bo]
     _ = worlds.secretly_either(
       owner: team.lead,
-      outsiders: [team.ann, team.bo],
+      outsiders: outsiders,
       () => team.mo.post_call(Server.reviews.give_verdict(id, :remove)),
       () => team.nia.post_call(Server.reviews.give_verdict(id, :remove)),
     )
+    try_rewording(outsiders, id)
   })
 }
 

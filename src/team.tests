@@ -1,6 +1,8 @@
 // The people that most scenes need.
+import extra/data_table { Query }
 import server/scenarios { TestClient }
 import ./account { joined, signed_in }
+import ./case_log
 import ./cases { Choice }
 import ./flags
 import ./forum
@@ -44,9 +46,10 @@ pub fn Team.flag(self, post_id: Str, rule_id: Text? = none) -> Text {
   @nia.send(Server.reviews.queue()).oldest.last()?.id else panic("no case was opened")
 }
 
-// On a new forum, or after a double check, this has Mo keep two posts and opens a third case.
+// Has Mo keep harmless posts until a double check is due, and then opens that case.
 pub fn Team.open_third_case(self, text: Str, rule_id: Text? = none) -> Opened {
-  for _ in 0..2 { judge(@mo, @open_case("Harmless").id, :keep) }
+  opened = @lead.send(Server.case_log.list(Query {})).total
+  for _ in 0..2 - opened % 3 { judge(@mo, @open_case("Harmless").id, :keep) }
   @open_case(text, rule_id)
 }
 
