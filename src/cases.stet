@@ -59,6 +59,13 @@ pub fn Case.needs_verdict(self) -> Bool { @verdicts_needed() > 0 }
 pub fn Case.needs_settling(self) -> Bool { @stage is :compared(both) and both.is_split() }
 
 pub fn Case.is_reviewed_by(self, user_id: Str) -> Bool {
+  // The mutations and the rules both rely on this, so only these claims would notice a slip in it.
+  claim every given in @verdicts() {
+    if given.moderator_id == user_id { result }
+  }
+
+  claim if @stage is :sealed(sealer_id) { result == (sealer_id == user_id) }
+
   match @stage {
     :unreviewed => false
     :decided(verdict) => verdict.moderator_id == user_id

@@ -9,6 +9,7 @@ import ./main { play }
 import ./notes
 import ./people { invited }
 import ./reviews
+import ./splits
 import ./team { Team, judge }
 
 with scenarios
@@ -26,6 +27,8 @@ test "nobody else can tell what the first verdict of a double check was" {
   // Giving the second verdict is the one thing that's meant to reveal the first.
   two_worlds.run(play, except: ["POST /_calls/reviews/give_verdict"], worlds => {
     team = Team()
+    earlier = team.double_check("Blunt", :keep, :remove)
+    team.lead.send(Server.splits.settle(earlier.id, :keep, "Blunt is fine."))
     id = team.open_third_case("Rude").id
     outsiders = [team.nia, team.lead, team.ann, team.bo, anonymous()]
     _ = worlds.secretly_either(
