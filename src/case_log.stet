@@ -43,9 +43,13 @@ export query list(staff: Staff, db: State, query: Query) -> ServerPage<Entry> {
     .filter(((_, case)) => passes_filters(case, query))
     .map(((id, case)) => entry(db, staff, id, case))
 
-  entries.retain(found => words.all(word => text_search.contains(found.text, word)))
+  entries.retain(found => words.all(word => found.mentions(word)))
   if query.order("-number").is_descending { entries.reverse() }
   query.page_of(entries)
+}
+
+fn Entry.mentions(self, word: Str) -> Bool {
+  word == "{@number}" or text_search.contains(@text, word) or text_search.contains(@rule, word)
 }
 
 fn passes_filters(case: Case, query: Query) -> Bool {

@@ -21,6 +21,10 @@ test "the table shows how far each case has got, and can be narrowed" with test_
     expect tab.texts(css("tbody td")) == ["3", "Rude", "Be kind", "Split", "With the lead"]
     tab.visit("/cases?search=harmless&sort=number")
     expect tab.texts(css("tbody td:first-child")) == ["1", "2", "4", "5"]
+    tab.visit("/cases?search=spam+6")
+    expect tab.texts(css("tbody a")) == ["Buy now"]
+    tab.visit("/cases?filter={Query {}.with_filter_value("status", "needs_verdict").filter}")
+    expect tab.texts(css("tbody a")) == ["Blunt"]
     tab.visit("/agreement")
     tab.click("Cases under No spam")
     expect tab.texts(css("tbody td")) == ["6", "Buy now", "No spam", "Agreed", "Removed"]
