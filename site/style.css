@@ -7,6 +7,8 @@
   --font-size: 15px;
 }
 
+/* ## What the screens share */
+
 textarea { min-height: 6rem }
 dialog:has(> form) { width: 34rem }
 h1, h2, h3 { overflow-wrap: anywhere }
@@ -24,13 +26,22 @@ h1, h2, h3 { overflow-wrap: anywhere }
 
 .back { display: inline-flex; align-items: center; gap: .3rem; margin-bottom: .5rem; text-decoration: none }
 
-main:has(.post), main:has(> .rule), main:has(.queue), main:has(.flags) { max-width: 54rem }
+.eyebrow { font: 600 .75rem var(--font-sans); letter-spacing: .05em; text-transform: uppercase; color: var(--muted-foreground) }
+.overview { --column-width: 22rem }
+
+/* A screen that has one column of text is narrower. */
+main:has(.post, .rule, .queue, .flags) { max-width: 54rem }
+
+/* ## Posts and cases */
+
 .post {
   display: grid; grid-template-columns: auto minmax(0, 1fr); gap: .25rem .75rem; align-items: center;
   padding-block: 1.1rem; border-top: 1px solid var(--border);
 }
 .post > :not(:first-child) { grid-column: 2 }
-.removal { margin: 0; padding: .5rem .75rem; border: 1px dashed var(--input); border-radius: var(--radius); color: var(--muted-foreground) }
+.post > * { margin: 0; max-width: none }
+main:has(.post) > form { max-width: none }
+.removal { padding: .5rem .75rem; border: 1px dashed var(--input); border-radius: var(--radius); color: var(--muted-foreground) }
 
 /* Radio buttons that are drawn as cards. */
 .options { display: grid; gap: .5rem; padding: 0; border: 0 }
@@ -62,11 +73,6 @@ main:has(.post), main:has(> .rule), main:has(.queue), main:has(.flags) { max-wid
   .bench .notes { order: 1 }
 }
 
-.overview { --column-width: 22rem }
-.rule { --gap: .5rem }
-.rule .notes { margin-top: .75rem }
-.eyebrow { font: 600 .75rem var(--font-sans); letter-spacing: .05em; text-transform: uppercase; color: var(--muted-foreground) }
-
 .flagged { display: grid; gap: .75rem; margin: 0; padding: 1.25rem 1.5rem; border: 1px solid var(--border); border-radius: var(--radius); background: var(--card) }
 .flagged details { border: 0; padding: 0 }
 .flagged figcaption { color: var(--muted-foreground); overflow-wrap: anywhere }
@@ -76,9 +82,20 @@ main:has(.post), main:has(> .rule), main:has(.queue), main:has(.flags) { max-wid
 .verdict { display: flex; align-items: center; gap: .75rem; padding: .75rem 1rem; border-radius: var(--radius); background: var(--muted) }
 .verdict > div { display: grid; flex: 1; overflow-wrap: anywhere }
 
+/* On a phone the table's rows are cards, where a long post would fill the screen. */
+@media (width < 52rem) {
+  .row-link { display: -webkit-box; -webkit-box-orient: vertical; -webkit-line-clamp: 3; overflow: hidden }
+}
+
+/* ## Rules and their notes */
+
+.rule { --gap: .5rem }
+.rule .notes { margin-top: .75rem }
 .notes { display: grid; gap: 1rem }
 .notes > button { justify-self: start }
 .note { padding-inline-start: .75rem; border-inline-start: 3px solid var(--ring) }
+
+/* ## The frame, and signing in */
 
 .count {
   min-width: 1.25rem; padding-inline: .35rem; border-radius: 1rem; text-align: center;

@@ -23,15 +23,13 @@ const config = site.Config {}
 // This takes a screen's place if there's no such address, or if a query that the screen awaits is
 // refused.
 view ErrorPage(error: CallError) at else in Layout {
-  <Porch>
-    // If a session has just ended, the layout is already offering a sign-in.
-    if error.kind is :signed_out and not Server.session_ended {
-      <SignInForm/>
-    } else {
-      <div class="empty">
-        <h1>{error.message}</h1>
-        <a href="/">"Go to the forum"</a>
-      </div>
-    }
-  </Porch>
+  // If a session has just ended, the layout is already offering a sign-in.
+  if error.kind is :signed_out and not Server.session_ended {
+    <Porch><SignInForm/></Porch>
+  } else {
+    <div class="empty">
+      <h1>{error.message}</h1>
+      <a href="/">"Go to the forum"</a>
+    </div>
+  }
 }

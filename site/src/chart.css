@@ -25,7 +25,7 @@ small:is(.to-keep, .to-remove) { padding: 0 .5rem; color: var(--muted-foreground
 .group { display: grid; gap: .5rem; padding-block: 1.25rem }
 .group + .group { border-top: 1px solid var(--border) }
 .group h3 { font-size: 1.15rem }
-.group h4 { margin-top: .25rem; font: 600 .85rem var(--font-sans); color: var(--muted-foreground) }
+.group h4 { margin: .5rem 0 -.6rem 8.75rem; font: 600 .9rem var(--font-sans) }
 
 .pair { display: grid; grid-template-columns: 8rem 1fr 8rem 15rem; gap: .25rem .75rem; align-items: center }
 .pair .left { text-align: end }
@@ -35,7 +35,8 @@ small:is(.to-keep, .to-remove) { padding: 0 .5rem; color: var(--muted-foreground
 .from-left::before { content: "←" }
 .from-right::after { content: "→" }
 
-@media (max-width: 52rem) {
+@media (width < 52rem) {
+  .group h4 { margin: 0 }
   .pair { grid-template-columns: 1fr 1fr; margin-bottom: .75rem }
   .pair .left { text-align: start }
   .pair .right { grid-area: 1 / 2; text-align: end }

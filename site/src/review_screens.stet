@@ -40,7 +40,7 @@ view QueueRow(brief: Brief) {
     <div>
       <a class="row-title" href="/queue/{brief.id}">{brief.rule.title}</a>
       <p class="excerpt">{brief.text}</p>
-      <small>"In {brief.topic_title} · flagged " <Ago at={brief.opened_at}/></small>
+      <small>"In “{brief.topic_title}” · flagged " <Ago at={brief.opened_at}/></small>
     </div>
   </li>
 }
