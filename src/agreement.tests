@@ -109,6 +109,7 @@ test "the chart shows the figures that were worked out by hand" with test_tabs {
     expect has_width(tab, ".by-rule li:first-child .agreed", 20)
     expect tab.texts(css(".leanings li + li :is(span, small)")).join(" ") == "Oz 1 2 Mo 2 3 Nia 3 1"
     expect has_width(tab, ".leanings li:last-child .gentler", 100)
+    expect has_width(tab, ".leanings li:nth-child(3) .stricter", 100)
 
     expect tab.texts(css(".group .row > :is(h3, span)"))
       == ["Be kind", "20% agreement", "No spam", "50% agreement", "Few cases so far"]
@@ -122,9 +123,9 @@ test "the chart shows the figures that were worked out by hand" with test_tabs {
       "No splits",
     ]
     mo_and_nia = ".group:first-child .pair:last-child .bar"
-    expect has_width(tab, "{mo_and_nia} .stricter:first-child", 50)
+    expect has_width(tab, "{mo_and_nia} .from-left:first-child", 50)
     expect has_width(tab, "{mo_and_nia} .agreed", 25)
-    expect has_width(tab, "{mo_and_nia} .stricter:last-child", 25)
+    expect has_width(tab, "{mo_and_nia} .from-right:last-child", 25)
 
     tab.click("By pair")
     expect tab.texts(css(".group :is(h3, h4)"))

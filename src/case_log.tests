@@ -52,6 +52,7 @@ test "a settled case still shows both original verdicts" with test_tabs {
     team.lead.send(Server.splits.settle(id, :keep, "Jokes are fine."))
     tab = team.nia.open_tab("/rules")
     tab.click("Case 3")
+    expect tab.has_text(css("main"), "Posted by Ann")
     expect tab.texts(css("hgroup .badge, p.note")) == ["Kept", "Jokes are fine."]
     expect tab.texts(css(".verdict :is(strong, .badge)")).join(" ")
       == "Mo Remove Nia Keep Lead Keep"

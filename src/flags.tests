@@ -17,7 +17,9 @@ test "a member flags a post under a current rule, and only they see that" with t
     expect tab.texts(css(".option strong")) == ["Be kind", "No spam"]
     tab.click("No spam")
     tab.click("Send flag")
-    expect tab.is_visible("You flagged this")
+    _ = ann.send(Server.forum.reply(id, "Please."))
+    tab.reload()
+    expect tab.texts(css(".post :is(.badge, p)")) == ["You flagged this", "Buy mine.", "Please."]
     tab.click("Activity")
     expect tab.texts(css(".flags :is(a, p, .badge)")) == ["No spam", "Buy mine.", "In review"]
 

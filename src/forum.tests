@@ -1,5 +1,5 @@
 import test_tabs { css }
-import server/scenarios { anonymous }
+import server/scenarios { anonymous, wait }
 import ./account { joined }
 import ./cases { Choice }
 import ./flags
@@ -18,6 +18,8 @@ test "a reply shows in its topic, and brings that to the top of the list" with t
     tab.type("Your post", "They ate everything.")
     tab.click("Post")
     _ = bo.send(Server.forum.start_topic("Beans", "Which kind?"))
+    tab.close()
+    wait(2h)
 
     other = bo.open_tab("/")
     expect other.texts(css(".topics a")) == ["Beans", "Slugs"]
@@ -33,8 +35,9 @@ test "a reply shows in its topic, and brings that to the top of the list" with t
     other.click("All topics")
     expect other.texts(css(".topics a")) == ["Slugs", "Beans"]
     details = other.texts(css(".topics small"))
-    expect details[0].starts_with("ann · 1 reply") and details[1].starts_with("bo · 0 replies")
-    other.visit("/?search=bean")
+    expect details == ["ann · 1 reply · now", "bo · 0 replies · 2 hours ago"]
+    other.type("Search titles", "bean")
+    wait(1s)
     expect other.texts(css(".topics a")) == ["Beans"]
   })
 }

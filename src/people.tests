@@ -1,4 +1,4 @@
-import test_tabs { open_tab }
+import test_tabs { css, open_tab }
 import server/scenarios { TestClient, anonymous, checkpoint }
 import ./account { email_of, mailed_code, signed_in }
 import ./main { play }
@@ -60,5 +60,16 @@ test "a lead can disable another, even the first, but not themselves" with scena
     ann.send(Server.people.set_disabled(id_of(ann, "lead"), true))
     expect first.send(Server.people.list()) fails e and e.kind is :signed_out
     expect ann.send(Server.people.set_disabled(ann_id, true)) fails e and e.kind is :forbidden
+  })
+}
+
+test "making someone a lead is confirmed first" with scenarios, test_tabs {
+  play(() => {
+    ((ann, _), tab) = (invited("ann"), signed_in("lead").open_tab("/people"))
+    tab.click("Change ann@example.com")
+    tab.click("Make lead")
+    expect ann.send(Server.account.me()).role is :member
+    tab.click(css(".confirm-buttons .primary"))
+    expect ann.send(Server.account.me()).role is :lead
   })
 }

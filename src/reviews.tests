@@ -92,6 +92,8 @@ test "a moderator works through the queue, oldest first" with test_tabs {
     tab.click("Remove")
     tab.click("Give verdict")
     expect tab.texts(css("figcaption, blockquote")) == ["A reply in About Rude", "Blunt"]
+    tab.click("How the topic began")
+    expect tab.texts(css("details p")) == ["Rude"]
     expect not tab.is_checked("Remove") and not tab.is_checked("Keep")
     tab.click("Keep")
     tab.click("Give verdict")
@@ -125,5 +127,15 @@ test "a verdict counts once, whatever the network does" with test_tabs {
     tab.click("Give verdict")
     wait(45s)
     expect tab.is_visible("You're all caught up.") and queued(team.nia) == ["Rude"]
+  })
+}
+
+test "a long queue lists its oldest cases, and counts them all" with test_tabs {
+  play(() => {
+    team = Team()
+    for number in 1..=52 { _ = team.open_case("{number}") }
+    tab = team.mo.open_tab("/queue")
+    expect tab.texts(css(".queue p")).last() == "50" and tab.texts(css("nav .count")) == ["52"]
+    expect tab.is_visible("These are the oldest 50 of 52.")
   })
 }

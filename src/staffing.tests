@@ -10,7 +10,10 @@ with scenarios
 
 test "a new forum tells its lead what it needs" with test_tabs {
   play(() => {
-    expect signed_in("lead").open_tab("/").texts(css(".alert span")) == [
+    // Someone who hasn't accepted their invitation can't judge anything yet.
+    lead = signed_in("lead")
+    lead.send(Server.people.invite("Mo", "mo@example.com", :moderator))
+    expect lead.open_tab("/").texts(css(".alert span")) == [
       "Nothing can be flagged until there's a house rule.",
       "A double check takes two moderators, and you have 0.",
     ]
