@@ -40,3 +40,7 @@ The forum:
 - When a topic's first post is removed, the topic leaves the list, loses its title and takes no more replies. Its replies can still be read at its address.
 - A lead can reword a note later, but can't change the decision.
 - In a split, the stricter moderator is the one who said remove.
+- The chart dates a double check by its second verdict. It never rounds to 100% if there was a split, or to 0% if there was an agreement, and it marks a rule or a pair that has fewer than five double checks.
+- A moderator may judge a post that they flagged themselves.
+- A removed reply leaves a marker with its author and the rule, and still counts among its topic's replies.
+- Two house rules can't share a title. Two people can share a name, and anyone can change their own.
