@@ -1,4 +1,5 @@
-// These break each rule about cases on purpose, since the mutations never do.
+// These break each rule about cases on purpose, since the mutations never do. Each names the rule
+// that has to refuse the change, so that one rule can't cover for a slip in another.
 import server/private_rows { Private }
 import server/saved_state
 import ./cases { Stage, case_at, mo_and_nia, settlement, verdict, wording }
@@ -20,89 +21,98 @@ fn seal(edit db: State, moderator_id: Str) {
   db.sealed_verdicts.put("case", Private(moderator_id, verdict(moderator_id, :remove)))
 }
 
-fn may_edit(user_id: Str, role: Role, case: Case, make_edit: fn(edit State)) -> Bool {
-  before = state_with(case)
+// Returns the first rule that the edit breaks, or none if it's allowed.
+fn editing(user_id: Str, role: Role, before: State, make_edit: fn(edit State)) -> Text? {
   var after = copy before, tx = saved_state.fake_tx(user_id, Moment.epoch(), role.rank())
   make_edit(edit after)
   saved_state.run_rules(before, after, edit tx)
-  tx.broken_rule is none
+  tx.broken_rule.map(rule => "{rule.text()}")
 }
 
-fn may_move(user_id: Str, role: Role, from: Stage, to: Stage, number: Int = 3) -> Bool {
-  may_edit(user_id, role, case_at(number, from), db => {
+fn moving(user_id: Str, role: Role, from: Stage, to: Stage, number: Int = 3) -> Text? {
+  editing(user_id, role, state_with(case_at(number, from)), db => {
     db.cases.put("case", case_at(number, to))
     if to is :sealed(moderator_id) { seal(edit db, moderator_id) }
   })
 }
 
-fn may_open(case: Case) -> Bool {
-  may_edit("bo", :member, case_at(1, :unreviewed), db => db.cases.insert("new", case))
+fn opening(case: Case) -> Text? {
+  editing("bo", :member, state_with(case_at(1, :unreviewed)), db => db.cases.insert("new", case))
 }
 
 test "a new case takes the next number, and has no verdict" {
-  expect may_open(case_at(2, :unreviewed, "reply"))
-  expect not may_open(case_at(4, :unreviewed, "reply"))
-  expect not may_open(case_at(2, :decided(verdict("bo", :remove)), "reply"))
-  expect not may_open(case_at(2, :unreviewed, "missing"))
-  expect not may_open(case_at(2, :unreviewed, "reply", each("missing", "retired")))
+  rule = "a new case takes the next number, and has no verdict"
+  expect opening(case_at(2, :unreviewed, "reply")) is none
+  expect opening(case_at(4, :unreviewed, "reply")) == rule
+  expect opening(case_at(2, :decided(verdict("bo", :remove)), "reply")) == rule
+  expect opening(case_at(2, :unreviewed, "missing")) == rule
+  expect opening(case_at(2, :unreviewed, "reply", each("missing", "retired"))) == rule
 }
 
 test "a case keeps its number, its post and its rule" {
-  third = case_at(3, :unreviewed)
-  expect not may_edit("lee", :lead, third, db => db.cases.remove("case"))
+  rule = "a case keeps its number, its post and its rule"
+  before = state_with(case_at(3, :unreviewed))
+  expect editing("lee", :lead, before, db => db.cases.remove("case")) == rule
   other = each(
     case_at(4, :unreviewed),
     case_at(3, :unreviewed, "reply"),
     case_at(3, :unreviewed, "post", "retired"),
   )
-  expect not may_edit("lee", :lead, third, db => db.cases.put("case", other))
+  expect editing("lee", :lead, before, db => db.cases.put("case", other)) == rule
 }
 
 test "a verdict is never changed or taken back" {
+  rule = "a verdict is never changed or taken back"
   kept = Stage.decided(verdict("mo", :keep))
-  expect not may_move("mo", :moderator, kept, :unreviewed, number: 1)
-  expect not may_move("mo", :moderator, kept, :decided(verdict("mo", :remove)), number: 1)
-  expect not may_move("nia", :moderator, :sealed("mo"), :compared(mo_and_nia(:keep, :keep)))
-  expect not may_move(
-    "lee",
-    :lead,
-    :compared(mo_and_nia(:remove, :keep)),
-    :compared(mo_and_nia(:remove, :remove)),
-  )
-  expect not may_edit("mo", :moderator, case_at(3, :sealed("mo")), db => {
+  expect moving("mo", :moderator, kept, :unreviewed, number: 1) == rule
+  expect moving("mo", :moderator, kept, :decided(verdict("mo", :remove)), number: 1) == rule
+  expect moving("nia", :moderator, :sealed("mo"), :compared(mo_and_nia(:keep, :keep))) == rule
+  split = Stage.compared(mo_and_nia(:remove, :keep))
+  expect moving("lee", :lead, split, :compared(mo_and_nia(:remove, :remove))) == rule
+  resealing = editing("mo", :moderator, state_with(case_at(3, :sealed("mo"))), db => {
     db.sealed_verdicts.put("case", Private("mo", verdict("mo", :keep)))
   })
+
+  expect resealing == rule
 }
 
 test "only a moderator judges a case, in their own name, and not on their own post" {
-  expect may_move("mo", :moderator, :unreviewed, :sealed("mo"))
-  expect not may_move("mo", each(:member, :lead), :unreviewed, :sealed("mo"))
-  expect not may_move("nia", :moderator, :unreviewed, :sealed("mo"))
-  expect not may_move("ann", :moderator, :unreviewed, :sealed("ann"))
+  rule = "only a moderator judges a case, once, and not on their own post"
+  expect moving("mo", :moderator, :unreviewed, :sealed("mo")) is none
+  expect moving("mo", each(:member, :lead), :unreviewed, :sealed("mo")) == rule
+  expect moving("nia", :moderator, :unreviewed, :sealed("mo")) == rule
+  expect moving("ann", :moderator, :unreviewed, :sealed("ann")) == rule
+
+  kept = Stage.decided(verdict("mo", :keep))
+  expect moving("mo", :moderator, :unreviewed, kept, number: 1) is none
+  expect moving("nia", :moderator, :unreviewed, kept, number: 1) == rule
 
   compared = Stage.compared(mo_and_nia(:remove, :keep))
-  expect may_move("nia", :moderator, :sealed("mo"), compared)
-  expect not may_move("mo", :moderator, :sealed("mo"), compared)
+  expect moving("nia", :moderator, :sealed("mo"), compared) is none
+  expect moving("mo", :moderator, :sealed("mo"), compared) == rule
+  expect moving("oz", :moderator, :sealed("mo"), compared) == rule
+  expect moving("nia", :moderator, :unreviewed, compared) == rule
 }
 
 test "a split is settled once, by a lead who didn't judge it" {
+  rule = "a split is settled once, by a lead who didn't judge it"
   split = mo_and_nia(:remove, :keep)
   settled = Stage.settled(split, settlement("lee", :keep))
-  expect may_move("lee", :lead, :compared(split), settled)
-  expect not may_move("lee", :moderator, :compared(split), settled)
-  expect not may_move("mo", :lead, :compared(split), :settled(split, settlement("mo", :keep)))
-  expect not may_move("lee", :lead, settled, :settled(split, settlement("lee", :remove)))
-  expect not may_move("lee", :lead, settled, :compared(split))
-  expect may_move("lee", :lead, settled, :settled(split, settlement("lee", :keep, "Reworded.")))
+  expect moving("lee", :lead, :compared(split), settled) is none
+  expect moving("lee", :moderator, :compared(split), settled) == rule
+  expect moving("lou", :lead, :compared(split), settled) == rule
+  expect moving("mo", :lead, :compared(split), :settled(split, settlement("mo", :keep))) == rule
+  expect moving("lee", :lead, settled, :settled(split, settlement("lee", :remove))) == rule
+  expect moving("lee", :lead, settled, :compared(split)) == rule
+
+  reworded = Stage.settled(split, settlement("lee", :keep, "Reworded."))
+  expect moving("lee", :lead, settled, reworded) is none
+  expect moving("mo", :moderator, settled, reworded) == rule
 }
 
 test "a sealed case has a sealed verdict, from the same moderator" {
-  third = case_at(3, :unreviewed)
-  expect not may_edit("mo", :moderator, third, db => seal(edit db, "mo"))
-  expect not may_edit(
-    "mo",
-    :moderator,
-    third,
-    db => db.cases.put("case", case_at(3, :sealed("mo"))),
-  )
+  rule = "a sealed case has a sealed verdict, from the same moderator"
+  (before, sealed) = (state_with(case_at(3, :unreviewed)), case_at(3, :sealed("mo")))
+  expect editing("mo", :moderator, before, db => seal(edit db, "mo")) == rule
+  expect editing("mo", :moderator, before, db => db.cases.put("case", sealed)) == rule
 }
