@@ -110,9 +110,26 @@ test "a split is settled once, by a lead who didn't judge it" {
   expect moving("mo", :moderator, settled, reworded) == rule
 }
 
-test "a sealed case has a sealed verdict, from the same moderator" {
-  rule = "a sealed case has a sealed verdict, from the same moderator"
+test "whoever seals a case saves its verdict, as their own and in their own name" {
+  rule = "whoever seals a case saves its verdict, as their own and in their own name"
   (before, sealed) = (state_with(case_at(3, :unreviewed)), case_at(3, :sealed("mo")))
   expect editing("mo", :moderator, before, db => seal(edit db, "mo")) == rule
   expect editing("mo", :moderator, before, db => db.cases.put("case", sealed)) == rule
+
+  (owner, named) = each(("mo", "nia"), ("nia", "mo"), ("nia", "nia"))
+  forging = editing("mo", :moderator, before, db => {
+    db.cases.put("case", sealed)
+    db.sealed_verdicts.put("case", Private(owner, verdict(named, :remove)))
+  })
+
+  expect forging == rule
+}
+
+// No change can leave such a row, so this stands for one that another release saved.
+test "a sealed case has a sealed verdict, from the same moderator" {
+  var before = state_with(case_at(3, :sealed("oz")))
+  before.sealed_verdicts.put("case", Private("oz", verdict("mo", :remove)))
+  compared = case_at(3, :compared(mo_and_nia(:remove, :keep)))
+  expect editing("nia", :moderator, before, db => db.cases.put("case", compared))
+    == "a sealed case has a sealed verdict, from the same moderator"
 }

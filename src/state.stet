@@ -158,6 +158,24 @@ pub State is saved_state.Stored {
     )
     proved require kept_fair_verdicts
 
+    // The rule above only sees a case's stage. This one ties the sealed row to that.
+    own_seals = sealed_verdicts.all_changes(before.sealed_verdicts, (id, _, new_row) => {
+      row = new_row else return false
+      row.read(private_rows.read_as(tx.user_id))?.moderator_id == tx.user_id
+        and before.cases.get(id)?.stage == :unreviewed
+        and after.cases.get(id)?.stage == :sealed(tx.user_id)
+    })
+
+    seals_saved = after.all_case_edits(before, (id, _, now) => {
+      now.stage is not :sealed(_) or (sealed_verdicts.has(id) and not before.sealed_verdicts.has(id))
+    })
+
+    kept_own_seals = tx.keeps_rule(
+      "whoever seals a case saves its verdict, as their own and in their own name",
+      own_seals and seals_saved,
+    )
+    proved require kept_own_seals
+
     fair_settlements =
       after.all_case_edits(before, (_, was, now) => case_rules.is_fair_settlement(was, now, actor))
     kept_fair_settlements =
