@@ -144,6 +144,14 @@ pub fn public_case(db: State, id: Str) -> PublicCase {
 }
 
 pub fn case_id_for(db: State, subject: Subject) -> Text? {
+  // `State.rules` counts a post's cases by this index, so this says that it has the right ones.
+  claim every case_id: Text {
+    if db.cases.row(case_id) is some(case) {
+      (result == case_id)
+        == (case.subject.post_id == subject.post_id and case.subject.rule_id == subject.rule_id)
+    }
+  }
+
   (id, _) = try db.cases.find(it => it.post_and_rule, (subject.post_id, subject.rule_id))
   id
 }

@@ -9,7 +9,7 @@ import ./state { HouseRule, State, post_by }
 // verdicts, that was Mo's, to remove it.
 fn state_with(case: Case) -> State {
   var db = State {}
-  db.house_rules.insert("kind", HouseRule { wording })
+  for id in ["kind", "spam"] { db.house_rules.insert(id, HouseRule { wording }) }
   db.house_rules.insert("retired", HouseRule { wording, is_retired: true })
   for id in ["post", "reply"] { db.posts.insert(id, post_by("ann")) }
   db.cases.insert("case", case)
@@ -47,6 +47,11 @@ test "a new case takes the next number, and has no verdict" {
   expect opening(case_at(2, :decided(verdict("bo", :remove)), "reply")) == rule
   expect opening(case_at(2, :unreviewed, "missing")) == rule
   expect opening(case_at(2, :unreviewed, "reply", each("missing", "retired"))) == rule
+}
+
+test "a post has at most one case under each rule" {
+  expect opening(case_at(2, :unreviewed, "post", "spam")) is none
+  expect opening(case_at(2, :unreviewed)) == "a post has at most one case under each rule"
 }
 
 test "a case keeps its number, its post and its rule" {

@@ -134,6 +134,16 @@ pub State is saved_state.Stored {
     kept_in_turn = tx.keeps_rule("a new case takes the next number, and has no verdict", in_turn)
     proved require kept_in_turn
 
+    // The unique index would refuse a second case too, but only by failing someone's flag.
+    one_each = after.cases.all_new_values(
+      before.cases,
+      case => (case.subject.post_id, case.subject.rule_id),
+      subject => after.cases.count_by(it => it.post_and_rule, subject) <= 1,
+    )
+
+    kept_one_each = tx.keeps_rule("a post has at most one case under each rule", one_each)
+    proved require kept_one_each
+
     cases_stay = after.all_case_edits(before, (_, was, now) => case_rules.is_same_case(was, now))
     kept_cases_stay = tx.keeps_rule("a case keeps its number, its post and its rule", cases_stay)
     proved require kept_cases_stay
