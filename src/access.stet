@@ -5,6 +5,7 @@ import server/backend { Staff, User }
 import server/private_rows { Private }
 import ./case_rules { Actor }
 import ./cases { Case, Choice, Subject, Verdict }
+import ./removal
 import ./roles { Role }
 import ./state { Flag, HouseRule, Post, State, Topic }
 
@@ -37,17 +38,26 @@ pub fn rule_to_change(db: State, user: User, id: Str) -> HouseRule {
 
 // The topics that haven't been removed. The one with the latest post comes first.
 pub fn topics(db: State, _user: User) -> List<(Text, Topic)> {
+  claim every id: Text {
+    result.any(((listed_id, _)) => listed_id == id)
+      == (db.topics.row(id) is not none and not removal.is_removed(db, id))
+  }
+
   all = db.topics.all_by(it => it.last_post).reversed().to_list()
   all.filter(((id, _)) => removed_under(db, id) is none)
 }
 
 // A title is part of its topic's first post, and is hidden along with that.
 pub fn topic_title(db: State, user: User, id: Str) -> Text? {
+  claim if succeeds { (result is none) == removal.is_hidden_from(db, id, user.id) }
+
   topic = saved_topic(db, id)
   if post(db, user, id).text is none { none } else { topic.title }
 }
 
 pub fn topic_to_reply_to(db: State, _user: User, id: Str) -> Topic {
+  claim succeeds == (db.topics.row(id) is not none and not removal.is_removed(db, id))
+
   topic = saved_topic(db, id)
   if removed_under(db, id) is not none {
     fail calls.forbidden("This topic has been removed, so it takes no more replies.")
@@ -79,6 +89,11 @@ pub fn post(db: State, user: User, id: Str) -> VisiblePost {
     (result.text is none) == (result.removed_under is not none and result.author_id != user.id)
   }
 
+  claim if succeeds {
+    removal.is_right_text(result.text, db, id, user.id)
+      and (result.removed_under is not none) == removal.is_removed(db, id)
+  }
+
   Post { topic_id, author_id, text, posted_at } = saved_post(db, id)
   rule = removed_under(db, id)
   may_read = rule is none or author_id == user.id
@@ -93,11 +108,18 @@ pub fn post(db: State, user: User, id: Str) -> VisiblePost {
 
 // The title of the rule that a post was removed under, or none if it's still up.
 fn removed_under(db: State, post_id: Str) -> Text? {
+  claim (result is not none) == removal.is_removed(db, post_id)
+
   db.cases.all_with_key(it => it.removed_post, post_id).values().first()?.subject.wording.title
 }
 
 // The newest comes first.
 pub fn own_removed_post_ids(db: State, user: User) -> List<Text> {
+  claim every post_id: Text {
+    result.has(post_id)
+      == (db.posts.row(post_id)?.author_id == user.id and removal.is_removed(db, post_id))
+  }
+
   own_ids = db.posts.all_with_key(it => it.author, user.id).reversed().keys()
   own_ids.filter(id => removed_under(db, id) is not none)
 }
@@ -117,6 +139,11 @@ pub fn subject_to_flag(db: State, user: User, post_id: Str, rule_id: Str) -> Sub
 
 // Returns why the user may not flag this post, or none if they may.
 pub fn flag_refusal(db: State, user: User, post_id: Str) -> Text? {
+  claim if succeeds {
+    (result is none)
+      == (db.posts.row(post_id)?.author_id != user.id and not removal.is_removed(db, post_id))
+  }
+
   target = post(db, user, post_id)
   if target.author_id == user.id { return "You can't flag your own post." }
   if target.removed_under is not none { return "That post has already been removed." }
@@ -139,6 +166,11 @@ pub fn own<T: Copy + Owned>(user: User, row: Private<T>) -> T? {
 pub data PublicCase { subject: Subject, outcome: Choice? }
 
 pub fn public_case(db: State, id: Str) -> PublicCase {
+  claim every choice: Choice {
+    db.cases.row(id) is some(saved)
+      and (result.outcome == choice) == removal.ended_in(saved, choice)
+  }
+
   case = db.cases.get(id) else panic("a case is never deleted")
   PublicCase { subject: case.subject, outcome: case.outcome() }
 }

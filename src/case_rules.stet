@@ -49,3 +49,11 @@ pub fn is_fair_settlement(was: Case, now: Case, actor: Actor) -> Bool {
     none => settlement.lead_id == actor.id and not was.is_reviewed_by(actor.id)
   }
 }
+
+// A rule that allowed too much would be proved too, so this says what they have to add up to. It's
+// why a removed post never comes back.
+pub proof fn outcome_is_final(was: Case, now: Case, sealed: Verdict?, actor: Actor) {
+  require keeps_verdicts(was, now, sealed) and is_fair_settlement(was, now, actor)
+
+  claim if was.outcome() is not none { now.outcome() == was.outcome() }
+}

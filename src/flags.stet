@@ -5,6 +5,7 @@ import server/private_rows { Private }
 import ./access
 import ./cases { Case, Choice, Subject }
 import ./forum { Place }
+import ./removal
 import ./state { Flag, State }
 
 export mutation add(user: User, edit db: State, edit tx: Tx, post_id: Text, rule_id: Text) {
@@ -38,14 +39,24 @@ pub data OwnFlag { place: Place, text: Text?, rule: Text, flagged_at: Moment, ou
 
 // The newest comes first.
 export query mine(user: User, db: State) -> List<OwnFlag> {
-  access.own_flags(db, user).reversed().map(flag => {
-    case = access.public_case(db, flag.case_id)
-    OwnFlag {
-      place: forum.place_of(db, user, case.subject.post_id),
-      text: access.post(db, user, case.subject.post_id).text,
-      rule: case.subject.wording.title,
-      flagged_at: flag.flagged_at,
-      outcome: case.outcome,
-    }
-  })
+  access.own_flags(db, user).reversed().map(flag => shown_flag(db, user, flag))
+}
+
+fn shown_flag(db: State, user: User, flag: Flag) -> OwnFlag {
+  claim if succeeds {
+    db.cases.row(flag.case_id) is some(saved)
+      and removal.is_right_text(result.text, db, saved.subject.post_id, user.id)
+      and every choice: Choice {
+        (result.outcome == choice) == removal.ended_in(saved, choice)
+      }
+  }
+
+  case = access.public_case(db, flag.case_id)
+  OwnFlag {
+    place: forum.place_of(db, user, case.subject.post_id),
+    text: access.post(db, user, case.subject.post_id).text,
+    rule: case.subject.wording.title,
+    flagged_at: flag.flagged_at,
+    outcome: case.outcome,
+  }
 }

@@ -3,6 +3,7 @@ import text_search
 import server/backend { Tx, User }
 import ./access
 import ./account
+import ./removal
 import ./state { Post, State, Topic }
 import ./texts { PostText, TopicTitle }
 
@@ -23,6 +24,10 @@ pub data TopicList { topics: List<ListedTopic>, paging: Paging }
 
 // The topic with the latest post comes first.
 export query topics(user: User, db: State, search: Text, page: Int) -> TopicList {
+  claim if succeeds {
+    every listed in result.topics { not removal.is_removed(db, listed.id) }
+  }
+
   found = access.topics(db, user).filter(((_, topic)) => text_search.contains(topic.title, search))
   paging = Paging(page, found.size)
   topics = paging.items(found).map(((id, topic)) => listed_topic(db, user, id, topic))
@@ -56,6 +61,19 @@ pub data ShownPost {
 pub data Thread { title: Text, is_removed: Bool, posts: List<ShownPost>, paging: Paging }
 
 export query thread(user: User, db: State, id: Text, page: Int) -> Thread {
+  claim succeeds == (db.topics.row(id) is not none and db.posts.row(id) is not none)
+  claim if succeeds {
+    every shown in result.posts {
+      removal.is_right_text(shown.text, db, shown.id, user.id)
+        and (shown.removed_under is not none) == removal.is_removed(db, shown.id)
+    }
+  }
+
+  claim if succeeds { result.is_removed == removal.is_removed(db, id) }
+  claim if succeeds and removal.is_hidden_from(db, id, user.id) {
+    result.title == "A removed topic"
+  }
+
   title = access.topic_title(db, user, id) else "A removed topic"
   is_removed = access.post(db, user, id).removed_under is not none
   post_ids = access.post_ids(db, user, id)

@@ -177,7 +177,8 @@ pub State is saved_state.Stored {
     })
 
     seals_saved = after.all_case_edits(before, (id, _, now) => {
-      now.stage is not :sealed(_) or (sealed_verdicts.has(id) and not before.sealed_verdicts.has(id))
+      now.stage is not :sealed(_)
+        or (sealed_verdicts.has(id) and not before.sealed_verdicts.has(id))
     })
 
     kept_own_seals = tx.keeps_rule(
