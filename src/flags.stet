@@ -9,9 +9,27 @@ import ./removal
 import ./state { Flag, State }
 
 export mutation add(user: User, edit db: State, edit tx: Tx, post_id: Text, rule_id: Text) {
+  // The post is judged under the rule that it was flagged for.
+  claim if succeeds { has_case(db, post_id, rule_id) }
+
+  // The first fair flag on a post under a rule is never refused.
+  spec is_fair = (old db).posts.row(post_id) is some(post)
+    and post.author_id != user.id
+    and (old db).house_rules.row(rule_id)?.is_retired == false
+    and not removal.is_removed(old db, post_id)
+  claim if is_fair and not has_case(old db, post_id, rule_id) { succeeds }
+
   subject = access.subject_to_flag(db, user, post_id, rule_id)
   case_id = case_to_join(db, user, subject) else open_case(edit db, edit tx, subject)
   db.flags.insert((user.id, tx.new_id()), Private(user.id, Flag { case_id, flagged_at: tx.now }))
+}
+
+spec fn has_case(db: State, post_id: Str, rule_id: Str) -> Bool {
+  any id: Text {
+    db.cases.row(id)?.subject is some(subject)
+      and subject.post_id == post_id
+      and subject.rule_id == rule_id
+  }
 }
 
 // Returns none if this post has never been flagged under this rule.

@@ -4,6 +4,7 @@ import server/private_rows { Private }
 import ./access
 import ./case_rules { Actor }
 import ./cases { Case, Choice, DoubleCheck, Stage, Verdict }
+import ./roles { Role }
 import ./state { State }
 import ./texts { Wording }
 
@@ -57,6 +58,17 @@ export query one(staff: Staff, db: State, id: Text) -> Review {
 
 // The second verdict breaks the seal on the first, in the same change that saves it.
 export mutation give_verdict(_: Staff, edit db: State, edit tx: Tx, id: Text, choice: Choice) {
+  // `State.rules` can't see the request, so it wouldn't notice a refusal or the wrong choice.
+  claim succeeds
+    == (tx.role == Role.moderator.rank()
+      and (old db).cases.row(id) is some(was)
+      and (was.stage is :unreviewed or (was.stage is :sealed(first_id) and first_id != tx.user_id))
+      and db.posts.row(was.subject.post_id)?.author_id != tx.user_id)
+
+  claim if succeeds {
+    is_latest(Verdict { moderator_id: tx.user_id, choice, given_at: tx.now }, db, id)
+  }
+
   case = access.case_to_review(db, Actor { id: tx.user_id, rank: tx.role }, id)
   verdict = Verdict { moderator_id: tx.user_id, choice, given_at: tx.now }
   stage: Stage = if not cases.is_double_checked(case.number) {
@@ -71,4 +83,13 @@ export mutation give_verdict(_: Staff, edit db: State, edit tx: Tx, id: Text, ch
   }
 
   db.cases.put(id, Case { ..case, stage })
+}
+
+spec fn is_latest(verdict: Verdict, db: State, case_id: Str) -> Bool {
+  match db.cases.row(case_id)?.stage {
+    some(:decided(only)) => only == verdict
+    some(:sealed(_)) => db.sealed_verdicts.row(case_id) == Private(verdict.moderator_id, verdict)
+    some(:compared(both)) => both.second == verdict
+    else => false
+  }
 }

@@ -5,6 +5,7 @@ import ./account
 import ./case_rules { Actor }
 import ./cases { Case, Choice, Settlement, Verdict }
 import ./reviews { Brief }
+import ./roles { Role }
 import ./state { State }
 import ./texts { NoteText }
 
@@ -38,6 +39,19 @@ export mutation settle(
   choice: Choice,
   note: NoteText,
 ) {
+  claim succeeds
+    == (tx.role == Role.lead.rank()
+      and (old db).cases.row(id)?.stage is some(:compared(both))
+      and both.first.choice != both.second.choice
+      and both.first.moderator_id != tx.user_id
+      and both.second.moderator_id != tx.user_id)
+
+  claim if succeeds {
+    db.cases.row(id) is some(saved)
+      and saved.outcome() == choice
+      and saved.settlement()?.note == note
+  }
+
   case = access.case_to_settle(db, Actor { id: tx.user_id, rank: tx.role }, id)
   db.cases.put(id, case.settled(Settlement {
     lead_id: tx.user_id,
