@@ -1,10 +1,13 @@
 // Who may see and do what. Queries and mutations get their rows from these functions, and don't
 // test the user themselves.
+part proofs/access
+
 import calls
 import server/backend { Staff, User }
 import server/private_rows { Private }
 import ./case_rules { Actor }
 import ./cases { Case, Choice, Subject, Verdict }
+import ./counting
 import ./removal
 import ./roles { Role }
 import ./state { Flag, HouseRule, Post, State, Topic }
@@ -295,7 +298,16 @@ pub fn case_to_annotate(db: State, staff: Staff, id: Str) -> Case {
 
 // The double checks whose second verdict was given at `since` or later.
 pub fn compared_cases(db: State, _staff: Staff, since: Moment) -> List<Case> {
-  db.cases.all_by(it => it.compared).from(since).values()
+  claim is_permutation(
+    result,
+    db.all_cases().filter(case => counting.was_compared_since(case, since)),
+  )
+
+  // A proof doesn't know that an index gives each case only once, but a Map can't have one twice.
+  found = db.cases.all_by(it => it.compared).from(since).to_map()
+  prove every _, case in found { counting.was_compared_since(case, since) }
+  proof has_each_once(db, found, case => counting.was_compared_since(case, since))
+  found.values()
 }
 
 // A moderator who could still be asked for a verdict sees only the brief. The record would tell

@@ -72,6 +72,13 @@ spec fn gave(case: Case, moderator_id: Str, choice: Choice) -> Bool {
   }
 }
 
+pub spec fn was_compared_since(case: Case, since: Moment) -> Bool {
+  match case.stage {
+    :compared(both) | :settled(both, _) => both.second.given_at >= since
+    else => false
+  }
+}
+
 // Whatever the lead decides, no moderator looks better or worse for it.
 pub proof fn settling_changes_no_count(case: Case, settlement: Settlement) {
   claim if case.needs_settling() { comparison(case.settled(settlement)) == comparison(case) }

@@ -204,6 +204,8 @@ pub State is saved_state.Stored {
   }
 }
 
+pub spec fn State.all_cases(self) -> [Case] { @cases.entries().map(it => it.1) }
+
 fn State.is_next_case(self, case: Case) -> Bool {
   case.number == @cases.size() + 1
     and case.stage is :unreviewed
