@@ -1,9 +1,12 @@
 // The figures for the chart.
+part proofs/agreement
+
 import server/backend { Now, Staff, User }
 import ../share/tally { Tally }
 import ./access
 import ./account
-import ./counting { Pairing }
+import ./cases { Case }
+import ./counting { Pairing, belongs_to, came_out, is_total }
 import ./state { State }
 
 pub type Period = all_time | last_90_days | last_30_days
@@ -26,20 +29,17 @@ pub data Report {
 }
 
 export query report(staff: Staff, db: State, now: Now, period: Period) -> Report {
-  counted = access.compared_cases(db, staff, start_of(period, now))
-  titles =
-    Map.of(access.house_rules(db, User.of_staff(staff)), ((id, rule)) => (id, rule.wording.title))
-  var rows = counting.tallies(counted).map((pairing, counts) => Row {
-    pairing,
-    rule: titles.get(pairing.rule_id) else panic("a rule is never deleted"),
-    left: account.name_of(db, pairing.left_id),
-    right: account.name_of(db, pairing.right_id),
-    tally: counts,
-  })
+  spec checks = checks_in(db, period, now)
+  claim succeeds and is_total(result.total, checks)
 
-  rows.sort_by(row => least_agreement_first(row.tally))
+  counted = access.compared_cases(db, staff, start_of(period, now))
+  rows = rows_for(db, staff, counted)
+  prove is_permutation(counted, checks)
+  prove are_rows_for(rows, checks)
+  total = total_of(rows)
+  proof rows_add_up(rows, checks, total)
   Report {
-    total: total_of(rows),
+    total,
     by_rule: grouped(rows, row => (row.pairing.rule_id, row.rule)),
     by_pair: grouped(
       rows,
@@ -47,6 +47,29 @@ export query report(staff: Staff, db: State, now: Now, period: Period) -> Report
     ),
     leanings: leanings(rows),
   }
+}
+
+fn rows_for(db: State, staff: Staff, checks: [Case]) -> List<Row> {
+  proved require every case in checks { case.double_check() is not none }
+  claim are_rows_for(result, checks)
+  claim every row in result { is_labeled(row, db) }
+
+  titles =
+    Map.of(access.house_rules(db, User.of_staff(staff)), ((id, rule)) => (id, rule.wording.title))
+  tallies = counting.tallies(checks)
+  var rows = tallies.map((pairing, counts) => Row {
+    pairing,
+    rule: titles.get(pairing.rule_id) else panic("a rule is never deleted"),
+    left: account.name_of(db, pairing.left_id),
+    right: account.name_of(db, pairing.right_id),
+    tally: counts,
+  })
+
+  prove every i, row in rows { row.pairing == tallies.entry_list()[i].key }
+  prove every pairing, _ in tallies { rows.any(row => row.pairing == pairing) }
+  prove are_rows_for(rows, checks)
+  rows.sort_by(row => least_agreement_first(row.tally))
+  rows
 }
 
 fn start_of(period: Period, now: Moment) -> Moment {
@@ -62,7 +85,11 @@ fn least_agreement_first(counts: Tally) -> (Int, Int) {
   (counts.percent_agreed() else 100, -counts.total())
 }
 
-fn total_of(rows: [Row]) -> Tally { tally.sum(rows.map(row => row.tally)) }
+fn total_of(rows: [Row]) -> Tally {
+  claim is_sum(result, rows)
+
+  tally.sum(rows.map(row => row.tally))
+}
 
 fn grouped(rows: [Row], id_and_title: fn(Row) -> (Text, Text)) -> List<Group> {
   var members = Map<(Text, Text), List<Row>>()
@@ -94,4 +121,37 @@ fn add_splits(edit found: Map<Text, Leaning>, id: Str, name: Str, stricter: Int,
   edit leaning = found.get_or_insert(id, Leaning { id, name })
   leaning.stricter += stricter
   leaning.gentler += gentler
+}
+
+// ## What's proved
+
+// The double checks whose second verdict was given in the period.
+spec fn checks_in(db: State, period: Period, now: Moment) -> [Case] {
+  since = match period {
+    :all_time => Moment.epoch()
+    :last_90_days => now - 2160h
+    :last_30_days => now - 720h
+  }
+
+  db.all_cases().filter(case => counting.was_compared_since(case, since))
+}
+
+// There's one row for each rule and pair in these double checks, and it has their counts.
+spec fn are_rows_for(rows: [Row], checks: [Case]) -> Bool {
+  rows.all_distinct(row => row.pairing)
+    and checks.all(case => rows.any(row => belongs_to(case, row.pairing)))
+    and rows.all(row => counting.is_right(row.tally, checks, row.pairing))
+}
+
+spec fn is_labeled(row: Row, db: State) -> Bool {
+  db.house_rules.row(row.pairing.rule_id)?.wording.title == row.rule
+    and (db.names.row(row.pairing.left_id) else "") == row.left
+    and (db.names.row(row.pairing.right_id) else "") == row.right
+}
+
+spec fn is_sum(total: Tally, rows: [Row]) -> Bool {
+  total.both_kept == rows.sum(row => row.tally.both_kept)
+    and total.both_removed == rows.sum(row => row.tally.both_removed)
+    and total.left_stricter == rows.sum(row => row.tally.left_stricter)
+    and total.right_stricter == rows.sum(row => row.tally.right_stricter)
 }

@@ -26,10 +26,18 @@ pub fn tallies(all_cases: [Case]) -> Map<Pairing, Tally> {
     is_right(result.get(pairing) else Tally {}, all_cases, pairing)
   }
 
+  claim every case in all_cases {
+    case.double_check() is none or any pairing, _ in result { belongs_to(case, pairing) }
+  }
+
   var found = Map<Pairing, Tally>()
   for at, case in all_cases {
     invariant every pairing: Pairing {
       is_right(found.get(pairing) else Tally {}, all_cases[..at], pairing)
+    }
+
+    invariant every done in all_cases[..at] {
+      if comparison(done) is some(it) { found.has(it.pairing) }
     }
 
     compared = comparison(case) else continue
@@ -47,7 +55,7 @@ pub fn tallies(all_cases: [Case]) -> Map<Pairing, Tally> {
 
 // ## What's proved
 
-spec fn is_right(counts: Tally, all_cases: [Case], pairing: Pairing) -> Bool {
+pub spec fn is_right(counts: Tally, all_cases: [Case], pairing: Pairing) -> Bool {
   counts.both_kept == all_cases.count(case => said(case, pairing, :keep, :keep))
     and counts.both_removed == all_cases.count(case => said(case, pairing, :remove, :remove))
     and counts.left_stricter == all_cases.count(case => said(case, pairing, :remove, :keep))
@@ -63,13 +71,44 @@ spec fn said(case: Case, pairing: Pairing, left: Choice, right: Choice) -> Bool 
     and gave(case, right_id, right)
 }
 
-spec fn gave(case: Case, moderator_id: Str, choice: Choice) -> Bool {
+pub spec fn gave(case: Case, moderator_id: Str, choice: Choice) -> Bool {
   match case.stage {
     :compared(both) | :settled(both, _) => (both.first.moderator_id == moderator_id
         and both.first.choice == choice)
       or (both.second.moderator_id == moderator_id and both.second.choice == choice)
     else => false
   }
+}
+
+pub spec fn took_part(case: Case, moderator_id: Str) -> Bool {
+  gave(case, moderator_id, :keep) or gave(case, moderator_id, :remove)
+}
+
+pub spec fn is_between(case: Case, left_id: Str, right_id: Str) -> Bool {
+  left_id < right_id and took_part(case, left_id) and took_part(case, right_id)
+}
+
+pub spec fn belongs_to(case: Case, pairing: Pairing) -> Bool {
+  case.subject.rule_id == pairing.rule_id and is_between(case, pairing.left_id, pairing.right_id)
+}
+
+// Whether the moderator with the lower id said `left`, and the other said `right`.
+pub spec fn came_out(case: Case, left: Choice, right: Choice) -> Bool {
+  match case.stage {
+    :compared(both) | :settled(both, _) => if both.first.moderator_id < both.second.moderator_id {
+      both.first.choice == left and both.second.choice == right
+    } else {
+      both.second.choice == left and both.first.choice == right
+    }
+    else => false
+  }
+}
+
+pub spec fn is_total(total: Tally, all_cases: [Case]) -> Bool {
+  total.both_kept == all_cases.count(case => came_out(case, :keep, :keep))
+    and total.both_removed == all_cases.count(case => came_out(case, :remove, :remove))
+    and total.left_stricter == all_cases.count(case => came_out(case, :remove, :keep))
+    and total.right_stricter == all_cases.count(case => came_out(case, :keep, :remove))
 }
 
 pub spec fn was_compared_since(case: Case, since: Moment) -> Bool {
