@@ -31,6 +31,14 @@ pub data Report {
 export query report(staff: Staff, db: State, now: Now, period: Period) -> Report {
   spec checks = checks_in(db, period, now)
   claim succeeds and is_total(result.total, checks)
+  claim succeeds and are_groups_for(result.by_rule, :rule, checks)
+  claim succeeds and are_groups_for(result.by_pair, :pair, checks)
+  claim succeeds and every group in result.by_rule + result.by_pair {
+    group.rows.all(row => is_labeled(row, db))
+  }
+
+  claim succeeds
+    and every group in result.by_rule { db.house_rules.row(group.id)?.wording.title == group.title }
 
   counted = access.compared_cases(db, staff, start_of(period, now))
   rows = rows_for(db, staff, counted)
@@ -38,15 +46,10 @@ export query report(staff: Staff, db: State, now: Now, period: Period) -> Report
   prove are_rows_for(rows, checks)
   total = total_of(rows)
   proof rows_add_up(rows, checks, total)
-  Report {
-    total,
-    by_rule: grouped(rows, row => (row.pairing.rule_id, row.rule)),
-    by_pair: grouped(
-      rows,
-      row => ("{row.pairing.left_id} {row.pairing.right_id}", "{row.left} and {row.right}"),
-    ),
-    leanings: leanings(rows),
-  }
+  (by_rule, by_pair) = (grouped(rows, :rule), grouped(rows, :pair))
+  proof groups_add_up(by_rule, :rule, rows, checks)
+  proof groups_add_up(by_pair, :pair, rows, checks)
+  Report { total, by_rule, by_pair, leanings: leanings(rows) }
 }
 
 fn rows_for(db: State, staff: Staff, checks: [Case]) -> List<Row> {
@@ -91,11 +94,31 @@ fn total_of(rows: [Row]) -> Tally {
   tally.sum(rows.map(row => row.tally))
 }
 
-fn grouped(rows: [Row], id_and_title: fn(Row) -> (Text, Text)) -> List<Group> {
-  var members = Map<(Text, Text), List<Row>>()
-  for row in rows { members.get_or_insert(id_and_title(row), []).push(row) }
-  groups =
-    members.map((name, own) => Group { id: name.0, title: name.1, total: total_of(own), rows: own })
+type Grouping = rule | pair
+
+// Rows go in the same group if this is the same for them.
+table group_key(grouping: Grouping, pairing: Pairing) -> (Text, Text) {
+  :rule | _ => (pairing.rule_id, "")
+  :pair | _ => (pairing.left_id, pairing.right_id)
+}
+
+table id_and_title(grouping: Grouping, row: Row) -> (Text, Text) {
+  :rule | _ => (row.pairing.rule_id, row.rule)
+  :pair | _ => ("{row.pairing.left_id} {row.pairing.right_id}", "{row.left} and {row.right}")
+}
+
+fn grouped(rows: [Row], grouping: Grouping) -> List<Group> {
+  claim are_groups_of(result, grouping, rows)
+
+  members = rows.group_by(row => group_key(grouping, row.pairing))
+  groups = members.map((_, own) => {
+    (id, title) = id_and_title(grouping, own[0])
+    Group { id, title, total: total_of(own), rows: own }
+  })
+
+  prove every i, group in groups { key_of(group, grouping) == members.entry_list()[i].key }
+  prove every name, _ in members { groups.any(group => key_of(group, grouping) == name) }
+  prove are_groups_of(groups, grouping, rows)
   groups.sorted_by(group => least_agreement_first(group.total))
 }
 
@@ -143,10 +166,49 @@ spec fn are_rows_for(rows: [Row], checks: [Case]) -> Bool {
     and rows.all(row => counting.is_right(row.tally, checks, row.pairing))
 }
 
+// Each double check is in just one group, and a group's rows and total count just its own.
+spec fn are_groups_for(groups: [Group], grouping: Grouping, checks: [Case]) -> Bool {
+  checks.all(case => groups.count(group => is_in(case, group, grouping)) == 1)
+    and groups.all(group => {
+      own = checks.filter(case => is_in(case, group, grouping))
+      are_rows_for(group.rows, own) and is_total(group.total, own)
+    })
+}
+
+spec fn is_in(case: Case, group: Group, grouping: Grouping) -> Bool {
+  match grouping {
+    :rule => case.subject.rule_id == group.id
+    :pair => group.rows.first()?.pairing is some(pairing)
+      and counting.is_between(case, pairing.left_id, pairing.right_id)
+  }
+}
+
 spec fn is_labeled(row: Row, db: State) -> Bool {
   db.house_rules.row(row.pairing.rule_id)?.wording.title == row.rule
     and (db.names.row(row.pairing.left_id) else "") == row.left
     and (db.names.row(row.pairing.right_id) else "") == row.right
+}
+
+spec fn are_groups_of(groups: [Group], grouping: Grouping, rows: [Row]) -> Bool {
+  groups.all_distinct(group => key_of(group, grouping))
+    and rows.all(
+      row => groups.any(group => key_of(group, grouping) == group_key(grouping, row.pairing))
+    )
+    and groups.all(group => is_group_of(group, grouping, rows))
+}
+
+spec fn is_group_of(group: Group, grouping: Grouping, rows: [Row]) -> Bool {
+  group.rows.first() is some(first)
+    and (group.id, group.title) == id_and_title(grouping, first)
+    and identical(
+      group.rows,
+      rows.filter(row => group_key(grouping, row.pairing) == group_key(grouping, first.pairing)),
+    )
+    and is_sum(group.total, group.rows)
+}
+
+spec fn key_of(group: Group, grouping: Grouping) -> (Text, Text)? {
+  group_key(grouping, (try group.rows.first()).pairing)
 }
 
 spec fn is_sum(total: Tally, rows: [Row]) -> Bool {

@@ -63,7 +63,7 @@ pub spec fn is_right(counts: Tally, all_cases: [Case], pairing: Pairing) -> Bool
 }
 
 // Whether these were the pair's original verdicts on a case under their rule, in either order.
-spec fn said(case: Case, pairing: Pairing, left: Choice, right: Choice) -> Bool {
+pub spec fn said(case: Case, pairing: Pairing, left: Choice, right: Choice) -> Bool {
   Pairing { rule_id, left_id, right_id } = pairing
   case.subject.rule_id == rule_id
     and left_id < right_id

@@ -49,3 +49,64 @@ proof fn rows_add_up(rows: [Row], checks: [Case], total: Tally) {
     case => came_out(case, :keep, :remove),
   )
 }
+
+proof fn other_cases_add_nothing(row: Row, checks: [Case], keeps: fn(Case) -> Bool) {
+  require every case in checks {
+    if belongs_to(case, row.pairing) { keeps(case) }
+  }
+
+  require counting.is_right(row.tally, checks, row.pairing)
+  claim counting.is_right(row.tally, checks.filter(keeps), row.pairing)
+
+  prove every left: cases.Choice {
+    every right: cases.Choice {
+      checks.filter(keeps).count(case => counting.said(case, row.pairing, left, right))
+        == checks.count(case => counting.said(case, row.pairing, left, right))
+    }
+  }
+}
+
+proof fn group_adds_up(group: Group, grouping: Grouping, rows: [Row], checks: [Case]) {
+  require are_rows_for(rows, checks) and is_group_of(group, grouping, rows)
+
+  spec own = checks.filter(case => is_in(case, group, grouping))
+  claim are_rows_for(group.rows, own) and is_total(group.total, own)
+
+  prove every row in rows {
+    every case in checks {
+      if belongs_to(case, row.pairing) {
+        is_in(case, group, grouping)
+          == (key_of(group, grouping) == group_key(grouping, row.pairing))
+      }
+    }
+  }
+
+  prove group.rows.all_distinct(row => row.pairing)
+  prove every case in own { group.rows.any(row => belongs_to(case, row.pairing)) }
+  prove every row in group.rows { counting.is_right(row.tally, own, row.pairing) } by {
+    other_cases_add_nothing(row, checks, case => is_in(case, group, grouping))
+  }
+
+  rows_add_up(group.rows, own, group.total)
+}
+
+proof fn groups_add_up(groups: [Group], grouping: Grouping, rows: [Row], checks: [Case]) {
+  require are_rows_for(rows, checks) and are_groups_of(groups, grouping, rows)
+  claim are_groups_for(groups, grouping, checks)
+
+  prove every case in checks { groups.count(group => is_in(case, group, grouping)) == 1 } by {
+    if rows.first_where(row => belongs_to(case, row.pairing)) is some(row) {
+      prove every group in groups {
+        is_in(case, group, grouping)
+          == (key_of(group, grouping) == group_key(grouping, row.pairing))
+      }
+    }
+  }
+
+  prove every group in groups {
+    own = checks.filter(case => is_in(case, group, grouping))
+    are_rows_for(group.rows, own) and is_total(group.total, own)
+  } by {
+    group_adds_up(group, grouping, rows, checks)
+  }
+}
