@@ -20,6 +20,11 @@ pub fn Tally.percent_agreed(self) -> Int? {
       and (percent == 0) == (@agreed() == 0)
   }
 
+  // It's less than one point out. This reads the counts itself, so it checks the sums above too.
+  spec same = Int(@both_kept) + @both_removed
+  spec all = same + @left_stricter + @right_stricter
+  claim if result is some(percent) { (percent * all - 100 * same).abs() < all }
+
   if @total() == 0 { return none }
   if @splits() == 0 { return 100 }
   if @agreed() == 0 { return 0 }

@@ -33,6 +33,7 @@ export query report(staff: Staff, db: State, now: Now, period: Period) -> Report
   claim succeeds and is_total(result.total, checks)
   claim succeeds and are_groups_for(result.by_rule, :rule, checks)
   claim succeeds and are_groups_for(result.by_pair, :pair, checks)
+  claim succeeds and are_leanings_for(result.leanings, checks, db)
   claim succeeds and every group in result.by_rule + result.by_pair {
     group.rows.all(row => is_labeled(row, db))
   }
@@ -49,7 +50,9 @@ export query report(staff: Staff, db: State, now: Now, period: Period) -> Report
   (by_rule, by_pair) = (grouped(rows, :rule), grouped(rows, :pair))
   proof groups_add_up(by_rule, :rule, rows, checks)
   proof groups_add_up(by_pair, :pair, rows, checks)
-  Report { total, by_rule, by_pair, leanings: leanings(rows) }
+  leanings = leanings_of(rows)
+  proof leanings_add_up(leanings, rows, checks, db)
+  Report { total, by_rule, by_pair, leanings }
 }
 
 fn rows_for(db: State, staff: Staff, checks: [Case]) -> List<Row> {
@@ -123,9 +126,21 @@ fn grouped(rows: [Row], grouping: Grouping) -> List<Group> {
 }
 
 // The strictest moderator comes first.
-fn leanings(rows: [Row]) -> List<Leaning> {
+fn leanings_of(rows: [Row]) -> List<Leaning> {
+  claim are_leanings_of(result, rows)
+
   var found = Map<Text, Leaning>()
-  for row in rows {
+  for at, row in rows {
+    invariant every done in rows[..at] {
+      found.has(done.pairing.left_id) and found.has(done.pairing.right_id)
+    }
+
+    invariant every id, leaning in found { leaning.id == id and is_named_in(leaning, rows) }
+    invariant every id: Text {
+      (found.get(id)?.stricter else 0) == rows[..at].sum(it => times_stricter(it, id))
+        and (found.get(id)?.gentler else 0) == rows[..at].sum(it => times_gentler(it, id))
+    }
+
     Tally { left_stricter, right_stricter, .. } = row.tally
     add_splits(edit found, row.pairing.left_id, row.left, left_stricter, right_stricter)
     add_splits(edit found, row.pairing.right_id, row.right, right_stricter, left_stricter)
@@ -183,6 +198,19 @@ spec fn is_in(case: Case, group: Group, grouping: Grouping) -> Bool {
   }
 }
 
+// Everyone who took part is listed once, by name, with the splits that they were on each side of.
+spec fn are_leanings_for(leanings: [Leaning], checks: [Case], db: State) -> Bool {
+  leanings.all_distinct(it => it.id)
+    and every id: Text {
+      if checks.any(case => counting.took_part(case, id)) { leanings.any(it => it.id == id) }
+    }
+    and leanings.all(it => {
+      it.name == (db.names.row(it.id) else "")
+        and it.stricter == checks.count(case => counting.alone_said(case, it.id, :remove))
+        and it.gentler == checks.count(case => counting.alone_said(case, it.id, :keep))
+    })
+}
+
 spec fn is_labeled(row: Row, db: State) -> Bool {
   db.house_rules.row(row.pairing.rule_id)?.wording.title == row.rule
     and (db.names.row(row.pairing.left_id) else "") == row.left
@@ -209,6 +237,34 @@ spec fn is_group_of(group: Group, grouping: Grouping, rows: [Row]) -> Bool {
 
 spec fn key_of(group: Group, grouping: Grouping) -> (Text, Text)? {
   group_key(grouping, (try group.rows.first()).pairing)
+}
+
+spec fn are_leanings_of(leanings: [Leaning], rows: [Row]) -> Bool {
+  leanings.all_distinct(it => it.id)
+    and rows.all(row => leanings.any(it => it.id == row.pairing.left_id))
+    and rows.all(row => leanings.any(it => it.id == row.pairing.right_id))
+    and leanings.all(it => {
+      is_named_in(it, rows)
+        and it.stricter == rows.sum(row => times_stricter(row, it.id))
+        and it.gentler == rows.sum(row => times_gentler(row, it.id))
+    })
+}
+
+spec fn is_named_in(leaning: Leaning, rows: [Row]) -> Bool {
+  rows.any(row => {
+    (leaning.id == row.pairing.left_id and leaning.name == row.left)
+      or (leaning.id == row.pairing.right_id and leaning.name == row.right)
+  })
+}
+
+spec fn times_stricter(row: Row, id: Str) -> Int {
+  (if id == row.pairing.left_id { row.tally.left_stricter } else { 0 })
+    + (if id == row.pairing.right_id { row.tally.right_stricter } else { 0 })
+}
+
+spec fn times_gentler(row: Row, id: Str) -> Int {
+  (if id == row.pairing.left_id { row.tally.right_stricter } else { 0 })
+    + (if id == row.pairing.right_id { row.tally.left_stricter } else { 0 })
 }
 
 spec fn is_sum(total: Tally, rows: [Row]) -> Bool {

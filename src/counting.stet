@@ -84,6 +84,11 @@ pub spec fn took_part(case: Case, moderator_id: Str) -> Bool {
   gave(case, moderator_id, :keep) or gave(case, moderator_id, :remove)
 }
 
+// Whether this moderator said `choice`, and the other one didn't.
+pub spec fn alone_said(case: Case, moderator_id: Str, choice: Choice) -> Bool {
+  gave(case, moderator_id, choice) and not came_out(case, choice, choice)
+}
+
 pub spec fn is_between(case: Case, left_id: Str, right_id: Str) -> Bool {
   left_id < right_id and took_part(case, left_id) and took_part(case, right_id)
 }

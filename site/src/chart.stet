@@ -106,6 +106,13 @@ view Segment(count: Int, total: Int, ...div) {
 }
 
 fn who_was_stricter(row: Row) -> Text {
+  spec margin = Int(row.tally.left_stricter) - row.tally.right_stricter
+  claim if margin > 0 { result.starts_with("{row.left} was stricter") }
+  claim if margin < 0 { result.starts_with("{row.right} was stricter") }
+  claim if margin == 0 {
+    result == "No splits" or result.starts_with("Neither was stricter")
+  }
+
   (left, right) = (row.tally.left_stricter, row.tally.right_stricter)
   if left > right { return "{row.left} was stricter, {left} to {right}" }
   if right > left { return "{row.right} was stricter, {right} to {left}" }

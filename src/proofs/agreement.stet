@@ -110,3 +110,37 @@ proof fn groups_add_up(groups: [Group], grouping: Grouping, rows: [Row], checks:
     group_adds_up(group, grouping, rows, checks)
   }
 }
+
+proof fn splits_add_up(id: Text, rows: [Row], checks: [Case]) {
+  require are_rows_for(rows, checks)
+  claim rows.sum(row => times_stricter(row, id))
+    == checks.count(case => counting.alone_said(case, id, :remove))
+  claim rows.sum(row => times_gentler(row, id))
+    == checks.count(case => counting.alone_said(case, id, :keep))
+
+  count_by_rows(
+    rows,
+    checks,
+    row => times_stricter(row, id),
+    case => counting.alone_said(case, id, :remove),
+  )
+  count_by_rows(
+    rows,
+    checks,
+    row => times_gentler(row, id),
+    case => counting.alone_said(case, id, :keep),
+  )
+}
+
+proof fn leanings_add_up(leanings: [Leaning], rows: [Row], checks: [Case], db: State) {
+  require are_rows_for(rows, checks) and are_leanings_of(leanings, rows)
+  require every row in rows { is_labeled(row, db) }
+  claim are_leanings_for(leanings, checks, db)
+
+  prove every leaning in leanings {
+    leaning.stricter == checks.count(case => counting.alone_said(case, leaning.id, :remove))
+      and leaning.gentler == checks.count(case => counting.alone_said(case, leaning.id, :keep))
+  } by {
+    splits_add_up(leaning.id, rows, checks)
+  }
+}
