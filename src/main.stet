@@ -16,6 +16,7 @@ import ./access
 import ./people
 import ./reviews
 import ./routes
+import ./sealing  // so that a release proves it
 import ./state { database }
 
 // Only these can look inside a sealed verdict or a flag. The first gives a user just their own, and
