@@ -7,12 +7,17 @@ import ./flags
 import ./forum
 import ./main { play }
 import ./notes
-import ./people { invited }
+import ./people { id_of, invited }
 import ./reviews
+import ./roles { Role }
 import ./splits
 import ./team { Team, judge }
+import ./case_log
 
 with scenarios
+
+// This is the one thing that's meant to reveal the first.
+const second_verdict = "POST /_calls/reviews/give_verdict"
 
 // The test can't make up this call by itself.
 fn try_rewording(outsiders: [TestClient], case_id: Str) {
@@ -23,9 +28,7 @@ fn try_rewording(outsiders: [TestClient], case_id: Str) {
 
 test "nobody else can tell what the first verdict of a double check was" {
   set_time_limit(5m)
-
-  // Giving the second verdict is the one thing that's meant to reveal the first.
-  two_worlds.run(play, except: ["POST /_calls/reviews/give_verdict"], worlds => {
+  two_worlds.run(play, except: [second_verdict], worlds => {
     team = Team()
     earlier = team.double_check("Blunt", :keep, :remove)
     team.lead.send(Server.splits.settle(earlier.id, :keep, "Blunt is fine."))
@@ -35,6 +38,49 @@ test "nobody else can tell what the first verdict of a double check was" {
       owner: team.mo,
       outsiders: outsiders,
       () => team.mo.post_call(Server.reviews.give_verdict(id, :keep)),
+      () => team.mo.post_call(Server.reviews.give_verdict(id, :remove)),
+    )
+    try_rewording(outsiders, id)
+  })
+}
+
+test "a sealed verdict stays sealed when people change roles" {
+  set_time_limit(5m)
+  mos_role: Role = each(:member, :lead)
+  two_worlds.run(play, except: [second_verdict], worlds => {
+    (team, (lou, _)) = (Team(), invited("Lou", :lead))
+    id = team.open_third_case("Rude").id
+    outsiders = [team.nia, team.lead, team.ann]
+    _ = worlds.secretly_either(
+      owner: team.mo,
+      outsiders: outsiders,
+      () => team.mo.post_call(Server.reviews.give_verdict(id, :keep)),
+      () => team.mo.post_call(Server.reviews.give_verdict(id, :remove)),
+    )
+    expect team.mo.send(Server.case_log.one(id)).own_sealed_choice is not none
+    for (name, role) in [
+      ("Mo", mos_role),
+      ("Nia", :lead),
+      ("lead", :moderator),
+      ("Ann", :moderator),
+    ] {
+      lou.send(Server.people.set_role(id_of(lou, name), role))
+    }
+
+    try_rewording(outsiders, id)
+  })
+}
+
+test "a moderator can't tell that a case in their queue has a verdict, and nor can a member" {
+  set_time_limit(5m)
+  two_worlds.run(play, except: [second_verdict], worlds => {
+    team = Team()
+    id = team.open_third_case("Rude").id
+    _ = team.open_case("Blunt")  // This would show a change in the queue's order.
+    outsiders = [team.nia, team.ann, team.bo]
+    _ = worlds.secretly(
+      owner: team.mo,
+      outsiders: outsiders,
       () => team.mo.post_call(Server.reviews.give_verdict(id, :remove)),
     )
     try_rewording(outsiders, id)
@@ -83,5 +129,21 @@ test "a member can't tell what a removed topic said" {
     )
     post_id = team.ann.send(Server.forum.topics("", 1)).topics[0].id
     judge(team.mo, team.flag(post_id), :remove)
+  })
+}
+
+test "a member can't tell what a removed reply said, even in their own topic" {
+  set_time_limit(5m)
+  two_worlds.run(play, worlds => {
+    (team, (cy, _)) = (Team(), invited("Cy"))
+    topic_id = cy.send(Server.forum.start_topic("Slugs", "Help."))
+    _ = worlds.secretly_either(
+      owner: team.ann,
+      outsiders: [cy, team.bo],
+      () => team.ann.post_call(Server.forum.reply(topic_id, "Buy my pellets.")),
+      () => team.ann.post_call(Server.forum.reply(topic_id, "Fool.")),
+    )
+    reply_id = team.ann.send(Server.forum.thread(topic_id, 1)).posts[1].id
+    judge(team.mo, team.flag(reply_id), :remove)
   })
 }
