@@ -57,6 +57,9 @@ fn set_up_users(name: Str) -> Customer {
   ((moderator, _), (leaver, leaver_id)) =
     (invited("moderator-{name}", :moderator), invited("left-{name}", :moderator))
 
+  // A verdict only works once, so it can only be tried by a lead who has no part in what follows.
+  (idle_lead, _) = invited("idle-{name}", :lead)
+
   // These give the team's routes a settled case, a split and an open case to work on.
   rule_id = add_rule(lead, "Rule {name.size}")
   team = Team { lead, mo: leaver, nia: moderator, ann: user, bo: lead, rule_id }
@@ -71,7 +74,7 @@ fn set_up_users(name: Str) -> Customer {
     refused: [
       (signed_out, "/_calls/account/me"),
       (moderator, only_for_leads),
-      (copy lead, "/_calls/reviews/*"),
+      (idle_lead, "/_calls/reviews/*"),
     ],
     leavers: [(leaver, lead.new_call(Server.people.set_disabled(leaver_id, true)))],
   }

@@ -12,6 +12,7 @@ import ./reviews
 import ./roles { Role }
 import ./splits
 import ./team { Team, judge }
+import ./account { email_of }
 import ./case_log
 
 with scenarios
@@ -26,12 +27,28 @@ fn try_rewording(outsiders: [TestClient], case_id: Str) {
   }
 }
 
+// The team may make these calls, so they need a note and an invitation to work on.
+fn try_team_writes(outsiders: [TestClient], settled_id: Str, lead: TestClient) {
+  for i, outsider in outsiders {
+    guest: Text = "Guest{i}"
+    lead.send(Server.people.invite(guest, email_of(guest), :member))
+    _ = outsider.post_call(Server.people.withdraw(id_of(lead, guest)))
+    _ = outsider.post_call(Server.notes.reword(settled_id, Edit.of("Blunt is fine.", "It's fine.")))
+  }
+}
+
+// Returns its id.
+fn add_settled_case(team: Team) -> Text {
+  id = team.double_check("Blunt", :keep, :remove).id
+  team.lead.send(Server.splits.settle(id, :keep, "Blunt is fine."))
+  id
+}
+
 test "nobody else can tell what the first verdict of a double check was" {
   set_time_limit(5m)
   two_worlds.run(play, except: [second_verdict], worlds => {
     team = Team()
-    earlier = team.double_check("Blunt", :keep, :remove)
-    team.lead.send(Server.splits.settle(earlier.id, :keep, "Blunt is fine."))
+    settled_id = add_settled_case(team)
     id = team.open_third_case("Rude").id
     outsiders = [team.nia, team.lead, team.ann, team.bo, anonymous()]
     _ = worlds.secretly_either(
@@ -41,14 +58,16 @@ test "nobody else can tell what the first verdict of a double check was" {
       () => team.mo.post_call(Server.reviews.give_verdict(id, :remove)),
     )
     try_rewording(outsiders, id)
+    try_team_writes(outsiders, settled_id, team.lead)
   })
 }
 
 test "a sealed verdict stays sealed when people change roles" {
-  set_time_limit(5m)
+  set_time_limit(10m)
   mos_role: Role = each(:member, :lead)
   two_worlds.run(play, except: [second_verdict], worlds => {
     (team, (lou, _)) = (Team(), invited("Lou", :lead))
+    settled_id = add_settled_case(team)
     id = team.open_third_case("Rude").id
     outsiders = [team.nia, team.lead, team.ann]
     _ = worlds.secretly_either(
@@ -68,6 +87,7 @@ test "a sealed verdict stays sealed when people change roles" {
     }
 
     try_rewording(outsiders, id)
+    try_team_writes(outsiders, settled_id, lou)
   })
 }
 
