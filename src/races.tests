@@ -1,7 +1,8 @@
 // Several people act at once, and the server crashes.
+import random
 import tasks
 import extra/data_table { Query }
-import server/scenarios { kill, start }
+import server/scenarios { Reply, kill, start }
 import ./case_log
 import ./cases { Choice }
 import ./flags
@@ -14,36 +15,65 @@ import ./team { Team, judge, queued }
 
 with scenarios
 
+// Makes the calls together, and returns their replies by number. `simulate` tries only a few orders
+// of a scene as long as these, so this also starts the calls in each of many shuffled orders.
+fn at_once(count: Size, call: concurrent fn(Int) -> Reply) -> List<Reply> {
+  var order = List.filled_by(count, i => i), shuffler = random.new(each(0..16))
+  shuffler.shuffle(edit order)
+  replies = simulate(only: [], () => tasks.map(order, i => (i, call(i))))
+  replies.sorted_by(it => it.0).map(it => it.1)
+}
+
 test "three moderators each answer a double check twice at once, and two different ones count" {
+  set_time_limit(5m)
   play(() => {
     team = Team()
-    moderators = [team.mo, team.nia, invited("Oz", :moderator).0]
+    (moderators, names) = ([team.mo, team.nia, invited("Oz", :moderator).0], ["Mo", "Nia", "Oz"])
     id = team.open_third_case("Rude").id
-    replies = simulate(only: [], () => {
-      tasks.map_index(
-        6,
-        i => moderators[i / 2].post_call(Server.reviews.give_verdict(id, Choice.all[i % 2])),
-      )
-    })
+    replies = at_once(
+      6,
+      i => moderators[i / 2].post_call(Server.reviews.give_verdict(id, Choice.all[i % 2])),
+    )
 
     expect replies.count(reply => reply.status() == 200) == 2
     expect replies.count(reply => reply.status() == 403) == 4
     verdicts = team.lead.send(Server.case_log.one(id)).verdicts
     expect verdicts.size == 2 and verdicts[0].name != verdicts[1].name
+    for i, reply in replies {
+      is_saved = verdicts.any(it => it.name == names[i / 2] and it.choice == Choice.all[i % 2])
+      expect is_saved == (reply.status() == 200)
+    }
+  })
+}
+
+test "two moderators answer a single case opposite ways as it's flagged again, and one counts" {
+  set_time_limit(5m)
+  play(() => {
+    team = Team()
+    case = team.open_case("Rude")
+    replies = at_once(3, i => match i {
+      0 => team.mo.post_call(Server.reviews.give_verdict(case.id, :keep))
+      1 => team.nia.post_call(Server.reviews.give_verdict(case.id, :remove))
+      else => team.lead.post_call(Server.flags.add(case.post_id, team.rule_id))
+    })
+
+    expect replies[..2].map(reply => reply.status()).sorted() == [200, 403]
+    is_kept = replies[0].status() == 200
+    expect team.is_up(case) == is_kept
+    expect team.lead.send(Server.case_log.list(Query {})).total == 1
+    was_in_time = not team.lead.send(Server.flags.mine()).is_empty()
+    expect replies[2].status() == if was_in_time { 200 } else if is_kept { 400 } else { 403 }
   })
 }
 
 test "two people flag three posts at once, and open three cases with one double check" {
+  set_time_limit(5m)
   play(() => {
     team = Team()
     flaggers = [team.bo, team.lead]
     posts = ["a", "b", "c"].map(text => team.ann.send(Server.forum.start_topic(text, text)))
-    replies = simulate(only: [], () => {
-      tasks.map_index(
-        6,
-        i => flaggers[i % 2].post_call(Server.flags.add(posts[i / 2], team.rule_id)),
-      )
-    })
+    replies =
+      at_once(6, i => flaggers[i % 2].post_call(Server.flags.add(posts[i / 2], team.rule_id)))
 
     expect replies.all(reply => reply.status() == 200)
     rows = team.lead.send(Server.case_log.list(Query {})).rows
@@ -52,16 +82,13 @@ test "two people flag three posts at once, and open three cases with one double 
 }
 
 test "two leads settle a split opposite ways at once, and only one of them does" {
+  set_time_limit(5m)
   play(() => {
     team = Team()
     leads = [team.lead, invited("Lou", :lead).0]
     case = team.double_check("Rude", :keep, :remove)
-    replies = simulate(only: [], () => {
-      tasks.map_index(
-        2,
-        i => leads[i].post_call(Server.splits.settle(case.id, Choice.all[i], "Mine.")),
-      )
-    })
+    replies =
+      at_once(2, i => leads[i].post_call(Server.splits.settle(case.id, Choice.all[i], "Mine.")))
 
     expect replies.map(reply => reply.status()).sorted() == [200, 403]
     expect team.is_up(case) == (replies[0].status() == 200)
