@@ -220,6 +220,14 @@ pub fn case_to_review(db: State, actor: Actor, id: Str) -> Case {
 
 // The oldest comes first.
 pub fn cases_to_review(db: State, staff: Staff) -> List<(Text, Case)> {
+  // No case is lost, so one that's sealed does go on to every other moderator who may take it.
+  claim if succeeds {
+    every id: Text {
+      result.map(it => it.0).has(id)
+        == (db.cases.row(id) is some(saved) and review_refusal(db, Actor(staff), saved) is none)
+    }
+  }
+
   check_is_moderator(staff.role)
   db.cases
     .all_by(it => it.needs_verdict)
@@ -257,6 +265,14 @@ pub fn evidence(db: State, _staff: Staff, case: Case) -> Evidence {
 
 // The oldest comes first.
 pub fn splits(db: State, staff: Staff) -> List<(Text, Case)> {
+  claim if succeeds {
+    every id: Text {
+      result.map(it => it.0).has(id)
+        == (db.cases.row(id)?.stage is some(:compared(both))
+          and both.first.choice != both.second.choice)
+    }
+  }
+
   check_is_lead(staff.role)
   db.cases.all_by(it => it.needs_settling).to_list()
 }
