@@ -7,6 +7,7 @@ import ./access
 import ./account
 import ./cases { Case, Choice, Settlement }
 import ./forum { Place }
+import ./removal
 import ./reviews { Brief }
 import ./splits { NamedVerdict }
 import ./state { State }
@@ -17,6 +18,9 @@ pub type Status = needs_verdict | needs_second_verdict | needs_settling | kept |
 pub type Check = single | pending | agreed | split
 
 fn status_of(case: Case) -> Status {
+  claim (result is :kept) == removal.ended_in(case, :keep)
+  claim (result is :removed) == removal.ended_in(case, :remove)
+
   match (case.outcome(), case.stage) {
     (some(:keep), _) => :kept
     (some(:remove), _) => :removed

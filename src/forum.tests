@@ -6,6 +6,7 @@ import ./flags
 import ./house_rules { add_rule }
 import ./main { play }
 import ./team { Team, judge }
+import ./case_log
 
 with scenarios
 
@@ -86,6 +87,36 @@ test "a removed topic leaves the list, and only its author can still read it" wi
     expect team.lead.send(Server.flags.add(case.post_id, team.rule_id)) fails e
       and e.message == "That post has already been removed."
     expect team.ann.open_tab("/activity").texts(css(".removed :is(a, p)")) == ["Be kind", "Rude"]
+  })
+}
+
+test "a removed reply leaves a marker and is still counted, and the team can read it"
+    with test_tabs {
+  play(() => {
+    team = Team()
+    topic_id = team.bo.send(Server.forum.start_topic("Slugs", "Help."))
+    _ = team.ann.send(Server.forum.reply(topic_id, "Fool."))
+    case_id = team.flag(team.bo.send(Server.forum.thread(topic_id, 1)).posts[1].id)
+    judge(team.mo, case_id, :remove)
+
+    tab = team.bo.open_tab("/")
+    expect tab.texts(css(".topics small")) == ["Bo · 1 reply · now"]
+    tab.click("Slugs")
+    expect tab.texts(css(".post strong, .post p"))
+      == ["Bo", "Help.", "Ann", "Removed under “Be kind”."]
+    expect team.nia.send(Server.case_log.one(case_id)).brief.text == "Fool."
+  })
+}
+
+test "a removed topic's replies can still be read at its address" {
+  play(() => {
+    team = Team()
+    case = team.open_case("Rude")
+    _ = team.lead.send(Server.forum.reply(case.post_id, "Steady on."))
+    judge(team.mo, case.id, :remove)
+    [first, answer] =
+      team.bo.send(Server.forum.thread(case.post_id, 1)).posts else panic("it has two")
+    expect first.text is none and answer.text == "Steady on."
   })
 }
 

@@ -1,5 +1,5 @@
-// What it means for a post to be removed. The claims in access.stet, forum.stet and flags.stet hold
-// the forum to this. It uses neither `Case.outcome` nor an index, since it's the check on those.
+// What it means for a case to have ended, and for a post to be removed. The claims about what
+// people are shown use this. It calls neither `Case.outcome` nor an index, since it checks those.
 import ./cases { Case, Choice }
 import ./state { State }
 
