@@ -217,6 +217,9 @@ spec fn is_labeled(row: Row, db: State) -> Bool {
     and (db.names.row(row.pairing.right_id) else "") == row.right
 }
 
+// ## What each helper does with the rows
+// proofs/agreement.stet gets from these to the claims above, which are about the cases.
+
 spec fn are_groups_of(groups: [Group], grouping: Grouping, rows: [Row]) -> Bool {
   groups.all_distinct(group => key_of(group, grouping))
     and rows.all(

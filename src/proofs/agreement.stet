@@ -1,3 +1,4 @@
+// Shows that adding up rows gives the same figures as counting their cases.
 part of agreement
 
 // Each case belongs to just one row, so any count of cases can be made a row at a time.
