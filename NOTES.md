@@ -33,6 +33,7 @@ The forum:
 ## Other rules that a user would notice
 - Moderators share one queue, oldest first. If two of them answer a case that needs one verdict, the first counts and the second is told.
 - The queue doesn't show a case's number, its author, whether it's double-checked or whether it has a verdict already. A moderator who counts cases could still work out which are the third ones.
+- People see what their present role allows. A lead can see that a case has a sealed verdict, so one who then becomes a moderator may remember that, though never what it said.
 - A flag for a post and a rule that already have an open case joins that case. If the post was kept under that rule, the flag is refused.
 - A case goes on even if its post has been removed under another rule.
 - A case keeps its rule's wording from when it was opened. The chart goes by the rule, under its present title.

@@ -9,25 +9,33 @@ Open http://127.0.0.1:8080 and sign in with those details, as the lead. Write a 
 NOTES.md has the rules in full, and the questions that the brief left open.
 
 ## What's proved, and what's tested
-`stet prove` shows that no mutation can break these:
-- A moderator never gives two verdicts on one case, or one on their own post. Only moderators give verdicts, each from their own account.
-- A verdict is never changed or taken back, even when the lead settles its case.
+`stet prove` shows that no mutation can break these. They're also checked at every change.
+- A moderator never gives two verdicts on one case, or one on their own post. Only moderators give verdicts, each from their own account. A sealed verdict belongs to whoever gave it, and names them.
+- A verdict is never changed or taken back, even when the lead settles its case. Nor is an outcome.
 - A split is settled at most once, by a lead who gave neither verdict. After that, only its note can change.
 - Cases are numbered in turn, and keep their post and their rule.
+- A post has at most one case under each rule. A unique index holds it to that too.
 - Only a lead changes the house rules. Nobody posts or flags from another's account, and a post is never edited.
 
 These are proved in part:
 
 | Rule | Proved | Only tested |
 |-|-|-|
-| The first verdict is blind | A query can open a sealed verdict only for the moderator who gave it | That giving a verdict copies it nowhere else. A test plays both verdicts, and compares what everyone else is sent |
-| A double check shows no outcome early | Every third case has no outcome until two different moderators have answered, and a split has none until it's settled. This rests on a case's stage fitting its number, which is checked whenever a case is made | That the forum hides a post just when a case's outcome says to |
-| Agreement comes from the original verdicts | For any list of cases, each rule's and pair's counts match those verdicts, and settling a case changes nothing that's counted | Finding a period's cases, the totals by rule and by moderator, and the chart |
+| A fair request is accepted | A verdict or a settlement is accepted just when the rules allow it, and saves the choice that was made. The first fair flag on a post under a rule opens that case | Joining an open case, and the other mutations |
+| No case is lost | A moderator's queue is made from just the cases that they may judge, and the lead's list from just the unsettled splits | Their order, and what's shown of each |
+| The first verdict is blind | Giving it saves its choice in no table but the sealed one. That choice changes no reply or refusal to anyone else, whatever their role, in the 13 queries that src/sealing.stet lists | The same for the mutations, the list of people and the lead's staffing alert. That a moderator can't tell that a case in their queue has a verdict |
+| A double check shows no outcome early | Every third case has no outcome until two different moderators have answered, and a split has none until it's settled. A member's flag and a case's status show just that outcome | Which flags and cases each person is shown |
+| A post is hidden just when one of its cases ended in removal | A topic's page and a member's flags leave out its words just then, for all but its author. Just then, it takes no more flags, and its topic, if it's the first post, leaves the list and takes no replies | Searching and paging, the rule that's named in its place, and that no other route tells a member its words |
+| Agreement comes from the original verdicts | The report counts each double check whose second verdict is in the period, once, and no others. Every count in it matches those two verdicts: the total, each rule's, each pair's, each pair's under each rule, and how often each moderator was stricter or gentler. Each row has the right rule and names. A percentage is less than a point out, and the chart's sentence names whichever of a pair was stricter more often | The order of the lists, a pair's heading, and drawing the chart |
 
-Everything else is only tested, including the page, the accounts, and that a removed post, a flagger and a post's judges stay hidden. `stet test --scripts` runs those tests, which include people acting at once, lost replies and crashes. Whoever runs the server can read its data and its log, and so could see who flagged what.
+**Every proof stops** at the functions that it names, and says nothing of a call that panics. It takes Stet's word for the store, and for who is signed in with what role. The rules about changes don't cover rows that another release saved.
+
+**These are checked at run time:** that only the team sets someone else's name, the limits on what people type, and that a case's stage fits its number, which the proofs about outcomes rest on. So is that a sealed case and its sealed verdict have the same moderator, which is checked on older rows too.
+
+Everything else is only tested, including the page, the accounts, who may call what, and that a flagger and a post's judges stay hidden. `stet test --thorough --scripts` runs those tests, which include lost replies, crashes, and four races that are each run about 200 times. No test or proof covers how long a reply takes. Whoever runs the server can read its data and its log, and so could see who flagged what.
 
 ## Reading the code
-Start with src/cases.stet, which has the life of a case. src/state.stet and src/case_rules.stet have what's saved and how it may change, src/access.stet says who may see and do what, and src/counting.stet counts agreement. The screens are in site/src/.
+Start with src/cases.stet, which has the life of a case. src/state.stet and src/case_rules.stet have what's saved and how it may change, src/access.stet says who may see and do what, and src/counting.stet counts agreement. src/removal.stet, src/sealing.stet and src/proofs/ are only for the proofs. The screens are in site/src/.
 
 The page uses Stet's data table, pagination, dialogs, menus, tabs, toasts, avatars and relative times. The chart is drawn by hand, since there's no part for one. The topics, the queue and a member's flags are lists and not data tables, since each has a fixed order and no columns. We left out tooltips, since every figure is printed on the chart, and keyboard shortcuts, since a stray key shouldn't give a verdict that can't be undone.
 
