@@ -23,9 +23,9 @@ These are proved in part:
 |-|-|-|
 | A fair request is accepted | A verdict or a settlement is accepted just when the rules allow it, and saves the choice that was made. The first fair flag on a post under a rule opens that case | Joining an open case, and the other mutations |
 | No case is lost | A moderator's queue is made from just the cases that they may judge, and the lead's list from just the unsettled splits | Their order, and what's shown of each |
-| The first verdict is blind | Giving it saves its choice in no table but the sealed one. That choice changes no reply or refusal to anyone else, whatever their role, in the 13 queries that src/sealing.stet lists | The same for the mutations, the list of people and the lead's staffing alert. That a moderator can't tell that a case in their queue has a verdict |
+| The first verdict is blind | Giving it saves its choice in none of the app's tables but the sealed one. That choice changes no reply or refusal to anyone else, whatever their role, in the 13 queries that src/sealing.stet lists | The same for the mutations, the list of people and the lead's staffing alert. That a moderator can't tell that a case in their queue has a verdict |
 | A double check shows no outcome early | Every third case has no outcome until two different moderators have answered, and a split has none until it's settled. A member's flag and a case's status show just that outcome | Which flags and cases each person is shown |
-| A post is hidden just when one of its cases ended in removal | A topic's page and a member's flags leave out its words just then, for all but its author. Just then, it takes no more flags, and its topic, if it's the first post, leaves the list and takes no replies | Searching and paging, the rule that's named in its place, and that no other route tells a member its words |
+| A post is hidden just when one of its cases ended in removal | A topic's page and a member's flags leave out its words just then, for all but its author. The same decides which topics are listed, and the checks on a new flag or reply | Searching and paging, that the mutations make those checks, the rule that's named in the post's place, and that no other route tells a member its words |
 | Agreement comes from the original verdicts | The report counts each double check whose second verdict is in the period, once, and no others. Every count in it matches those two verdicts: the total, each rule's, each pair's, each pair's under each rule, and how often each moderator was stricter or gentler. Each row has the right rule and names. A percentage is less than a point out, and the chart's sentence names whichever of a pair was stricter more often | The order of the lists, a pair's heading, and drawing the chart |
 
 **Every proof stops** at the functions that it names, and says nothing of a call that panics. It takes Stet's word for the store, and for who is signed in with what role. The rules about changes don't cover rows that another release saved.
