@@ -1,0 +1,130 @@
+#!/usr/bin/env python3
+# Fills the built server through its real routes, and checks that no query is costly to answer.
+# It measures the server's CPU time and not the wait, so a busy machine doesn't make it fail.
+import http.client
+import json
+import os
+import re
+import subprocess
+import sys
+import tempfile
+import threading
+import time
+from concurrent.futures import ThreadPoolExecutor
+from pathlib import Path
+
+PORT = int(os.environ["PORT"])
+PASSWORD = "a-password"
+MAX_CPU_SECONDS = 1
+LARGEST_TEXT_BYTES = 1_900_000  # A request's body may have 2 MB.
+
+failures = []
+
+
+class Client:
+    def __init__(self):
+        self.cookies = ""
+        self.per_thread = threading.local()
+
+    def post(self, route, arguments):
+        if not hasattr(self.per_thread, "connection"):
+            self.per_thread.connection = http.client.HTTPConnection("127.0.0.1", PORT, timeout=60)
+        body = json.dumps(arguments, ensure_ascii=False).encode()
+        headers = {"content-type": "application/json", "cookie": self.cookies}
+        self.per_thread.connection.request("POST", f"/_calls/{route}", body, headers)
+        reply = self.per_thread.connection.getresponse()
+        if cookies := reply.headers.get_all("set-cookie"):
+            self.cookies = "; ".join(cookie.split(";")[0] for cookie in cookies)
+        return reply.status, reply.read()
+
+    def send(self, route, **arguments):
+        status, body = self.post(route, arguments)
+        assert status == 200, f"{route} got {status}: {body[:200]}"
+        return json.loads(body)
+
+
+def signed_in(name):
+    client = Client()
+    client.send("account/sign_in", email=f"{name}@example.com", password=PASSWORD)
+    return client
+
+
+def for_all(items, call):
+    with ThreadPoolExecutor(32) as pool:
+        return list(pool.map(call, items))
+
+
+# A new server, with the same people as src/team.tests.
+class Forum:
+    def __enter__(self):
+        self.folder = tempfile.TemporaryDirectory()
+        self.log = Path(self.folder.name, "log")
+        settings = {
+            "DATA": f"{self.folder.name}/data",
+            "SMTP": "log",
+            "ADMIN_EMAIL": "lead@example.com",
+            "ADMIN_PASSWORD": PASSWORD,
+        }
+        with self.log.open("w") as log:
+            self.server = subprocess.Popen(
+                [os.environ["PROGRAM"]], env=os.environ | settings, stdout=log, stderr=log
+            )
+        try:
+            self.wait_for_log("listening on")
+            self.lead = signed_in("lead")
+            self.mo, self.nia = self.invited("mo", "moderator"), self.invited("nia", "moderator")
+            self.ann, self.bo = self.invited("ann", "member"), self.invited("bo", "member")
+        except BaseException:
+            self.__exit__()
+            raise
+        return self
+
+    def __exit__(self, *_):
+        self.server.kill()
+        self.server.wait()
+        self.folder.cleanup()
+
+    def wait_for_log(self, pattern):
+        for _ in range(600):
+            if found := re.search(pattern, self.log.read_text(), re.DOTALL):
+                return found
+            time.sleep(0.05)
+        sys.exit(f"The server never logged {pattern}:\n{self.log.read_text()}")
+
+    def invited(self, name, role):
+        self.lead.send("people/invite", name=name, email=f"{name}@example.com", role=role)
+        code = self.wait_for_log(rf'to "{name}@example.com".*?/reset#(\w+)"')[1]
+        Client().send("reset/set_password", code=code, password=PASSWORD)
+        return signed_in(name)
+
+    def cpu_seconds(self):
+        fields = Path(f"/proc/{self.server.pid}/stat").read_text().rsplit(")", 1)[1].split()
+        return (int(fields[11]) + int(fields[12])) / os.sysconf("SC_CLK_TCK")
+
+    # Returns the reply's status.
+    def check_is_cheap(self, client, route, arguments):
+        before = self.cpu_seconds()
+        status, _ = client.post(route, arguments)
+        seconds = self.cpu_seconds() - before
+        if status >= 500 or seconds > MAX_CPU_SECONDS:
+            failures.append(f"{route} got {status} after {seconds:.1f} s: {str(arguments)[:60]}")
+        return status
+
+
+def repeated(text):
+    return text * (LARGEST_TEXT_BYTES // len(text.encode()))
+
+
+def a_long_request_is_read_only_once():
+    with Forum() as forum:
+        for_all(range(1_000), lambda n: forum.ann.send("forum/start_topic", title=f"{n}", text="Hi"))
+        arguments = {"search": repeated("é"), "page": 1}
+        assert forum.check_is_cheap(forum.bo, "forum/topics", arguments) == 200
+
+
+if not Path("/proc/self/stat").exists():
+    Path(os.environ["SKIP_FILE"]).write_text("It reads CPU time from /proc.")
+    sys.exit()
+
+a_long_request_is_read_only_once()
+sys.exit("\n".join(failures) or 0)
