@@ -17,6 +17,13 @@ PORT = int(os.environ["PORT"])
 PASSWORD = "a-password"
 MAX_CPU_SECONDS = 1
 LARGEST_TEXT_BYTES = 1_900_000  # A request's body may have 2 MB.
+SUPPLIED_TYPES = ["User", "Staff", "State", "Now"]
+USUAL_VALUES = {
+    "Text": "",
+    "Int": 1,
+    "Period": "all_time",
+    "Query": {"search": "", "filter": "", "sort": "", "page": 1, "page_size": 25},
+}
 
 failures = []
 
@@ -97,6 +104,15 @@ class Forum:
         Client().send("reset/set_password", code=code, password=PASSWORD)
         return signed_in(name)
 
+    def add_rule(self, title):
+        return self.lead.send("house_rules/add", wording={"title": title, "text": "Just that."})
+
+    def start_topic(self, title, text):
+        return self.ann.send("forum/start_topic", title=title, text=text)
+
+    def flag(self, post_id, rule_id):
+        self.bo.send("flags/add", post_id=post_id, rule_id=rule_id)
+
     def cpu_seconds(self):
         fields = Path(f"/proc/{self.server.pid}/stat").read_text().rsplit(")", 1)[1].split()
         return (int(fields[11]) + int(fields[12])) / os.sysconf("SC_CLK_TCK")
@@ -115,11 +131,41 @@ def repeated(text):
     return text * (LARGEST_TEXT_BYTES // len(text.encode()))
 
 
+# Every query in src/, so that one that's added later is tried too. Each comes with the types of the
+# parameters that its caller gives.
+def queries():
+    for file in sorted(Path(__file__).resolve().parent.parent.glob("src/*.stet")):
+        for name, declared in re.findall(r"^export query (\w+)\(([^)]*)\)", file.read_text(), re.M):
+            parameters = re.findall(r"(\w+): (\w+)", declared)
+            given = {key: kind for key, kind in parameters if kind not in SUPPLIED_TYPES}
+            yield f"{file.stem}/{name}", given
+
+
+def usual_arguments(parameters):
+    return {name: USUAL_VALUES[kind] for name, kind in parameters.items()}
+
+
+# Yields copies of `value`, in each of which one of its texts has been replaced.
+def with_each_text(value, text):
+    if isinstance(value, str):
+        yield text
+    elif isinstance(value, dict):
+        for name, part in value.items():
+            yield from (value | {name: changed} for changed in with_each_text(part, text))
+
+
 def a_long_request_is_read_only_once():
     with Forum() as forum:
-        for_all(range(1_000), lambda n: forum.ann.send("forum/start_topic", title=f"{n}", text="Hi"))
+        rule_id = forum.add_rule("Be kind")
+        for_all(range(1_000), lambda n: forum.flag(forum.start_topic(f"{n}", "Hi"), rule_id))
         arguments = {"search": repeated("é"), "page": 1}
         assert forum.check_is_cheap(forum.bo, "forum/topics", arguments) == 200
+
+        for text in [repeated("é"), repeated("h i "), repeated("rule:a,")]:
+            for route, parameters in queries():
+                for arguments in with_each_text(usual_arguments(parameters), text):
+                    for client in [forum.mo, forum.lead]:
+                        forum.check_is_cheap(client, route, arguments)
 
 
 if not Path("/proc/self/stat").exists():
