@@ -42,9 +42,9 @@ pub data Entry { id: Text, number: Int, text: Text, rule: Text, check: Check, st
 pub Entry is fields.Fields
 
 export query list(staff: Staff, db: State, query: Query) -> ServerPage<Entry> {
-  words = query.search_words()
+  (filters, words) = (Filters(query), query.search_words())
   var entries = access.visible_cases(db, staff)
-    .filter(((_, case)) => passes_filters(case, query))
+    .filter(((_, case)) => filters.let_through(case))
     .map(((id, case)) => entry(db, staff, id, case))
 
   entries.retain(found => words.all(word => found.mentions(word)))
@@ -56,16 +56,24 @@ fn Entry.mentions(self, word: Str) -> Bool {
   word == "{@number}" or text_search.contains(@text, word) or text_search.contains(@rule, word)
 }
 
-fn passes_filters(case: Case, query: Query) -> Bool {
-  passes(query, "rule", case.subject.rule_id)
-    and passes(query, "check", check_of(case).name)
-    and passes(query, "status", status_of(case).name)
+// The values that are checked in each column. They're read once, and not for each case.
+data Filters { rules: Set<Text>, checks: Set<Text>, statuses: Set<Text> }
+
+fn Filters.new(query: Query) -> Filters {
+  Filters {
+    rules: Set.of(query.filter_values("rule")),
+    checks: Set.of(query.filter_values("check")),
+    statuses: Set.of(query.filter_values("status")),
+  }
 }
 
-fn passes(query: Query, field: Str, value: Str) -> Bool {
-  wanted = query.filter_values(field)
-  wanted.is_empty() or wanted.has(value)
+fn Filters.let_through(self, case: Case) -> Bool {
+  passes(@rules, case.subject.rule_id)
+    and passes(@checks, check_of(case).name)
+    and passes(@statuses, status_of(case).name)
 }
+
+fn passes(checked: Set<Text>, value: Str) -> Bool { checked.is_empty() or checked.has(value) }
 
 fn entry(db: State, staff: Staff, id: Str, case: Case) -> Entry {
   Entry {

@@ -28,7 +28,9 @@ export query topics(user: User, db: State, search: Text, page: Int) -> TopicList
     every listed in result.topics { not removal.is_removed(db, listed.id) }
   }
 
-  found = access.topics(db, user).filter(((_, topic)) => text_search.contains(topic.title, search))
+  wanted = text_search.fold(search)  // `text_search.contains` would do this again for each title.
+  found =
+    access.topics(db, user).filter(((_, topic)) => text_search.fold(topic.title).contains(wanted))
   paging = Paging(page, found.size)
   topics = paging.items(found).map(((id, topic)) => listed_topic(db, user, id, topic))
   TopicList { topics, paging }
