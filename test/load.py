@@ -17,6 +17,7 @@ PORT = int(os.environ["PORT"])
 PASSWORD = "a-password"
 MAX_CPU_SECONDS = 1
 LARGEST_TEXT_BYTES = 1_900_000  # A request's body may have 2 MB.
+LARGEST_POST = "😀" * 5_000
 SUPPLIED_TYPES = ["User", "Staff", "State", "Now"]
 USUAL_VALUES = {
     "Text": "",
@@ -110,6 +111,14 @@ class Forum:
     def start_topic(self, title, text):
         return self.ann.send("forum/start_topic", title=title, text=text)
 
+    def reply(self, topic_id, text):
+        self.ann.send("forum/reply", topic_id=topic_id, text=text)
+
+    def post_ids(self, topic_id):
+        count = self.bo.send("forum/thread", id=topic_id, page=1)["paging"]["page_count"]
+        pages = [self.bo.send("forum/thread", id=topic_id, page=n + 1) for n in range(count)]
+        return [post["id"] for page in pages for post in page["posts"]]
+
     def flag(self, post_id, rule_id):
         self.bo.send("flags/add", post_id=post_id, rule_id=rule_id)
 
@@ -168,9 +177,24 @@ def a_long_request_is_read_only_once():
                         forum.check_is_cheap(client, route, arguments)
 
 
+# Two members can do all of this but the rules in a few seconds, and nothing is ever deleted.
+def a_flood_of_flags_breaks_no_screen():
+    with Forum() as forum:
+        rule_ids = [forum.add_rule(f"Rule {n}") for n in range(10)]
+        topic_id = forum.start_topic("Flood", LARGEST_POST)
+        for_all(range(1_499), lambda _: forum.reply(topic_id, LARGEST_POST))
+        post_ids = forum.post_ids(topic_id)
+        for rule_id in rule_ids:
+            for_all(post_ids, lambda post_id: forum.flag(post_id, rule_id))
+
+        arguments = {"query": USUAL_VALUES["Query"]}
+        assert forum.check_is_cheap(forum.lead, "case_log/list", arguments) == 200, failures
+
+
 if not Path("/proc/self/stat").exists():
     Path(os.environ["SKIP_FILE"]).write_text("It reads CPU time from /proc.")
     sys.exit()
 
 a_long_request_is_read_only_once()
+a_flood_of_flags_breaks_no_screen()
 sys.exit("\n".join(failures) or 0)
