@@ -16,11 +16,11 @@ from pathlib import Path
 PORT = int(os.environ["PORT"])
 PASSWORD = "a-password"
 MAX_CPU_SECONDS = 1
+MAX_REPLY_BYTES = 3_000_000  # A full queue has 50 cases, each with two posts of up to 20 KB.
 LARGEST_TEXT_BYTES = 1_900_000  # A request's body may have 2 MB.
 LARGEST_POST = "😀" * 5_000
 SUPPLIED_TYPES = ["User", "Staff", "State", "Now"]
 USUAL_VALUES = {
-    "Text": "",
     "Int": 1,
     "Period": "all_time",
     "Query": {"search": "", "filter": "", "sort": "", "page": 1, "page_size": 25},
@@ -122,6 +122,10 @@ class Forum:
     def flag(self, post_id, rule_id):
         self.bo.send("flags/add", post_id=post_id, rule_id=rule_id)
 
+    def remove_oldest_queued(self, moderator):
+        for brief in moderator.send("reviews/queue")["oldest"]:
+            moderator.send("reviews/give_verdict", id=brief["id"], choice="remove")
+
     def cpu_seconds(self):
         fields = Path(f"/proc/{self.server.pid}/stat").read_text().rsplit(")", 1)[1].split()
         return (int(fields[11]) + int(fields[12])) / os.sysconf("SC_CLK_TCK")
@@ -129,10 +133,11 @@ class Forum:
     # Returns the reply's status.
     def check_is_cheap(self, client, route, arguments):
         before = self.cpu_seconds()
-        status, _ = client.post(route, arguments)
+        status, body = client.post(route, arguments)
         seconds = self.cpu_seconds() - before
-        if status >= 500 or seconds > MAX_CPU_SECONDS:
-            failures.append(f"{route} got {status} after {seconds:.1f} s: {str(arguments)[:60]}")
+        if status >= 500 or seconds > MAX_CPU_SECONDS or len(body) > MAX_REPLY_BYTES:
+            cost = f"{len(body):,} bytes after {seconds:.1f} s"
+            failures.append(f"{route} got {status} and {cost}: {str(arguments)[:60]}")
         return status
 
 
@@ -150,8 +155,9 @@ def queries():
             yield f"{file.stem}/{name}", given
 
 
-def usual_arguments(parameters):
-    return {name: USUAL_VALUES[kind] for name, kind in parameters.items()}
+def usual_arguments(parameters, text=""):
+    values = USUAL_VALUES | {"Text": text}
+    return {name: values[kind] for name, kind in parameters.items()}
 
 
 # Yields copies of `value`, in each of which one of its texts has been replaced.
@@ -188,7 +194,23 @@ def a_flood_of_flags_breaks_no_screen():
             for_all(post_ids, lambda post_id: forum.flag(post_id, rule_id))
 
         arguments = {"query": USUAL_VALUES["Query"]}
-        assert forum.check_is_cheap(forum.lead, "case_log/list", arguments) == 200, failures
+        if forum.check_is_cheap(forum.lead, "case_log/list", arguments) != 200:
+            failures.append("The lead can't see the table of cases.")
+
+        for _ in range(10):
+            forum.remove_oldest_queued(forum.mo)
+            forum.remove_oldest_queued(forum.nia)
+
+        # Each query has to answer someone, with one of these as its text.
+        texts = ["", topic_id, rule_ids[0], forum.mo.send("reviews/queue")["oldest"][0]["id"]]
+        for route, parameters in queries():
+            statuses = [
+                forum.check_is_cheap(client, route, usual_arguments(parameters, text))
+                for client in [forum.ann, forum.bo, forum.mo, forum.lead]
+                for text in (texts if "Text" in parameters.values() else [""])
+            ]
+            if 200 not in statuses:
+                failures.append(f"{route} answered nobody")
 
 
 if not Path("/proc/self/stat").exists():
