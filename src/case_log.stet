@@ -43,17 +43,21 @@ pub Entry is fields.Fields
 
 export query list(staff: Staff, db: State, query: Query) -> ServerPage<Entry> {
   (filters, words) = (Filters(query), query.search_words())
-  var entries = access.visible_cases(db, staff)
-    .filter(((_, case)) => filters.let_through(case))
-    .map(((id, case)) => entry(db, staff, id, case))
+  var found = access.visible_cases(db, staff)
+  found.retain(((_, case)) => filters.let_through(case) and mentions_all(db, staff, case, words))
+  if query.order("-number").is_descending { found.reverse() }
 
-  entries.retain(found => words.all(word => found.mentions(word)))
-  if query.order("-number").is_descending { entries.reverse() }
-  query.page_of(entries)
+  // An entry has a copy of its post, so they're made only for the page.
+  page = query.page_of(found)
+  rows = page.rows.map(((id, case)) => entry(db, staff, id, case))
+  ServerPage { rows, total: page.total, query: page.query }
 }
 
-fn Entry.mentions(self, word: Str) -> Bool {
-  word == "{@number}" or text_search.contains(@text, word) or text_search.contains(@rule, word)
+fn mentions_all(db: State, staff: Staff, case: Case, folded_words: [Text]) -> Bool {
+  if folded_words.is_empty() { return true }
+  text = text_search.fold(access.evidence(db, staff, case).post.text)
+  rule = text_search.fold(case.subject.wording.title)
+  folded_words.all(word => word == "{case.number}" or text.contains(word) or rule.contains(word))
 }
 
 // The values that are checked in each column. They're read once, and not for each case.
