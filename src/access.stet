@@ -78,6 +78,10 @@ pub fn post_ids(db: State, _user: User, topic_id: Str) -> List<Text> {
   db.posts.all_with_key(it => it.topic, topic_id).keys()
 }
 
+pub fn count_posts_before(db: State, _user: User, topic_id: Str, post_id: Str) -> Size {
+  db.posts.all_with_key(it => it.topic, topic_id).before(post_id).count()
+}
+
 // `text` is none if the post has been removed, unless it's the user's own.
 pub data VisiblePost {
   topic_id: Text,

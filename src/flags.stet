@@ -5,6 +5,7 @@ import server/private_rows { Private }
 import ./access
 import ./cases { Case, Choice, Subject }
 import ./forum { Place }
+import ./paging { Paging }
 import ./removal
 import ./state { Flag, State }
 
@@ -55,9 +56,13 @@ fn open_case(edit db: State, edit tx: Tx, subject: Subject) -> Text {
 // `outcome` is none for as long as the case is open, however far it has got.
 pub data OwnFlag { place: Place, text: Text?, rule: Text, flagged_at: Moment, outcome: Choice? }
 
+pub data FlagList { flags: List<OwnFlag>, paging: Paging }
+
 // The newest comes first.
-export query mine(user: User, db: State) -> List<OwnFlag> {
-  access.own_flags(db, user).reversed().map(flag => shown_flag(db, user, flag))
+export query mine(user: User, db: State, page: Int) -> FlagList {
+  all = access.own_flags(db, user).reversed()
+  paging = Paging(page, all.size)
+  FlagList { flags: paging.items(all).map(flag => shown_flag(db, user, flag)), paging }
 }
 
 fn shown_flag(db: State, user: User, flag: Flag) -> OwnFlag {

@@ -3,6 +3,7 @@ import server/scenarios
 import ./account { joined, signed_in }
 import ./house_rules { add_rule }
 import ./main { play }
+import ./team { Team, judge, queued }
 
 with scenarios
 
@@ -25,7 +26,7 @@ test "a member flags a post under a current rule, and only they see that" with t
 
     author = ann.open_tab("/topics/{id}")
     expect not author.is_visible("You flagged this") and not author.is_visible("Flag")
-    expect ann.send(Server.flags.mine()).is_empty()
+    expect ann.send(Server.flags.mine(1)).flags.is_empty()
   })
 }
 
@@ -41,5 +42,35 @@ test "a flag is refused for one's own post, a retired or unknown rule, or a seco
     expect bo.send(flagging) fails e and e.message.starts_with("You've already flagged")
     lead.send(Server.house_rules.set_retired(rule, true))
     expect lead.send(flagging) fails e and e.message == "That rule has been retired."
+  })
+}
+
+test "flags and removed posts come a page at a time, and each links to its post's page"
+    with test_tabs {
+  play(() => {
+    team = Team()
+    _ = team.ann.send(Server.forum.start_topic("Earlier", "This isn't in the topic."))
+    topic_id = team.bo.send(Server.forum.start_topic("Counting", "1"))
+    for number in 2..=27 {
+      page = team.ann.send(Server.forum.reply(topic_id, "{number}")).page
+      posts = team.ann.send(Server.forum.thread(topic_id, page)).posts
+      case_id = team.flag(posts[posts.size - 1].id)
+      judge(team.mo, case_id, :remove)
+      if not queued(team.nia).is_empty() { judge(team.nia, case_id, :remove) }
+    }
+
+    for (client, list) in [(team.bo, ".flags"), (team.ann, ".removed")] {
+      tab = client.open_tab("/activity")
+      expect tab.count(css("{list} li")) == 25
+      for (row, page) in [(1, 2), (2, 2), (3, 1)] {
+        link = css("{list} li:nth-child({row}) a")
+        expect tab.attribute(link, "href") == "/topics/{topic_id}?page={page}"
+      }
+
+      tab.click(css("main nav button", text: "2"))
+      expect tab.count(css("{list} li")) == 1
+    }
+
+    expect team.ann.send(Server.forum.my_removed_posts(2)).posts[0].post.text == "2"
   })
 }

@@ -3,11 +3,10 @@ import text_search
 import server/backend { Tx, User }
 import ./access
 import ./account
+import ./paging { Paging, page_size }
 import ./removal
 import ./state { Post, State, Topic }
 import ./texts { PostText, TopicTitle }
-
-const page_size = 25
 
 // ## The list of topics
 
@@ -131,32 +130,26 @@ export mutation reply(
 
 pub data RemovedPost { post: ShownPost, place: Place }
 
-export query my_removed_posts(user: User, db: State) -> List<RemovedPost> {
-  access.own_removed_post_ids(db, user).map(id => RemovedPost {
+pub data RemovedList { posts: List<RemovedPost>, paging: Paging }
+
+// The newest comes first.
+export query my_removed_posts(user: User, db: State, page: Int) -> RemovedList {
+  ids = access.own_removed_post_ids(db, user)
+  paging = Paging(page, ids.size)
+  posts = paging.items(ids).map(id => RemovedPost {
     post: shown_post(db, user, id, is_flagged_by_me: false),
     place: place_of(db, user, id),
   })
+
+  RemovedList { posts, paging }
 }
 
-// ## Pages
+// ## Links
 
 // Where a link to a post leads.
 pub data Place { topic_id: Text, page: Int }
 
 pub fn place_of(db: State, user: User, post_id: Str) -> Place {
   topic_id = access.post(db, user, post_id).topic_id
-  position = access.post_ids(db, user, topic_id).find(post_id) else panic("a post is in its topic")
-  Place { topic_id, page: position / page_size + 1 }
-}
-
-pub data Paging { page: Size, page_count: Size }
-
-// A page that doesn't exist, as in a mistyped address, gives the nearest one that does.
-fn Paging.new(wanted: Int, item_count: Size) -> Paging {
-  page_count = max(1, item_count.ceil_div(page_size))
-  Paging { page: wanted.clamp(1, page_count), page_count }
-}
-
-fn Paging.items<T>(self, all: [T]) -> [T] {
-  all[(@page - 1) * page_size..min(@page * page_size, all.size)]
+  Place { topic_id, page: access.count_posts_before(db, user, topic_id, post_id) / page_size + 1 }
 }

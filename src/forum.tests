@@ -125,7 +125,7 @@ test "a double-checked post stays up until both moderators have said to remove i
     team = Team()
     case = team.open_third_case("Rude")
     judge(team.mo, case.id, :remove)
-    expect team.is_up(case) and team.bo.send(Server.flags.mine())[0].outcome is none
+    expect team.is_up(case) and team.bo.send(Server.flags.mine(1)).flags[0].outcome is none
 
     second: Choice = each(:keep, :remove)
     judge(team.nia, case.id, second)

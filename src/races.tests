@@ -61,7 +61,7 @@ test "two moderators answer a single case opposite ways as it's flagged again, a
     is_kept = replies[0].status() == 200
     expect team.is_up(case) == is_kept
     expect team.lead.send(Server.case_log.list(Query {})).total == 1
-    was_in_time = not team.lead.send(Server.flags.mine()).is_empty()
+    was_in_time = not team.lead.send(Server.flags.mine(1)).flags.is_empty()
     expect replies[2].status() == if was_in_time { 200 } else if is_kept { 400 } else { 403 }
   })
 }

@@ -55,7 +55,7 @@ test "a second flag joins the open case, unless it's under another rule" {
     expect queued(team.mo) == ["Rude"]
 
     judge(team.mo, case.id, :keep)
-    expect team.lead.send(Server.flags.mine())[0].outcome == :keep
+    expect team.lead.send(Server.flags.mine(1)).flags[0].outcome == :keep
     expect team.nia.send(Server.flags.add(case.post_id, team.rule_id)) fails e
       and e.message.contains("already kept")
     _ = team.flag(case.post_id, add_rule(team.lead, "No spam"))
@@ -114,7 +114,7 @@ test "a moderator is told if someone else decides the case that they're reading"
     judge(team.mo, id, :keep)
     wait(10s)
     expect tab.has_text(css("main"), "Another moderator has already answered this case.")
-    expect team.bo.send(Server.flags.mine())[0].outcome == :keep
+    expect team.bo.send(Server.flags.mine(1)).flags[0].outcome == :keep
   })
 }
 

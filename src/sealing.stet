@@ -73,10 +73,10 @@ data Replies {
   report: Outcome<agreement.Report>,
   case_list: Outcome<ServerPage<case_log.Entry>>,
   case_file: Outcome<case_log.CaseFile>,
-  flags: Outcome<List<flags.OwnFlag>>,
+  flags: Outcome<flags.FlagList>,
   topics: Outcome<forum.TopicList>,
   thread: Outcome<forum.Thread>,
-  removed_posts: Outcome<List<forum.RemovedPost>>,
+  removed_posts: Outcome<forum.RemovedList>,
   house_rules: Outcome<List<house_rules.ListedRule>>,
   notes: Outcome<List<notes.Note>>,
   queue: Outcome<reviews.Queue>,
@@ -91,10 +91,10 @@ fn replies(db: State, asking: Asking) -> Replies {
     report: outcome(() => agreement.report(staff, db, now, period)),
     case_list: outcome(() => case_log.list(staff, db, query)),
     case_file: outcome(() => case_log.one(staff, db, text)),
-    flags: outcome(() => flags.mine(user, db)),
+    flags: outcome(() => flags.mine(user, db, page)),
     topics: outcome(() => forum.topics(user, db, text, page)),
     thread: outcome(() => forum.thread(user, db, text, page)),
-    removed_posts: outcome(() => forum.my_removed_posts(user, db)),
+    removed_posts: outcome(() => forum.my_removed_posts(user, db, page)),
     house_rules: outcome(() => house_rules.list(user, db)),
     notes: outcome(() => notes.for_rule(staff, db, text)),
     queue: outcome(() => reviews.queue(staff, db)),

@@ -2,36 +2,38 @@
 import icons
 import ../../src/flags { OwnFlag }
 import ../../src/forum { Place, RemovedPost }
-import ./layout { Ago, Empty }
+import ./layout { Ago, Empty, Pages }
 import ./shell { Shell }
 
-view ActivityScreen() at "/activity" in Shell {
-  live own_flags = await Server.flags.mine()
-  live removed = await Server.forum.my_removed_posts()
+view ActivityScreen(edit flags_page: Int = 1, edit removed_page: Int = 1) at "/activity" in Shell {
+  live own_flags = await Server.flags.mine(@flags_page)
+  live removed = await Server.forum.my_removed_posts(@removed_page)
 
   <title>"Your activity"</title>
   <hgroup>
     <h1>"Your activity"</h1>
     <p>"Only you can see this page."</p>
   </hgroup>
-  if not @removed.is_empty() {
+  if not @removed.posts.is_empty() {
     <section>
       <h2>"Posts of yours that were removed"</h2>
       <ul class="list removed">
-        for own in @removed key own.post.id { <RemovedRow own={own}/> }
+        for own in @removed.posts key own.post.id { <RemovedRow own={own}/> }
       </ul>
+      <Pages paging={@removed.paging} page={edit @removed_page} label="Pages of removed posts"/>
     </section>
   }
   <section>
     <h2>"Posts that you flagged"</h2>
-    if @own_flags.is_empty() {
+    if @own_flags.flags.is_empty() {
       <Empty icon={icons.flag} title="You haven't flagged anything.">
         "If you do, you'll see here what the moderators decide."
       </Empty>
     }
     <ul class="list flags">
-      for i, flag in @own_flags key i { <FlagRow flag={flag}/> }
+      for i, flag in @own_flags.flags key i { <FlagRow flag={flag}/> }
     </ul>
+    <Pages paging={@own_flags.paging} page={edit @flags_page} label="Pages of flags"/>
   </section>
 }
 

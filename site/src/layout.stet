@@ -2,7 +2,7 @@
 import icons { Icon }
 import extra/data_table/pagination { Pagination }
 import widgets/relative_time { RelativeTime }
-import ../../src/forum { Paging }
+import ../../src/paging { Paging }
 import ./sign_in { SignInAgain }
 
 // Goes around every screen.
@@ -60,8 +60,9 @@ pub view BackLink(children: view(), ...a) {
   <a class="back" ...><Icon name={icons.arrow_left}/>children()</a>
 }
 
-pub view Pages(paging: Paging, edit page: Int) {
+// If a screen has several, give each a `label`.
+pub view Pages(paging: Paging, edit page: Int, label: Str = "") {
   if paging.page_count > 1 {
-    <Pagination page={paging.page} page_count={paging.page_count} on.change={@page = value}/>
+    <Pagination page={paging.page} page_count={paging.page_count} label={label} on.change={@page = value}/>
   }
 }
