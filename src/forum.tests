@@ -43,6 +43,19 @@ test "a reply shows in its topic, and brings that to the top of the list" with t
   })
 }
 
+test "spaces around a search make no difference" with test_tabs {
+  play(() => {
+    ann = joined("ann")
+    for title in ["Slugs", "Beans"] { _ = ann.send(Server.forum.start_topic(title, "Help.")) }
+    tab = ann.open_tab("/")
+    for (typed, titles) in [("slugs ", "Slugs"), ("\u{3000}bean", "Beans"), (" ", "Beans, Slugs")] {
+      tab.type("Search titles", typed)
+      wait(1s)
+      expect tab.texts(css(".topics a")).join(", ") == titles
+    }
+  })
+}
+
 test "a reply that starts a new page takes its writer there" with test_tabs {
   play(() => {
     ann = joined("ann")
