@@ -1,5 +1,6 @@
 // Topics and their replies.
 import text_search
+import unicode
 import server/backend { Tx, User }
 import ./access
 import ./account
@@ -27,7 +28,8 @@ export query topics(user: User, db: State, search: Text, page: Int) -> TopicList
     every listed in result.topics { not removal.is_removed(db, listed.id) }
   }
 
-  wanted = text_search.fold(search)  // `text_search.contains` would do this again for each title.
+  // `text_search.contains` would fold the search again for each title.
+  wanted = text_search.fold(unicode.trim(search))
   found =
     access.topics(db, user).filter(((_, topic)) => text_search.fold(topic.title).contains(wanted))
   paging = Paging(page, found.size)
