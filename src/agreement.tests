@@ -1,3 +1,4 @@
+import calls { Edit }
 import test_tabs { BrowserTab, css }
 import server/scenarios { TestClient, wait }
 import ./account { signed_in }
@@ -131,6 +132,19 @@ test "the chart shows the figures that were worked out by hand" with test_tabs {
     expect tab.texts(css(".group :is(h3, h4)"))
       == ["Mo and Oz", "No spam", "Nia and Oz", "Be kind", "Mo and Nia", "Be kind", "No spam"]
     expect tab.texts(css(".group .row .muted")) == ["0% agreement", "0% agreement", "50% agreement"]
+  })
+}
+
+test "the chart says which of two moderators was stricter, even if they share a name"
+    with test_tabs {
+  play(() => {
+    team = Team()
+    _ = team.double_check("Rude", :remove, :keep)
+    _ = team.mo.send(Server.account.rename(Edit.of("Mo", "Nia")))
+    tab = team.lead.open_tab("/agreement")
+    [left, right] = tab.texts(css(".pair > span")) else panic("there's one pair")
+    expect left != right
+    expect tab.texts(css(".pair small")) == ["{left} was stricter, 1 to 0"]
   })
 }
 
