@@ -1,0 +1,70 @@
+import calls { Edit }
+import server/scenarios { TestClient }
+import ./account { email_of }
+import ./agreement
+import ./case_log
+import ./main { play }
+import ./people
+import ./splits
+import ./team { Team }
+
+with scenarios
+
+// Names that a reader would take for the same one have the same `reads_as`.
+table Spelling | text: Str             | reads_as: Str {
+  plain        | "Zo\u{eb} Li"         | "Zoe"
+  capitals     | "ZO\u{cb} LI"         | "Zoe"
+  spaced       | " Zo\u{eb}  Li "      | "Zoe"
+  decomposed   | "Zoe\u{308} Li"       | "Zoe"
+  invisible    | "Z\u{200b}o\u{eb} Li" | "Zoe"
+  another      | "Zak"                 | "Zak"
+}
+
+fn rename(person: TestClient, name: Str) {
+  _ = person.send(Server.account.rename(Edit.of(person.send(Server.account.me()).name, name)))
+}
+
+// What the list of people calls whoever has this address.
+fn listed_name(team: Team, mailbox: Str) -> Text {
+  everyone = team.lead.send(Server.people.list())
+  copy (everyone.first_where(it => it.email == email_of(mailbox)) else panic("not listed")).name
+}
+
+test "whatever people call themselves, each name that the team sees leads to one account" (
+  spellings: [Spelling; 4],
+) {
+  set_time_limit(5m)
+  play(() => {
+    team = Team()
+    id = team.double_check("Rude", :remove, :keep).id
+    for i, person in [team.mo, team.nia, team.ann, team.lead] { rename(person, spellings[i].text) }
+    names = ["Mo", "Nia", "Ann", "lead"].map(mailbox => listed_name(team, mailbox))
+    for i, own in spellings {
+      is_shared = spellings.count(it => it.reads_as == own.reads_as) > 1
+      expect names[i].starts_with(own.text) and (names[i] != own.text) == is_shared
+    }
+
+    expect Set.of(names).size == 4
+    [mo, nia, ann, lead] = names else panic("there are four")
+    expect team.lead.send(Server.splits.waiting())[0].verdicts.map(it => it.name) == [mo, nia]
+
+    team.lead.send(Server.splits.settle(id, :keep, "Close."))
+    case = team.lead.send(Server.case_log.one(id))
+    expect case.verdicts.map(it => it.name) == [mo, nia]
+    expect case.author == ann and case.ruling?.decision.name == lead
+
+    report = team.lead.send(Server.agreement.report(:all_time))
+    expect report.leanings.map(it => it.name) == [mo, nia]
+    expect report.by_rule[0].rows.map(it => (it.left, it.right)) == [(mo, nia)]
+    expect report.by_pair[0].title == "{mo} and {nia}"
+  })
+}
+
+test "copying what the team calls someone doesn't pass for them" {
+  play(() => {
+    team = Team()
+    rename(team.ann, "Nia")
+    rename(team.mo, listed_name(team, "Nia"))
+    expect listed_name(team, "Mo") != listed_name(team, "Nia")
+  })
+}
