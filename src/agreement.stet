@@ -4,9 +4,9 @@ part proofs/agreement
 import server/backend { Now, Staff, User }
 import ../share/tally { Tally }
 import ./access
-import ./account
 import ./cases { Case }
 import ./counting { Pairing, belongs_to, came_out, is_total }
+import ./labels
 import ./state { State }
 
 pub type Period = all_time | last_90_days | last_30_days
@@ -66,8 +66,8 @@ fn rows_for(db: State, staff: Staff, checks: [Case]) -> List<Row> {
   var rows = tallies.map((pairing, counts) => Row {
     pairing,
     rule: titles.get(pairing.rule_id) else panic("a rule is never deleted"),
-    left: account.name_of(db, pairing.left_id),
-    right: account.name_of(db, pairing.right_id),
+    left: labels.label_of(db, pairing.left_id),
+    right: labels.label_of(db, pairing.right_id),
     tally: counts,
   })
 
@@ -205,7 +205,7 @@ spec fn are_leanings_for(leanings: [Leaning], checks: [Case], db: State) -> Bool
       if checks.any(case => counting.took_part(case, id)) { leanings.any(it => it.id == id) }
     }
     and leanings.all(it => {
-      it.name == (db.names.row(it.id) else "")
+      it.name == labels.label_of(db, it.id)
         and it.stricter == checks.count(case => counting.alone_said(case, it.id, :remove))
         and it.gentler == checks.count(case => counting.alone_said(case, it.id, :keep))
     })
@@ -213,8 +213,8 @@ spec fn are_leanings_for(leanings: [Leaning], checks: [Case], db: State) -> Bool
 
 spec fn is_labeled(row: Row, db: State) -> Bool {
   db.house_rules.row(row.pairing.rule_id)?.wording.title == row.rule
-    and (db.names.row(row.pairing.left_id) else "") == row.left
-    and (db.names.row(row.pairing.right_id) else "") == row.right
+    and labels.label_of(db, row.pairing.left_id) == row.left
+    and labels.label_of(db, row.pairing.right_id) == row.right
 }
 
 // ## What each helper does with the rows

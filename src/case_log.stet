@@ -4,9 +4,9 @@ import text_search
 import extra/data_table { Query, ServerPage }
 import server/backend { Staff, User }
 import ./access
-import ./account
 import ./cases { Case, Choice, Settlement }
 import ./forum { Place }
+import ./labels
 import ./removal
 import ./reviews { Brief }
 import ./splits { NamedVerdict }
@@ -110,7 +110,7 @@ export query one(staff: Staff, db: State, id: Text) -> CaseFile {
   CaseFile {
     brief: reviews.brief(db, staff, id, case),
     number: case.number,
-    author: account.name_of(db, access.evidence(db, staff, case).post.author_id),
+    author: labels.label_of(db, access.evidence(db, staff, case).post.author_id),
     place: forum.place_of(db, user, case.subject.post_id),
     status: status_of(case),
     verdicts: case.verdicts().map(verdict => splits.named(db, verdict)),
@@ -122,7 +122,7 @@ export query one(staff: Staff, db: State, id: Text) -> CaseFile {
 fn ruling(db: State, case: Case) -> Ruling? {
   Settlement { lead_id, choice, note, settled_at } = try case.settlement()
   Ruling {
-    decision: NamedVerdict { name: account.name_of(db, lead_id), choice, given_at: settled_at },
+    decision: NamedVerdict { name: labels.label_of(db, lead_id), choice, given_at: settled_at },
     note,
   }
 }

@@ -8,9 +8,9 @@ import server/backend { After, Staff, Tx }
 import server/members
 import server/password_reset
 import ./access
-import ./account
 import ./account { UserName }
 import ./account_mail
+import ./labels
 import ./roles
 import ./roles { Role }
 import ./state { database, State }
@@ -42,7 +42,7 @@ pub Person is fields.Fields
 export query list(staff: Staff) -> List<Person> {
   database.members().list().items.map(member => Person {
     id: member.id,
-    name: account.name_of(database.state(), member.id),
+    name: labels.label_of(database.state(), member.id),
     email: member.name,
     role: roles.with_rank(member.role),
     is_invited: member.invited,

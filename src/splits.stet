@@ -1,9 +1,9 @@
 // The double checks whose verdicts differ, which the lead settles.
 import server/backend { Staff, Tx }
 import ./access
-import ./account
 import ./case_rules { Actor }
 import ./cases { Case, Choice, Settlement, Verdict }
+import ./labels
 import ./reviews { Brief }
 import ./roles { Role }
 import ./state { State }
@@ -13,7 +13,7 @@ pub data NamedVerdict { name: Text, choice: Choice, given_at: Moment }
 
 pub fn named(db: State, verdict: Verdict) -> NamedVerdict {
   NamedVerdict {
-    name: account.name_of(db, verdict.moderator_id),
+    name: labels.label_of(db, verdict.moderator_id),
     choice: verdict.choice,
     given_at: verdict.given_at,
   }

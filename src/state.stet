@@ -6,8 +6,15 @@ import server/saved_state
 import server/store
 import ./case_rules { Actor }
 import ./cases { Case, Verdict }
+import ./labels
 import ./roles { Role }
 import ./texts { PostText, TopicTitle, UserName, Wording }
+
+pub data NameIndexes { likeness: store.Index<Text> }
+
+pub NameIndexes is store.Indexes<Text, UserName> {
+  fn add_keys(edit self, _id: Text, name: UserName) { @likeness.add(labels.likeness_key(name)) }
+}
 
 pub data HouseRule { wording: Wording, is_retired: Bool = false }
 
@@ -58,7 +65,7 @@ pub data Flag { case_id: Text, flagged_at: Moment }
 
 pub type State {
   // By user id. Show these to others, and not email addresses.
-  pub names: store.Table<Text, UserName> = store.Table(),
+  pub names: store.Table<Text, UserName, store.InMemory, NameIndexes> = store.Table(),
   pub house_rules: store.Table<Text, HouseRule> = store.Table(),
   pub topics: store.Table<Text, Topic, store.InMemory, TopicIndexes> = store.Table(),
   pub posts: store.Table<Text, Post, store.InMemory, PostIndexes> = store.Table(),

@@ -1,0 +1,35 @@
+// What the team's screens call someone. Names needn't be unique, but the team has to know who gave
+// a verdict or wrote a post. So a shared name gets a tag, which the list of people shows too.
+import text_search
+import unicode
+import ./account
+import ./state { State }
+
+const tag_size = 4
+
+// Names that are easily taken for each other have the same key.
+pub fn likeness_key(name: Str) -> Text {
+  var key = ""
+  for char in text_search.fold(unicode.nfkc(name)).chars {
+    if not char.is_space() and not unicode.is_default_ignorable(char) { key.push_char(char) }
+  }
+
+  key
+}
+
+pub fn label_of(db: State, user_id: Str) -> Text {
+  spec own_name = db.names.row(user_id) else ""
+  claim result == own_name or result.starts_with("{own_name}#")
+
+  name = account.name_of(db, user_id)
+  if needs_tag(db, name) { "{name}#{tag(user_id)}" } else { name }
+}
+
+// A name with a # in it could pass for someone else's label.
+fn needs_tag(db: State, name: Str) -> Bool {
+  key = likeness_key(name)
+  key.has('#') or db.names.count_by(it => it.likeness, key) > 1
+}
+
+// The end of an id is random.
+fn tag(user_id: Str) -> Str { user_id[user_id.size - tag_size..] }
