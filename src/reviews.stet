@@ -21,6 +21,8 @@ pub data Brief {
 }
 
 pub fn brief(db: State, staff: Staff, id: Str, case: Case) -> Brief {
+  claim if succeeds { result.id == id and is_brief_of(result, case, db) }
+
   evidence = access.evidence(db, staff, case)
   Brief {
     id,
@@ -33,21 +35,54 @@ pub fn brief(db: State, staff: Staff, id: Str, case: Case) -> Brief {
   }
 }
 
+// It has the words that were flagged, and the rule that they were flagged under.
+pub spec fn is_brief_of(shown: Brief, case: Case, db: State) -> Bool {
+  db.posts.row(case.subject.post_id)?.text == shown.text
+    and shown.rule_id == case.subject.rule_id
+    and shown.rule == case.subject.wording
+}
+
 const max_listed = 50
 
 // `oldest` has the start of a long queue, and `size` counts all of it.
 pub data Queue { oldest: List<Brief>, size: Int }
 
 export query queue(staff: Staff, db: State) -> Queue {
+  claim if succeeds {
+    every shown in result.oldest {
+      db.cases.row(shown.id) is some(saved)
+        and is_open_to(saved, staff.id, db)
+        and is_brief_of(shown, saved, db)
+    }
+  }
+
+  // A case that they may judge is left out only if their list is full.
+  claim if succeeds and result.oldest.size < max_listed {
+    every id: Text {
+      if db.cases.row(id) is some(saved) and is_open_to(saved, staff.id, db) {
+        result.oldest.any(shown => shown.id == id)
+      }
+    }
+  }
+
   waiting = access.cases_to_review(db, staff)
   oldest = waiting[..min(waiting.size, max_listed)].map(((id, case)) => brief(db, staff, id, case))
   Queue { oldest, size: waiting.size }
+}
+
+spec fn is_open_to(case: Case, moderator_id: Str, db: State) -> Bool {
+  (case.stage is :unreviewed or (case.stage is :sealed(first_id) and first_id != moderator_id))
+    and db.posts.row(case.subject.post_id)?.author_id != moderator_id
 }
 
 // Someone else may decide a case while it's on the screen, so that's an answer and not a failure.
 pub type Review = open(Brief) | closed(reason: Text)
 
 export query one(staff: Staff, db: State, id: Text) -> Review {
+  claim if succeeds and result is :open(shown) {
+    shown.id == id and db.cases.row(id) is some(saved) and is_brief_of(shown, saved, db)
+  }
+
   access.check_is_moderator(staff.role)
   case = access.case_to_review(db, Actor(staff), id) catch refusal {
     return :closed(refusal.message)

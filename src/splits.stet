@@ -23,6 +23,14 @@ pub fn named(db: State, verdict: Verdict) -> NamedVerdict {
 pub data Split { brief: Brief, number: Int, verdicts: List<NamedVerdict>, refusal: Text? }
 
 export query waiting(staff: Staff, db: State) -> List<Split> {
+  claim if succeeds {
+    every id: Text {
+      result.any(split => split.brief.id == id)
+        == (db.cases.row(id)?.stage is some(:compared(both))
+          and both.first.choice != both.second.choice)
+    }
+  }
+
   access.splits(db, staff).map(((id, case)) => Split {
     brief: reviews.brief(db, staff, id, case),
     number: case.number,

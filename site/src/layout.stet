@@ -63,6 +63,11 @@ pub view BackLink(children: view(), ...a) {
 // If a screen has several, give each a `label`.
 pub view Pages(paging: Paging, edit page: Int, label: Str = "") {
   if paging.page_count > 1 {
-    <Pagination page={paging.page} page_count={paging.page_count} label={label} on.change={@page = value}/>
+    <Pagination
+      page={paging.page}
+      page_count={paging.page_count}
+      label={label}
+      on.change={@page = value}
+    />
   }
 }
