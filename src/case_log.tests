@@ -1,7 +1,8 @@
 import test_tabs { css }
-import server/scenarios
+import server/scenarios { wait }
 import ./house_rules { add_rule }
 import ./main { play }
+import ./people { id_of }
 import ./team { Team, judge }
 
 with scenarios
@@ -56,5 +57,20 @@ test "a settled case still shows both original verdicts" with test_tabs {
     expect tab.texts(css("hgroup .badge, p.note")) == ["Kept", "Jokes are fine."]
     expect tab.texts(css(".verdict :is(strong, .badge)")).join(" ")
       == "Mo Remove Nia Keep Lead Keep"
+  })
+}
+
+test "a demoted moderator's open table is sent no more cases" with test_tabs {
+  play(() => {
+    team = Team()
+    tab = team.mo.open_tab("/cases")
+    judge(team.nia, team.open_case("Before").id, :remove)
+    wait(3s)
+    expect tab.texts(css("tbody a")) == ["Before"]
+
+    team.lead.send(Server.people.set_role(id_of(team.lead, "Mo"), :member))
+    judge(team.nia, team.open_case("Afterward").id, :remove)
+    wait(3s)
+    expect tab.count(css("tbody a")) == 0 and not tab.received_text().contains("Afterward")
   })
 }

@@ -3,12 +3,13 @@ import random
 import tasks
 import extra/data_table { Query }
 import server/scenarios { Reply, kill, start }
+import ./account { signed_in }
 import ./case_log
 import ./cases { Choice }
 import ./flags
 import ./forum
 import ./main { play }
-import ./people { invited }
+import ./people { id_of, invited }
 import ./reviews
 import ./splits
 import ./team { Team, judge, queued }
@@ -92,6 +93,22 @@ test "two leads settle a split opposite ways at once, and only one of them does"
 
     expect replies.map(reply => reply.status()).sorted() == [200, 403]
     expect team.is_up(case) == (replies[0].status() == 200)
+  })
+}
+
+test "two leads remove each other at once, and one is left" {
+  set_time_limit(5m)
+  play(() => {
+    (first, (lou, lou_id)) = (signed_in("lead"), invited("Lou", :lead))
+    (leads, targets) = ([first, lou], [lou_id, id_of(lou, "lead")])
+    replies = at_once(2, i => match i {
+      0 => first.post_call(Server.people.set_role(targets[i], :member))
+      else => lou.post_call(Server.people.set_disabled(targets[i], true))
+    })
+
+    expect replies.count(reply => reply.status() == 200) == 1
+    winner = if replies[0].status() == 200 { 0 } else { 1 }
+    expect leads[winner].send(Server.account.me()).role is :lead
   })
 }
 
