@@ -1,16 +1,22 @@
 # Notes
 
 ## Open questions for the owner
+The brief is silent on the first five, and each allows real harm. Please decide them before a release.
+- **May a moderator judge a post that they flagged?** Today they may. So one moderator can flag a post and remove it alone, or flag it and keep it, after which nobody can flag it under that rule. By counting cases they can avoid the double check, and nobody is shown that they flagged it. The alternative is to keep a case from its flaggers. That would stall more cases in a team of two, and the lead's alert could then give a flagger away.
+- **Should a moderator be unable to tell which cases are double-checked?** Today they can work it out. The table of cases shows numbers, so if it lists 1, 2 and 4, the case that's left in their queue is number 3, and has probably been judged. They can't learn that verdict, but they can take more care over just the cases that the chart counts. The alternative is to pick one case in each three at random and show moderators no numbers, which isn't quite "every third case".
+- **Should there be a limit on posts and flags?** There's none, anyone can join, and nothing is deleted. Two accounts can open 15,000 cases in about ten seconds. Each needs a verdict, and the team can't see whose flags they were, so can't disable the flagger. One account can post until the server's memory is full, and verdicts are then refused too. The alternative is a daily limit for each member, or joining only by invitation (share/joining.stet).
+- **May a member take someone else's name?** Today they may, even "Lead", and in the forum their posts then look like that person's. Only the team's screens tell them apart. The alternative is to refuse a name that's in use, or to mark the team's posts.
+- **Is a reworded rule still the same rule?** Today it is. A post that was kept under the old words can't be flagged under the new ones, and the chart adds up the verdicts under both. The alternative is to treat each wording as its own rule.
 - **Does the lead also moderate?** We decided not. A lead who gave one of two verdicts and then settled the split would have reviewed that case twice. So a forum needs a lead and at least two moderators.
 - **Who settles a split if one of its moderators has since become the lead?** Another lead. The brief says both that the lead settles any split and that nobody reviews a case twice, and we let the second win.
-- **May the lead settle a split about their own post?** Yes, since there may be no other lead. The team can see whose post it was, and who settled it.
+- **May the lead settle a split about their own post?** Yes, since there may be no other lead, so they can keep a post of theirs that one moderator would remove. The case's record shows whose post it was, and who settled it. The alternative is to leave it to another lead, if there is one.
 - **What if no moderator is left who may take a case,** as when one of only two wrote the post? It waits, the post stays up, and the lead is told to appoint another moderator. A double check is never skipped.
 
 ## Rules that always hold
 Who may see and do what:
 - A **visitor** can only join or sign in.
 - A **member** reads the forum and the house rules, posts, replies, and flags other people's posts. They see what became of their own flags and posts, but never who judged them.
-- A **moderator** is a member who also gives verdicts, and sees the lead's notes, the chart, and the cases that they've judged or that need no more verdicts. They can invite and disable members.
+- A **moderator** is a member who also gives verdicts, and sees the lead's notes, the chart, and the cases that they've judged or that need no more verdicts. They can invite members, disable them and enable them again, even one whom a lead disabled.
 - A **lead** is a member who also writes the house rules, gives out roles and settles splits. They see every case, the notes and the chart. They give no verdicts.
 
 Cases:
@@ -26,13 +32,13 @@ Cases:
 The forum:
 
 9. A post stays up until one of its cases ends in removal. From then on only its author and the team can read it.
-10. Nobody posts or flags in someone else's name, and nobody is shown who flagged a post.
+10. Nobody posts or flags from someone else's account, and nobody is shown who flagged a post.
 11. A post is never edited, so both moderators judge the same words.
 12. Only a lead changes the house rules, and a rule is never deleted.
 
 ## Other rules that a user would notice
 - Moderators share one queue, oldest first. If two of them answer a case that needs one verdict, the first counts and the second is told.
-- The queue doesn't show a case's number, its author, whether it's double-checked or whether it has a verdict already. A moderator who counts cases could still work out which are the third ones.
+- The queue doesn't show a case's number, its author, whether it's double-checked or whether it has a verdict already.
 - People see what their present role allows. A lead can see that a case has a sealed verdict, so one who then becomes a moderator may remember that, though never what it said.
 - A flag for a post and a rule that already have an open case joins that case. If the post was kept under that rule, the flag is refused.
 - A case goes on even if its post has been removed under another rule.
@@ -42,6 +48,7 @@ The forum:
 - A lead can reword a note later, but can't change the decision.
 - In a split, the stricter moderator is the one who said remove.
 - The chart dates a double check by its second verdict. It never rounds to 100% if there was a split, or to 0% if there was an agreement, and it marks a rule or a pair that has fewer than five double checks.
-- A moderator may judge a post that they flagged themselves.
 - A removed reply leaves a marker with its author and the rule, and still counts among its topic's replies.
-- Two house rules can't share a title. Two people can share a name, and anyone can change their own.
+- Two house rules can't share a title.
+- Anyone can change their own name. If two people's names differ only in case, accents, spacing or invisible characters, the team's screens add a tag to each, as in Sam#5c2b, and People shows whose it is. A name with a # in it always gets one. Look-alike letters from another alphabet aren't noticed.
+- Topics, replies, a member's flags and their removed posts come 25 to a page. A search of the topics ignores case, accents and spaces at either end.

@@ -22,17 +22,17 @@ These are proved in part:
 | Rule | Proved | Only tested |
 |-|-|-|
 | A fair request is accepted | A verdict or a settlement is accepted just when the rules allow it, and saves the choice that was made. The first fair flag on a post under a rule opens that case | Joining an open case, and the other mutations |
-| No case is lost | A moderator's queue is made from just the cases that they may judge, and the lead's list from just the unsettled splits | Their order, and what's shown of each |
-| The first verdict is blind | Giving it saves its choice in none of the app's tables but the sealed one. That choice changes no reply or refusal to anyone else, whatever their role, in the 13 queries that src/sealing.stet lists | The same for the mutations, the list of people and the lead's staffing alert. That a moderator can't tell that a case in their queue has a verdict |
+| No case is lost | A moderator's queue lists only cases that they may judge, and all of those unless it's full, at 50. Each has the flagged post's own words and its case's rule. The lead's list has just the unsettled splits | That those two lists answer at all, their order, the queue's count, and the rest of what's shown of each |
+| The first verdict is blind | Giving it saves its choice in none of the app's tables but the sealed one. That choice changes no reply or refusal to anyone else, whatever their role, in the 13 queries that src/sealing.stet lists | The same for the mutations, the list of people and the lead's staffing alert. That giving it changes no reply to another moderator. They can still guess from the cases' numbers that it was given (NOTES.md) |
 | A double check shows no outcome early | Every third case has no outcome until two different moderators have answered, and a split has none until it's settled. A member's flag and a case's status show just that outcome | Which flags and cases each person is shown |
-| A post is hidden just when one of its cases ended in removal | A topic's page and a member's flags leave out its words just then, for all but its author. The same decides which topics are listed, and the checks on a new flag or reply | Searching and paging, that the mutations make those checks, the rule that's named in the post's place, and that no other route tells a member its words |
-| Agreement comes from the original verdicts | The report counts each double check whose second verdict is in the period, once, and no others. Every count in it matches those two verdicts: the total, each rule's, each pair's, each pair's under each rule, and how often each moderator was stricter or gentler. Each row has the right rule and names. A percentage is less than a point out, and the chart's sentence names whichever of a pair was stricter more often | The order of the lists, a pair's heading, and drawing the chart |
+| A post is hidden just when one of its cases ended in removal | A topic's page and a member's flags leave out its words just then, for all but its author. The same decides which topics are listed, and the checks on a new flag or reply | Searching and paging, and so that a page leaves out nothing else. That the mutations make those checks, the rule that's named in the post's place, and that no other route tells a member its words |
+| Agreement comes from the original verdicts | The report counts each double check whose second verdict is in the period, once, and no others. Every count in it matches those two verdicts: the total, each rule's, each pair's, each pair's under each rule, and how often each moderator was stricter or gentler. Each row has the right rule, and its moderators' names, perhaps with a tag. A percentage is less than a point out, and the chart's sentence names whichever of a pair was stricter more often | That the tags tell namesakes apart, the order of the lists, a pair's heading, and drawing the chart |
 
 **Every proof stops** at the functions that it names, and says nothing of a call that panics. It takes Stet's word for the store, and for who is signed in with what role. The rules about changes don't cover rows that another release saved.
 
 **These are checked at run time:** that only the team sets someone else's name, the limits on what people type, and that a case's stage fits its number, which the proofs about outcomes rest on. So is that a sealed case and its sealed verdict have the same moderator, which is checked on older rows too.
 
-Everything else is only tested, including the page, the accounts, who may call what, and that a flagger and a post's judges stay hidden. `stet test --thorough --scripts` runs those tests, which include lost replies, crashes, and four races that are each run about 200 times. No test or proof covers how long a reply takes. Whoever runs the server can read its data and its log, and so could see who flagged what.
+Everything else is only tested, including the page, the accounts, who may call what, and that a flagger and a post's judges stay hidden. `stet test --thorough --scripts` runs those tests, which include lost replies, crashes, and five races that are each run about 200 times. test/load.py, which needs Python 3.9 and Linux, holds every query of the built server to a second of CPU, both for the longest request and after a flood of 15,000 flags. It leaves out a search of the table of cases after that flood, which reads every flagged post and takes a few seconds. Nothing checks whether a reply's timing gives a secret away. Whoever runs the server can read its data and its log, and so could see who flagged what.
 
 ## Reading the code
 Start with src/cases.stet, which has the life of a case. src/state.stet and src/case_rules.stet have what's saved and how it may change, src/access.stet says who may see and do what, and src/counting.stet counts agreement. src/removal.stet, src/sealing.stet and src/proofs/ are only for the proofs. The screens are in site/src/.
