@@ -62,6 +62,7 @@ fn rows_for(db: State, staff: Staff, checks: [Case]) -> List<Row> {
 
   titles =
     Map.of(access.house_rules(db, User.of_staff(staff)), ((id, rule)) => (id, rule.wording.title))
+  prove every id, title in titles { db.house_rules.row(id)?.wording.title == title }
   tallies = counting.tallies(checks)
   var rows = tallies.map((pairing, counts) => Row {
     pairing,
@@ -74,6 +75,7 @@ fn rows_for(db: State, staff: Staff, checks: [Case]) -> List<Row> {
   prove every i, row in rows { row.pairing == tallies.entry_list()[i].key }
   prove every pairing, _ in tallies { rows.any(row => row.pairing == pairing) }
   prove are_rows_for(rows, checks)
+  prove every row in rows { is_labeled(row, db) }
   rows.sort_by(row => least_agreement_first(row.tally))
   rows
 }
