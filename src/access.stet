@@ -8,6 +8,7 @@ import server/private_rows { Private }
 import ./case_rules { Actor }
 import ./cases { Case, Choice, Subject, Verdict }
 import ./counting
+import ./limits { Limits }
 import ./removal
 import ./roles { Role }
 import ./state { Flag, HouseRule, Post, State, Topic }
@@ -35,6 +36,13 @@ pub fn house_rules(db: State, _user: User) -> List<(Text, HouseRule)> {
 pub fn rule_to_change(db: State, user: User, id: Str) -> HouseRule {
   check_is_lead(user.role)
   db.house_rules.get(id) else fail calls.not_found("There's no such house rule.")
+}
+
+// ## Limits
+
+pub fn limits_to_change(db: State, staff: Staff) -> Limits {
+  check_is_lead(staff.role)
+  Limits { posts: db.post_limit, flags: db.flag_limit }
 }
 
 // ## The forum

@@ -45,7 +45,7 @@ const only_for_the_team = """
 
 const only_for_leads = """
   /_calls/people/* /_calls/house_rules/* /_calls/splits/* /_calls/staffing/* /_calls/notes/*
-  except /_calls/people/list /_calls/people/invite /_calls/people/withdraw
+  /_calls/limits/* except /_calls/people/list /_calls/people/invite /_calls/people/withdraw
   /_calls/people/set_disabled /_calls/house_rules/list /_calls/notes/for_rule
   """
 

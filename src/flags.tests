@@ -2,6 +2,7 @@ import test_tabs { css }
 import server/scenarios
 import ./account { joined, signed_in }
 import ./house_rules { add_rule }
+import ./limits { set_limits }
 import ./main { play }
 import ./team { Team, judge, queued }
 
@@ -49,6 +50,7 @@ test "flags and removed posts come a page at a time, and each links to its post'
     with test_tabs {
   play(() => {
     team = Team()
+    set_limits(team.lead, flags: 26)
     _ = team.ann.send(Server.forum.start_topic("Earlier", "This isn't in the topic."))
     topic_id = team.bo.send(Server.forum.start_topic("Counting", "1"))
     for number in 2..=27 {

@@ -1,12 +1,19 @@
 // How much a member may post and flag in 24 hours.
 import calls { ExportCall }
+import test_tabs { css }
 import server/scenarios { TestClient, kill, start, wait }
+import ./account { signed_in }
 import ./flags
 import ./forum
 import ./main { play }
 import ./team { Team, judge, queued }
 
 with scenarios
+
+pub fn set_limits(lead: TestClient, posts: Limit = 50, flags: Limit = 20) {
+  change = Edit.of(lead.send(Server.limits.current()), Limits { posts, flags })
+  _ = lead.send(Server.limits.set(change))
+}
 
 fn start_topic(author: TestClient, text: Str = "Hello") -> Text {
   author.send(Server.forum.start_topic("About {text}", text))
@@ -51,5 +58,66 @@ test "a member's 21st flag is refused, and opens no case" {
     for _ in 0..20 { _ = team.open_case("Hello") }
     expect_over("20 flags", team.bo, Server.flags.add(start_topic(team.ann), team.rule_id))
     expect queued(team.mo).size == 20
+  })
+}
+
+// ## Changing them
+
+test "the lead sets each limit to a whole number from 1 to 100,000, and it's kept" with test_tabs {
+  play(() => {
+    lead = signed_in("lead")
+    tab = lead.open_tab("/")
+    tab.click("Your menu")
+    tab.click("Limits")
+    (posts_field, flags_field) = ("Posts, including replies", "Flags")
+    expect tab.value(posts_field) == "50" and tab.value(flags_field) == "20"
+    for field in [posts_field, flags_field] {
+      for typed in ["0", "100001", "-1", "2.5", ""] {
+        tab.type(field, typed)
+        tab.click("Save limits")
+        expect tab.count(css(".field-error")) == 1
+      }
+
+      tab.type(field, "7")
+    }
+
+    expect lead.send(Server.limits.current()) == Limits { posts: 50, flags: 20 }
+    for (posts, flags) in [(1, 100_000), (100_000, 1)] {
+      tab.type(posts_field, posts.with_commas())
+      tab.type(flags_field, "{flags}")
+      tab.click("Save limits")
+      expect lead.send(Server.limits.current()) == Limits { posts, flags }
+    }
+
+    kill()
+    start([])
+    expect lead.send(Server.limits.current()) == Limits { posts: 100_000, flags: 1 }
+  })
+}
+
+test "the server refuses a limit that's out of range, whatever the page does" {
+  play(() => {
+    lead = signed_in("lead")
+    for (posts, flags) in [(0, 20), (100_001, 20), (50, 0), (50, 100_001), (1, 100_000)] {
+      now: Text = `{"posts":` + "{posts}" + `,"flags":` + "{flags}" + "}"
+      body: Text = `{"change":{"was":{"posts":50,"flags":20},"now":` + now + "}}"
+      expect lead.post("/_calls/limits/set", body).status() == if posts == 1 { 200 } else { 400 }
+    }
+  })
+}
+
+test "neither a moderator nor a member can change a limit" with test_tabs {
+  play(() => {
+    team = Team()
+    usual = Limits { posts: 50, flags: 20 }
+    for client in [team.mo, team.ann] {
+      change = Edit.of(usual, Limits { posts: 60, flags: 30 })
+      expect client.send(Server.limits.set(change)) fails e and e.kind is :forbidden
+      tab = client.open_tab("/")
+      tab.click("Your menu")
+      expect tab.is_visible("Your account") and not tab.is_visible("Limits")
+    }
+
+    expect team.lead.send(Server.limits.current()) == usual
   })
 }

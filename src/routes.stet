@@ -8,6 +8,7 @@ import ./case_log
 import ./flags
 import ./forum
 import ./house_rules
+import ./limits
 import ./notes
 import ./people
 import ./reset
@@ -31,6 +32,7 @@ pub fn add(edit router: backend.Router) {
   flags.add_routes(edit router)
   forum.add_routes(edit router)
   house_rules.add_routes(edit router)
+  limits.add_routes(edit router)
   notes.add_routes(edit router)
   people.add_routes(edit router)
   reset.add_routes(edit router)

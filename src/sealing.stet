@@ -11,6 +11,7 @@ import ./cases { Case, Choice, Verdict }
 import ./flags
 import ./forum
 import ./house_rules
+import ./limits
 import ./notes
 import ./reviews
 import ./splits
@@ -78,6 +79,7 @@ data Replies {
   thread: Outcome<forum.Thread>,
   removed_posts: Outcome<forum.RemovedList>,
   house_rules: Outcome<List<house_rules.ListedRule>>,
+  limits: Outcome<limits.Limits>,
   notes: Outcome<List<notes.Note>>,
   queue: Outcome<reviews.Queue>,
   review: Outcome<reviews.Review>,
@@ -96,6 +98,7 @@ fn replies(db: State, asking: Asking) -> Replies {
     thread: outcome(() => forum.thread(user, db, text, page)),
     removed_posts: outcome(() => forum.my_removed_posts(user, db, page)),
     house_rules: outcome(() => house_rules.list(user, db)),
+    limits: outcome(() => limits.current(staff, db)),
     notes: outcome(() => notes.for_rule(staff, db, text)),
     queue: outcome(() => reviews.queue(staff, db)),
     review: outcome(() => reviews.one(staff, db, text)),

@@ -7,6 +7,7 @@ import server/store
 import ./case_rules { Actor }
 import ./cases { Case, Verdict }
 import ./labels
+import ./limits { Limit }
 import ./roles { Role }
 import ./texts { PostText, TopicTitle, UserName, Wording }
 
@@ -76,6 +77,10 @@ pub type State {
 
   // By the member's id and one of its own, since a key isn't private and mustn't name the case.
   pub flags: store.Table<(Text, Text), Private<Flag>> = store.Table(),
+
+  // The most that one member may make in any 24 hours.
+  pub post_limit: Limit = 50,
+  pub flag_limit: Limit = 20,
 }
 
 pub State is store.Tables
@@ -101,7 +106,17 @@ pub State is saved_state.Stored {
   // nothing is saved. Each `proved require` also shows that no mutation can break its rule.
   fn rules(before: State, after: State, edit tx: saved_state.Tx) {
     // A new table won't compile until it's listed here. Give it a rule, or write `name: _`.
-    State { names, house_rules, topics, posts, cases: _, sealed_verdicts, flags } = after
+    State {
+      names,
+      house_rules,
+      topics,
+      posts,
+      cases: _,
+      sealed_verdicts,
+      flags,
+      post_limit,
+      flag_limit,
+    } = after
 
     only_own_name = names.all_changes(before.names, (member_id, _, _) => member_id == tx.user_id)
     tx.guard_rule(
@@ -116,6 +131,11 @@ pub State is saved_state.Stored {
     kept_only_lead =
       tx.keeps_rule("only a lead changes a house rule, and none is deleted", only_lead)
     proved require kept_only_lead
+
+    lead_sets_limits = (post_limit, flag_limit) == (before.post_limit, before.flag_limit)
+      or tx.role == Role.lead.rank()
+    kept_lead_sets_limits = tx.keeps_rule("only a lead changes the limits", lead_sets_limits)
+    proved require kept_lead_sets_limits
 
     own_posts = posts.all_new_values(before.posts, post => post.author_id, id => id == tx.user_id)
     kept_own_posts = tx.keeps_rule("nobody posts in someone else's name", own_posts)

@@ -33,6 +33,12 @@ test "only a lead changes a house rule, and none is deleted" {
   expect not is_allowed("lee", Role.lead.rank(), db => db.house_rules.remove("kind"))
 }
 
+test "only a lead changes the limits" {
+  role = each(Role.member, :moderator, :lead)
+  expect is_allowed("ann", role.rank(), db => { db.post_limit = 51 }) == (role is :lead)
+  expect is_allowed("ann", role.rank(), db => { db.flag_limit = 19 }) == (role is :lead)
+}
+
 test "nobody posts in someone else's name" {
   expect is_allowed("bo", db => db.posts.put("reply", post_by("bo")))
   expect not is_allowed("bo", db => db.posts.put("reply", post_by("ann")))

@@ -18,6 +18,7 @@ PASSWORD = "a-password"
 MAX_CPU_SECONDS = 1
 MAX_REPLY_BYTES = 3_000_000  # A full queue has 50 cases, each with two posts of up to 20 KB.
 LARGEST_TEXT_BYTES = 1_900_000  # A request's body may have 2 MB.
+HIGHEST_LIMIT = 100_000
 LARGEST_POST = "😀" * 5_000
 SUPPLIED_TYPES = ["User", "Staff", "State", "Now"]
 USUAL_VALUES = {
@@ -62,7 +63,7 @@ def for_all(items, call):
         return list(pool.map(call, items))
 
 
-# A new server, with the same people as src/team.tests.
+# A new server, with the same people as src/team.tests and the highest limits.
 class Forum:
     def __enter__(self):
         self.folder = tempfile.TemporaryDirectory()
@@ -82,6 +83,8 @@ class Forum:
             self.lead = signed_in("lead")
             self.mo, self.nia = self.invited("mo", "moderator"), self.invited("nia", "moderator")
             self.ann, self.bo = self.invited("ann", "member"), self.invited("bo", "member")
+            highest = {"posts": HIGHEST_LIMIT, "flags": HIGHEST_LIMIT}
+            self.lead.send("limits/set", change={"was": self.lead.send("limits/current"), "now": highest})
         except BaseException:
             self.__exit__()
             raise
@@ -183,7 +186,7 @@ def a_long_request_is_read_only_once():
                         forum.check_is_cheap(client, route, arguments)
 
 
-# Two members can do all of this but the rules in a few seconds, and nothing is ever deleted.
+# Lower limits only make this take more days or more accounts, since nothing is ever deleted.
 def a_flood_of_flags_breaks_no_screen():
     with Forum() as forum:
         rule_ids = [forum.add_rule(f"Rule {n}") for n in range(10)]

@@ -9,6 +9,7 @@ import ./cases_screen
 import ./forum_screen
 import ./layout { Layout, Porch }
 import ./account_screen
+import ./limits_screen
 import ./people_screen
 import ./reset_screens
 import ./review_screens

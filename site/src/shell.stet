@@ -84,6 +84,7 @@ view AccountMenu(me: Me) {
     }
     <menus.MenuLink href="/account">"Your account"</menus.MenuLink>
     if me.role is not :member { <menus.MenuLink href="/people">"People"</menus.MenuLink> }
+    if me.role is :lead { <menus.MenuLink href="/limits">"Limits"</menus.MenuLink> }
     <menus.MenuItem on.click={Server.sign_out("/")}>"Sign out"</menus.MenuItem>
   </menus.Menu>
 }
