@@ -28,12 +28,18 @@ pub TopicIndexes is store.Indexes<Text, Topic> {
 }
 
 pub data Post { topic_id: Text, author_id: Text, text: PostText, posted_at: Moment }
-pub data PostIndexes { topic: store.Index<Text>, author: store.Index<Text> }
+
+pub data PostIndexes {
+  topic: store.Index<Text>,
+  author: store.Index<Text>,
+  author_and_time: store.Index<(Text, Moment)>,
+}
 
 pub PostIndexes is store.Indexes<Text, Post> {
   fn add_keys(edit self, _id: Text, post: Post) {
     @topic.add(post.topic_id)
     @author.add(post.author_id)
+    @author_and_time.add((post.author_id, post.posted_at))
   }
 }
 
@@ -63,6 +69,14 @@ pub CaseIndexes is store.Indexes<Text, Case> {
 }
 
 pub data Flag { case_id: Text, flagged_at: Moment }
+pub data FlagIndexes { owner_and_time: store.Index<(Text, Moment)> }
+
+// An index isn't private, but this one says no more than a flag's key, whose id shows its time.
+pub FlagIndexes is store.Indexes<(Text, Text), Private<Flag>> {
+  fn add_keys(edit self, _key: (Text, Text), flag: Private<Flag>) {
+    @owner_and_time.add((flag.owner, flag.read_for_index(@owner_and_time).flagged_at))
+  }
+}
 
 pub type State {
   // By user id. Show these to others, and not email addresses.
@@ -76,7 +90,7 @@ pub type State {
   pub sealed_verdicts: store.Table<Text, Private<Verdict>> = store.Table(),
 
   // By the member's id and one of its own, since a key isn't private and mustn't name the case.
-  pub flags: store.Table<(Text, Text), Private<Flag>> = store.Table(),
+  pub flags: store.Table<(Text, Text), Private<Flag>, store.InMemory, FlagIndexes> = store.Table(),
 
   // The most that one member may make in any 24 hours.
   pub post_limit: Limit = 50,
@@ -145,6 +159,20 @@ pub State is saved_state.Stored {
       and flags.all_new_values(before.flags, flag => flag.owner, id => id == tx.user_id)
     kept_own_flags = tx.keeps_rule("nobody flags in someone else's name", own_flags)
     proved require kept_own_flags
+
+    dated_now = posts.all_new_values(before.posts, post => post.posted_at, at => at == tx.now)
+      and flags.all_changes(before.flags, (_, _, flag) => {
+        flag is some(row) and row.read(private_rows.read_as(row.owner))?.flagged_at == tx.now
+      })
+
+    kept_dated_now = tx.keeps_rule("a post or a flag is dated when it's made", dated_now)
+    proved require kept_dated_now
+
+    within_limits = tx.role >= Role.moderator.rank()
+      or (posts.size() - before.posts.size() <= limits.posts_left(before, tx.user_id, tx.now)
+        and flags.size() - before.flags.size() <= limits.flags_left(before, tx.user_id, tx.now))
+    kept_within_limits = tx.keeps_rule("a member stays within the limits", within_limits)
+    proved require kept_within_limits
 
     words_stay = posts.all_old_rows(before.posts, _ => false)
       and topics.all_changes(

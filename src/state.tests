@@ -58,3 +58,23 @@ test "nobody flags in someone else's name" {
   expect is_allowed("ann", db => db.flags.put(("ann", "1"), flag))
   expect not is_allowed("bo", db => db.flags.put(("ann", "1"), flag))
 }
+
+test "a post or a flag is dated when it's made" {
+  at = Moment.epoch() + each(-1ms, 1ms)
+  expect not is_allowed("bo", db => db.posts.put("reply", Post { ..post_by("bo"), posted_at: at }))
+  flag = Private("bo", Flag { case_id: "case", flagged_at: at })
+  expect not is_allowed("bo", db => db.flags.put(("bo", "1"), flag))
+}
+
+// Ann has one post already, and no flags.
+test "a member stays within the limits, however much one change adds" {
+  role = each(Role.member, :moderator, :lead)
+  (post_count, flag_count) = (each(0, 49, 50), each(0, 20, 21))
+  flag = Private("ann", Flag { case_id: "case", flagged_at: Moment.epoch() })
+  is_accepted = is_allowed("ann", role.rank(), db => {
+    for n in 0..post_count { db.posts.put("{n}", post_by("ann")) }
+    for n in 0..flag_count { db.flags.put(("ann", "{n}"), flag) }
+  })
+
+  expect is_accepted == (role is not :member or (post_count < 50 and flag_count < 21))
+}
