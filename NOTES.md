@@ -1,10 +1,9 @@
 # Notes
 
 ## Open questions for the owner
-The brief is silent on the first five, and each allows real harm. Please decide them before a release.
+The brief is silent on the first four, and each allows real harm. Please decide them before a release.
 - **May a moderator judge a post that they flagged?** Today they may. So one moderator can flag a post and remove it alone, or flag it and keep it, after which nobody can flag it under that rule. By counting cases they can avoid the double check, and nobody is shown that they flagged it. The alternative is to keep a case from its flaggers. That would stall more cases in a team of two, and the lead's alert could then give a flagger away.
 - **Should a moderator be unable to tell which cases are double-checked?** Today they can work it out. The table of cases shows numbers, so if it lists 1, 2 and 4, the case that's left in their queue is number 3, and has probably been judged. They can't learn that verdict, but they can take more care over just the cases that the chart counts. The alternative is to pick one case in each three at random and show moderators no numbers, which isn't quite "every third case".
-- **Should there be a limit on posts and flags?** There's none, anyone can join, and nothing is deleted. Two accounts can open 15,000 cases in about ten seconds. Each needs a verdict, and the team can't see whose flags they were, so can't disable the flagger. One account can post until the server's memory is full, and verdicts are then refused too. The alternative is a daily limit for each member, or joining only by invitation (share/joining.stet).
 - **May a member take someone else's name?** Today they may, even "Lead", and in the forum their posts then look like that person's. Only the team's screens tell them apart. The alternative is to refuse a name that's in use, or to mark the team's posts.
 - **Is a reworded rule still the same rule?** Today it is. A post that was kept under the old words can't be flagged under the new ones, and the chart adds up the verdicts under both. The alternative is to treat each wording as its own rule.
 - **Does the lead also moderate?** We decided not. A lead who gave one of two verdicts and then settled the split would have reviewed that case twice. So a forum needs a lead and at least two moderators.
@@ -17,7 +16,7 @@ Who may see and do what:
 - A **visitor** can only join or sign in.
 - A **member** reads the forum and the house rules, posts, replies, and flags other people's posts. They see what became of their own flags and posts, but never who judged them.
 - A **moderator** is a member who also gives verdicts, and sees the lead's notes, the chart, and the cases that they've judged or that need no more verdicts. They can invite members, disable them and enable them again, even one whom a lead disabled.
-- A **lead** is a member who also writes the house rules, gives out roles and settles splits. They see every case, the notes and the chart. They give no verdicts.
+- A **lead** is a member who also writes the house rules, sets the limits, gives out roles and settles splits. They see every case, the notes and the chart. They give no verdicts.
 
 Cases:
 1. A post is judged under the house rule that it was flagged for, and has at most one case under each rule.
@@ -36,10 +35,19 @@ The forum:
 11. A post is never edited, so both moderators judge the same words.
 12. Only a lead changes the house rules, and a rule is never deleted.
 
+Limits:
+
+13. A member may make at most 50 posts and 20 flags in any 24 hours. Only a lead changes those numbers, each to a whole number from 1 to 100,000, and the change applies at once.
+14. No member's post or flag is accepted beyond the limit then in force, even when requests arrive together, and none is refused for the limit while they're under it.
+15. Topics and replies both count as posts, even once removed. A flag that joins an open case counts, and a refused request doesn't. Each stops counting exactly 24 hours after it was made, and a restart forgets nothing.
+16. Moderators and leads have no limit. The present role decides, so someone who has just left the team has all of their last 24 hours counted.
+17. Only the member learns that they've reached a limit.
+
 ## Other rules that a user would notice
 - Moderators share one queue, oldest first. If two of them answer a case that needs one verdict, the first counts and the second is told.
 - The queue doesn't show a case's number, its author, whether it's double-checked or whether it has a verdict already.
 - People see what their present role allows. A lead can see that a case has a sealed verdict, so one who then becomes a moderator may remember that, though never what it said.
+- A member who is at a limit is told the limit and when they can go on, and keeps what they typed. If the request would be refused anyway, as a repeated flag is, they're given that reason instead.
 - A flag for a post and a rule that already have an open case joins that case. If the post was kept under that rule, the flag is refused.
 - A case goes on even if its post has been removed under another rule.
 - A case keeps its rule's wording from when it was opened. The chart goes by the rule, under its present title.

@@ -40,6 +40,20 @@ pub fn rule_to_change(db: State, user: User, id: Str) -> HouseRule {
 
 // ## Limits
 
+fn has_limits(actor: Actor) -> Bool { actor.rank < Role.moderator.rank() }
+
+pub fn check_post_limit(db: State, actor: Actor, now: Moment) {
+  if has_limits(actor) and limits.posts_left(db, actor.id, now) == 0 {
+    fail limits.post_refusal(db, actor.id, now)
+  }
+}
+
+pub fn check_flag_limit(db: State, actor: Actor, now: Moment) {
+  if has_limits(actor) and limits.flags_left(db, actor.id, now) == 0 {
+    fail limits.flag_refusal(db, actor.id, now)
+  }
+}
+
 pub fn limits_to_change(db: State, staff: Staff) -> Limits {
   check_is_lead(staff.role)
   Limits { posts: db.post_limit, flags: db.flag_limit }

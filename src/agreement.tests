@@ -4,6 +4,7 @@ import server/scenarios { TestClient, wait }
 import ./account { signed_in }
 import ./cases { Choice }
 import ./house_rules { add_rule }
+import ./limits { set_limits }
 import ./main { play }
 import ./people { invited }
 import ./splits
@@ -72,6 +73,7 @@ test "a double check is dated by its second verdict" {
 fn team_with_history() -> Team {
   (team, (oz, _)) = (Team(), invited("Oz", :moderator))
   (mo, nia, kind, spam) = (team.mo, team.nia, team.rule_id, add_rule(team.lead, "No spam"))
+  set_limits(team.lead, flags: 27)
   compare(team, spam, mo, :remove, nia, :remove)
   compare(team, spam, nia, :remove, mo, :remove)
   compare(team, spam, mo, :remove, oz, :keep)

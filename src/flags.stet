@@ -3,10 +3,13 @@ import calls
 import server/backend { Tx, User }
 import server/private_rows { Private }
 import ./access
+import ./case_rules { Actor }
 import ./cases { Case, Choice, Subject }
 import ./forum { Place }
+import ./limits
 import ./paging { Paging }
 import ./removal
+import ./roles { Role }
 import ./state { Flag, State }
 
 export mutation add(user: User, edit db: State, edit tx: Tx, post_id: Text, rule_id: Text) {
@@ -18,11 +21,20 @@ export mutation add(user: User, edit db: State, edit tx: Tx, post_id: Text, rule
     and post.author_id != user.id
     and (old db).house_rules.row(rule_id)?.is_retired == false
     and not removal.is_removed(old db, post_id)
+    and may_flag(old db, old tx)
   claim if is_fair and not has_case(old db, post_id, rule_id) { succeeds }
 
   subject = access.subject_to_flag(db, user, post_id, rule_id)
-  case_id = case_to_join(db, user, subject) else open_case(edit db, edit tx, subject)
+  joined_id = case_to_join(db, user, subject)
+
+  // This comes last, so that nobody is told to wait for a flag that would be refused anyway.
+  access.check_flag_limit(db, Actor { id: tx.user_id, rank: tx.role }, tx.now)
+  case_id = joined_id else open_case(edit db, edit tx, subject)
   db.flags.insert((user.id, tx.new_id()), Private(user.id, Flag { case_id, flagged_at: tx.now }))
+}
+
+spec fn may_flag(db: State, tx: Tx) -> Bool {
+  tx.role >= Role.moderator.rank() or limits.flags_left(db, tx.user_id, tx.now) > 0
 }
 
 spec fn has_case(db: State, post_id: Str, rule_id: Str) -> Bool {

@@ -4,8 +4,11 @@ import unicode
 import server/backend { Tx, User }
 import ./access
 import ./account
+import ./case_rules { Actor }
+import ./limits
 import ./paging { Paging, page_size }
 import ./removal
+import ./roles { Role }
 import ./state { Post, State, Topic }
 import ./texts { PostText, TopicTitle }
 
@@ -108,6 +111,10 @@ export mutation start_topic(
   title: TopicTitle,
   text: PostText,
 ) -> Text {
+  // `State.rules` would hold if every post were refused.
+  claim succeeds == may_post(old db, old tx)
+
+  access.check_post_limit(db, Actor { id: tx.user_id, rank: tx.role }, tx.now)
   id = tx.new_id()
   db.topics.insert(id, Topic { title, last_post_id: id })
   db.posts.insert(id, Post { topic_id: id, author_id: user.id, text, posted_at: tx.now })
@@ -121,11 +128,20 @@ export mutation reply(
   topic_id: Text,
   text: PostText,
 ) -> Place {
+  spec is_open =
+    (old db).topics.row(topic_id) is not none and not removal.is_removed(old db, topic_id)
+  claim succeeds == (is_open and may_post(old db, old tx))
+
   topic = access.topic_to_reply_to(db, user, topic_id)
+  access.check_post_limit(db, Actor { id: tx.user_id, rank: tx.role }, tx.now)
   id = tx.new_id()
   db.topics.put(topic_id, Topic { ..topic, last_post_id: id })
   db.posts.insert(id, Post { topic_id, author_id: user.id, text, posted_at: tx.now })
   place_of(db, user, id)
+}
+
+spec fn may_post(db: State, tx: Tx) -> Bool {
+  tx.role >= Role.moderator.rank() or limits.posts_left(db, tx.user_id, tx.now) > 0
 }
 
 // ## The user's own removed posts

@@ -1,5 +1,5 @@
 // How much a member may post and flag in any 24 hours.
-import calls { Edit }
+import calls { CallError, Edit }
 import server/backend { Staff }
 import server/private_rows { Private }
 import server/store
@@ -24,7 +24,8 @@ export mutation set(staff: Staff, edit db: State, change: Edit<Limits>) -> Limit
 const period = 24h
 
 // One person's rows, oldest first.
-type Counted<K: store.SavedKey, V: Copy + Owned> = store.Iter<K, V, store.InMemory, store.ByIndex<(Text, Moment)>>
+type Counted<K: store.SavedKey, V: Copy + Owned> =
+  store.Iter<K, V, store.InMemory, store.ByIndex<(Text, Moment)>>
 
 fn counted_posts(db: State, user_id: Str, now: Moment) -> Counted<Text, Post> {
   from db
@@ -67,4 +68,29 @@ pub fn posts_left(db: State, user_id: Str, now: Moment) -> Int {
 
 pub fn flags_left(db: State, user_id: Str, now: Moment) -> Int {
   max(0, db.flag_limit - counted_flags(db, user_id, now).count())
+}
+
+// ## Telling a member
+
+pub fn post_refusal(db: State, user_id: Str, now: Moment) -> CallError {
+  refusal("post", db.post_limit, counted_posts(db, user_id, now))
+}
+
+pub fn flag_refusal(db: State, user_id: Str, now: Moment) -> CallError {
+  refusal("flag", db.flag_limit, counted_flags(db, user_id, now))
+}
+
+fn refusal<K: store.SavedKey, V: Copy + Owned>(
+  word: Str,
+  limit: Limit,
+  take counted: Counted<K, V>,
+) -> CallError {
+  // Once this one stops counting, only the `limit - 1` newer ones are left.
+  last_to_wait_for = counted.reversed().get(limit - 1) else panic("they've reached the limit")
+  (_, made_at) = last_to_wait_for.walk_key()
+  sentence = `You've reached the limit of {limit} in 24 hours. You can {verb} again on {time}.`
+  calls.forbidden(sentence)
+    .with_value("limit", limit.with_noun(word))
+    .with_value("verb", word)
+    .with_value("time", "{made_at + period}")
 }

@@ -1,11 +1,18 @@
 // How much a member may post and flag in 24 hours.
+import arrays
 import calls { ExportCall }
 import test_tabs { css }
+import extra/data_table { Query }
 import server/scenarios { TestClient, kill, start, wait }
 import ./account { signed_in }
+import ./case_log
+import ./case_rules { Actor }
 import ./flags
 import ./forum
 import ./main { play }
+import ./people { id_of }
+import ./roles { Role }
+import ./state { post_by }
 import ./team { Team, judge, queued }
 
 with scenarios
@@ -59,6 +66,100 @@ test "a member's 21st flag is refused, and opens no case" {
     expect_over("20 flags", team.bo, Server.flags.add(start_topic(team.ann), team.rule_id))
     expect queued(team.mo).size == 20
   })
+}
+
+test "a flag that joins a case counts, and one that's refused doesn't" {
+  play(() => {
+    team = Team()
+    set_limits(team.lead, flags: 2)
+    [p, q, r] = arrays.map(["P", "Q", "R"], text => {
+      Server.flags.add(start_topic(team.ann, text), team.rule_id)
+    })
+
+    team.mo.send(p)
+    team.bo.send(p)
+    expect team.bo.send(p) fails e and e.message.starts_with("You've already flagged")
+    team.bo.send(q)
+    expect_over("2 flags", team.bo, r)
+    expect team.bo.send(p) fails e and e.message.starts_with("You've already flagged")
+    expect team.lead.send(Server.case_log.list(Query {})).total == 2
+    team.nia.send(r)
+    newest = team.lead.send(Server.case_log.list(Query {})).rows[0]
+    expect newest.number == 3 and newest.text == "R"
+    expect_over("2 flags", team.bo, r)
+  })
+}
+
+test "the team has no limit, and someone who leaves it has their last 24 hours counted" {
+  play(() => {
+    team = Team()
+    set_limits(team.lead, flags: 1)
+    for _ in 0..60 { _ = start_topic(team.mo) }
+    for _ in 0..51 {
+      team.mo.send(Server.flags.add(start_topic(team.lead), team.rule_id))
+    }
+
+    team.lead.send(Server.people.set_role(id_of(team.lead, "Mo"), :member))
+    expect_over("50 posts", team.mo, Server.forum.start_topic("One more", "Please."))
+    expect_over("1 flag", team.mo, Server.flags.add(start_topic(team.ann), team.rule_id))
+  })
+}
+
+// ## A plain model
+
+// A row that was made this many half days ago, give or take a millisecond. If that's below 0, the
+// clock has been set back since.
+data Made { is_anns: Bool, half_days: HalfDays, nudge: Nudge }
+type HalfDays = Int where -1 <= it <= 3
+type Nudge = Int where -1 <= it <= 1
+type SmallLimit = Int where 1 <= it <= 4
+
+test "a member is refused just while they're at the limit, and is told when that ends" (
+  rows: List<Made>,
+  limit: SmallLimit,
+  is_flag: Bool,
+) {
+  now = Moment.epoch() + 1000h
+  var db = State {}, anns = List<Moment>()
+  if is_flag { db.flag_limit = limit } else { db.post_limit = limit }
+  for i, made in rows {
+    // The other id begins with Ann's, so that it's next to hers in an index.
+    owner = if made.is_anns { "ann" } else { "anna" }
+    at = now - 12h * made.half_days + 1ms * made.nudge
+    if made.is_anns { anns.push(at) }
+    if is_flag {
+      db.flags.insert((owner, "{i}"), Private(owner, Flag { case_id: "case", flagged_at: at }))
+    } else {
+      db.posts.insert("{i}", Post { ..post_by(owner), posted_at: at })
+    }
+  }
+
+  // Her count only falls when one of her rows turns 24 hours old.
+  chances = anns.map(at => at + 24h).filter(at => at > now) + [now]
+  first_chance = chances.filter(then => anns.count(at => then - at < 24h) < limit).min() else now
+  expect refusal_for(db, :member, is_flag, first_chance) is none
+  expect refusal_for(db, :moderator, is_flag, now) is none
+  expect refusal_for(db, :lead, is_flag, now) is none
+  expect refusal_for(db, :member, not is_flag, now) is none
+  if first_chance == now { return }
+  for then in [now, first_chance - 1ms] {
+    expect refusal_for(db, :member, is_flag, then)?.ends_with("again on {first_chance}.") == true
+  }
+}
+
+fn refusal_for(db: State, role: Role, is_flag: Bool, now: Moment) -> Text? {
+  ann = Actor { id: "ann", rank: role.rank() }
+  {
+    if is_flag {
+      access.check_flag_limit(db, ann, now)
+    } else {
+      access.check_post_limit(db, ann, now)
+    }
+  } catch refused {
+    return refused.message
+  }
+
+  none
 }
 
 // ## Changing them

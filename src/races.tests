@@ -3,11 +3,12 @@ import random
 import tasks
 import extra/data_table { Query }
 import server/scenarios { Reply, kill, start }
-import ./account { signed_in }
+import ./account { joined, signed_in }
 import ./case_log
 import ./cases { Choice }
 import ./flags
 import ./forum
+import ./limits { set_limits }
 import ./main { play }
 import ./people { id_of, invited }
 import ./reviews
@@ -79,6 +80,39 @@ test "two people flag three posts at once, and open three cases with one double 
     expect replies.all(reply => reply.status() == 200)
     rows = team.lead.send(Server.case_log.list(Query {})).rows
     expect rows.map(row => "{row.number} {row.check.name}") == ["3 pending", "2 single", "1 single"]
+  })
+}
+
+test "a member sends ten topics at once, and only as many as the limit allows are saved" {
+  set_time_limit(5m)
+  play(() => {
+    (lead, bo) = (signed_in("lead"), joined("Bo"))
+    set_limits(lead, posts: 1)
+    replies = at_once(10, i => bo.post_call(Server.forum.start_topic("{i}", "Hello")))
+    expect replies.count(reply => reply.status() == 200) == 1
+    expect replies.count(reply => reply.contains("the limit of 1 post in")) == 9
+    expect bo.send(Server.forum.topics("", 1)).topics.size == 1
+
+    set_limits(lead, posts: 2)
+    statuses = [1, 2].map(_ => bo.post_call(Server.forum.start_topic("More", "Hello")).status())
+    expect statuses == [200, 403]
+  })
+}
+
+test "two members each flag three posts at once, and each has just two accepted" {
+  set_time_limit(5m)
+  play(() => {
+    team = Team()
+    set_limits(team.lead, flags: 2)
+    flaggers = [team.ann, team.bo]
+    posts = ["a", "b", "c"].map(text => team.lead.send(Server.forum.start_topic(text, text)))
+    replies =
+      at_once(6, i => flaggers[i / 3].post_call(Server.flags.add(posts[i % 3], team.rule_id)))
+
+    for i, flagger in flaggers {
+      expect replies[i * 3..i * 3 + 3].map(reply => reply.status()).sorted() == [200, 200, 403]
+      expect flagger.send(Server.flags.mine(1)).flags.size == 2
+    }
   })
 }
 

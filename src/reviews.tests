@@ -4,6 +4,7 @@ import server/scenarios { wait }
 import ./flags
 import ./forum
 import ./house_rules { add_rule }
+import ./limits { set_limits }
 import ./main { play }
 import ./people { invited }
 import ./team { Team, judge, queued }
@@ -133,6 +134,7 @@ test "a verdict counts once, whatever the network does" with test_tabs {
 test "a long queue lists its oldest cases, and counts them all" with test_tabs {
   play(() => {
     team = Team()
+    set_limits(team.lead, posts: 52, flags: 52)
     for number in 1..=52 { _ = team.open_case("{number}") }
     tab = team.mo.open_tab("/queue")
     expect tab.texts(css(".queue p")).last() == "50" and tab.texts(css("nav .count")) == ["52"]

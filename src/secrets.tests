@@ -1,10 +1,12 @@
 // Each of these plays a scene twice, changing only a secret. The outsiders then try every query and
 // mutation, and the test fails if they're sent anything different.
+import arrays
 import calls { Edit }
 import server/scenarios { TestClient, anonymous }
 import server/two_worlds
 import ./flags
 import ./forum
+import ./limits { set_limits }
 import ./main { play }
 import ./notes
 import ./people { id_of, invited }
@@ -118,6 +120,23 @@ test "neither the team nor the author can tell who flagged a post" {
       () => team.bo.post_call(Server.flags.add(post_id, team.rule_id)),
       () => cy.post_call(Server.flags.add(post_id, team.rule_id)),
     )
+  })
+}
+
+test "nobody else can tell that a member has reached a limit" {
+  set_time_limit(5m)
+  two_worlds.run(play, worlds => {
+    team = Team()
+    set_limits(team.lead, posts: 1, flags: 1)
+    [p, q] = arrays.map(["P", "Q"], text => team.nia.send(Server.forum.start_topic(text, text)))
+    _ = team.bo.send(Server.forum.start_topic("Seeds", "Buy mine."))
+    team.mo.send(Server.flags.add(p, team.rule_id))
+    _ = worlds.secretly(owner: team.bo, outsiders: [team.mo, team.lead, team.ann], () => {
+      joining = team.bo.post_call(Server.flags.add(p, team.rule_id))
+      expect team.bo.post_call(Server.flags.add(q, team.rule_id)).contains("limit of 1 flag")
+      expect team.bo.post_call(Server.forum.reply(q, "Hello")).contains("limit of 1 post")
+      joining
+    })
   })
 }
 
