@@ -47,7 +47,7 @@ Limits:
 - Moderators share one queue, oldest first. If two of them answer a case that needs one verdict, the first counts and the second is told.
 - The queue doesn't show a case's number, its author, whether it's double-checked or whether it has a verdict already.
 - People see what their present role allows. A lead can see that a case has a sealed verdict, so one who then becomes a moderator may remember that, though never what it said.
-- A member who is at a limit is told the limit and when they can go on, and keeps what they typed. If the request would be refused anyway, as a repeated flag is, they're given that reason instead.
+- A member who is at a limit is told the limit and when they can go on, by their own clock and rounded up to a second, and keeps what they typed. If the request would be refused anyway, as a repeated flag is, they're given that reason instead.
 - A flag for a post and a rule that already have an open case joins that case. If the post was kept under that rule, the flag is refused.
 - A case goes on even if its post has been removed under another rule.
 - A case keeps its rule's wording from when it was opened. The chart goes by the rule, under its present title.

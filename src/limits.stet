@@ -3,6 +3,7 @@ import calls { CallError, Edit }
 import server/backend { Staff }
 import server/private_rows { Private }
 import server/store
+import ../share/waiting { wait_code }
 import ./access
 import ./state { Flag, Post, State }
 
@@ -88,9 +89,7 @@ fn refusal<K: store.SavedKey, V: Copy + Owned>(
   // Once this one stops counting, only the `limit - 1` newer ones are left.
   last_to_wait_for = counted.reversed().get(limit - 1) else panic("they've reached the limit")
   (_, made_at) = last_to_wait_for.walk_key()
-  sentence = `You've reached the limit of {limit} in 24 hours. You can {verb} again on {time}.`
-  calls.forbidden(sentence)
-    .with_value("limit", limit.with_noun(word))
-    .with_value("verb", word)
-    .with_value("time", "{made_at + period}")
+  until = made_at + period
+  reason: Text = "You've reached the limit of {limit.with_noun(word)} in 24 hours."
+  calls.forbidden("{reason} You can {word} again on {until}.").with_code("{wait_code}{until}")
 }

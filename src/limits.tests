@@ -1,14 +1,15 @@
 // How much a member may post and flag in 24 hours.
 import arrays
 import calls { ExportCall }
-import test_tabs { css }
+import test_tabs { BrowserTab, css, open_blank_tab }
 import extra/data_table { Query }
-import server/scenarios { TestClient, kill, start, wait }
-import ./account { signed_in }
+import server/scenarios { TestClient, kill, move_clock, start, wait }
+import ./account { joined, sign_in_by_form, signed_in }
 import ./case_log
 import ./case_rules { Actor }
 import ./flags
 import ./forum
+import ./house_rules { add_rule }
 import ./main { play }
 import ./people { id_of }
 import ./roles { Role }
@@ -102,6 +103,85 @@ test "the team has no limit, and someone who leaves it has their last 24 hours c
     team.lead.send(Server.people.set_role(id_of(team.lead, "Mo"), :member))
     expect_over("50 posts", team.mo, Server.forum.start_topic("One more", "Please."))
     expect_over("1 flag", team.mo, Server.flags.add(start_topic(team.ann), team.rule_id))
+  })
+}
+
+// ## What the member sees
+
+fn expect_told(tab: BrowserTab, limit: Str, verb: Str, time: Str) {
+  expect tab.texts(css(".form-error"))
+    == ["You've reached the limit of {limit} in 24 hours. You can {verb} again on {time}."]
+}
+
+// A scene starts less than a second after 09:00.
+test "each post stops counting after 24 hours, and a refused reply is kept until then"
+    with test_tabs {
+  play(() => {
+    (lead, ann) = (signed_in("lead"), joined("Ann"))
+    set_limits(lead, posts: 2)
+    id = start_topic(ann, "At nine")
+    move_clock(6h)
+    _ = ann.send(Server.forum.reply(id, "At three"))
+    move_clock(17h + 59m)
+
+    tab = ann.open_tab("/topics/{id}")
+    tab.type("Your reply", "Next morning")
+    tab.click("Reply")
+    expect_told(tab, "2 posts", "post", "Mar 2, 2027, 9:00:01 AM")
+    wait(1m)
+    tab.click("Reply")
+    expect tab.texts(css(".post p")) == ["At nine", "At three", "Next morning"]
+
+    tab.type("Your reply", "Next afternoon")
+    for pause in [0s, 5h + 59m] {
+      move_clock(pause)
+      tab.click("Reply")
+      expect_told(tab, "2 posts", "post", "Mar 2, 2027, 3:00:01 PM")
+    }
+
+    wait(1m)
+    tab.click("Reply")
+    expect tab.texts(css(".post p")).last() == "Next afternoon"
+  })
+}
+
+test "each form gives the time in the member's zone, and keeps what they entered" with test_tabs {
+  play(() => {
+    team = Team()
+    set_limits(team.lead, posts: 1, flags: 1)
+    _ = start_topic(team.bo)
+    id = start_topic(team.mo)
+    team.bo.send(Server.flags.add(id, team.rule_id))
+    _ = add_rule(team.lead, "No spam")
+    tab = open_blank_tab()
+    tab.set_time_zone("America/New_York")
+    tab.visit("/")
+    sign_in_by_form(tab, "Bo", "a-password")
+    in_new_york = "Mar 2, 2027, 4:00:01 AM"
+
+    tab.click("New topic")
+    tab.type("Title", "Slugs")
+    tab.type("Your post", "They ate everything.")
+    tab.click("Post")
+    expect_told(tab, "1 post", "post", in_new_york)
+    expect tab.value("Title") == "Slugs" and tab.value("Your post") == "They ate everything."
+    tab.click("Cancel")
+
+    tab.visit("/topics/{id}")
+    tab.click("Flag")
+    tab.click("Be kind")
+    tab.click("Send flag")
+    expect tab.texts(css(".form-error")) == ["You've already flagged this post under that rule."]
+    tab.click("No spam")
+    tab.click("Send flag")
+    expect_told(tab, "1 flag", "flag", in_new_york)
+    expect tab.is_checked("No spam")
+    tab.click("Cancel")
+
+    tab.type("Your reply", "Hello")
+    tab.click("Reply")
+    expect_told(tab, "1 post", "post", in_new_york)
+    expect tab.value("Your reply") == "Hello"
   })
 }
 

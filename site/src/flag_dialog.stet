@@ -4,13 +4,14 @@ import widgets/toasts
 import ../../src/flags
 import ../../src/house_rules { ListedRule }
 import ./layout { FormButtons }
+import ./local_times
 
 pub view FlagDialog(post_id: Text, rules: List<ListedRule>, on.close) {
   <Dialog aria-label="Flag this post" on.close={on.close()}>
     <form
       key={post_id}
       on.submit={
-        await Server.flags.add(post_id, form)
+        await Server.flags.add(post_id, form) catch e { fail local_times.localize(e) }
         toasts.show("Thank you. The moderators will take a look.", kind: :success)
         on.close()
       }

@@ -8,6 +8,7 @@ import ../../src/forum { ListedTopic, TopicList }
 import ../../src/house_rules { ListedRule }
 import ./layout { Ago, Empty, Field, FormButtons, LongField, Pages }
 import ./lead_alerts { LeadAlerts }
+import ./local_times
 import ./shell { Shell }
 
 view ForumScreen(edit search: Text = "", edit page: Int = 1) at "/" in Shell {
@@ -90,7 +91,7 @@ view NewTopicDialog(on.close) {
   <Dialog aria-label="Start a topic" on.close={on.close()}>
     <form
       on.submit={
-        id = await Server.forum.start_topic(form)
+        id = await Server.forum.start_topic(form) catch e { fail local_times.localize(e) }
         router.push("/topics/{id}")
       }
     >

@@ -5,6 +5,7 @@ import ../../src/forum { ShownPost }
 import ../../src/house_rules { ListedRule }
 import ./flag_dialog { FlagDialog }
 import ./layout { Ago, BackLink, LongField, Pages }
+import ./local_times
 import ./shell { Shell }
 
 view TopicScreen(id: Text, edit page: Int = 1) at "/topics/{id}" in Shell {
@@ -60,7 +61,7 @@ view PostView(post: ShownPost, rules: List<ListedRule>) {
 view ReplyForm(topic_id: Text, on.reply: Int) {
   <form
     on.submit={
-      place = await Server.forum.reply(topic_id, form)
+      place = await Server.forum.reply(topic_id, form) catch e { fail local_times.localize(e) }
       form.reset()
       on.reply(place.page)
     }
