@@ -123,7 +123,7 @@ pub fn post(db: State, user: User, id: Str) -> VisiblePost {
       and (result.removed_under is not none) == removal.is_removed(db, id)
   }
 
-  Post { topic_id, author_id, text, posted_at } = saved_post(db, id)
+  Post { topic_id, author_id, text, posted_at, badge: _ } = saved_post(db, id)
   rule = removed_under(db, id)
   may_read = rule is none or author_id == user.id
   VisiblePost {

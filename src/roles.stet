@@ -13,3 +13,6 @@ pub table Role.rank(self) -> Int {
 pub fn with_rank(rank: Int) -> Role {
   Role.all.filter(role => role.rank() <= rank).max_by(role => role.rank()) else :member
 }
+
+// What marks a post as the team's. It's the role that its author had when they wrote it.
+pub type Badge = moderator | lead

@@ -8,7 +8,7 @@ import ./case_rules { Actor }
 import ./cases { Case, Verdict }
 import ./labels
 import ./limits { Limit }
-import ./roles { Role }
+import ./roles { Badge, Role }
 import ./texts { PostText, TopicTitle, UserName, Wording }
 
 pub data NameIndexes { likeness: store.Index<Text> }
@@ -27,7 +27,13 @@ pub TopicIndexes is store.Indexes<Text, Topic> {
   fn add_keys(edit self, _id: Text, topic: Topic) { @last_post.add(topic.last_post_id) }
 }
 
-pub data Post { topic_id: Text, author_id: Text, text: PostText, posted_at: Moment }
+pub data Post {
+  topic_id: Text,
+  author_id: Text,
+  text: PostText,
+  posted_at: Moment,
+  badge: Badge? = none,  // A post that was saved before there were badges has none.
+}
 
 pub data PostIndexes {
   topic: store.Index<Text>,
@@ -154,6 +160,19 @@ pub State is saved_state.Stored {
     own_posts = posts.all_new_values(before.posts, post => post.author_id, id => id == tx.user_id)
     kept_own_posts = tx.keeps_rule("nobody posts in someone else's name", own_posts)
     proved require kept_own_posts
+
+    true_badges = posts.all_new_values(
+      before.posts,
+      post => post.badge,
+      badge => {
+        (badge == :lead) == (tx.role == Role.lead.rank())
+          and (badge == :moderator) == (tx.role == Role.moderator.rank())
+      },
+    )
+
+    kept_true_badges =
+      tx.keeps_rule("a post has the badge of the role it's written in", true_badges)
+    proved require kept_true_badges
 
     own_flags = flags.all_old_rows(before.flags, _ => false)
       and flags.all_new_values(before.flags, flag => flag.owner, id => id == tx.user_id)

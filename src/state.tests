@@ -44,6 +44,15 @@ test "nobody posts in someone else's name" {
   expect not is_allowed("bo", db => db.posts.put("reply", post_by("ann")))
 }
 
+test "a post has the badge of the role it's written in, and keeps it" {
+  role = each(Role.member, :moderator, :lead)
+  badge: Badge? = each(none, :moderator, :lead)
+  post = Post { ..post_by("ann"), badge }
+  is_right = (badge?.name else "member") == role.name
+  expect is_allowed("ann", role.rank(), db => db.posts.put("reply", post)) == is_right
+  expect is_allowed("ann", role.rank(), db => db.posts.put("post", post)) == (badge is none)
+}
+
 test "a post is never edited or deleted" {
   expect not is_allowed("ann", db => db.posts.put("post", post_by("ann", "Other words.")))
   expect not is_allowed("ann", db => db.posts.remove("post"))
@@ -71,8 +80,9 @@ test "a member stays within the limits, however much one change adds" {
   role = each(Role.member, :moderator, :lead)
   (post_count, flag_count) = (each(0, 49, 50), each(0, 20, 21))
   flag = Private("ann", Flag { case_id: "case", flagged_at: Moment.epoch() })
+  post = Post { ..post_by("ann"), badge: Badge.from_name(role.name) }
   is_accepted = is_allowed("ann", role.rank(), db => {
-    for n in 0..post_count { db.posts.put("{n}", post_by("ann")) }
+    for n in 0..post_count { db.posts.put("{n}", post) }
     for n in 0..flag_count { db.flags.put(("ann", "{n}"), flag) }
   })
 
