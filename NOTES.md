@@ -1,10 +1,9 @@
 # Notes
 
 ## Open questions for the owner
-The brief is silent on the first four, and each allows real harm. Please decide them before a release.
+The brief is silent on the first three, and each allows real harm. Please decide them before a release.
 - **May a moderator judge a post that they flagged?** Today they may. So one moderator can flag a post and remove it alone, or flag it and keep it, after which nobody can flag it under that rule. By counting cases they can avoid the double check, and nobody is shown that they flagged it. The alternative is to keep a case from its flaggers. That would stall more cases in a team of two, and the lead's alert could then give a flagger away.
 - **Should a moderator be unable to tell which cases are double-checked?** Today they can work it out. The table of cases shows numbers, so if it lists 1, 2 and 4, the case that's left in their queue is number 3, and has probably been judged. They can't learn that verdict, but they can take more care over just the cases that the chart counts. The alternative is to pick one case in each three at random and show moderators no numbers, which isn't quite "every third case".
-- **May a member take someone else's name?** Today they may, even "Lead", and in the forum their posts then look like that person's. Only the team's screens tell them apart. The alternative is to refuse a name that's in use, or to mark the team's posts.
 - **Is a reworded rule still the same rule?** Today it is. A post that was kept under the old words can't be flagged under the new ones, and the chart adds up the verdicts under both. The alternative is to treat each wording as its own rule.
 - **Does the lead also moderate?** We decided not. A lead who gave one of two verdicts and then settled the split would have reviewed that case twice. So a forum needs a lead and at least two moderators.
 - **Who settles a split if one of its moderators has since become the lead?** Another lead. The brief says both that the lead settles any split and that nobody reviews a case twice, and we let the second win.
@@ -35,13 +34,18 @@ The forum:
 11. A post is never edited, so both moderators judge the same words.
 12. Only a lead changes the house rules, and a rule is never deleted.
 
+Badges:
+
+13. A post has a badge, Lead or Moderator, just when its author wrote it in that role. Posts that were saved before there were badges have none.
+14. The badge is shown wherever the post's author is named, and no name looks like it, on a phone either. The queue shows nothing about an author.
+
 Limits:
 
-13. A member may make at most 50 posts and 20 flags in any 24 hours. Only a lead changes those numbers, each to a whole number from 1 to 100,000, and the change applies at once.
-14. No member's post or flag is accepted beyond the limit then in force, even when requests arrive together, and none is refused for the limit while they're under it.
-15. Topics and replies both count as posts, even once removed. A flag that joins an open case counts, and a refused request doesn't. Each stops counting exactly 24 hours after it was made, and a restart forgets nothing.
-16. Moderators and leads have no limit. The present role decides, so someone who has just left the team has all of their last 24 hours counted.
-17. Only the member learns that they've reached a limit.
+15. A member may make at most 50 posts and 20 flags in any 24 hours. Only a lead changes those numbers, each to a whole number from 1 to 100,000, and the change applies at once.
+16. No member's post or flag is accepted beyond the limit then in force, even when requests arrive together, and none is refused for the limit while they're under it.
+17. Topics and replies both count as posts, even once removed. A flag that joins an open case counts, and a refused request doesn't. Each stops counting exactly 24 hours after it was made, and a restart forgets nothing.
+18. Moderators and leads have no limit. The present role decides, so someone who has just left the team has all of their last 24 hours counted.
+19. Only the member learns that they've reached a limit.
 
 ## Other rules that a user would notice
 - Moderators share one queue, oldest first. If two of them answer a case that needs one verdict, the first counts and the second is told.
@@ -58,5 +62,6 @@ Limits:
 - The chart dates a double check by its second verdict. It never rounds to 100% if there was a split, or to 0% if there was an agreement, and it marks a rule or a pair that has fewer than five double checks.
 - A removed reply leaves a marker with its author and the rule, and still counts among its topic's replies.
 - Two house rules can't share a title.
-- Anyone can change their own name. If two people's names differ only in case, accents, spacing or invisible characters, the team's screens add a tag to each, as in Sam#5c2b, and People shows whose it is. A name with a # in it always gets one. Look-alike letters from another alphabet aren't noticed.
+- A badge comes before the name, in the list of topics, on a topic's page and in a case's record. The name there is drawn without color, even its emoji.
+- Anyone can change their own name, even to someone else's. If two people's names differ only in case, accents, spacing or invisible characters, the team's screens add a tag to each, as in Sam#5c2b, and People shows whose it is. A name with a # in it always gets one. Look-alike letters from another alphabet aren't noticed.
 - Topics, replies, a member's flags and their removed posts come 25 to a page. A search of the topics ignores case, accents and spaces at either end.

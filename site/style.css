@@ -43,6 +43,16 @@ main:has(.post, .rule, .queue, .flags) { max-width: 54rem }
 main:has(.post) > form { max-width: none }
 .removal { padding: .5rem .75rem; border: 1px dashed var(--input); border-radius: var(--radius); color: var(--muted-foreground) }
 
+/* No name can pass for the badge: it has no color, even in an emoji, and can't draw outside its box. */
+.author bdi { display: inline-block; max-width: 100%; overflow: clip; text-overflow: ellipsis; overflow-wrap: anywhere; filter: grayscale(1) }
+.post strong { min-width: 0 }
+.role-badge {
+  display: inline-block; margin-inline-end: .4em; padding-inline: .45rem .6rem; border: 1px solid transparent; border-radius: 1rem;
+  font: 600 .75rem/1.25rem var(--font-sans); background: var(--primary); color: var(--primary-foreground);
+  print-color-adjust: exact;
+}
+.role-badge svg { width: 1.1em; height: 1.1em; margin-inline-end: .25em; vertical-align: -.2em }
+
 /* Radio buttons that are drawn as cards. */
 .options { display: grid; gap: .5rem; padding: 0; border: 0 }
 .option {

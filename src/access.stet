@@ -10,7 +10,7 @@ import ./cases { Case, Choice, Subject, Verdict }
 import ./counting
 import ./limits { Limits }
 import ./removal
-import ./roles { Role }
+import ./roles { Badge, Role }
 import ./state { Flag, HouseRule, Post, State, Topic }
 
 // ## Roles
@@ -108,6 +108,7 @@ pub fn count_posts_before(db: State, _user: User, topic_id: Str, post_id: Str) -
 pub data VisiblePost {
   topic_id: Text,
   author_id: Text,
+  badge: Badge?,
   posted_at: Moment,
   text: Text?,
   removed_under: Text?,
@@ -123,12 +124,13 @@ pub fn post(db: State, user: User, id: Str) -> VisiblePost {
       and (result.removed_under is not none) == removal.is_removed(db, id)
   }
 
-  Post { topic_id, author_id, text, posted_at, badge: _ } = saved_post(db, id)
+  Post { topic_id, author_id, text, posted_at, badge } = saved_post(db, id)
   rule = removed_under(db, id)
   may_read = rule is none or author_id == user.id
   VisiblePost {
     topic_id,
     author_id,
+    badge,
     posted_at,
     text: if may_read { text } else { none },
     removed_under: rule,

@@ -9,6 +9,7 @@ import ./forum { Place }
 import ./labels
 import ./removal
 import ./reviews { Brief }
+import ./roles { Badge }
 import ./splits { NamedVerdict }
 import ./state { State }
 
@@ -98,6 +99,7 @@ pub data CaseFile {
   brief: Brief,
   number: Int,
   author: Text,
+  badge: Badge?,
   place: Place,
   status: Status,
   verdicts: List<NamedVerdict>,
@@ -106,11 +108,17 @@ pub data CaseFile {
 }
 
 export query one(staff: Staff, db: State, id: Text) -> CaseFile {
+  claim if succeeds {
+    db.cases.row(id) is some(saved) and forum.has_badge(db, saved.subject.post_id, result.badge)
+  }
+
   (user, case) = (User.of_staff(staff), access.visible_case(db, staff, id))
+  post = access.evidence(db, staff, case).post
   CaseFile {
     brief: reviews.brief(db, staff, id, case),
     number: case.number,
-    author: labels.label_of(db, access.evidence(db, staff, case).post.author_id),
+    author: labels.label_of(db, post.author_id),
+    badge: post.badge,
     place: forum.place_of(db, user, case.subject.post_id),
     status: status_of(case),
     verdicts: case.verdicts().map(verdict => splits.named(db, verdict)),

@@ -8,7 +8,7 @@ import ./case_rules { Actor }
 import ./limits
 import ./paging { Paging, page_size }
 import ./removal
-import ./roles { Role }
+import ./roles { Badge, Role }
 import ./state { Post, State, Topic }
 import ./texts { PostText, TopicTitle }
 
@@ -18,6 +18,7 @@ pub data ListedTopic {
   key id: Text,
   title: Text,
   author: Text,
+  badge: Badge?,
   excerpt: Text,
   reply_count: Int,
   last_post_at: Moment,
@@ -29,6 +30,10 @@ pub data TopicList { topics: List<ListedTopic>, paging: Paging }
 export query topics(user: User, db: State, search: Text, page: Int) -> TopicList {
   claim if succeeds {
     every listed in result.topics { not removal.is_removed(db, listed.id) }
+  }
+
+  claim if succeeds {
+    every listed in result.topics { has_badge(db, listed.id, listed.badge) }
   }
 
   // `text_search.contains` would fold the search again for each title.
@@ -46,10 +51,15 @@ fn listed_topic(db: State, user: User, id: Str, topic: Topic) -> ListedTopic {
     id,
     title: topic.title,
     author: account.name_of(db, first.author_id),
+    badge: first.badge,
     excerpt: first.text?.first_bytes(300) else "",
     reply_count: access.post_ids(db, user, id).size - 1,
     last_post_at: access.post(db, user, topic.last_post_id).posted_at,
   }
+}
+
+pub spec fn has_badge(db: State, post_id: Str, badge: Badge?) -> Bool {
+  db.posts.row(post_id) is some(saved) and saved.badge == badge
 }
 
 // ## One topic
@@ -57,6 +67,7 @@ fn listed_topic(db: State, user: User, id: Str, topic: Topic) -> ListedTopic {
 pub data ShownPost {
   key id: Text,
   author: Text,
+  badge: Badge?,
   posted_at: Moment,
   text: Text?,
   removed_under: Text?,
@@ -73,6 +84,10 @@ export query thread(user: User, db: State, id: Text, page: Int) -> Thread {
       removal.is_right_text(shown.text, db, shown.id, user.id)
         and (shown.removed_under is not none) == removal.is_removed(db, shown.id)
     }
+  }
+
+  claim if succeeds {
+    every shown in result.posts { has_badge(db, shown.id, shown.badge) }
   }
 
   claim if succeeds { result.is_removed == removal.is_removed(db, id) }
@@ -95,6 +110,7 @@ fn shown_post(db: State, user: User, id: Str, is_flagged_by_me: Bool) -> ShownPo
   ShownPost {
     id,
     author: account.name_of(db, post.author_id),
+    badge: post.badge,
     posted_at: post.posted_at,
     text: post.text,
     removed_under: post.removed_under,
@@ -105,7 +121,7 @@ fn shown_post(db: State, user: User, id: Str, is_flagged_by_me: Bool) -> ShownPo
 
 // Returns the topic's id, which is also its first post's.
 export mutation start_topic(
-  user: User,
+  _: User,
   edit db: State,
   edit tx: Tx,
   title: TopicTitle,
@@ -117,7 +133,7 @@ export mutation start_topic(
   access.check_post_limit(db, Actor { id: tx.user_id, rank: tx.role }, tx.now)
   id = tx.new_id()
   db.topics.insert(id, Topic { title, last_post_id: id })
-  db.posts.insert(id, Post { topic_id: id, author_id: user.id, text, posted_at: tx.now })
+  db.posts.insert(id, new_post(tx, id, text))
   id
 }
 
@@ -136,8 +152,12 @@ export mutation reply(
   access.check_post_limit(db, Actor { id: tx.user_id, rank: tx.role }, tx.now)
   id = tx.new_id()
   db.topics.put(topic_id, Topic { ..topic, last_post_id: id })
-  db.posts.insert(id, Post { topic_id, author_id: user.id, text, posted_at: tx.now })
+  db.posts.insert(id, new_post(tx, topic_id, text))
   place_of(db, user, id)
+}
+
+fn new_post(tx: Tx, topic_id: Text, text: PostText) -> Post {
+  Post { topic_id, author_id: tx.user_id, text, posted_at: tx.now, badge: roles.badge_for(tx.role) }
 }
 
 spec fn may_post(db: State, tx: Tx) -> Bool {

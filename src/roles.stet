@@ -16,3 +16,9 @@ pub fn with_rank(rank: Int) -> Role {
 
 // What marks a post as the team's. It's the role that its author had when they wrote it.
 pub type Badge = moderator | lead
+
+pub fn badge_for(rank: Int) -> Badge? {
+  if rank == Role.lead.rank() { return :lead }
+  if rank == Role.moderator.rank() { return :moderator }
+  none
+}

@@ -1,6 +1,7 @@
 // The record of one case.
 import icons { Icon }
 import ../../src/case_log { CaseFile }
+import ./authors { Author }
 import ./case_parts { FlaggedPost, RulePanel, StatusBadge, Verdicts }
 import ./layout { Ago, BackLink }
 import ./shell { Shell }
@@ -13,7 +14,9 @@ view CaseScreen(id: Text) at "/cases/{id}" in Shell {
     <BackLink href="/cases">"All cases"</BackLink>
     <div class="row"><h1>"Case {@case.number}"</h1><StatusBadge status={@case.status}/></div>
     <p>
-      "Posted by {@case.author} · flagged "
+      "Posted by "
+      <Author name={@case.author} badge={@case.badge}/>
+      " · flagged "
       <Ago at={@case.brief.opened_at}/>
       " · "
       <a href="/topics/{@case.place.topic_id}?page={@case.place.page}">"See the topic"</a>

@@ -6,6 +6,7 @@ import widgets/dialog { Dialog }
 import ../../src/account
 import ../../src/forum { ListedTopic, TopicList }
 import ../../src/house_rules { ListedRule }
+import ./authors { Author }
 import ./layout { Ago, Empty, Field, FormButtons, LongField, Pages }
 import ./lead_alerts { LeadAlerts }
 import ./local_times
@@ -80,7 +81,8 @@ view TopicRow(topic: ListedTopic) {
       <a class="row-title" href="/topics/{topic.id}">{topic.title}</a>
       <p class="excerpt">{topic.excerpt}</p>
       <small>
-        "{topic.author} · {topic.reply_count.with_noun("reply", "replies")} · "
+        <Author name={topic.author} badge={topic.badge}/>
+        " · {topic.reply_count.with_noun("reply", "replies")} · "
         <Ago at={topic.last_post_at}/>
       </small>
     </div>

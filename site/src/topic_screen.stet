@@ -3,6 +3,7 @@ import avatar { Avatar }
 import icons { Icon }
 import ../../src/forum { ShownPost }
 import ../../src/house_rules { ListedRule }
+import ./authors { Author }
 import ./flag_dialog { FlagDialog }
 import ./layout { Ago, BackLink, LongField, Pages }
 import ./local_times
@@ -35,7 +36,7 @@ view PostView(post: ShownPost, rules: List<ListedRule>) {
   <article class="post">
     <Avatar name={post.author}/>
     <div class="row">
-      <strong>{post.author}</strong>
+      <strong><Author name={post.author} badge={post.badge}/></strong>
       <small class="muted"><Ago at={post.posted_at}/></small>
       if post.is_flagged_by_me { <span class="badge">"You flagged this"</span> }
       if post.may_flag and not rules.is_empty() {
