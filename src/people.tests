@@ -5,6 +5,7 @@ import ./main { play }
 import ./people
 import ./reset
 import ./roles { Role }
+import ./team { Team }
 
 // Returns someone whom the lead has invited, and their account's id.
 pub fn invited(name: Str, role: Role = :member) -> (TestClient, Text) {
@@ -71,5 +72,47 @@ test "making someone a lead is confirmed first" with scenarios, test_tabs {
     expect ann.send(Server.account.me()).role is :member
     tab.click(css(".confirm-buttons .primary"))
     expect ann.send(Server.account.me()).role is :lead
+  })
+}
+
+// ## Bans
+
+fn can_sign_in(name: Str) -> Bool {
+  anonymous().post_call(Server.account.sign_in(email_of(name), "a-password")).status() == 200
+}
+
+test "only a lead enables an account, whoever disabled it" with scenarios, test_tabs {
+  play(() => {
+    team = Team()
+    (office, desk) = (team.lead.open_tab("/people"), team.mo.open_tab("/people"))
+    for (tab, name) in [(office, "Bo"), (desk, "Ann")] {
+      tab.click("Change {email_of(name)}")
+      tab.click("Disable")
+    }
+
+    for name in ["Bo", "Ann"] {
+      enabling = Server.people.set_disabled(id_of(team.mo, name), false)
+      expect team.mo.send(enabling) fails e and e.kind is :forbidden
+      expect not can_sign_in(name)
+      desk.reload()
+      expect not desk.is_visible("Change {email_of(name)}")
+
+      office.click("Change {email_of(name)}")
+      office.click("Enable")
+      expect can_sign_in(name)
+    }
+  })
+}
+
+test "only a lead frees a disabled invitee's address by withdrawing the invitation" with scenarios {
+  play(() => {
+    (lead, (mo, _)) = (signed_in("lead"), invited("Mo", :moderator))
+    for name in ["Cy", "Di"] { mo.send(Server.people.invite(name, email_of(name), :member)) }
+    cy_id = id_of(lead, "Cy")
+    lead.send(Server.people.set_disabled(cy_id, true))
+    expect mo.send(Server.people.withdraw(cy_id)) fails e and e.kind is :forbidden
+    mo.send(Server.people.withdraw(id_of(lead, "Di")))
+    lead.send(Server.people.withdraw(cy_id))
+    expect lead.send(Server.people.list()).size == 2
   })
 }
