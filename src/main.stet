@@ -10,6 +10,7 @@ import server/compression
 import server/config
 import server/earlier_pages
 import server/http
+import server/members
 import server/private_rows
 import server/saved_state
 import ./access
@@ -22,6 +23,9 @@ import ./state { database }
 // Only these can look inside a sealed verdict or a flag. The first gives a user just their own, and
 // the other two return nothing.
 claim never uses private_rows.read_as except [access.own, reviews.give_verdict, state.State.rules]
+
+// `set_disabled` claims that only a lead enables an account, so there mustn't be another way to.
+claim never uses members.enable except [people.set_disabled]
 
 fn main() {
   system.private_file_modes()  // so that this machine's other users can't read what it saves

@@ -1,5 +1,5 @@
 import test_tabs { css, open_tab }
-import server/scenarios { TestClient, anonymous, checkpoint }
+import server/scenarios { TestClient, anonymous, checkpoint, wait }
 import ./account { email_of, mailed_code, signed_in }
 import ./main { play }
 import ./people
@@ -114,5 +114,46 @@ test "only a lead frees a disabled invitee's address by withdrawing the invitati
     mo.send(Server.people.withdraw(id_of(lead, "Di")))
     lead.send(Server.people.withdraw(cy_id))
     expect lead.send(Server.people.list()).size == 2
+  })
+}
+
+// All that a moderator, or the banned person, can do about an account.
+type Attempt = enable | disable | withdraw | invite | give_role | reset_password | join
+type Attempts = List<Attempt> where it.size <= 5
+
+test "whatever a moderator and a banned person try, the ban stays" (
+  attempts: Attempts,
+  has_accepted: Bool,
+) with scenarios {
+  set_time_limit(2m)
+  play(() => {
+    (lead, (mo, _), email) = (signed_in("lead"), invited("Mo", :moderator), email_of("Bo"))
+    inviting = Server.people.invite("Bo", email, :member)
+    if has_accepted { _ = invited("Bo") } else { lead.send(inviting) }
+    id = id_of(lead, "Bo")
+    lead.send(Server.people.set_disabled(id, true))
+
+    for attempt in attempts {
+      since = checkpoint()
+      _ = match attempt {
+        :enable => mo.post_call(Server.people.set_disabled(id, false))
+        :disable => mo.post_call(Server.people.set_disabled(id, true))
+        :withdraw => mo.post_call(Server.people.withdraw(id))
+        :invite => mo.post_call(inviting)
+        :give_role => mo.post_call(Server.people.set_role(id, :member))
+        :reset_password => anonymous().post_call(Server.reset.send_link(email))
+        :join => anonymous().post_call(Server.account.join("Bo", email, "a-password", none))
+      }
+
+      wait(5s)
+      if not since.outgoing_calls("MAIL {email}").is_empty() {
+        code = mailed_code("Bo", since)
+        _ = anonymous().post_call(Server.reset.set_password(code, "a-password"))
+        _ = anonymous().post_call(Server.account.join("Bo", email, "a-password", code))
+      }
+
+      expect lead.send(Server.people.list()).any(it => it.email == email and it.is_disabled)
+      expect not can_sign_in("Bo")
+    }
   })
 }
