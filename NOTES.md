@@ -14,8 +14,8 @@ The brief is silent on the first three, and each allows real harm. Please decide
 Who may see and do what:
 - A **visitor** can only join or sign in.
 - A **member** reads the forum and the house rules, posts, replies, and flags other people's posts. They see what became of their own flags and posts, but never who judged them.
-- A **moderator** is a member who also gives verdicts, and sees the lead's notes, the chart, and the cases that they've judged or that need no more verdicts. They can invite members, disable them and enable them again, even one whom a lead disabled.
-- A **lead** is a member who also writes the house rules, sets the limits, gives out roles and settles splits. They see every case, the notes and the chart. They give no verdicts.
+- A **moderator** is a member who also gives verdicts, and sees the lead's notes, the chart, and the cases that they've judged or that need no more verdicts. They can invite members and disable them.
+- A **lead** is a member who also writes the house rules, sets the limits, gives out roles and settles splits. They see every case, the notes and the chart. They give no verdicts. Only a lead enables a disabled account, whoever disabled it, and People offers that only to leads.
 
 Cases:
 1. A post is judged under the house rule that it was flagged for, and has at most one case under each rule.
@@ -61,6 +61,7 @@ Limits:
 - In a split, the stricter moderator is the one who said remove.
 - The chart dates a double check by its second verdict. It never rounds to 100% if there was a split, or to 0% if there was an agreement, and it marks a rule or a pair that has fewer than five double checks.
 - A removed reply leaves a marker with its author and the rule, and still counts among its topic's replies.
+- Only a lead can withdraw a disabled person's invitation, since that frees their address to join or be invited again.
 - Two house rules can't share a title.
 - A badge comes before the name, in the list of topics, on a topic's page and in a case's record. The name there is drawn without color, even its emoji.
 - Anyone can change their own name, even to someone else's. If two people's names differ only in case, accents, spacing or invisible characters, the team's screens add a tag to each, as in Sam#5c2b, and People shows whose it is. A name with a # in it always gets one. Look-alike letters from another alphabet aren't noticed.

@@ -1,5 +1,6 @@
 // What the team does to other people's accounts. Each can change those of a lower rank, and leads
 // can also demote or disable each other. Nobody can change their own, so a lead is always left.
+// Once an account is disabled, only a lead can let its owner back in.
 //
 // Nothing here sets a password or an address, since whoever can do that can sign in as anyone, and
 // read what's private to them. People choose their own passwords, by a link that's mailed to them.
@@ -47,8 +48,11 @@ export query list(staff: Staff) -> List<Person> {
     role: roles.with_rank(member.role),
     is_invited: member.invited,
     is_disabled: member.disabled,
-    may_change: member.role < staff.role
-      or (member.role == staff.role and staff.role >= Role.lead.rank() and member.id != staff.id),
+    may_change: if staff.role == Role.lead.rank() {
+      member.id != staff.id
+    } else {
+      member.role < staff.role and not member.disabled
+    },
   })
 }
 
@@ -73,6 +77,8 @@ Invitation is backend.Change {
 
 // Removes someone who hasn't accepted, which ends their link and frees their address.
 export mutation withdraw(staff: Staff, edit db: State, edit tx: Tx, id: Text) {
+  // Otherwise a moderator could lift a ban by freeing the address.
+  if tx.members.get(id)?.disabled == true { access.check_is_lead(staff.role) }
   members.withdraw_invitation(edit tx, id, members.as_staff(staff), database)
   db.names.remove(id)
 }
@@ -95,6 +101,7 @@ export mutation set_disabled(
   if is_disabled {
     members.disable(edit tx, id, members.as_staff(staff), database)
   } else {
+    access.check_is_lead(staff.role)
     members.enable(edit tx, id, members.as_staff(staff), database)
   }
 }
