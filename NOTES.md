@@ -1,21 +1,14 @@
 # Notes
 
 ## Open questions for the owner
-The brief is silent on the first three, and each allows real harm. Please decide them before a release.
-- **May a moderator judge a post that they flagged?** Today they may. So one moderator can flag a post and remove it alone, or flag it and keep it, after which nobody can flag it under that rule. By counting cases they can avoid the double check, and nobody is shown that they flagged it. The alternative is to keep a case from its flaggers. That would stall more cases in a team of two, and the lead's alert could then give a flagger away.
-- **Should a moderator be unable to tell which cases are double-checked?** Today they can work it out. The table of cases shows numbers, so if it lists 1, 2 and 4, the case that's left in their queue is number 3, and has probably been judged. They can't learn that verdict, but they can take more care over just the cases that the chart counts. The alternative is to pick one case in each three at random and show moderators no numbers, which isn't quite "every third case".
-- **Is a reworded rule still the same rule?** Today it is. A post that was kept under the old words can't be flagged under the new ones, and the chart adds up the verdicts under both. The alternative is to treat each wording as its own rule.
-- **Does the lead also moderate?** We decided not. A lead who gave one of two verdicts and then settled the split would have reviewed that case twice. So a forum needs a lead and at least two moderators.
-- **Who settles a split if one of its moderators has since become the lead?** Another lead. The brief says both that the lead settles any split and that nobody reviews a case twice, and we let the second win.
-- **May the lead settle a split about their own post?** Yes, since there may be no other lead, so they can keep a post of theirs that one moderator would remove. The case's record shows whose post it was, and who settled it. The alternative is to leave it to another lead, if there is one.
-- **What if no moderator is left who may take a case,** as when one of only two wrote the post? It waits, the post stays up, and the lead is told to appoint another moderator. A double check is never skipped.
+There are none.
 
 ## Rules that always hold
 Who may see and do what:
 - A **visitor** can only join or sign in.
 - A **member** reads the forum and the house rules, posts, replies, and flags other people's posts. They see what became of their own flags and posts, but never who judged them.
 - A **moderator** is a member who also gives verdicts, and sees the lead's notes, the chart, and the cases that they've judged or that need no more verdicts. They can invite members and disable them.
-- A **lead** is a member who also writes the house rules, sets the limits, gives out roles and settles splits. They see every case, the notes and the chart. They give no verdicts. Only a lead enables a disabled account, whoever disabled it, and People offers that only to leads.
+- A **lead** is a member who also writes the house rules, sets the limits, gives out roles and settles splits. They see every case, the notes and the chart. They give no verdicts, so a forum needs a lead and at least two moderators. Only a lead enables a disabled account, whoever disabled it, and People offers that only to leads.
 
 Cases:
 1. A post is judged under the house rule that it was flagged for, and has at most one case under each rule.
@@ -48,13 +41,16 @@ Limits:
 19. Only the member learns that they've reached a limit.
 
 ## Other rules that a user would notice
+- A moderator may judge a post that they flagged, since that's how they act on what they come across.
+- A split whose moderator has become a lead goes to another lead. A lead may settle a split about their own post.
+- A case that no moderator may take waits. The post stays up, and the lead is told to appoint another moderator.
 - Moderators share one queue, oldest first. If two of them answer a case that needs one verdict, the first counts and the second is told.
-- The queue doesn't show a case's number, its author, whether it's double-checked or whether it has a verdict already.
+- The queue doesn't show a case's number, its author, whether it's double-checked or whether it has a verdict already. A moderator who counts can still tell which cases are the third ones.
 - People see what their present role allows. A lead can see that a case has a sealed verdict, so one who then becomes a moderator may remember that, though never what it said.
 - A member who is at a limit is told the limit and when they can go on, by their own clock and rounded up to a second, and keeps what they typed. If the request would be refused anyway, as a repeated flag is, they're given that reason instead.
 - A flag for a post and a rule that already have an open case joins that case. If the post was kept under that rule, the flag is refused.
 - A case goes on even if its post has been removed under another rule.
-- A case keeps its rule's wording from when it was opened. The chart goes by the rule, under its present title.
+- A reworded rule is the same rule. A post that was kept under it can't be flagged under it again, and the chart adds up its verdicts under its present title. A case keeps the wording from when it was opened.
 - A retired rule takes no new flags. Its open cases go on, and it stays in the chart.
 - When a topic's first post is removed, the topic leaves the list, loses its title and takes no more replies. Its replies can still be read at its address.
 - A lead can reword a note later, but can't change the decision.

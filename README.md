@@ -6,7 +6,9 @@ A small forum that finds out whether its moderators agree. Members post and flag
 
 Open http://127.0.0.1:8080 and sign in with those details, as the lead. Write a house rule, and appoint two moderators under People. Anyone can join as a member. With no mail settings, the codes and invitations are printed in the terminal. It needs Node 22.15 or later to build.
 
-NOTES.md has the rules in full, and the questions that the brief left open.
+A lead should know these. NOTES.md has the rules in full.
+- **A moderator who counts can tell which cases are double-checked,** since it's always every third. If Cases lists 1, 2 and 4, the one that's left in their queue is number 3.
+- **A reworded rule is the same rule,** with the same cases and the same figures in the chart. For a fresh start, retire it and add another, under a different title.
 
 ## What's proved, and what's tested
 `stet prove` shows that no mutation can break these. They're also checked at every change.
