@@ -7,6 +7,9 @@ A small forum that finds out whether its moderators agree. Members post and flag
 Open http://127.0.0.1:8080 and sign in with those details, as the lead. Write a house rule, and appoint two moderators under People. Anyone can join as a member. With no mail settings, the codes and invitations are printed in the terminal. It needs Node 22.15 or later to build.
 
 A lead should know these. NOTES.md has the rules in full.
+- **A member may make 50 posts and 20 flags in any 24 hours.** Change those under Limits, in your menu. The limits are for each account, so someone with many addresses gets more.
+- **A post by a lead or a moderator has a badge** with that role. Anyone can take any name, so tell members to go by the badge.
+- **Only a lead enables a disabled account,** though a moderator can disable a member.
 - **A moderator who counts can tell which cases are double-checked,** since it's always every third. If Cases lists 1, 2 and 4, the one that's left in their queue is number 3.
 - **A reworded rule is the same rule,** with the same cases and the same figures in the chart. For a fresh start, retire it and add another, under a different title.
 
@@ -18,14 +21,19 @@ A lead should know these. NOTES.md has the rules in full.
 - Cases are numbered in turn, and keep their post and their rule.
 - A post has at most one case under each rule. A unique index holds it to that too.
 - Only a lead changes the house rules. Nobody posts or flags from another's account, and a post is never edited.
+- Only a lead changes the limits. A post or a flag is dated when it's made.
+- A new post is saved with a badge just when its author is a lead or a moderator, and it's that role's.
 
 These are proved in part:
 
 | Rule | Proved | Only tested |
 |-|-|-|
-| A fair request is accepted | A verdict or a settlement is accepted just when the rules allow it, and saves the choice that was made. The first fair flag on a post under a rule opens that case | Joining an open case, and the other mutations |
+| A fair request is accepted | A verdict or a settlement is accepted just when the rules allow it, and saves the choice that was made. The first fair flag on a post under a rule opens that case, if it's within the limit | Joining an open case, and the other mutations |
+| A member is held to the limits, and no further | No change adds more of a member's posts or flags than they have left. What's counted is just their own, from the last 24 hours. A topic, or a reply to a topic that's up, is accepted just when its author is on the team or has some left | Counting those rows and taking them from the limit, the time that a refusal gives, and that nobody else learns of it |
+| A badge is true | The list of topics, a topic's page and a case's record are sent the badge that was saved with each post | Drawing it, that no name covers it, and that the queue has none. That no name looks like it was only checked by eye |
+| A ban lasts until a lead lifts it | One mutation can enable an account, and it does so only for a lead | That an invitation, a password reset or joining again doesn't get around it, and what People offers |
 | No case is lost | A moderator's queue lists only cases that they may judge, and all of those unless it's full, at 50. Each has the flagged post's own words and its case's rule. The lead's list has just the unsettled splits | That those two lists answer at all, their order, the queue's count, and the rest of what's shown of each |
-| The first verdict is blind | Giving it saves its choice in none of the app's tables but the sealed one. That choice changes no reply or refusal to anyone else, whatever their role, in the 13 queries that src/sealing.stet lists | The same for the mutations, the list of people and the lead's staffing alert. That giving it changes no reply to another moderator. They can still guess from the cases' numbers that it was given (NOTES.md) |
+| The first verdict is blind | Giving it saves its choice in none of the app's tables but the sealed one. That choice changes no reply or refusal to anyone else, whatever their role, in the 14 queries that src/sealing.stet lists | The same for the mutations, the list of people and the lead's staffing alert. That giving it changes no reply to another moderator. They can still guess from the cases' numbers that it was given |
 | A double check shows no outcome early | Every third case has no outcome until two different moderators have answered, and a split has none until it's settled. A member's flag and a case's status show just that outcome | Which flags and cases each person is shown |
 | A post is hidden just when one of its cases ended in removal | A topic's page and a member's flags leave out its words just then, for all but its author. The same decides which topics are listed, and the checks on a new flag or reply | Searching and paging, and so that a page leaves out nothing else. That the mutations make those checks, the rule that's named in the post's place, and that no other route tells a member its words |
 | Agreement comes from the original verdicts | The report counts each double check whose second verdict is in the period, once, and no others. Every count in it matches those two verdicts: the total, each rule's, each pair's, each pair's under each rule, and how often each moderator was stricter or gentler. Each row has the right rule, and its moderators' names, perhaps with a tag. A percentage is less than a point out, and the chart's sentence names whichever of a pair was stricter more often | That the tags tell namesakes apart, the order of the lists, a pair's heading, and drawing the chart |
@@ -34,10 +42,10 @@ These are proved in part:
 
 **These are checked at run time:** that only the team sets someone else's name, the limits on what people type, and that a case's stage fits its number, which the proofs about outcomes rest on. So is that a sealed case and its sealed verdict have the same moderator, which is checked on older rows too.
 
-Everything else is only tested, including the page, the accounts, who may call what, and that a flagger and a post's judges stay hidden. `stet test --thorough --scripts` runs those tests, which include lost replies, crashes, and five races that are each run about 200 times. test/load.py, which needs Python 3.9 and Linux, holds every query of the built server to a second of CPU, both for the longest request and after a flood of 15,000 flags. It leaves out a search of the table of cases after that flood, which reads every flagged post and takes a few seconds. Nothing checks whether a reply's timing gives a secret away. Whoever runs the server can read its data and its log, and so could see who flagged what.
+Everything else is only tested, including the page, the accounts, who may call what, and that a flagger and a post's judges stay hidden. `stet test --thorough --scripts` runs those tests, which include lost replies, crashes, and seven races that are each run about 200 times. test/load.py, which needs Python 3.9 and Linux, holds every query of the built server to a second of CPU, both for the longest request and after a flood of 15,000 flags under the highest limits. It leaves out a search of the table of cases after that flood, which reads every flagged post and takes a few seconds. Nothing checks whether a reply's timing gives a secret away. Whoever runs the server can read its data and its log, and so could see who flagged what.
 
 ## Reading the code
-Start with src/cases.stet, which has the life of a case. src/state.stet and src/case_rules.stet have what's saved and how it may change, src/access.stet says who may see and do what, and src/counting.stet counts agreement. src/removal.stet, src/sealing.stet and src/proofs/ are only for the proofs. The screens are in site/src/.
+Start with src/cases.stet, which has the life of a case. src/state.stet and src/case_rules.stet have what's saved and how it may change, src/access.stet says who may see and do what, src/limits.stet counts what a member has posted and flagged, and src/counting.stet counts agreement. src/removal.stet, src/sealing.stet and src/proofs/ are only for the proofs. The screens are in site/src/.
 
 The page uses Stet's data table, pagination, dialogs, menus, tabs, toasts, avatars and relative times. The chart is drawn by hand, since there's no part for one. The topics, the queue and a member's flags are lists and not data tables, since each has a fixed order and no columns. We left out tooltips, since every figure is printed on the chart, and keyboard shortcuts, since a stray key shouldn't give a verdict that can't be undone.
 
