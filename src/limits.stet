@@ -86,9 +86,16 @@ fn refusal<K: store.SavedKey, V: Copy + Owned>(
   limit: Limit,
   take counted: Counted<K, V>,
 ) -> CallError {
-  // Once this one stops counting, only the `limit - 1` newer ones are left.
-  last_to_wait_for = counted.reversed().get(limit - 1) else panic("they've reached the limit")
-  (_, made_at) = last_to_wait_for.walk_key()
+  // They wait for the row that has `limit - 1` newer ones. Other writers wait for this walk, so it
+  // starts at the nearer end.
+  older = (copy counted).count() - limit
+  awaited = if older < limit {
+    (take counted).get(older)
+  } else {
+    counted.reversed().get(limit - 1)
+  }
+
+  (_, made_at) = (awaited else panic("they've reached the limit")).walk_key()
   until = made_at + period
   reason: Text = "You've reached the limit of {limit.with_noun(word)} in 24 hours."
   calls.forbidden("{reason} You can {word} again on {until}.").with_code("{wait_code}{until}")
