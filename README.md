@@ -42,7 +42,7 @@ These are proved in part:
 
 **These are checked at run time:** that only the team sets someone else's name, the limits on what people type, and that a case's stage fits its number, which the proofs about outcomes rest on. So is that a sealed case and its sealed verdict have the same moderator, which is checked on older rows too.
 
-Everything else is only tested, including the page, the accounts, who may call what, and that a flagger and a post's judges stay hidden. `stet test --thorough --scripts` runs those tests, which include lost replies, crashes, and seven races that are each run about 200 times. test/load.py, which needs Python 3.9 and Linux, holds every query of the built server to a second of CPU, both for the longest request and after a flood of 15,000 flags under the highest limits. It leaves out a search of the table of cases after that flood, which reads every flagged post and takes a few seconds. Nothing checks whether a reply's timing gives a secret away. Whoever runs the server can read its data and its log, and so could see who flagged what.
+Everything else is only tested, including the page, the accounts, who may call what, and that a flagger and a post's judges stay hidden. `stet test --thorough --scripts` runs those tests, which include lost replies, crashes, and seven races that are each run about 200 times. test/load.py, which needs Python 3.9 and Linux, holds every query of the built server to a second of CPU, both for the longest request and after a flood of 15,000 flags under the highest limits. It leaves out a search of the table of cases after that flood, which reads every flagged post and takes a few seconds. Nothing checks whether a reply's timing gives a secret away. Whoever runs the server can read its data and its log, and so could see who flagged what, and who has reached a limit.
 
 ## Reading the code
 Start with src/cases.stet, which has the life of a case. src/state.stet and src/case_rules.stet have what's saved and how it may change, src/access.stet says who may see and do what, src/limits.stet counts what a member has posted and flagged, and src/counting.stet counts agreement. src/removal.stet, src/sealing.stet and src/proofs/ are only for the proofs. The screens are in site/src/.

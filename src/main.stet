@@ -24,6 +24,9 @@ import ./state { database }
 // the other two return nothing.
 claim never uses private_rows.read_as except [access.own, reviews.give_verdict, state.State.rules]
 
+// An index can look inside one too, and this one only takes a flag's time.
+claim never uses private_rows.Private.read_for_index except [state.FlagIndexes.add_keys]
+
 // `set_disabled` claims that only a lead enables an account, so there mustn't be another way to.
 claim never uses members.enable except [people.set_disabled]
 
