@@ -1,5 +1,4 @@
 // How much a member may post and flag in 24 hours.
-import arrays
 import calls { ExportCall }
 import test_tabs { BrowserTab, css, open_blank_tab }
 import extra/data_table { Query }
@@ -73,10 +72,9 @@ test "a flag that joins a case counts, and one that's refused doesn't" {
   play(() => {
     team = Team()
     set_limits(team.lead, flags: 2)
-    [p, q, r] = arrays.map(["P", "Q", "R"], text => {
-      Server.flags.add(start_topic(team.ann, text), team.rule_id)
-    })
-
+    p = Server.flags.add(start_topic(team.ann, "P"), team.rule_id)
+    q = Server.flags.add(start_topic(team.ann, "Q"), team.rule_id)
+    r = Server.flags.add(start_topic(team.ann, "R"), team.rule_id)
     team.mo.send(p)
     team.bo.send(p)
     expect team.bo.send(p) fails e and e.message.starts_with("You've already flagged")

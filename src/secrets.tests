@@ -1,6 +1,5 @@
 // Each of these plays a scene twice, changing only a secret. The outsiders then try every query and
 // mutation, and the test fails if they're sent anything different.
-import arrays
 import calls { Edit }
 import server/scenarios { TestClient, anonymous }
 import server/two_worlds
@@ -128,7 +127,8 @@ test "nobody else can tell that a member has reached a limit" {
   two_worlds.run(play, worlds => {
     team = Team()
     set_limits(team.lead, posts: 1, flags: 1)
-    [p, q] = arrays.map(["P", "Q"], text => team.nia.send(Server.forum.start_topic(text, text)))
+    p = team.nia.send(Server.forum.start_topic("P", "Hello"))
+    q = team.nia.send(Server.forum.start_topic("Q", "Hello"))
     _ = team.bo.send(Server.forum.start_topic("Seeds", "Buy mine."))
     team.mo.send(Server.flags.add(p, team.rule_id))
     _ = worlds.secretly(owner: team.bo, outsiders: [team.mo, team.lead, team.ann], () => {
