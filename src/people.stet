@@ -97,6 +97,7 @@ export mutation set_disabled(
   is_disabled: Bool,
 ) {
   claim if succeeds and not is_disabled { staff.role == Role.lead.rank() }
+  claim if staff.role != Role.lead.rank() { members.enable never called }
 
   if is_disabled {
     members.disable(edit tx, id, members.as_staff(staff), database)
