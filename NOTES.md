@@ -1,14 +1,14 @@
 # Notes
 
 ## Open questions for the owner
-There are none.
+- May a lead who can't decide an appeal, because they judged the case or wrote the post, reword its note? For now any lead may, as with a split's note.
 
 ## Rules that always hold
 Who may see and do what:
 - A **visitor** can only join or sign in.
-- A **member** reads the forum and the house rules, posts, replies, and flags other people's posts. They see what became of their own flags and posts, but never who judged them.
+- A **member** reads the forum and the house rules, posts, replies, flags other people's posts, and appeals. They see what became of their own flags, posts and appeals, but never who judged them.
 - A **moderator** is a member who also gives verdicts, and sees the lead's notes, the chart, and the cases that they've judged or that need no more verdicts. They can invite members and disable them.
-- A **lead** is a member who also writes the house rules, sets the limits, gives out roles and settles splits. They see every case, the notes and the chart. They give no verdicts, so a forum needs a lead and at least two moderators. Only a lead enables a disabled account, whoever disabled it, and People offers that only to leads.
+- A **lead** is a member who also writes the house rules, sets the limits, gives out roles, settles splits and decides appeals. They see every case, the notes and the chart. They give no verdicts, so a forum needs a lead and at least two moderators. Only a lead enables a disabled account, whoever disabled it, and People offers that only to leads.
 
 Cases:
 1. A post is judged under the house rule that it was flagged for, and has at most one case under each rule.
@@ -16,13 +16,13 @@ Cases:
 3. A moderator never reviews the same case twice, and never judges their own post.
 4. The first verdict of a double check is sealed. Until the second is in, nobody else can find out what it was, not even the lead, and the case has no outcome.
 5. Only a moderator gives a verdict, and only in their own name. A verdict is never changed or taken back.
-6. When the two verdicts match, that's the outcome. When they differ, there's none until a lead settles the split, with a note.
+6. When the two verdicts match, that's the outcome, unless it's overturned on appeal. When they differ, there's none until a lead settles the split, with a note.
 7. Only a split is settled, only once, and only by a lead who gave neither verdict.
 8. Agreement is counted only from the two original verdicts, whatever the lead decides afterward.
 
 The forum:
 
-9. A post stays up until one of its cases ends in removal. From then on only its author and the team can read it.
+9. A post is hidden just when one of its cases stands at removal, and its marker names such a rule. Only its author and the team can read it then.
 10. Nobody posts or flags from someone else's account, and nobody is shown who flagged a post.
 11. A post is never edited, so both moderators judge the same words.
 12. Only a lead changes the house rules, and a rule is never deleted.
@@ -36,9 +36,18 @@ Limits:
 
 15. A member may make at most 50 posts and 20 flags in any 24 hours. Only a lead changes those numbers, each to a whole number from 1 to 100,000, and the change applies at once.
 16. No member's post or flag is accepted beyond the limit then in force, even when requests arrive together, and none is refused for the limit while they're under it.
-17. Topics and replies both count as posts, even once removed. A flag that joins an open case counts, and a refused request doesn't. Each stops counting exactly 24 hours after it was made, and a restart forgets nothing.
+17. Topics and replies both count as posts, even once removed. A flag that joins an open case counts, and so does an appeal of a keep, as a flag. An appeal of a removal doesn't, and nor does a refused request. Each stops counting exactly 24 hours after it was made, and a restart forgets nothing.
 18. Moderators and leads have no limit. The present role decides, so someone who has just left the team has all of their last 24 hours counted.
 19. Only the member learns that they've reached a limit.
+
+Appeals:
+
+20. A case that the moderators decided, by one verdict or two that match, can be appealed once. An open case or a split, settled or not, can't be.
+21. Only the author appeals a removal, until exactly 30 days after it, even if the rule has been retired. Anyone but the author can appeal a keep, at any time, if the post is up and the rule isn't retired.
+22. An appeal has a reason of 1 to 1,000 characters, not blank, which only leads and the appellant can read. Nobody is shown who appealed a keep.
+23. An appeal opens no case and takes no number. While it waits, the outcome stands, and it goes on even if the post is removed under another rule.
+24. An outcome changes only by an appeal, at most once, and only by a lead who neither judged the case nor wrote the post. Having made the appeal is no bar. The decision is final.
+25. No appeal changes a verdict or an agreement figure, or shows who flagged a post.
 
 ## Other rules that a user would notice
 - A moderator may judge a post that they flagged, since that's how they act on what they come across.
@@ -48,12 +57,19 @@ Limits:
 - The queue doesn't show a case's number, its author, whether it's double-checked or whether it has a verdict already. A moderator who counts can still tell which cases are the third ones.
 - People see what their present role allows. A lead can see that a case has a sealed verdict, so one who then becomes a moderator may remember that, though never what it said.
 - A member who is at a limit is told the limit and when they can go on, by their own clock and rounded up to a second, and keeps what they typed. If the request would be refused anyway, as a repeated flag is, they're given that reason instead.
-- A flag for a post and a rule that already have an open case joins that case. If the post was kept under that rule, the flag is refused.
+- A flag for a post and a rule that already have an open case joins that case. If the post was kept or restored under that rule, the flag is refused, and an appeal is offered if one can be made.
 - A case goes on even if its post has been removed under another rule.
 - A reworded rule is the same rule. A post that was kept under it can't be flagged under it again, and the chart adds up its verdicts under its present title. A case keeps the wording from when it was opened.
 - A retired rule takes no new flags. Its open cases go on, and it stays in the chart.
-- When a topic's first post is removed, the topic leaves the list, loses its title and takes no more replies. Its replies can still be read at its address.
-- A lead can reword a note later, but can't change the decision.
+- When a topic's first post is removed, the topic leaves the list, loses its title and takes no more replies. Its replies can still be read at its address. If it's restored, it's back in its old place, with its title, and takes replies.
+- A lead can reword a note later, but can't change the decision. An appeal's note can be reworded in its case's record.
+- A double check's 30 days for an appeal run from its second verdict. Activity shows the deadline by the author's own clock, for each rule that the post was removed under.
+- A refused appeal says why, and keeps what was typed. It doesn't tell an open case or an unsettled split from no case at all, and doesn't tell an author that their post was flagged and kept.
+- Leads see the waiting appeals oldest first, with a count in the main menu. One who can't decide an appeal is told that it waits for another lead. If two answer, the first counts and the second is told.
+- On Activity, an appellant sees their reason, and then the decision and its note, without the lead's name. The case's flaggers and the post's author see that an outcome changed on appeal. Someone who flagged a kept post also sees that it's been appealed already.
+- The note from an overturned appeal joins its rule's notes for next time, and an upheld one's doesn't.
+- The team sees each appeal in its case's record, with who decided it and the note, and can filter the cases by appeal.
+- Below the chart are the appeals that were decided in the period, and how many were overturned, for each rule and each moderator that has any. A double check counts once for its rule, and once for each of its moderators.
 - In a split, the stricter moderator is the one who said remove.
 - The chart dates a double check by its second verdict. It never rounds to 100% if there was a split, or to 0% if there was an agreement, and it marks a rule or a pair that has fewer than five double checks.
 - A removed reply leaves a marker with its author and the rule, and still counts among its topic's replies.
@@ -61,4 +77,4 @@ Limits:
 - Two house rules can't share a title.
 - A badge comes before the name, in the list of topics, on a topic's page and in a case's record. The name there is drawn without color, even its emoji.
 - Anyone can change their own name, even to someone else's. If two people's names differ only in case, accents, spacing or invisible characters, the team's screens add a tag to each, as in Sam#5c2b, and People shows whose it is. A name with a # in it always gets one. Look-alike letters from another alphabet aren't noticed.
-- Topics, replies, a member's flags and their removed posts come 25 to a page. A search of the topics ignores case, accents and spaces at either end.
+- Topics, replies, the waiting appeals, and a member's flags, appeals and removed posts come 25 to a page. A search of the topics ignores case, accents and spaces at either end.
