@@ -23,7 +23,8 @@ test "a member flags a post under a current rule, and only they see that" with t
     tab.reload()
     expect tab.texts(css(".post :is(.badge, p)")) == ["You flagged this", "Buy mine.", "Please."]
     tab.click("Activity")
-    expect tab.texts(css(".flags :is(a, p, .badge)")) == ["No spam", "Buy mine.", "In review"]
+    expect tab.texts(css(".flags :is(a, p, .badge)"))
+      == ["Flagged under “No spam”", "Buy mine.", "In review"]
 
     author = ann.open_tab("/topics/{id}")
     expect not author.is_visible("You flagged this") and not author.is_visible("Flag")

@@ -166,7 +166,9 @@ spec fn may_post(db: State, tx: Tx) -> Bool {
 
 // ## The user's own removed posts
 
-pub data RemovedPost { post: ShownPost, place: Place }
+// `topic_title` is none if the post is a reply in someone else's topic, and that's been removed
+// too.
+pub data RemovedPost { post: ShownPost, place: Place, topic_title: Text? }
 
 pub data RemovedList { posts: List<RemovedPost>, paging: Paging }
 
@@ -174,12 +176,16 @@ pub data RemovedList { posts: List<RemovedPost>, paging: Paging }
 export query my_removed_posts(user: User, db: State, page: Int) -> RemovedList {
   ids = access.own_removed_post_ids(db, user)
   paging = Paging(page, ids.size)
-  posts = paging.items(ids).map(id => RemovedPost {
-    post: shown_post(db, user, id, is_flagged_by_me: false),
-    place: place_of(db, user, id),
-  })
+  RemovedList { posts: paging.items(ids).map(id => removed_post(db, user, id)), paging }
+}
 
-  RemovedList { posts, paging }
+fn removed_post(db: State, user: User, id: Str) -> RemovedPost {
+  place = place_of(db, user, id)
+  RemovedPost {
+    post: shown_post(db, user, id, is_flagged_by_me: false),
+    topic_title: access.topic_title(db, user, place.topic_id),
+    place,
+  }
 }
 
 // ## Links

@@ -99,7 +99,8 @@ test "a removed topic leaves the list, and only its author can still read it" wi
     expect team.bo.send(Server.forum.reply(case.post_id, "Hi")) fails e and e.kind is :forbidden
     expect team.lead.send(Server.flags.add(case.post_id, team.rule_id)) fails e
       and e.message == "That post has already been removed."
-    expect team.ann.open_tab("/activity").texts(css(".removed :is(a, p)")) == ["Be kind", "Rude"]
+    expect team.ann.open_tab("/activity").texts(css(".removed :is(a, p)"))
+      == ["Your topic “About Rude”", "Rude", "Removed under “Be kind”."]
   })
 }
 
@@ -118,6 +119,21 @@ test "a removed reply leaves a marker and is still counted, and the team can rea
     expect tab.texts(css(".post strong, .post p"))
       == ["Bo", "Help.", "Ann", "Removed under “Be kind”."]
     expect team.nia.send(Server.case_log.one(case_id)).brief.text == "Fool."
+  })
+}
+
+test "Activity heads a removed reply by its topic, unless that's hidden too" with test_tabs {
+  play(() => {
+    team = Team()
+    topic_id = team.lead.send(Server.forum.start_topic("Slugs", "Help."))
+    _ = team.ann.send(Server.forum.reply(topic_id, "Fool."))
+    judge(team.mo, team.flag(team.bo.send(Server.forum.thread(topic_id, 1)).posts[1].id), :remove)
+    expect team.ann.open_tab("/activity").texts(css(".removed a")) == ["Your reply in “Slugs”"]
+
+    judge(team.mo, team.flag(topic_id), :remove)
+    tab = team.ann.open_tab("/activity", browser: "phone")  // The other was sent the title.
+    expect tab.texts(css(".removed a")) == ["Your reply in a removed topic"]
+    expect not tab.received_text().contains("Slugs")
   })
 }
 

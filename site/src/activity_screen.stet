@@ -40,7 +40,7 @@ view ActivityScreen(edit flags_page: Int = 1, edit removed_page: Int = 1) at "/a
 view FlagRow(flag: OwnFlag) {
   <li>
     <div>
-      <PlaceLink place={flag.place} title={flag.rule}/>
+      <PlaceLink place={flag.place} title="Flagged under “{flag.rule}”"/>
       if flag.text is some(text) { <p class="excerpt">{text}</p> }
       <small>"Flagged " <Ago at={flag.flagged_at}/></small>
     </div>
@@ -55,11 +55,17 @@ view FlagRow(flag: OwnFlag) {
 view RemovedRow(own: RemovedPost) {
   <li>
     <div>
-      <PlaceLink place={own.place} title={own.post.removed_under else ""}/>
+      <PlaceLink place={own.place} title={heading_of(own)}/>
       <p class="excerpt">{own.post.text else ""}</p>
       <small>"Posted " <Ago at={own.post.posted_at}/></small>
+      <p class="removal">"Removed under “{own.post.removed_under else ""}”."</p>
     </div>
   </li>
+}
+
+fn heading_of(own: RemovedPost) -> Text {
+  title = own.topic_title else return "Your reply in a removed topic"
+  if own.post.id == own.place.topic_id { "Your topic “{title}”" } else { "Your reply in “{title}”" }
 }
 
 view PlaceLink(place: Place, title: Str) {
