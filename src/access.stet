@@ -199,7 +199,7 @@ pub data PublicCase { subject: Subject, outcome: Choice? }
 pub fn public_case(db: State, id: Str) -> PublicCase {
   claim every choice: Choice {
     db.cases.row(id) is some(saved)
-      and (result.outcome == choice) == removal.ended_in(saved, choice)
+      and (result.outcome == choice) == removal.stands_at(saved, choice)
   }
 
   case = db.cases.get(id) else panic("a case is never deleted")

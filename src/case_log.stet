@@ -19,8 +19,8 @@ pub type Status = needs_verdict | needs_second_verdict | needs_settling | kept |
 pub type Check = single | pending | agreed | split
 
 fn status_of(case: Case) -> Status {
-  claim (result is :kept) == removal.ended_in(case, :keep)
-  claim (result is :removed) == removal.ended_in(case, :remove)
+  claim (result is :kept) == removal.stands_at(case, :keep)
+  claim (result is :removed) == removal.stands_at(case, :remove)
 
   match (case.outcome(), case.stage) {
     (some(:keep), _) => :kept

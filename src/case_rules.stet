@@ -1,7 +1,7 @@
 // How one change may alter a case. `State.rules` applies these to every case that a change touches,
 // as it `was` before and is `now`.
 import server/backend { Staff }
-import ./cases { Case, Settlement, Verdict }
+import ./cases { Appeal, Case, Decision, Settlement, Verdict }
 import ./roles { Role }
 
 // Whoever is making the change.
@@ -50,10 +50,58 @@ pub fn is_fair_settlement(was: Case, now: Case, actor: Actor) -> Bool {
   }
 }
 
-// A rule that allowed too much would be proved too, so this says what they have to add up to. It's
-// why a removed post never comes back.
-pub proof fn outcome_is_final(was: Case, now: Case, sealed: Verdict?, actor: Actor) {
-  require keeps_verdicts(was, now, sealed) and is_fair_settlement(was, now, actor)
+// What an appeal depends on besides its case, as it was before the change.
+pub data Setting { author_id: Text?, is_post_up: Bool, is_rule_current: Bool, time: Moment }
 
-  claim if was.outcome() is not none { now.outcome() == was.outcome() }
+// A change may add an appeal, which then waits. It never takes one away, or dates it again.
+pub fn is_fair_appeal(was: Case, now: Case, actor: Actor, setting: Setting) -> Bool {
+  if was.appeal is some(earlier) { return now.appeal?.made_at == earlier.made_at }
+  if now.appeal is none { return true }
+  verdict = cases.deciding_verdict(was.stage) else return false
+  is_author = setting.author_id == actor.id
+  may_appeal = match verdict.choice {
+    :remove => is_author and setting.time < verdict.given_at + 720h
+    :keep => not is_author and setting.is_post_up and setting.is_rule_current
+  }
+
+  may_appeal and now.appeal == Appeal { made_at: setting.time }
+}
+
+// Once an appeal is decided, all that can change is the note.
+pub fn is_fair_decision(was: Case, now: Case, actor: Actor, author_id: Text?) -> Bool {
+  if now.decision() == was.decision() { return true }
+  decision = now.decision() else return false
+  if actor.rank != Role.lead.rank() { return false }
+  match was.decision() {
+    some(earlier) => decision == Decision { ..earlier, note: decision.note }
+    none => was.appeal is not none
+      and decision.lead_id == actor.id
+      and not was.is_reviewed_by(actor.id)
+      and author_id != actor.id
+  }
+}
+
+// A rule that allowed too much would be proved too, so this says what they have to add up to.
+pub proof fn only_an_appeal_changes_an_outcome(
+  was: Case,
+  now: Case,
+  sealed: Verdict?,
+  actor: Actor,
+  author_id: Text?,
+) {
+  require keeps_verdicts(was, now, sealed) and is_fair_settlement(was, now, actor)
+  require is_fair_decision(was, now, actor, author_id)
+
+  claim if was.outcome() is not none and now.outcome() != was.outcome() {
+    was.has_waiting_appeal()
+      and now.is_overturned()
+      and actor.rank == Role.lead.rank()
+      and was.verdicts().all(verdict => verdict.moderator_id != actor.id)
+      and author_id != actor.id
+  }
+
+  // So it changes at most once.
+  claim if was.decision() is not none {
+    now.decision() is not none and now.outcome() == was.outcome()
+  }
 }

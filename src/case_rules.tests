@@ -2,7 +2,9 @@
 // that has to refuse the change, so that one rule can't cover for a slip in another.
 import server/private_rows { Private }
 import server/saved_state
-import ./cases { Stage, case_at, mo_and_nia, settlement, verdict, wording }
+import ./cases {
+  Choice, Stage, appealed, case_at, decision, mo_and_nia, settlement, verdict, wording,
+}
 import ./state { HouseRule, State, post_by }
 
 // Ann has two posts, and the first is the subject of `case`. If it's past its first of two
@@ -113,6 +115,66 @@ test "a split is settled once, by a lead who didn't judge it" {
   reworded = Stage.settled(split, settlement("lee", :keep, "Reworded."))
   expect moving("lee", :lead, settled, reworded) is none
   expect moving("mo", :moderator, settled, reworded) == rule
+}
+
+// Mo gave its only verdict this long ago.
+fn decided_case(choice: Choice, age: Duration = 0s) -> Case {
+  case_at(1, :decided(Verdict { ..verdict("mo", choice), given_at: Moment.epoch() - age }))
+}
+
+fn changing(user_id: Str, role: Role, was: Case, now: Case) -> Text? {
+  editing(user_id, role, state_with(was), db => db.cases.put("case", now))
+}
+
+fn appealing(user_id: Str, before: State) -> Text? {
+  case = before.cases.get("case") else panic("state_with adds it")
+  editing(user_id, :member, before, db => db.cases.put("case", appealed(case)))
+}
+
+test "a case is appealed once, by someone who may" {
+  rule = "a case is appealed once, by someone who may"
+  (removed, kept) = (decided_case(:remove), decided_case(:keep))
+  expect appealing("ann", state_with(decided_case(:remove, 720h - 1ms))) is none
+  expect appealing("ann", state_with(decided_case(:remove, 720h))) == rule
+  expect appealing("bo", state_with(removed)) == rule
+  expect appealing("bo", state_with(decided_case(:keep, 9000h))) is none
+  expect appealing("ann", state_with(kept)) == rule
+
+  retired = HouseRule { wording, is_retired: true }
+  for (case, user_id) in [(removed, "ann"), (kept, "bo")] {
+    broken: Text? = if case == kept { rule } else { none }
+    var under_retired_rule = state_with(case), hidden = state_with(case)
+    under_retired_rule.house_rules.put("kind", retired)
+    hidden.cases.insert("other", case_at(2, :decided(verdict("mo", :remove)), "post", "spam"))
+    expect appealing(user_id, under_retired_rule) == broken
+    expect appealing(user_id, hidden) == broken
+  }
+
+  backdated = Case { ..removed, appeal: Appeal { made_at: Moment.epoch() - 1ms } }
+  expect changing("ann", :member, removed, backdated) == rule
+  expect changing("ann", :member, backdated, appealed(removed)) == rule
+  expect changing("lee", :lead, appealed(removed), removed) == rule
+  expect changing("lee", :lead, kept, appealed(kept, decision("lee", :overturn))) == rule
+  expect changing("mo", :moderator, case_at(1, :unreviewed), appealed(kept)) == rule
+}
+
+test "an appeal is decided once, by a lead who neither judged the case nor wrote the post" {
+  rule = "an appeal is decided once, by a lead who neither judged the case nor wrote the post"
+  case = each(decided_case(:keep), case_at(3, :compared(mo_and_nia(:remove, :remove))))
+  (waiting, overturned) = (appealed(case), appealed(case, decision("lee", :overturn)))
+  expect changing("lee", :lead, waiting, overturned) is none
+  expect changing("lee", :moderator, waiting, overturned) == rule
+  expect changing("lou", :lead, waiting, overturned) == rule
+  for barred in ["ann"] + case.verdicts().map(it => it.moderator_id) {
+    expect changing(barred, :lead, waiting, appealed(case, decision(barred, :uphold))) == rule
+  }
+
+  expect changing("lee", :lead, overturned, appealed(case, decision("lee", :uphold))) == rule
+  expect changing("lee", :lead, overturned, waiting) == rule
+
+  reworded = appealed(case, decision("lee", :overturn, "Reworded."))
+  expect changing("lou", :lead, overturned, reworded) is none
+  expect changing("mo", :moderator, overturned, reworded) == rule
 }
 
 test "whoever seals a case saves its verdict, as their own and in their own name" {

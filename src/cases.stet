@@ -3,6 +3,8 @@
 //     unreviewed → decided                        two cases in three
 //     unreviewed → sealed → compared              every third
 //     unreviewed → sealed → compared → settled    the same, if its verdicts differ
+//
+// A case that the moderators decided, and that wasn't a split, can then be appealed once.
 import ./texts { NoteText, Wording }
 
 pub type Choice = keep | remove
@@ -29,9 +31,22 @@ pub type Stage =
 // by the same words.
 pub data Subject { post_id: Text, rule_id: Text, wording: Wording }
 
+pub type Answer = uphold | overturn
+
+pub data Decision { lead_id: Text, answer: Answer, note: NoteText, decided_at: Moment }
+
+// It has neither the appellant nor their reason, so nothing that's worked out from a Case can give
+// those away.
+pub data Appeal { made_at: Moment, decision: Decision? = none }
+
 // Cases are numbered from 1, in the order that they were opened.
-pub data Case { number: Int, subject: Subject, opened_at: Moment, stage: Stage = :unreviewed }
-  where is_on_path(number, stage)
+pub data Case {
+  number: Int,
+  subject: Subject,
+  opened_at: Moment,
+  stage: Stage = :unreviewed,
+  appeal: Appeal? = none,
+} where is_on_path(number, stage) and (appeal is none or deciding_verdict(stage) is not none)
 
 fn is_on_path(number: Int, stage: Stage) -> Bool {
   match stage {
@@ -39,6 +54,15 @@ fn is_on_path(number: Int, stage: Stage) -> Bool {
     :decided(_) => not is_double_checked(number)
     :sealed(_) | :compared(_) => is_double_checked(number)
     :settled(both, _) => is_double_checked(number) and both.is_split()
+  }
+}
+
+// The verdict that decided a case without the lead: its only one, or the second of two that match.
+pub fn deciding_verdict(stage: Stage) -> Verdict? {
+  match stage {
+    :decided(verdict) => verdict
+    :compared(both) => if both.is_split() { none } else { both.second }
+    :unreviewed | :sealed(_) | :settled(_, _) => none
   }
 }
 
@@ -96,27 +120,41 @@ pub fn Case.settlement(self) -> Settlement? {
   if @stage is :settled(_, settlement) { settlement } else { none }
 }
 
+pub fn Case.decision(self) -> Decision? { @appeal?.decision }
+
+pub fn Case.is_overturned(self) -> Bool { @decision()?.answer == :overturn }
+
+pub fn Case.has_waiting_appeal(self) -> Bool { @appeal is not none and @decision() is none }
+
+// The outcome as it stands, after any appeal.
 pub fn Case.outcome(self) -> Choice? {
   // Every third case has no outcome until two moderators have answered.
   claim if @number % 3 == 0 and result is not none {
     @double_check() is some(pair) and pair.first.moderator_id != pair.second.moderator_id
   }
 
-  // Nobody can overrule two moderators who agree, and only the lead can end a split.
+  // Only an appeal can overrule two moderators who agree, and only the lead can end a split.
   claim if @double_check() is some(pair) {
     if pair.first.choice == pair.second.choice {
-      result == pair.first.choice
+      result is not none and (result == pair.first.choice) == not @is_overturned()
     } else {
       result == @settlement()?.choice
     }
   }
 
-  match @stage {
-    :unreviewed | :sealed(_) => none
-    :decided(verdict) => verdict.choice
-    :compared(both) => if both.is_split() { none } else { both.first.choice }
-    :settled(_, settlement) => settlement.choice
-  }
+  verdict = deciding_verdict(@stage) else return @settlement()?.choice
+  if @is_overturned() { opposite(verdict.choice) } else { verdict.choice }
+}
+
+table opposite(choice: Choice) -> Choice {
+  :keep   => :remove
+  :remove => :keep
+}
+
+// The first moment at which it's too late to appeal, if the moderators removed the post.
+pub fn Case.appeal_deadline(self) -> Moment? {
+  verdict = try deciding_verdict(@stage)
+  if verdict.choice is :remove { verdict.given_at + 24h * 30 } else { none }
 }
 
 // ## Settling a split

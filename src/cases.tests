@@ -36,3 +36,27 @@ test "each stage has the right outcome" {
   expect case_at(3, :compared(split)).outcome() is none
   expect case_at(3, :settled(split, settlement("lee", :keep))).outcome() == :keep
 }
+
+pub fn decision(lead_id: Str, answer: Answer, note: Str = "Jokes are fine.") -> Decision {
+  Decision { lead_id, answer, note, decided_at: Moment.epoch() }
+}
+
+pub fn appealed(case: Case, decision: Decision? = none) -> Case {
+  Case { ..case, appeal: Appeal { made_at: Moment.epoch(), decision } }
+}
+
+test "an outcome stands while its appeal waits or is upheld, and is reversed if it's overturned" {
+  (said, other) = each((Choice.keep, Choice.remove), (Choice.remove, Choice.keep))
+  case =
+    each(case_at(1, :decided(verdict("mo", said))), case_at(3, :compared(mo_and_nia(said, said))))
+
+  expect appealed(case).outcome() == said
+  expect appealed(case, decision("lee", :uphold)).outcome() == said
+  expect appealed(case, decision("lee", :overturn)).outcome() == other
+}
+
+test "the 30 days for an appeal run from a double check's second verdict" {
+  second = Verdict { ..verdict("nia", :remove), given_at: Moment.epoch() + 5h }
+  case = case_at(3, :compared(DoubleCheck { first: verdict("mo", :remove), second }))
+  expect case.appeal_deadline() == Moment.epoch() + 725h
+}

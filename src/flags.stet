@@ -82,7 +82,7 @@ fn shown_flag(db: State, user: User, flag: Flag) -> OwnFlag {
     db.cases.row(flag.case_id) is some(saved)
       and removal.is_right_text(result.text, db, saved.subject.post_id, user.id)
       and every choice: Choice {
-        (result.outcome == choice) == removal.ended_in(saved, choice)
+        (result.outcome == choice) == removal.stands_at(saved, choice)
       }
   }
 

@@ -1,15 +1,24 @@
-// What it means for a case to have ended, and for a post to be removed. The claims about what
+// What it means for a case to stand at an outcome, and for a post to be removed. The claims about what
 // people are shown use this. It calls neither `Case.outcome` nor an index, since it checks those.
 import ./cases { Case, Choice }
 import ./state { State }
 
-pub spec fn ended_in(case: Case, choice: Choice) -> Bool {
+pub spec fn stands_at(case: Case, choice: Choice) -> Bool {
+  if case.stage is :settled(both, settlement) {
+    both.first.choice != both.second.choice and settlement.choice == choice
+  } else if case.appeal?.decision?.answer == :overturn {
+    moderators_chose(case, if choice is :keep { :remove } else { :keep })
+  } else {
+    moderators_chose(case, choice)
+  }
+}
+
+// Whether they decided it this way themselves, by one verdict or two that match.
+pub spec fn moderators_chose(case: Case, choice: Choice) -> Bool {
   match case.stage {
-    :unreviewed | :sealed(_) => false
+    :unreviewed | :sealed(_) | :settled(_, _) => false
     :decided(verdict) => case.number % 3 != 0 and verdict.choice == choice
     :compared(both) => both.first.choice == choice and both.second.choice == choice
-    :settled(both, settlement) =>
-      both.first.choice != both.second.choice and settlement.choice == choice
   }
 }
 
@@ -17,7 +26,7 @@ pub spec fn is_removed(db: State, post_id: Str) -> Bool {
   any case_id: Text {
     db.cases.row(case_id) is some(case)
       and case.subject.post_id == post_id
-      and ended_in(case, :remove)
+      and stands_at(case, :remove)
   }
 }
 

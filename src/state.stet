@@ -4,7 +4,7 @@ import server/members
 import server/private_rows { Private }
 import server/saved_state
 import server/store
-import ./case_rules { Actor }
+import ./case_rules { Actor, Setting }
 import ./cases { Case, Verdict }
 import ./labels
 import ./limits { Limit }
@@ -266,6 +266,23 @@ pub State is saved_state.Stored {
     kept_fair_settlements =
       tx.keeps_rule("a split is settled once, by a lead who didn't judge it", fair_settlements)
     proved require kept_fair_settlements
+
+    fair_appeals = after.all_case_edits(before, (_, was, now) => {
+      case_rules.is_fair_appeal(was, now, actor, before.setting_of(was, tx.now))
+    })
+
+    kept_fair_appeals = tx.keeps_rule("a case is appealed once, by someone who may", fair_appeals)
+    proved require kept_fair_appeals
+
+    fair_decisions = after.all_case_edits(before, (_, was, now) => {
+      case_rules.is_fair_decision(was, now, actor, before.posts.get(was.subject.post_id)?.author_id)
+    })
+
+    kept_fair_decisions = tx.keeps_rule(
+      "an appeal is decided once, by a lead who neither judged the case nor wrote the post",
+      fair_decisions,
+    )
+    proved require kept_fair_decisions
   }
 
   fn invariants(before: State, after: State, edit checks: saved_state.Checks) {
@@ -285,6 +302,15 @@ fn State.is_next_case(self, case: Case) -> Bool {
     and case.stage is :unreviewed
     and @posts.has(case.subject.post_id)
     and @house_rules.get(case.subject.rule_id) == HouseRule { wording: case.subject.wording }
+}
+
+fn State.setting_of(self, case: Case, time: Moment) -> Setting {
+  Setting {
+    author_id: @posts.get(case.subject.post_id)?.author_id,
+    is_post_up: @cases.all_with_key(it => it.removed_post, case.subject.post_id).keys().is_empty(),
+    is_rule_current: @house_rules.get(case.subject.rule_id)?.is_retired == false,
+    time,
+  }
 }
 
 // Tests each case that was there before and has changed. None may be deleted.

@@ -19,3 +19,6 @@ pub data Wording { title: RuleTitle, text: RuleText }
 
 pub type NoteText = Text
   where not it.is_blank() and it.char_count() <= 400, "Write a note of up to 400 characters."
+
+pub type ReasonText = Text
+  where not it.is_blank() and it.char_count() <= 1_000, "Give a reason of up to 1,000 characters."
