@@ -183,6 +183,12 @@ pub fn flag_refusal(db: State, user: User, post_id: Str) -> Text? {
 
 // The oldest comes first.
 pub fn own_flags(db: State, user: User) -> List<Flag> {
+  var rows = own_flag_rows(db, user)
+  rows.retain(flag => not flag.is_appeal)
+  rows
+}
+
+fn own_flag_rows(db: State, user: User) -> List<Flag> {
   db.flags.all().under(user.id).values().filter_map(row => own(user, row))
 }
 
@@ -206,16 +212,15 @@ pub fn public_case(db: State, id: Str) -> PublicCase {
   PublicCase { subject: case.subject, outcome: case.outcome() }
 }
 
-pub fn case_id_for(db: State, subject: Subject) -> Text? {
+pub fn case_id_for(db: State, post_id: Str, rule_id: Str) -> Text? {
   // `State.rules` counts a post's cases by this index, so this says that it has the right ones.
   claim every case_id: Text {
     if db.cases.row(case_id) is some(case) {
-      (result == case_id)
-        == (case.subject.post_id == subject.post_id and case.subject.rule_id == subject.rule_id)
+      (result == case_id) == (case.subject.post_id == post_id and case.subject.rule_id == rule_id)
     }
   }
 
-  (id, _) = try db.cases.find(it => it.post_and_rule, (subject.post_id, subject.rule_id))
+  (id, _) = try db.cases.find(it => it.post_and_rule, (post_id, rule_id))
   id
 }
 
@@ -336,6 +341,66 @@ pub fn settled_cases(db: State, _staff: Staff, rule_id: Str) -> List<(Text, Case
 pub fn case_to_annotate(db: State, staff: Staff, id: Str) -> Case {
   check_is_lead(staff.role)
   saved_case(db, id)
+}
+
+// ## Appealing
+
+// Members name a case by its post and its rule, since its id would show when it was flagged.
+pub fn case_to_appeal(
+  db: State,
+  actor: Actor,
+  post_id: Str,
+  rule_id: Str,
+  now: Moment,
+) -> (Text, Case) {
+  refusal = if saved_post(db, post_id).author_id == actor.id {
+    removal_appeal_refusal(db, post_id, rule_id, now)
+  } else {
+    keep_appeal_refusal(db, post_id, rule_id)
+  }
+
+  if refusal is some(reason) { fail calls.forbidden(reason) }
+  id = case_id_for(db, post_id, rule_id) else panic("that would have been refused")
+  (id, saved_case(db, id))
+}
+
+// Returns why the post's author may not appeal, or none if they may.
+fn removal_appeal_refusal(db: State, post_id: Str, rule_id: Str, now: Moment) -> Text? {
+  // This is all that they learn of a case that's open, or that kept their post.
+  not_removed = "You can only appeal your own post if it was removed under that rule."
+  case = case_for(db, post_id, rule_id) else return not_removed
+  if case.outcome() != :remove and not case.is_overturned() { return not_removed }
+  if finality(case) is some(reason) { return reason }
+  deadline = case.appeal_deadline() else panic("the moderators removed it")
+  if now >= deadline { return "The 30 days for appealing this removal are over." }
+  none
+}
+
+// Returns why anyone else may not appeal, or none if they may.
+pub fn keep_appeal_refusal(db: State, post_id: Str, rule_id: Str) -> Text? {
+  if removed_under(db, post_id) is not none {
+    return "That post has been removed, and only its author can appeal a removal."
+  }
+
+  rule = db.house_rules.get(rule_id) else return "There's no such house rule."
+  if rule.is_retired { return "That rule has been retired." }
+
+  // An open case looks like no case at all, however far it has got.
+  undecided = "There's no decision to appeal under that rule."
+  case = case_for(db, post_id, rule_id) else return undecided
+  if case.outcome() is none { return undecided }
+  finality(case)
+}
+
+// Returns why nobody can appeal a case's outcome, or none if someone can.
+fn finality(case: Case) -> Text? {
+  if case.settlement() is not none { return "A lead settled this case, so it can't be appealed." }
+  if case.appeal is not none { return "This case has been appealed already." }
+  none
+}
+
+fn case_for(db: State, post_id: Str, rule_id: Str) -> Case? {
+  db.cases.get(try case_id_for(db, post_id, rule_id))
 }
 
 // ## Looking back

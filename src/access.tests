@@ -15,6 +15,7 @@ test "each route keeps users apart" with scenarios {
   access_test.run(play, set_up_users, [
     :shared("/_calls/account/join"),
     :shared("/_calls/reset/*"),
+    :shared("/_calls/appeals/add"),
     :shared("/_calls/flags/add"),
     :shared_reply("/_calls/flags/mine"),  // It quotes the posts that were flagged.
     :shared("/_calls/forum/*"),
@@ -40,7 +41,7 @@ test "only the team can tell what a member's email address is" with scenarios {
 // List what a lower role may use after `except`, so that a route that's added later is refused too.
 const only_for_the_team = """
   /_calls/* except /_calls/account/* /_calls/reset/* /_calls/session /_calls/sign_out
-  /_calls/forum/* /_calls/flags/* /_calls/house_rules/list
+  /_calls/forum/* /_calls/flags/* /_calls/appeals/* /_calls/house_rules/list
   """
 
 const only_for_leads = """

@@ -47,7 +47,7 @@ spec fn has_case(db: State, post_id: Str, rule_id: Str) -> Bool {
 
 // Returns none if this post has never been flagged under this rule.
 fn case_to_join(db: State, user: User, subject: Subject) -> Text? {
-  id = try access.case_id_for(db, subject)
+  id = try access.case_id_for(db, subject.post_id, subject.rule_id)
   if access.public_case(db, id).outcome is not none {
     fail calls.invalid("The moderators have already kept this post under that rule.")
   }

@@ -9,7 +9,7 @@ import ./cases { Case, Verdict }
 import ./labels
 import ./limits { Limit }
 import ./roles { Badge, Role }
-import ./texts { PostText, TopicTitle, UserName, Wording }
+import ./texts { PostText, ReasonText, TopicTitle, UserName, Wording }
 
 pub data NameIndexes { likeness: store.Index<Text> }
 
@@ -74,7 +74,9 @@ pub CaseIndexes is store.Indexes<Text, Case> {
   }
 }
 
-pub data Flag { case_id: Text, flagged_at: Moment }
+// An appeal of a keep is saved as a flag too. That counts it toward the limit, and is the only
+// record of who made it.
+pub data Flag { case_id: Text, flagged_at: Moment, is_appeal: Bool = false }
 pub data FlagIndexes { owner_and_time: store.Index<(Text, Moment)> }
 
 // An index isn't private, but this one says no more than a flag's key, whose id shows its time.
@@ -98,12 +100,17 @@ pub type State {
   // By the member's id and one of its own, since a key isn't private and mustn't name the case.
   pub flags: store.Table<(Text, Text), Private<Flag>, store.InMemory, FlagIndexes> = store.Table(),
 
+  // By case id. An owner isn't private, so theirs is `reason_owner` and not the appellant.
+  pub appeal_reasons: store.Table<Text, Private<ReasonText>> = store.Table(),
+
   // The most that one member may make in any 24 hours.
   pub post_limit: Limit = 50,
   pub flag_limit: Limit = 20,
 }
 
 pub State is store.Tables
+
+pub const reason_owner = "leads"
 
 pub const database = saved_state.Database<State>.new()
 
@@ -134,6 +141,7 @@ pub State is saved_state.Stored {
       cases: _,
       sealed_verdicts,
       flags,
+      appeal_reasons,
       post_limit,
       flag_limit,
     } = after
@@ -273,6 +281,10 @@ pub State is saved_state.Stored {
 
     kept_fair_appeals = tx.keeps_rule("a case is appealed once, by someone who may", fair_appeals)
     proved require kept_fair_appeals
+
+    reasons_stay = appeal_reasons.all_old_rows(before.appeal_reasons, _ => false)
+    kept_reasons_stay = tx.keeps_rule("an appeal's reason is never changed", reasons_stay)
+    proved require kept_reasons_stay
 
     fair_decisions = after.all_case_edits(before, (_, was, now) => {
       case_rules.is_fair_decision(was, now, actor, before.posts.get(was.subject.post_id)?.author_id)

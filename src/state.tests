@@ -13,6 +13,7 @@ fn is_allowed(user_id: Str, role: Int = 0, make_edit: fn(edit State)) -> Bool {
   before.house_rules.insert("kind", HouseRule { wording })
   before.topics.insert("post", Topic { title: "Slugs", last_post_id: "post" })
   before.posts.insert("post", post_by("ann"))
+  before.appeal_reasons.insert("case", Private(reason_owner, "Look again."))
   var after = copy before, tx = saved_state.fake_tx(user_id, Moment.epoch(), role)
   make_edit(edit after)
   saved_state.run_rules(before, after, edit tx)
@@ -66,6 +67,12 @@ test "nobody flags in someone else's name" {
   flag = Private("ann", Flag { case_id: "case", flagged_at: Moment.epoch() })
   expect is_allowed("ann", db => db.flags.put(("ann", "1"), flag))
   expect not is_allowed("bo", db => db.flags.put(("ann", "1"), flag))
+}
+
+test "an appeal's reason is never changed" {
+  reason = Private<ReasonText>(reason_owner, "Other words.")
+  expect not is_allowed("lee", Role.lead.rank(), db => db.appeal_reasons.put("case", reason))
+  expect not is_allowed("lee", Role.lead.rank(), db => db.appeal_reasons.remove("case"))
 }
 
 test "a post or a flag is dated when it's made" {

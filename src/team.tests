@@ -2,6 +2,7 @@
 import extra/data_table { Query }
 import server/scenarios { TestClient }
 import ./account { joined, signed_in }
+import ./appeals
 import ./case_log
 import ./cases { Choice }
 import ./flags
@@ -65,6 +66,17 @@ pub fn Team.double_check(
   judge(@mo, case.id, by_mo)
   judge(@nia, case.id, by_nia)
   case
+}
+
+// Opens a case that needs one verdict, which Mo gives.
+pub fn Team.decided_case(self, text: Str, choice: Choice, rule_id: Text? = none) -> Opened {
+  case = @open_case(text, rule_id)
+  judge(@mo, case.id, choice)
+  case
+}
+
+pub fn Team.appeal(self, appellant: TestClient, case: Opened, reason: Str = "Look again.") {
+  appellant.send(Server.appeals.add(case.post_id, @rule_id, reason))
 }
 
 // Whether a member can read the case's post.
