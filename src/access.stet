@@ -11,7 +11,7 @@ import ./counting
 import ./limits { Limits }
 import ./removal
 import ./roles { Badge, Role }
-import ./state { Flag, HouseRule, Post, State, Topic }
+import ./state { Flag, HouseRule, Post, State, Topic, reason_owner }
 
 // ## Roles
 
@@ -192,7 +192,7 @@ fn own_flag_rows(db: State, user: User) -> List<Flag> {
   db.flags.all().under(user.id).values().filter_map(row => own(user, row))
 }
 
-// This is the only way for a query to look inside a private row.
+// This is the only way for a query to look inside a flag or a sealed verdict.
 pub fn own<T: Copy + Owned>(user: User, row: Private<T>) -> T? {
   claim if result is not none { row.owner == user.id }
 
@@ -401,6 +401,45 @@ fn finality(case: Case) -> Text? {
 
 fn case_for(db: State, post_id: Str, rule_id: Str) -> Case? {
   db.cases.get(try case_id_for(db, post_id, rule_id))
+}
+
+// ## Deciding appeals
+
+// The ids of their cases. The oldest appeal comes first.
+pub fn waiting_appeals(db: State, staff: Staff) -> List<Text> {
+  check_is_lead(staff.role)
+  db.cases.all_by(it => it.waiting_appeal).keys()
+}
+
+// Returns none for anyone but a lead, or if the case hasn't been appealed.
+pub fn reason_for_lead(db: State, staff: Staff, case_id: Str) -> Text? {
+  claim if result is not none { staff.role == Role.lead.rank() }
+
+  if staff.role != Role.lead.rank() { return none }
+  (try db.appeal_reasons.get(case_id)).read(private_rows.read_as(reason_owner))
+}
+
+// Returns why the actor may not decide this case's appeal, or none if they may. Having made it is
+// no bar, since that would show who did.
+pub fn deciding_refusal(db: State, actor: Actor, case: Case) -> Text? {
+  if actor.rank != Role.lead.rank() { return "Only a lead decides appeals." }
+  if case.appeal is none { return "This case hasn't been appealed." }
+  if case.decision() is not none { return "This appeal has already been decided." }
+  if case.is_reviewed_by(actor.id) {
+    return "You gave a verdict on this case, so its appeal waits for another lead."
+  }
+
+  if db.posts.get(case.subject.post_id)?.author_id == actor.id {
+    return "You wrote this post, so its appeal waits for another lead."
+  }
+
+  none
+}
+
+pub fn case_to_decide(db: State, actor: Actor, id: Str) -> Case {
+  case = saved_case(db, id)
+  if deciding_refusal(db, actor, case) is some(reason) { fail calls.forbidden(reason) }
+  case
 }
 
 // ## Looking back

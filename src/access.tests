@@ -46,8 +46,9 @@ const only_for_the_team = """
 
 const only_for_leads = """
   /_calls/people/* /_calls/house_rules/* /_calls/splits/* /_calls/staffing/* /_calls/notes/*
-  /_calls/limits/* except /_calls/people/list /_calls/people/invite /_calls/people/withdraw
-  /_calls/people/set_disabled /_calls/house_rules/list /_calls/notes/for_rule
+  /_calls/limits/* /_calls/appeal_queue/* except /_calls/people/list /_calls/people/invite
+  /_calls/people/withdraw /_calls/people/set_disabled /_calls/house_rules/list
+  /_calls/notes/for_rule
   """
 
 // This is called for each of two users, on one server. If the test can't make an export work, it
@@ -61,11 +62,12 @@ fn set_up_users(name: Str) -> Customer {
   // A verdict only works once, so it can only be tried by a lead who has no part in what follows.
   (idle_lead, _) = invited("idle-{name}", :lead)
 
-  // These give the team's routes a settled case, a split and an open case to work on.
+  // These give the team's routes a settled case, a split, an appeal and an open case to work on.
   rule_id = add_rule(lead, "Rule {name.size}")
   team = Team { lead, mo: leaver, nia: moderator, ann: user, bo: lead, rule_id }
   lead.send(Server.splits.settle(team.double_check(name, :keep, :remove).id, :keep, "Close."))
   _ = team.double_check(name, :keep, :remove)
+  team.appeal(user, team.double_check(name, :remove, :remove))
   _ = team.open_third_case(name)
 
   Customer {

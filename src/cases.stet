@@ -157,7 +157,7 @@ pub fn Case.appeal_deadline(self) -> Moment? {
   if verdict.choice is :remove { verdict.given_at + 24h * 30 } else { none }
 }
 
-// ## Settling a split
+// ## The lead's part
 
 pub fn Case.settled(self, settlement: Settlement) -> Case {
   proved require @double_check() is some(pair) and pair.is_split()
@@ -166,4 +166,11 @@ pub fn Case.settled(self, settlement: Settlement) -> Case {
 
   both = @double_check() else never
   Case { ..self, stage: :settled(both, settlement) }
+}
+
+pub fn Case.with_decision(self, decision: Decision) -> Case {
+  proved require @appeal is not none
+
+  appeal = @appeal else never
+  Case { ..self, appeal: Appeal { ..appeal, decision } }
 }

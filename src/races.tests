@@ -4,8 +4,10 @@ import tasks
 import extra/data_table { Query }
 import server/scenarios { Reply, kill, start }
 import ./account { joined, signed_in }
+import ./appeal_queue
+import ./appeals
 import ./case_log
-import ./cases { Choice }
+import ./cases { Answer, Choice }
 import ./flags
 import ./forum
 import ./limits { set_limits }
@@ -127,6 +129,45 @@ test "two leads settle a split opposite ways at once, and only one of them does"
 
     expect replies.map(reply => reply.status()).sorted() == [200, 403]
     expect team.is_up(case) == (replies[0].status() == 200)
+  })
+}
+
+test "two leads decide an appeal opposite ways at once, and just one is saved" {
+  set_time_limit(5m)
+  play(() => {
+    team = Team()
+    leads = [team.lead, invited("Lou", :lead).0]
+    case = team.decided_case("Rude", :remove)
+    team.appeal(team.ann, case)
+    replies = at_once(
+      2,
+      i => leads[i].post_call(Server.appeal_queue.decide(case.id, Answer.all[i], "Mine.")),
+    )
+
+    expect replies.map(reply => reply.status()).sorted() == [200, 403]
+    expect replies.count(reply => reply.contains("already been decided")) == 1
+    expect team.is_up(case) == (replies[1].status() == 200)
+  })
+}
+
+test "two people appeal a keep at once, and only the one who is accepted uses up a flag" {
+  set_time_limit(5m)
+  play(() => {
+    team = Team()
+    (case, appellants) = (team.decided_case("Rude", :keep), [joined("Cy"), joined("Di")])
+    set_limits(team.lead, flags: 1)
+    flagging = Server.flags.add(team.ann.send(Server.forum.start_topic("Hi", "Hi")), team.rule_id)
+    replies = at_once(
+      2,
+      i => appellants[i].post_call(Server.appeals.add(case.post_id, team.rule_id, "{i}")),
+    )
+
+    expect replies.map(reply => reply.status()).sorted() == [200, 403]
+    winner = if replies[0].status() == 200 { 0 } else { 1 }
+    expect team.lead.send(Server.appeal_queue.waiting(1)).appeals.map(it => it.reason)
+      == ["{winner}"]
+    expect appellants[winner].post_call(flagging).status() == 403
+    expect appellants[1 - winner].post_call(flagging).status() == 200
   })
 }
 

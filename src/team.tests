@@ -2,9 +2,10 @@
 import extra/data_table { Query }
 import server/scenarios { TestClient }
 import ./account { joined, signed_in }
+import ./appeal_queue
 import ./appeals
 import ./case_log
-import ./cases { Choice }
+import ./cases { Answer, Choice }
 import ./flags
 import ./forum
 import ./house_rules { add_rule }
@@ -77,6 +78,10 @@ pub fn Team.decided_case(self, text: Str, choice: Choice, rule_id: Text? = none)
 
 pub fn Team.appeal(self, appellant: TestClient, case: Opened, reason: Str = "Look again.") {
   appellant.send(Server.appeals.add(case.post_id, @rule_id, reason))
+}
+
+pub fn Team.decide(self, case: Opened, answer: Answer, note: Str = "I've looked again.") {
+  @lead.send(Server.appeal_queue.decide(case.id, answer, note))
 }
 
 // Whether a member can read the case's post.

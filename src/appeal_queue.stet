@@ -1,0 +1,56 @@
+// The appeals that are waiting, which a lead upholds or overturns.
+import server/backend { Staff, Tx }
+import ./access
+import ./case_rules { Actor }
+import ./cases { Answer, Choice, Decision }
+import ./paging { Paging }
+import ./reviews { Brief }
+import ./splits { NamedVerdict }
+import ./state { State }
+import ./texts { NoteText }
+
+// `refusal` says why this lead may not decide it, if they may not.
+pub data WaitingAppeal {
+  brief: Brief,
+  number: Int,
+  verdicts: List<NamedVerdict>,
+  outcome: Choice,
+  reason: Text,
+  refusal: Text?,
+}
+
+pub data AppealQueue { appeals: List<WaitingAppeal>, paging: Paging }
+
+// The oldest comes first.
+export query waiting(staff: Staff, db: State, page: Int) -> AppealQueue {
+  ids = access.waiting_appeals(db, staff)
+  paging = Paging(page, ids.size)
+  AppealQueue { appeals: paging.items(ids).map(id => waiting_appeal(db, staff, id)), paging }
+}
+
+fn waiting_appeal(db: State, staff: Staff, id: Str) -> WaitingAppeal {
+  case = access.visible_case(db, staff, id)
+  WaitingAppeal {
+    brief: reviews.brief(db, staff, id, case),
+    number: case.number,
+    verdicts: case.verdicts().map(verdict => splits.named(db, verdict)),
+    outcome: case.outcome() else panic("only an outcome is appealed"),
+    reason: access.reason_for_lead(db, staff, id) else panic("an appeal has a reason"),
+    refusal: access.deciding_refusal(db, Actor(staff), case),
+  }
+}
+
+export query count(staff: Staff, db: State) -> Int { access.waiting_appeals(db, staff).size }
+
+export mutation decide(
+  _: Staff,
+  edit db: State,
+  edit tx: Tx,
+  id: Text,
+  answer: Answer,
+  note: NoteText,
+) {
+  case = access.case_to_decide(db, Actor { id: tx.user_id, rank: tx.role }, id)
+  decision = Decision { lead_id: tx.user_id, answer, note, decided_at: tx.now }
+  db.cases.put(id, case.with_decision(decision))
+}
