@@ -1,11 +1,13 @@
-import server/scenarios { TestClient, kill, start }
+import test_tabs { css }
+import server/scenarios { TestClient, kill, start, wait }
 import ./account { joined }
 import ./appeals
 import ./flags
 import ./forum
 import ./house_rules { add_rule }
+import ./limits { set_limits }
 import ./main { play }
-import ./people { id_of }
+import ./people { id_of, invited }
 import ./team { Opened, Team, judge }
 
 with scenarios
@@ -82,7 +84,8 @@ fn refusals(lead: TestClient) -> List<Text> {
   lead.send(Server.appeal_queue.waiting(1)).appeals.map(it => it.refusal else "")
 }
 
-test "a lead who judged the case or wrote the post is told that it waits for another" {
+test "a lead who judged the case or wrote the post is told that it waits for another"
+    with test_tabs {
   play(() => {
     team = Team()
     post_id = team.lead.send(Server.forum.start_topic("Welcome", "Behave."))
@@ -98,6 +101,8 @@ test "a lead who judged the case or wrote the post is told that it waits for ano
     judged = "You gave a verdict on this case, so its appeal waits for another lead."
     wrote = "You wrote this post, so its appeal waits for another lead."
     expect refusals(team.mo) == [judged, judged] and refusals(team.lead) == [wrote, ""]
+    tab = team.lead.open_tab("/appeals")
+    expect tab.texts(css("main :is(.alert, button)")) == [wrote, "Decide case 2"]
     for case in [leads, anns] {
       expect team.mo.send(Server.appeal_queue.decide(case.id, :uphold, "Mine.")) fails e
         and e.message == judged
@@ -108,5 +113,80 @@ test "a lead who judged the case or wrote the post is told that it waits for ano
     team.nia.send(Server.appeal_queue.decide(leads.id, :overturn, "It's fine."))
     restored = team.bo.send(Server.forum.thread(post_id, 1)).posts[0]
     expect restored.text == "Behave." and restored.badge == :lead and not team.is_up(anns)
+  })
+}
+
+// ## The screen
+
+test "the lead sees each appeal's post, rule, verdicts and reason, and decides it" with test_tabs {
+  play(() => {
+    team = Team()
+    blunt = team.decided_case("Blunt", :keep)
+    rude = team.double_check("Rude", :remove, :remove)
+    team.appeal(team.ann, rude, "It was a joke.")
+    tab = team.lead.open_tab("/")
+    tab.click(css("nav a[href='/appeals']"))
+    expect tab.texts(css("nav .count, section > h2, aside h2, blockquote, .reason"))
+      == ["1", "Case 3", "Be kind", "Rude", "It was a joke."]
+    expect tab.texts(css(".verdict :is(strong, .badge)")) == ["Mo", "Remove", "Nia", "Remove"]
+    expect tab.has_text(css("form"), "The appellant will read this note")
+
+    answer = each("Uphold", "Overturn")
+    tab.click(css("[aria-label={answer}]"))
+    for note in [" ", "a".repeat(401)] {
+      tab.type("Your note", note)
+      tab.click("Decide case 3")
+      expect tab.is_visible("Write a note of up to 400 characters.")
+    }
+
+    team.appeal(team.bo, blunt, "It's no joke.")
+    wait(3s)
+    expect tab.texts(css("nav .count, section > h2")) == ["2", "Case 3", "Case 1"]
+    tab.type(css("[aria-label='Case 3'] textarea"), "Jokes are fine.")
+    tab.click("Decide case 3")
+    expect tab.texts(css("nav .count, section > h2")) == ["1", "Case 1"]
+    expect team.is_up(rude) == (answer == "Overturn")
+    expect not team.mo.open_tab("/").is_visible("Appeals")
+  })
+}
+
+test "a lead who answers second is told" with test_tabs {
+  play(() => {
+    team = Team()
+    case = team.decided_case("Rude", :remove)
+    team.appeal(team.ann, case)
+    tab = invited("Lou", :lead).0.open_tab("/appeals")
+    tab.click(css("[aria-label=Overturn]"))
+    tab.type("Your note", "Jokes are fine.")
+
+    // If Lou's answer is slow, her list is brought up to date before it's refused.
+    is_slow = each(false, true)
+    if is_slow { tab.set_network(:late_request(5s)) } else { team.decide(case, :uphold) }
+    tab.click("Decide case 1")
+    if is_slow {
+      tab.set_network(:ok)
+      team.decide(case, :uphold)
+    }
+
+    wait(6s)
+    expect tab.is_visible("No appeals are waiting.")
+    expect tab.screen().contains("This appeal has already been decided.") and not team.is_up(case)
+  })
+}
+
+test "the waiting appeals come a page at a time" with test_tabs {
+  play(() => {
+    team = Team()
+    set_limits(team.lead, flags: 26)
+    for number in 1..=26 {
+      case = team.decided_case("{number}", :remove)
+      if number % 3 == 0 { judge(team.nia, case.id, :remove) }
+      team.appeal(team.ann, case)
+    }
+
+    tab = team.lead.open_tab("/appeals")
+    expect tab.texts(css("nav .count")) == ["26"] and tab.count(css("blockquote")) == 25
+    tab.click(css("main nav button", text: "2"))
+    expect tab.texts(css("blockquote")) == ["26"]
   })
 }

@@ -4,6 +4,7 @@ import calls { CallError }
 import site
 import ./activity_screen
 import ./agreement_screen
+import ./appeals_screen
 import ./case_screen
 import ./cases_screen
 import ./forum_screen

@@ -6,6 +6,7 @@ import widgets/dialog
 import widgets/menus
 import widgets/toasts
 import ../../src/account { Me }
+import ../../src/appeal_queue
 import ../../src/reviews
 import ../../src/splits
 import ./layout { Layout }
@@ -21,7 +22,7 @@ pub view Shell(children: view()) in Layout {
       <nav aria-label="Main">
         <NavLink href="/" icon={icons.messages_square} label="Forum" sections={["", "topics"]}/>
         if @me.role is :moderator { <QueueLink/> }
-        if @me.role is :lead { <SplitsLink/> }
+        if @me.role is :lead { <SplitsLink/><AppealsLink/> }
         if @me.role is not :member {
           <NavLink href="/cases" icon={icons.folder_open} label="Cases" sections={["cases"]}/>
           <NavLink
@@ -72,6 +73,18 @@ view SplitsLink() {
     label="Splits"
     sections={["splits"]}
     count={@waiting?.size else 0}
+  />
+}
+
+view AppealsLink() {
+  live waiting = Server.appeal_queue.count()
+
+  <NavLink
+    href="/appeals"
+    icon={icons.gavel}
+    label="Appeals"
+    sections={["appeals"]}
+    count={@waiting else 0}
   />
 }
 
