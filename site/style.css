@@ -21,6 +21,7 @@ h1, h2, h3 { overflow-wrap: anywhere }
 .list > li > div { min-width: 0 }
 .row-title { font: 600 1.1rem var(--font-heading); color: inherit; text-decoration: none; overflow-wrap: anywhere }
 .row-title::after { content: ""; position: absolute; inset: 0 }
+.list > li:has(.row-title) button { position: relative }
 .row-title:hover { color: var(--primary-text) }
 .excerpt { margin-block: .15rem; overflow: hidden; white-space: nowrap; text-overflow: ellipsis; contain: inline-size }
 
@@ -42,6 +43,9 @@ main:has(.post, .rule, .queue, .flags) { max-width: 54rem }
 .post > * { margin: 0; max-width: none }
 main:has(.post) > form { max-width: none }
 .removal { padding: .5rem .75rem; border: 1px dashed var(--input); border-radius: var(--radius); color: var(--muted-foreground) }
+
+.list .removal { margin-top: .5rem }
+.list .removal p { flex: 1 1 14rem; margin: 0; overflow-wrap: anywhere }
 
 /* No name can pass for the badge: it has no color, even in an emoji, and can't draw outside its box. */
 .author bdi { display: inline-block; max-width: 100%; overflow: clip; text-overflow: ellipsis; overflow-wrap: anywhere; filter: grayscale(1) }

@@ -155,6 +155,27 @@ pub fn own_removed_post_ids(db: State, user: User) -> List<Text> {
   own_ids.filter(id => removed_under(db, id) is not none)
 }
 
+// All that an author may know of a case that has removed their post. `refusal` says why they can't
+// appeal it, and `deadline` is none if that isn't a matter of time.
+pub data Removal {
+  key rule_id: Text,
+  rule: Text,
+  is_on_appeal: Bool,
+  deadline: Moment?,
+  refusal: Text?,
+}
+
+// `post_id` is one of `own_removed_post_ids`.
+pub fn removals(db: State, post_id: Str, now: Moment) -> List<Removal> {
+  db.cases.all_with_key(it => it.removed_post, post_id).values().map(case => Removal {
+    rule_id: case.subject.rule_id,
+    rule: case.subject.wording.title,
+    is_on_appeal: case.is_overturned(),
+    deadline: if case.appeal is none { case.appeal_deadline() } else { none },
+    refusal: removal_appeal_refusal(db, post_id, case.subject.rule_id, now),
+  })
+}
+
 fn saved_post(db: State, id: Str) -> Post {
   db.posts.get(id) else fail calls.not_found("There's no such post.")
 }

@@ -1,6 +1,8 @@
+import test_tabs { css, open_blank_tab }
 import extra/data_table { Query }
 import server/scenarios { TestClient, move_clock }
-import ./account { joined, signed_in }
+import ./account { joined, sign_in_by_form, signed_in }
+import ./appeal_queue
 import ./case_log
 import ./cases { Choice }
 import ./flags
@@ -135,5 +137,79 @@ test "an appeal of a keep counts as a flag, and one of a removal counts toward n
     _ = cy.send(Server.forum.start_topic("Sorry", "I take it back."))
     move_clock(12h)
     cy.send(flagging)
+  })
+}
+
+// ## Appealing a removal from Activity
+
+test "the author appeals with a reason of 1 to 1,000 characters, and a refusal keeps it"
+    with test_tabs {
+  play(() => {
+    team = Team()
+    _ = team.decided_case("Rude", :remove)
+    expect not team.bo.open_tab("/activity").is_visible("Appeal")
+    tab = team.ann.open_tab("/activity")
+    tab.click("Appeal")
+    expect tab.is_visible("Only you and the leads can read your reason.")
+    for reason in [" \u{3000}\n", "é".repeat(1_001)] {
+      tab.type("Your reason", reason)
+      tab.click("Send appeal")
+      expect tab.is_visible("Give a reason of up to 1,000 characters.")
+      expect tab.value("Your reason") == reason
+    }
+
+    tab.type("Your reason", "é".repeat(1_000))
+    tab.click("Send appeal")
+    expect tab.texts(css(".removal")) == ["Removed under “Be kind”. {already_appealed}"]
+    expect team.lead.send(Server.appeal_queue.waiting(1)).appeals[0].reason == "é".repeat(1_000)
+  })
+}
+
+test "the server refuses a reason that's blank or too long, whatever the page does" {
+  play(() => {
+    team = Team()
+    post_id = team.decided_case("Rude", :remove).post_id
+    for reason in ["", " ", "a".repeat(1_001), "a"] {
+      body: Text =
+        "\{\"post_id\":\"{post_id}\",\"rule_id\":\"{team.rule_id}\",\"reason\":\"{reason}\"}"
+      expect team.ann.post("/_calls/appeals/add", body).status()
+        == if reason == "a" { 200 } else { 400 }
+    }
+  })
+}
+
+// A scene starts less than a second after 09:00, and New York's clocks go forward on March 14.
+test "Activity gives each removal's deadline by the author's clock, and refuses a late appeal"
+    with test_tabs {
+  play(() => {
+    team = Team()
+    case = team.open_case("Rude")
+    ads_id = team.flag(case.post_id, add_rule(team.lead, "Ads"))
+    judge(team.mo, case.id, :remove)
+    move_clock(48h)
+    judge(team.mo, ads_id, :remove)
+    move_clock(672h - 1m)
+
+    tab = open_blank_tab()
+    tab.set_time_zone("America/New_York")
+    tab.visit("/activity")
+    sign_in_by_form(tab, "Ann", "a-password")
+    under_ads = "Removed under “Ads”. You can appeal until Apr 2, 2027, 5:00:00 AM."
+    expect tab.texts(css(".removal p"))
+      == ["Removed under “Be kind”. You can appeal until Mar 31, 2027, 5:00:00 AM.", under_ads]
+    tab.click(css(".removal:first-of-type button"))
+    tab.type("Your reason", "It was a joke.")
+    move_clock(1m)
+    tab.click("Send appeal")
+    expect tab.texts(css(".form-error")) == ["The 30 days for appealing this removal are over."]
+    expect tab.value("Your reason") == "It was a joke."
+
+    tab.click("Cancel")
+    tab.reload()
+    expect tab.texts(css(".removal :is(p, button)")) == [
+      "Removed under “Be kind”. The time to appeal ran out on Mar 31, 2027, 5:00:00 AM.",
+      under_ads,
+      "Appeal",
+    ]
   })
 }

@@ -1,8 +1,8 @@
 // Topics and their replies.
 import text_search
 import unicode
-import server/backend { Tx, User }
-import ./access
+import server/backend { Now, Tx, User }
+import ./access { Removal }
 import ./account
 import ./case_rules { Actor }
 import ./limits
@@ -168,22 +168,23 @@ spec fn may_post(db: State, tx: Tx) -> Bool {
 
 // `topic_title` is none if the post is a reply in someone else's topic, and that's been removed
 // too.
-pub data RemovedPost { post: ShownPost, place: Place, topic_title: Text? }
+pub data RemovedPost { post: ShownPost, place: Place, topic_title: Text?, removals: List<Removal> }
 
 pub data RemovedList { posts: List<RemovedPost>, paging: Paging }
 
 // The newest comes first.
-export query my_removed_posts(user: User, db: State, page: Int) -> RemovedList {
+export query my_removed_posts(user: User, db: State, now: Now, page: Int) -> RemovedList {
   ids = access.own_removed_post_ids(db, user)
   paging = Paging(page, ids.size)
-  RemovedList { posts: paging.items(ids).map(id => removed_post(db, user, id)), paging }
+  RemovedList { posts: paging.items(ids).map(id => removed_post(db, user, id, now)), paging }
 }
 
-fn removed_post(db: State, user: User, id: Str) -> RemovedPost {
+fn removed_post(db: State, user: User, id: Str, now: Moment) -> RemovedPost {
   place = place_of(db, user, id)
   RemovedPost {
     post: shown_post(db, user, id, is_flagged_by_me: false),
     topic_title: access.topic_title(db, user, place.topic_id),
+    removals: access.removals(db, id, now),
     place,
   }
 }

@@ -99,8 +99,8 @@ test "a removed topic leaves the list, and only its author can still read it" wi
     expect team.bo.send(Server.forum.reply(case.post_id, "Hi")) fails e and e.kind is :forbidden
     expect team.lead.send(Server.flags.add(case.post_id, team.rule_id)) fails e
       and e.message == "That post has already been removed."
-    expect team.ann.open_tab("/activity").texts(css(".removed :is(a, p)"))
-      == ["Your topic “About Rude”", "Rude", "Removed under “Be kind”."]
+    expect team.ann.open_tab("/activity").texts(css(".removed :is(a, .excerpt)"))
+      == ["Your topic “About Rude”", "Rude"]
   })
 }
 

@@ -96,7 +96,7 @@ fn replies(db: State, asking: Asking) -> Replies {
     flags: outcome(() => flags.mine(user, db, page)),
     topics: outcome(() => forum.topics(user, db, text, page)),
     thread: outcome(() => forum.thread(user, db, text, page)),
-    removed_posts: outcome(() => forum.my_removed_posts(user, db, page)),
+    removed_posts: outcome(() => forum.my_removed_posts(user, db, now, page)),
     house_rules: outcome(() => house_rules.list(user, db)),
     limits: outcome(() => limits.current(staff, db)),
     notes: outcome(() => notes.for_rule(staff, db, text)),

@@ -1,13 +1,19 @@
 // What became of a member's flags and posts.
 import icons
+import locale
+import ../../src/access { Removal }
 import ../../src/flags { OwnFlag }
 import ../../src/forum { Place, RemovedPost }
+import ./appeal_form { AppealDialog, Appealed }
 import ./layout { Ago, Empty, Pages }
 import ./shell { Shell }
 
 view ActivityScreen(edit flags_page: Int = 1, edit removed_page: Int = 1) at "/activity" in Shell {
   live own_flags = await Server.flags.mine(@flags_page)
   live removed = await Server.forum.my_removed_posts(@removed_page)
+
+  // The dialog is outside the rows, so that it keeps what was typed whatever becomes of them.
+  var appealing: Appealed? = none
 
   <title>"Your activity"</title>
   <hgroup>
@@ -18,7 +24,7 @@ view ActivityScreen(edit flags_page: Int = 1, edit removed_page: Int = 1) at "/a
     <section>
       <h2>"Posts of yours that were removed"</h2>
       <ul class="list removed">
-        for own in @removed.posts key own.post.id { <RemovedRow own={own}/> }
+        for own in @removed.posts key own.post.id { <RemovedRow own={own} on.appeal={@appealing = value}/> }
       </ul>
       <Pages paging={@removed.paging} page={edit @removed_page} label="Pages of removed posts"/>
     </section>
@@ -35,6 +41,9 @@ view ActivityScreen(edit flags_page: Int = 1, edit removed_page: Int = 1) at "/a
     </ul>
     <Pages paging={@own_flags.paging} page={edit @flags_page} label="Pages of flags"/>
   </section>
+  if @appealing is some(appealed) {
+    <AppealDialog appealed={appealed} on.close={@appealing = none}/>
+  }
 }
 
 view FlagRow(flag: OwnFlag) {
@@ -52,15 +61,43 @@ view FlagRow(flag: OwnFlag) {
   </li>
 }
 
-view RemovedRow(own: RemovedPost) {
+view RemovedRow(own: RemovedPost, on.appeal: Appealed) {
   <li>
     <div>
       <PlaceLink place={own.place} title={heading_of(own)}/>
       <p class="excerpt">{own.post.text else ""}</p>
       <small>"Posted " <Ago at={own.post.posted_at}/></small>
-      <p class="removal">"Removed under “{own.post.removed_under else ""}”."</p>
+      for removal in own.removals {
+        appealed = Appealed {
+          post_id: own.post.id,
+          rule_id: removal.rule_id,
+          rule: removal.rule,
+          outcome: :remove,
+        }
+
+        <div class="removal row">
+          <p>{describe(removal)}</p>
+          if removal.refusal is none { <AppealButton appealed={appealed} on.appeal={on.appeal(value)}/> }
+        </div>
+      }
     </div>
   </li>
+}
+
+fn describe(removal: Removal) -> Text {
+  if removal.is_on_appeal { return "Removed on appeal under “{removal.rule}”. That's final." }
+  removed: Text = "Removed under “{removal.rule}”."
+  deadline = removal.deadline else return "{removed} {removal.refusal else ""}"
+  shown = locale.date_time(deadline, time_style: :medium)
+  if removal.refusal is none {
+    "{removed} You can appeal until {shown}."
+  } else {
+    "{removed} The time to appeal ran out on {shown}."
+  }
+}
+
+view AppealButton(appealed: Appealed, on.appeal: Appealed) {
+  <button class="small end" on.click={on.appeal(appealed)}>"Appeal"</button>
 }
 
 fn heading_of(own: RemovedPost) -> Text {
