@@ -25,6 +25,8 @@ h1, h2, h3 { overflow-wrap: anywhere }
 .row-title:hover { color: var(--primary-text) }
 .excerpt { margin-block: .15rem; overflow: hidden; white-space: nowrap; text-overflow: ellipsis; contain: inline-size }
 
+.sequel { margin-block: .5rem 0 }
+
 .back { display: inline-flex; align-items: center; gap: .3rem; margin-bottom: .5rem; text-decoration: none }
 
 .eyebrow { font: 600 .75rem var(--font-sans); letter-spacing: .05em; text-transform: uppercase; color: var(--muted-foreground) }

@@ -221,7 +221,7 @@ pub fn own<T: Copy + Owned>(user: User, row: Private<T>) -> T? {
 }
 
 // All that a member may know of a case.
-pub data PublicCase { subject: Subject, outcome: Choice? }
+pub data PublicCase { subject: Subject, outcome: Choice?, is_overturned: Bool }
 
 pub fn public_case(db: State, id: Str) -> PublicCase {
   claim every choice: Choice {
@@ -230,7 +230,7 @@ pub fn public_case(db: State, id: Str) -> PublicCase {
   }
 
   case = db.cases.get(id) else panic("a case is never deleted")
-  PublicCase { subject: case.subject, outcome: case.outcome() }
+  PublicCase { subject: case.subject, outcome: case.outcome(), is_overturned: case.is_overturned() }
 }
 
 pub fn case_id_for(db: State, post_id: Str, rule_id: Str) -> Text? {

@@ -1,6 +1,6 @@
 import test_tabs { css, open_blank_tab }
 import extra/data_table { Query }
-import server/scenarios { TestClient, move_clock }
+import server/scenarios { TestClient, move_clock, wait }
 import ./account { joined, sign_in_by_form, signed_in }
 import ./appeal_queue
 import ./case_log
@@ -211,5 +211,100 @@ test "Activity gives each removal's deadline by the author's clock, and refuses 
       under_ads,
       "Appeal",
     ]
+  })
+}
+
+// ## Appealing a keep
+
+test "someone who tries to flag a kept post is offered an appeal, and the next is told of it"
+    with test_tabs {
+  play(() => {
+    (team, cy) = (Team(), joined("Cy"))
+    post_id = team.ann.send(Server.forum.start_topic("Seeds", "Buy mine."))
+    team.mo.send(Server.flags.add(post_id, team.rule_id))
+    case = Opened { id: team.mo.send(Server.reviews.queue()).oldest[0].id, post_id }
+    judge(team.mo, case.id, :keep)
+    [first, second] =
+      [cy, team.bo].map(it => it.open_tab("/topics/{post_id}")) else panic("there are two")
+    for tab in [first, second] {
+      tab.click("Flag")
+      tab.click("Be kind")
+    }
+
+    first.click("Send flag")
+    expect first.has_text(css("dialog"), "already kept this post under “Be kind”.")
+    expect first.has_text(css("dialog"), "Only you and the leads can read your reason.")
+    first.type("Your reason", "It's spiteful.")
+    first.click("Send appeal")
+    expect first.count(css("dialog[open]")) == 0 and not first.is_visible("You flagged this")
+    second.click("Send flag")
+    expect second.texts(css(".form-error"))
+      == ["The moderators have already kept this post under that rule. {already_appealed}"]
+
+    leads_tab = team.lead.open_tab("/appeals")
+    expect leads_tab.texts(css(".reason")) == ["It's spiteful."]
+    team.decide(case, :overturn)
+    expect not team.is_up(case) and refusal(team, team.ann, case) == already_appealed
+    expect team.ann.open_tab("/activity").texts(css(".removal"))
+      == ["Removed on appeal under “Be kind”. That's final."]
+    expect team.mo.open_tab("/activity").texts(css(".flags :is(.sequel, .badge)"))
+      == ["The outcome changed on appeal.", "Removed"]
+    expect team.lead.send(Server.case_log.list(Query {})).total == 1
+  })
+}
+
+test "a flagger appeals from their flag, and keeps their reason if they're refused" with test_tabs {
+  play(() => {
+    team = Team()
+    (p, _) = (team.decided_case("P", :keep), team.decided_case("Q", :keep))
+    _ = team.open_case("R")
+    set_limits(team.lead, flags: 3)
+    tab = team.bo.open_tab("/activity")
+    expect tab.texts(css(".flags :is(.excerpt, button)")) == ["R", "Q", "Appeal", "P", "Appeal"]
+    tab.click(css(".flags li:last-child button"))
+    tab.type("Your reason", "It's spiteful.")
+    tab.click("Send appeal")
+    expect tab.texts(css(".form-error")) == [
+      "You've reached the limit of 3 flags in 24 hours. You can flag again on Mar 2, 2027, 9:00:01 AM.",
+    ]
+
+    set_limits(team.lead, flags: 4)
+    team.appeal(team.nia, p)
+    wait(3s)
+    tab.click("Send appeal")
+    expect tab.texts(css(".form-error")) == [already_appealed]
+    expect tab.value("Your reason") == "It's spiteful."
+    tab.click("Cancel")
+
+    tab.click("Appeal")
+    expect tab.value("Your reason") == ""
+    tab.type("Your reason", "So is this.")
+    tab.click("Send appeal")
+    expect tab.texts(css(".flags .sequel")) == [already_appealed, already_appealed]
+    expect team.lead.send(Server.appeal_queue.waiting(1)).appeals.map(it => it.brief.text)
+      == ["P", "Q"]
+  })
+}
+
+test "a restored post can be flagged again only under another rule, and its flagger is told"
+    with test_tabs {
+  play(() => {
+    (team, cy) = (Team(), joined("Cy"))
+    case = team.decided_case("Rude", :remove)
+    team.appeal(team.ann, case)
+    tab = team.bo.open_tab("/activity")
+    expect tab.texts(css(".flags :is(p, .badge)")) == ["Removed"]
+    team.decide(case, :overturn)
+    tab.reload()
+    expect tab.texts(css(".flags :is(p, .badge)"))
+      == ["Rude", "The outcome changed on appeal.", "Kept under this rule"]
+
+    expect cy.send(Server.flags.add(case.post_id, team.rule_id)) fails e
+      and e.message.starts_with("This post was restored on appeal")
+      and e.code != "may_appeal"
+    expect refusal(team, cy, case) == already_appealed
+    cy.send(Server.flags.add(case.post_id, add_rule(team.lead, "Ads")))
+    expect team.lead.send(Server.case_log.list(Query {})).rows.map(it => "{it.number} {it.rule}")
+      == ["2 Ads", "1 Be kind"]
   })
 }

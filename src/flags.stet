@@ -2,6 +2,7 @@
 import calls
 import server/backend { Tx, User }
 import server/private_rows { Private }
+import ../share/appealing { may_appeal_code }
 import ./access
 import ./case_rules { Actor }
 import ./cases { Case, Choice, Subject }
@@ -48,8 +49,17 @@ spec fn has_case(db: State, post_id: Str, rule_id: Str) -> Bool {
 // Returns none if this post has never been flagged under this rule.
 fn case_to_join(db: State, user: User, subject: Subject) -> Text? {
   id = try access.case_id_for(db, subject.post_id, subject.rule_id)
-  if access.public_case(db, id).outcome is not none {
-    fail calls.invalid("The moderators have already kept this post under that rule.")
+  case = access.public_case(db, id)
+  if case.is_overturned {
+    fail calls.invalid("This post was restored on appeal, so it can't be flagged under that rule.")
+  }
+
+  if case.outcome is not none {
+    kept = "The moderators have already kept this post under that rule."
+    fail match access.keep_appeal_refusal(db, subject.post_id, subject.rule_id) {
+      some(reason) => calls.invalid("{kept} {reason}")
+      none => calls.invalid(kept).with_code(may_appeal_code)
+    }
   }
 
   if access.own_flags(db, user).any(flag => flag.case_id == id) {
@@ -66,7 +76,17 @@ fn open_case(edit db: State, edit tx: Tx, subject: Subject) -> Text {
 }
 
 // `outcome` is none for as long as the case is open, however far it has got.
-pub data OwnFlag { place: Place, text: Text?, rule: Text, flagged_at: Moment, outcome: Choice? }
+pub data OwnFlag {
+  post_id: Text,
+  rule_id: Text,
+  place: Place,
+  text: Text?,
+  rule: Text,
+  flagged_at: Moment,
+  outcome: Choice?,
+  is_overturned: Bool,
+  appeal_refusal: Text?,  // This says why the outcome can't be appealed, if it can't.
+}
 
 pub data FlagList { flags: List<OwnFlag>, paging: Paging }
 
@@ -87,11 +107,16 @@ fn shown_flag(db: State, user: User, flag: Flag) -> OwnFlag {
   }
 
   case = access.public_case(db, flag.case_id)
+  Subject { post_id, rule_id, wording } = case.subject
   OwnFlag {
-    place: forum.place_of(db, user, case.subject.post_id),
-    text: access.post(db, user, case.subject.post_id).text,
-    rule: case.subject.wording.title,
+    post_id,
+    rule_id,
+    place: forum.place_of(db, user, post_id),
+    text: access.post(db, user, post_id).text,
+    rule: wording.title,
     flagged_at: flag.flagged_at,
     outcome: case.outcome,
+    is_overturned: case.is_overturned,
+    appeal_refusal: access.keep_appeal_refusal(db, post_id, rule_id),
   }
 }

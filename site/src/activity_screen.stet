@@ -37,7 +37,7 @@ view ActivityScreen(edit flags_page: Int = 1, edit removed_page: Int = 1) at "/a
       </Empty>
     }
     <ul class="list flags">
-      for i, flag in @own_flags.flags key i { <FlagRow flag={flag}/> }
+      for i, flag in @own_flags.flags key i { <FlagRow flag={flag} on.appeal={@appealing = value}/> }
     </ul>
     <Pages paging={@own_flags.paging} page={edit @flags_page} label="Pages of flags"/>
   </section>
@@ -46,12 +46,29 @@ view ActivityScreen(edit flags_page: Int = 1, edit removed_page: Int = 1) at "/a
   }
 }
 
-view FlagRow(flag: OwnFlag) {
+view FlagRow(flag: OwnFlag, on.appeal: Appealed) {
   <li>
     <div>
       <PlaceLink place={flag.place} title="Flagged under “{flag.rule}”"/>
       if flag.text is some(text) { <p class="excerpt">{text}</p> }
       <small>"Flagged " <Ago at={flag.flagged_at}/></small>
+      if flag.is_overturned {
+        <p class="sequel">"The outcome changed on appeal."</p>
+      } else if flag.outcome == :keep {
+        appealed = Appealed {
+          post_id: flag.post_id,
+          rule_id: flag.rule_id,
+          rule: flag.rule,
+          outcome: :keep,
+        }
+
+        <p class="sequel">
+          match flag.appeal_refusal {
+            some(reason) => <small>{reason}</small>
+            none => <button class="small" on.click={on.appeal(appealed)}>"Appeal"</button>
+          }
+        </p>
+      }
     </div>
     match flag.outcome {
       none => <span class="badge">"In review"</span>
@@ -77,7 +94,7 @@ view RemovedRow(own: RemovedPost, on.appeal: Appealed) {
 
         <div class="removal row">
           <p>{describe(removal)}</p>
-          if removal.refusal is none { <AppealButton appealed={appealed} on.appeal={on.appeal(value)}/> }
+          if removal.refusal is none { <button class="small" on.click={on.appeal(appealed)}>"Appeal"</button> }
         </div>
       }
     </div>
@@ -94,10 +111,6 @@ fn describe(removal: Removal) -> Text {
   } else {
     "{removed} The time to appeal ran out on {shown}."
   }
-}
-
-view AppealButton(appealed: Appealed, on.appeal: Appealed) {
-  <button class="small end" on.click={on.appeal(appealed)}>"Appeal"</button>
 }
 
 fn heading_of(own: RemovedPost) -> Text {

@@ -27,9 +27,9 @@ pub view AppealDialog(appealed: Appealed, on.close) {
         <p>
           match appealed.outcome {
             :remove => "The moderators removed your post under “{appealed.rule}”. "
-            :keep => "The moderators kept this post under “{appealed.rule}”. "
+            :keep => "The moderators have already kept this post under “{appealed.rule}”. "
           }
-          "A case can be appealed once, and the lead's decision is final."
+          "You can ask a lead to look again. A case is appealed only once."
         </p>
       </hgroup>
       <LongField label="Your reason" name="reason" required autofocus/>

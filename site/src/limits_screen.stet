@@ -29,6 +29,7 @@ view LimitsForm(saved: Limits) {
   >
     <Field label="Posts, including replies" value={edit @draft.posts} inputmode="numeric" required/>
     <Field label="Flags" value={edit @draft.flags} inputmode="numeric" required/>
+    <p class="muted">"An appeal of a post that was kept counts as a flag."</p>
     <button class="primary">"Save limits"</button>
   </form>
 }
