@@ -6,7 +6,7 @@ import calls
 import server/backend { Staff, User }
 import server/private_rows { Private }
 import ./case_rules { Actor }
-import ./cases { Case, Choice, Subject, Verdict }
+import ./cases { Answer, Appeal, Case, Choice, Subject, Verdict }
 import ./counting
 import ./limits { Limits }
 import ./removal
@@ -422,6 +422,38 @@ fn finality(case: Case) -> Text? {
 
 fn case_for(db: State, post_id: Str, rule_id: Str) -> Case? {
   db.cases.get(try case_id_for(db, post_id, rule_id))
+}
+
+// Only `own_appeals` makes one, so whoever holds it is asking for its appellant.
+pub type OwnAppeal { pub readonly case_id: Text }
+
+// The newest comes first.
+pub fn own_appeals(db: State, user: User) -> List<OwnAppeal> {
+  of_keeps = own_flag_rows(db, user).filter(flag => flag.is_appeal).map(flag => flag.case_id)
+  own_post_ids = db.posts.all_with_key(it => it.author, user.id).keys()
+  of_removals = own_post_ids
+    .flat_map(post_id => db.cases.all_with_key(it => it.appealed_post, post_id).keys())
+    .filter(id => db.cases.get(id)?.appeal_deadline() is not none)
+  dated = (of_keeps + of_removals).map(id => (appeal_in(db, id).made_at, id))
+  dated.sorted().reversed().map(((_, case_id)) => OwnAppeal { case_id })
+}
+
+// All that an appellant may know of their appeal. It doesn't name the lead.
+pub data AppealProgress { reason: Text, made_at: Moment, answer: Answer?, note: Text? }
+
+pub fn progress_of(db: State, own_appeal: OwnAppeal) -> AppealProgress {
+  Appeal { made_at, decision } = appeal_in(db, own_appeal.case_id)
+  row = db.appeal_reasons.get(own_appeal.case_id) else panic("an appeal has a reason")
+  AppealProgress {
+    reason: row.read(private_rows.read_as(reason_owner)) else panic("that's every reason's owner"),
+    made_at,
+    answer: decision?.answer,
+    note: decision?.note,
+  }
+}
+
+fn appeal_in(db: State, case_id: Str) -> Appeal {
+  db.cases.get(case_id)?.appeal else panic("an appeal is never taken back")
 }
 
 // ## Deciding appeals

@@ -16,6 +16,7 @@ test "each route keeps users apart" with scenarios {
     :shared("/_calls/account/join"),
     :shared("/_calls/reset/*"),
     :shared("/_calls/appeals/add"),
+    :shared_reply("/_calls/appeals/mine"),  // It quotes the posts, and the lead's notes.
     :shared("/_calls/flags/add"),
     :shared_reply("/_calls/flags/mine"),  // It quotes the posts that were flagged.
     :shared("/_calls/forum/*"),

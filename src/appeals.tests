@@ -4,12 +4,12 @@ import server/scenarios { TestClient, move_clock, wait }
 import ./account { joined, sign_in_by_form, signed_in }
 import ./appeal_queue
 import ./case_log
-import ./cases { Choice }
+import ./cases { Answer }
 import ./flags
-import ./forum
 import ./house_rules { add_rule }
 import ./limits { set_limits }
 import ./main { play }
+import ./people { invited }
 import ./splits
 import ./team { Opened, Team, judge }
 import ./reviews
@@ -306,5 +306,114 @@ test "a restored post can be flagged again only under another rule, and its flag
     cy.send(Server.flags.add(case.post_id, add_rule(team.lead, "Ads")))
     expect team.lead.send(Server.case_log.list(Query {})).rows.map(it => "{it.number} {it.rule}")
       == ["2 Ads", "1 Be kind"]
+  })
+}
+
+// ## Following an appeal
+
+fn appeal_rows(client: TestClient) -> List<Text> {
+  client.open_tab("/activity").texts(css(".appeals :is(a, p, .badge)"))
+}
+
+test "the author sees their appeal wait, and then the decision and its note" with test_tabs {
+  play(() => {
+    team = Team()
+    case = team.decided_case("Rude", :remove)
+    team.appeal(team.ann, case, "A joke.")
+    start: List<Text> = ["Appealed under “Be kind”", "Rude", "Your reason: A joke."]
+    expect appeal_rows(team.ann) == start + ["The removal stands until a lead decides.", "Waiting"]
+
+    (lou, answer) = (invited("Louisa", :lead).0, each(Answer.uphold, Answer.overturn))
+    lou.send(Server.appeal_queue.decide(case.id, answer, "It's close."))
+    note = "The lead's note: It's close."
+    expect appeal_rows(team.ann)
+      == start + match answer {
+        :uphold => ["A lead upheld the removal.", note, "Upheld"]
+        :overturn => [
+          "The outcome changed on appeal: the removal was overturned.",
+          note,
+          "Overturned",
+        ]
+      }
+
+    tab = team.ann.open_tab("/activity")
+    expect tab.count(css(".removed li")) == if answer is :uphold { 1 } else { 0 }
+    expect not tab.received_text().contains("Louisa")
+    for other in [team.bo, team.mo, team.lead] { expect appeal_rows(other).is_empty() }
+  })
+}
+
+test "a keep that's appealed a year later is upheld, and only its appellant reads the note"
+    with test_tabs {
+  play(() => {
+    (team, _) = (Team(), joined("Cy"))
+    case = team.decided_case("Q", :keep)
+    move_clock(24h * 365)
+    later = Team { ..team, lead: signed_in("lead"), ann: signed_in("Ann"), bo: signed_in("Bo") }
+    cy = signed_in("Cy")
+    later.appeal(cy, case)
+    expect appeal_rows(cy)[3..] == ["The keep stands until a lead decides.", "Waiting"]
+    later.decide(case, :uphold, "It's fine.")
+    expect appeal_rows(cy)[3..]
+      == ["A lead upheld the decision to keep it.", "The lead's note: It's fine.", "Upheld"]
+    expect later.is_up(case)
+      and appeal_rows(later.ann).is_empty()
+      and appeal_rows(later.bo).is_empty()
+    for client in [cy, later.bo, later.lead] {
+      expect refusal(later, client, case) == already_appealed
+    }
+  })
+}
+
+test "the appellant of a keep can't read the post once it's removed, or its author their appeal"
+    with test_tabs {
+  play(() => {
+    team = Team()
+    case = team.decided_case("Rude", :keep)
+    team.appeal(team.bo, case)
+    team.decide(case, :overturn)
+    expect appeal_rows(team.bo)[1..3]
+      == ["Your reason: Look again.", "The outcome changed on appeal: the post was removed."]
+    expect not team.bo.open_tab("/activity").received_text().contains("Rude")
+    expect appeal_rows(team.ann).is_empty()
+  })
+}
+
+test "an author whose post is still removed under another rule is told so" with test_tabs {
+  play(() => {
+    team = Team()
+    case = team.open_case("Rude")
+    ads_id = team.flag(case.post_id, add_rule(team.lead, "Ads"))
+    for id in [case.id, ads_id] { judge(team.mo, id, :remove) }
+    team.appeal(team.ann, case)
+    team.decide(case, :overturn)
+    expect appeal_rows(team.ann)[3].ends_with("The post is hidden, since it's removed under “Ads”.")
+  })
+}
+
+test "a member's appeals of both kinds come newest first, a page at a time" with test_tabs {
+  play(() => {
+    team = Team()
+    set_limits(team.lead, flags: 26)
+    var opened = List<Opened>()
+    for number in 1..=26 {
+      (author, choice) = if number % 2 == 0 {
+        (team.ann, Choice.remove)
+      } else {
+        (team.lead, Choice.keep)
+      }
+
+      post_id = author.send(Server.forum.start_topic("Counting", "{number}"))
+      id = team.flag(post_id)
+      judge(team.mo, id, choice)
+      if number % 3 == 0 { judge(team.nia, id, choice) }
+      opened.push(Opened { id, post_id })
+    }
+
+    for case in reverse opened { team.appeal(team.ann, case) }
+    tab = team.ann.open_tab("/activity")
+    expect tab.texts(css(".appeals .excerpt")) == List.filled_by(25, i => "{i + 1}")
+    tab.click(css("main nav button", text: "2"))
+    expect tab.texts(css(".appeals .excerpt")) == ["26"]
   })
 }

@@ -56,6 +56,7 @@ pub data CaseIndexes {
   needs_settling: store.Index<Int>,
   compared: store.Index<Moment>,         // by when the second verdict was given
   settled: store.Index<(Text, Moment)>,  // by rule
+  appealed_post: store.Index<Text>,
   waiting_appeal: store.Index<Moment>,   // by when it was made
   removed_post: store.Index<Text>,       // Nothing else records that a post was removed.
 }
@@ -71,8 +72,9 @@ pub CaseIndexes is store.Indexes<Text, Case> {
       @settled.add((case.subject.rule_id, settlement.settled_at))
     }
 
-    if case.appeal is some(appeal) and appeal.decision is none {
-      @waiting_appeal.add(appeal.made_at)
+    if case.appeal is some(appeal) {
+      @appealed_post.add(case.subject.post_id)
+      if appeal.decision is none { @waiting_appeal.add(appeal.made_at) }
     }
 
     if case.outcome() == :remove { @removed_post.add(case.subject.post_id) }

@@ -1,16 +1,19 @@
-// What became of a member's flags and posts.
+// What became of a member's flags, posts and appeals.
 import icons
 import locale
 import ../../src/access { Removal }
+import ../../src/appeals { ListedAppeal }
+import ../../src/cases { Answer, Choice }
 import ../../src/flags { OwnFlag }
 import ../../src/forum { Place, RemovedPost }
 import ./appeal_form { AppealDialog, Appealed }
 import ./layout { Ago, Empty, Pages }
 import ./shell { Shell }
 
-view ActivityScreen(edit flags_page: Int = 1, edit removed_page: Int = 1) at "/activity" in Shell {
+view ActivityScreen(edit flags_page: Int = 1, edit removed_page: Int = 1, edit appeals_page: Int = 1) at "/activity" in Shell {
   live own_flags = await Server.flags.mine(@flags_page)
   live removed = await Server.forum.my_removed_posts(@removed_page)
+  live own_appeals = await Server.appeals.mine(@appeals_page)
 
   // The dialog is outside the rows, so that it keeps what was typed whatever becomes of them.
   var appealing: Appealed? = none
@@ -20,6 +23,15 @@ view ActivityScreen(edit flags_page: Int = 1, edit removed_page: Int = 1) at "/a
     <h1>"Your activity"</h1>
     <p>"Only you can see this page."</p>
   </hgroup>
+  if not @own_appeals.appeals.is_empty() {
+    <section>
+      <h2>"Your appeals"</h2>
+      <ul class="list appeals">
+        for i, appeal in @own_appeals.appeals key i { <AppealRow appeal={appeal}/> }
+      </ul>
+      <Pages paging={@own_appeals.paging} page={edit @appeals_page} label="Pages of appeals"/>
+    </section>
+  }
   if not @removed.posts.is_empty() {
     <section>
       <h2>"Posts of yours that were removed"</h2>
@@ -116,6 +128,40 @@ fn describe(removal: Removal) -> Text {
 fn heading_of(own: RemovedPost) -> Text {
   title = own.topic_title else return "Your reply in a removed topic"
   if own.post.id == own.place.topic_id { "Your topic “{title}”" } else { "Your reply in “{title}”" }
+}
+
+view AppealRow(appeal: ListedAppeal) {
+  progress = appeal.progress
+
+  <li>
+    <div>
+      <PlaceLink place={appeal.place} title="Appealed under “{appeal.rule}”"/>
+      if appeal.text is some(text) { <p class="excerpt">{text}</p> }
+      <small>"Appealed " <Ago at={progress.made_at}/></small>
+      <p class="sequel reason written">"Your reason: {progress.reason}"</p>
+      <p class="sequel">
+        {standing(progress.answer, appeal.outcome)}
+        if appeal.outcome is :keep and appeal.removed_under is some(other) {
+          " The post is hidden, since it's removed under “{other}”."
+        }
+      </p>
+      if progress.note is some(note) { <p class="sequel note written">"The lead's note: {note}"</p> }
+    </div>
+    match progress.answer {
+      none => <span class="badge">"Waiting"</span>
+      some(:uphold) => <span class="badge">"Upheld"</span>
+      some(:overturn) => <span class="badge primary">"Overturned"</span>
+    }
+  </li>
+}
+
+table standing(answer: Answer?, outcome: Choice) -> Str {
+  none            | :keep   => "The keep stands until a lead decides."
+  none            | :remove => "The removal stands until a lead decides."
+  some(:uphold)   | :keep   => "A lead upheld the decision to keep it."
+  some(:uphold)   | :remove => "A lead upheld the removal."
+  some(:overturn) | :keep   => "The outcome changed on appeal: the removal was overturned."
+  some(:overturn) | :remove => "The outcome changed on appeal: the post was removed."
 }
 
 view PlaceLink(place: Place, title: Str) {
