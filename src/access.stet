@@ -354,9 +354,9 @@ pub fn case_to_settle(db: State, actor: Actor, id: Str) -> Case {
   case
 }
 
-// The one that was settled last comes first.
-pub fn settled_cases(db: State, _staff: Staff, rule_id: Str) -> List<(Text, Case)> {
-  db.cases.all_by(it => it.settled).under(rule_id).reversed().to_list()
+// A rule's settled splits and overturned appeals. The one that was decided last comes first.
+pub fn noted_cases(db: State, _staff: Staff, rule_id: Str) -> List<(Text, Case)> {
+  db.cases.all_by(it => it.noted).under(rule_id).reversed().to_list()
 }
 
 pub fn case_to_annotate(db: State, staff: Staff, id: Str) -> Case {

@@ -55,7 +55,7 @@ pub data CaseIndexes {
   needs_verdict: store.Index<Int>,
   needs_settling: store.Index<Int>,
   compared: store.Index<Moment>,         // by when the second verdict was given
-  settled: store.Index<(Text, Moment)>,  // by rule
+  noted: store.Index<(Text, Moment)>,  // by rule, if it has a note for next time
   appealed_post: store.Index<Text>,
   waiting_appeal: store.Index<Moment>,   // by when it was made
   removed_post: store.Index<Text>,       // Nothing else records that a post was removed.
@@ -69,7 +69,11 @@ pub CaseIndexes is store.Indexes<Text, Case> {
     if case.needs_settling() { @needs_settling.add(case.number) }
     if case.double_check() is some(both) { @compared.add(both.second.given_at) }
     if case.settlement() is some(settlement) {
-      @settled.add((case.subject.rule_id, settlement.settled_at))
+      @noted.add((case.subject.rule_id, settlement.settled_at))
+    }
+
+    if case.decision() is some(decision) and decision.answer is :overturn {
+      @noted.add((case.subject.rule_id, decision.decided_at))
     }
 
     if case.appeal is some(appeal) {

@@ -1,6 +1,7 @@
-// The notes that the lead has left on a rule, by settling its splits.
+// The notes that the lead has left on a rule, by settling its splits and overturning its cases.
 import editing { Draft }
 import ../../src/notes { Note }
+import ../../src/texts { NoteText }
 import ./layout { FormButtons, LongField }
 
 const shown_at_first = 3
@@ -28,12 +29,13 @@ view NoteView(note: Note, may_reword: Bool) {
 
   <div class="note">
     if @is_editing {
-      <NoteEditor note={note} on.close={@is_editing = false}/>
+      <NoteEditor case_id={note.case_id} text={note.text} is_on_appeal={note.is_on_appeal} on.close={@is_editing = false}/>
     } else {
       <p class="written">{note.text}</p>
       <small class="muted">
         <a href="/cases/{note.case_id}">"Case {note.number}"</a>
         if note.choice is :keep { " · kept" } else { " · removed" }
+        if note.is_on_appeal { " on appeal" }
         if may_reword {
           " · "
           <button
@@ -49,18 +51,19 @@ view NoteView(note: Note, may_reword: Bool) {
   </div>
 }
 
-view NoteEditor(note: Note, on.close) {
-  var draft = Draft.of(note.text)
+pub view NoteEditor(case_id: Text, text: NoteText, is_on_appeal: Bool, on.close) {
+  var draft = Draft.of(text)
 
   <form
     edits={edit @draft}
-    key={note.case_id}
+    key={case_id}
     on.submit={
-      await Server.notes.reword(note.case_id, form)
+      await Server.notes.reword(case_id, form)
       on.close()
     }
   >
     <LongField label="Note" value={edit @draft} required autofocus/>
+    if is_on_appeal { <p class="muted">"The appellant will read this note."</p> }
     <FormButtons submit="Save note" on.cancel={on.close()}/>
   </form>
 }
