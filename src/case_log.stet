@@ -4,7 +4,7 @@ import text_search
 import extra/data_table { Query, ServerPage }
 import server/backend { Staff, User }
 import ./access
-import ./cases { Case, Choice, Settlement }
+import ./cases { Answer, Case, Choice, Settlement }
 import ./forum { Place }
 import ./labels
 import ./removal
@@ -12,11 +12,14 @@ import ./reviews { Brief }
 import ./roles { Badge }
 import ./splits { NamedVerdict }
 import ./state { State }
+import ./texts { NoteText }
 
 pub type Status = needs_verdict | needs_second_verdict | needs_settling | kept | removed
 
 // How a case's double check went. It's `single` for a case that doesn't have one.
 pub type Check = single | pending | agreed | split
+
+pub type AppealStatus = unappealed | waiting | upheld | overturned
 
 fn status_of(case: Case) -> Status {
   claim (result is :kept) == removal.stands_at(case, :keep)
@@ -37,9 +40,27 @@ fn check_of(case: Case) -> Check {
   if both.is_split() { :split } else { :agreed }
 }
 
+fn appeal_status_of(case: Case) -> AppealStatus {
+  appeal = case.appeal else return :unappealed
+  match appeal.decision?.answer {
+    none => :waiting
+    some(:uphold) => :upheld
+    some(:overturn) => :overturned
+  }
+}
+
 // ## The list
 
-pub data Entry { id: Text, number: Int, text: Text, rule: Text, check: Check, status: Status }
+pub data Entry {
+  id: Text,
+  number: Int,
+  text: Text,
+  rule: Text,
+  check: Check,
+  status: Status,
+  appeal: AppealStatus,
+}
+
 pub Entry is fields.Fields
 
 export query list(staff: Staff, db: State, query: Query) -> ServerPage<Entry> {
@@ -62,13 +83,14 @@ fn mentions_all(db: State, staff: Staff, case: Case, folded_words: [Text]) -> Bo
 }
 
 // The values that are checked in each column. They're read once, and not for each case.
-data Filters { rules: Set<Text>, checks: Set<Text>, statuses: Set<Text> }
+data Filters { rules: Set<Text>, checks: Set<Text>, statuses: Set<Text>, appeals: Set<Text> }
 
 fn Filters.new(query: Query) -> Filters {
   Filters {
     rules: Set.of(query.filter_values("rule")),
     checks: Set.of(query.filter_values("check")),
     statuses: Set.of(query.filter_values("status")),
+    appeals: Set.of(query.filter_values("appeal")),
   }
 }
 
@@ -76,6 +98,7 @@ fn Filters.let_through(self, case: Case) -> Bool {
   passes(@rules, case.subject.rule_id)
     and passes(@checks, check_of(case).name)
     and passes(@statuses, status_of(case).name)
+    and passes(@appeals, appeal_status_of(case).name)
 }
 
 fn passes(checked: Set<Text>, value: Str) -> Bool { checked.is_empty() or checked.has(value) }
@@ -88,12 +111,18 @@ fn entry(db: State, staff: Staff, id: Str, case: Case) -> Entry {
     rule: case.subject.wording.title,
     check: check_of(case),
     status: status_of(case),
+    appeal: appeal_status_of(case),
   }
 }
 
 // ## One case
 
 pub data Ruling { decision: NamedVerdict, note: Text }
+
+pub data NamedDecision { name: Text, answer: Answer, note: NoteText, decided_at: Moment }
+
+// `reason` is none unless the user is a lead.
+pub data AppealFile { made_at: Moment, reason: Text?, decision: NamedDecision? }
 
 pub data CaseFile {
   brief: Brief,
@@ -105,6 +134,7 @@ pub data CaseFile {
   verdicts: List<NamedVerdict>,
   own_sealed_choice: Choice?,  // This is none unless the user gave the first of two verdicts.
   ruling: Ruling?,
+  appeal: AppealFile?,
 }
 
 export query one(staff: Staff, db: State, id: Text) -> CaseFile {
@@ -124,6 +154,21 @@ export query one(staff: Staff, db: State, id: Text) -> CaseFile {
     verdicts: case.verdicts().map(verdict => splits.named(db, verdict)),
     own_sealed_choice: access.own_sealed_verdict(db, user, id)?.choice,
     ruling: ruling(db, case),
+    appeal: appeal_file(db, staff, id, case),
+  }
+}
+
+fn appeal_file(db: State, staff: Staff, id: Str, case: Case) -> AppealFile? {
+  appeal = try case.appeal
+  AppealFile {
+    made_at: appeal.made_at,
+    reason: access.reason_for_lead(db, staff, id),
+    decision: appeal.decision.map(it => NamedDecision {
+      name: labels.label_of(db, it.lead_id),
+      answer: it.answer,
+      note: it.note,
+      decided_at: it.decided_at,
+    }),
   }
 }
 

@@ -1,7 +1,10 @@
+import calls { Edit }
 import test_tabs { css }
 import server/scenarios { wait }
+import ./appeals
 import ./house_rules { add_rule }
 import ./main { play }
+import ./notes
 import ./people { id_of }
 import ./team { Team, judge }
 
@@ -17,9 +20,9 @@ test "the table shows how far each case has got, and can be narrowed" with test_
 
     tab = team.lead.open_tab("/cases")
     expect tab.texts(css("tbody tr:nth-of-type(1) td"))
-      == ["7", "Blunt", "Be kind", "None", "Needs a verdict"]
+      == ["7", "Blunt", "Be kind", "None", "Needs a verdict", "None"]
     tab.visit("/cases?filter={Query {}.with_filter_value("check", "split").filter}")
-    expect tab.texts(css("tbody td")) == ["3", "Rude", "Be kind", "Split", "With the lead"]
+    expect tab.texts(css("tbody td")) == ["3", "Rude", "Be kind", "Split", "With the lead", "None"]
     tab.visit("/cases?search=harmless&sort=number")
     expect tab.texts(css("tbody td:first-child")) == ["1", "2", "4", "5"]
     tab.visit("/cases?search=spam+6")
@@ -28,7 +31,7 @@ test "the table shows how far each case has got, and can be narrowed" with test_
     expect tab.texts(css("tbody a")) == ["Blunt"]
     tab.visit("/agreement")
     tab.click("Cases under No spam")
-    expect tab.texts(css("tbody td")) == ["6", "Buy now", "No spam", "Agreed", "Removed"]
+    expect tab.texts(css("tbody td")) == ["6", "Buy now", "No spam", "Agreed", "Removed", "None"]
   })
 }
 
@@ -72,5 +75,60 @@ test "a demoted moderator's open table is sent no more cases" with test_tabs {
     judge(team.nia, team.open_case("Afterward").id, :remove)
     wait(3s)
     expect tab.count(css("tbody a")) == 0 and not tab.received_text().contains("Afterward")
+  })
+}
+
+test "the table can be narrowed by appeal, and shows each outcome as it stands" with test_tabs {
+  play(() => {
+    team = Team()
+    (upheld, overturned) = (team.decided_case("P", :remove), team.decided_case("Q", :remove))
+    waiting = team.double_check("R", :remove, :remove)
+    _ = team.decided_case("S", :remove)
+    for case in [upheld, overturned, waiting] { team.appeal(team.ann, case) }
+    team.decide(upheld, :uphold)
+    team.decide(overturned, :overturn)
+
+    tab = team.nia.open_tab("/cases")
+    for (status, row) in [
+      ("unappealed", "S Removed None"),
+      ("waiting", "R Removed Waiting"),
+      ("upheld", "P Removed Upheld"),
+      ("overturned", "Q Kept Overturned"),
+    ] {
+      tab.visit("/cases?filter={Query {}.with_filter_value("appeal", status).filter}")
+      expect tab.texts(css("tbody td:is(:nth-child(2), :nth-child(n+5))")).join(" ") == row
+    }
+  })
+}
+
+test "an appealed case keeps its verdict, and only a lead reads the reason or rewords the note"
+    with test_tabs {
+  play(() => {
+    team = Team()
+    case = team.decided_case("Rude", :remove)
+    team.appeal(team.ann, case, "It was a joke.")
+    tab = team.nia.open_tab("/cases/{case.id}")
+    expect tab.has_text(css("main"), "It's waiting for a lead.")
+
+    answer = each(Answer.uphold, Answer.overturn)
+    team.decide(case, answer, "Draft")
+    leads_tab = team.lead.open_tab("/cases/{case.id}")
+    expect leads_tab.texts(css(".reason")) == ["It was a joke."]
+    leads_tab.click("Reword the note")
+    leads_tab.type("Note", "Final")
+    leads_tab.click("Save note")
+    expect team.ann.send(Server.appeals.mine(1)).appeals[0].progress.note == "Final"
+
+    tab.reload()
+    expect tab.texts(css("hgroup .badge, .verdict :is(strong, .badge), .verdict + .note")).join(" ")
+      == if answer is :uphold {
+        "Removed Mo Remove Lead Upheld Final"
+      } else {
+        "Kept Mo Remove Lead Overturned Final"
+      }
+
+    expect not tab.received_text().contains("It was a joke.")
+    expect team.nia.send(Server.notes.reword(case.id, Edit.of("Final", "Mine"))) fails e
+      and e.kind is :forbidden
   })
 }

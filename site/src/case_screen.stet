@@ -1,13 +1,17 @@
 // The record of one case.
+import avatar { Avatar }
 import icons { Icon }
-import ../../src/case_log { CaseFile }
+import ../../src/account
+import ../../src/case_log { AppealFile, CaseFile }
 import ./authors { Author }
 import ./case_parts { FlaggedPost, RulePanel, StatusBadge, Verdicts }
 import ./layout { Ago, BackLink }
+import ./rule_notes { NoteEditor }
 import ./shell { Shell }
 
 view CaseScreen(id: Text) at "/cases/{id}" in Shell {
   live case = await Server.case_log.one(id)
+  live me = await Server.account.me()
 
   <title>"Case {@case.number}"</title>
   <hgroup>
@@ -27,6 +31,9 @@ view CaseScreen(id: Text) at "/cases/{id}" in Shell {
     <div class="stack">
       <FlaggedPost brief={@case.brief}/>
       <Decisions case={@case}/>
+      if @case.appeal is some(appeal) {
+        <AppealRecord case_id={id} appeal={appeal} may_reword={@me.role is :lead}/>
+      }
     </div>
   </div>
 }
@@ -49,4 +56,32 @@ view Decisions(case: CaseFile) {
     <Verdicts verdicts={[ruling.decision]}/>
     <p class="note written">{ruling.note}</p>
   }
+}
+
+view AppealRecord(case_id: Text, appeal: AppealFile, may_reword: Bool) {
+  var is_editing = false
+
+  <h2>"The appeal"</h2>
+  <p class="muted">
+    "Appealed " <Ago at={appeal.made_at}/> "."
+    if appeal.decision is none { " It's waiting for a lead." }
+  </p>
+  if appeal.reason is some(reason) { <p class="reason written">{reason}</p> }
+  decision = appeal.decision else return
+
+  <div class="verdict">
+    <Avatar name={decision.name}/>
+    <div>
+      <strong>{decision.name}</strong><small class="muted"><Ago at={decision.decided_at}/></small>
+    </div>
+    <span class="badge">if decision.answer is :uphold { "Upheld" } else { "Overturned" }</span>
+  </div>
+  <div class="note">
+    if @is_editing {
+      <NoteEditor case_id={case_id} text={decision.note} is_on_appeal={true} on.close={@is_editing = false}/>
+    } else {
+      <p class="written">{decision.note}</p>
+      if may_reword { <button class="link" on.click={@is_editing = true}>"Reword the note"</button> }
+    }
+  </div>
 }

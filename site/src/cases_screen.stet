@@ -1,6 +1,6 @@
 // The team's table of cases.
 import extra/data_table { Column, DataTable, FilterOption, Query, column }
-import ../../src/case_log { Check, Status }
+import ../../src/case_log { AppealStatus, Check, Status }
 import ../../src/house_rules { ListedRule }
 import ./case_parts { StatusBadge, status_label }
 import ./shell { Shell }
@@ -12,16 +12,25 @@ table check_label(check: Check) -> Str {
   :split   => "Split"
 }
 
+table appeal_label(appeal: AppealStatus) -> Str {
+  :unappealed => "None"
+  :waiting    => "Waiting"
+  :upheld     => "Upheld"
+  :overturned => "Overturned"
+}
+
 fn columns(rules: [ListedRule]) -> List<Column> {
   titles = rules.map(rule => FilterOption { value: rule.id, label: rule.wording.title })
   checks = Check.all.map(it => FilterOption { value: it.name, label: check_label(it) })
   statuses = Status.all.map(it => FilterOption { value: it.name, label: status_label(it) })
+  appeals = AppealStatus.all.map(it => FilterOption { value: it.name, label: appeal_label(it) })
   [
     column("number", "Case", width: 80),
     column("text", "Post", sortable: false, width: 400),
     column("rule", "Rule", sortable: false, options: titles),
     column("check", "Double check", sortable: false, options: checks),
     column("status", "Status", sortable: false, options: statuses),
+    column("appeal", "Appeal", sortable: false, options: appeals),
   ]
 }
 
@@ -73,6 +82,7 @@ view CasesScreen(
           {check_label(entry.check)}
         </span>
         "status" => <StatusBadge status={entry.status}/>
+        "appeal" => <span class.muted={entry.appeal is :unappealed}>{appeal_label(entry.appeal)}</span>
         else => "{@table.cell_text(entry, field)}"
       }
     }
