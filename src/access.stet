@@ -511,6 +511,11 @@ pub fn compared_cases(db: State, _staff: Staff, since: Moment) -> List<Case> {
   found.values()
 }
 
+// The cases whose appeal was decided at `since` or later.
+pub fn decided_appeals(db: State, _staff: Staff, since: Moment) -> List<Case> {
+  db.cases.all_by(it => it.decided_appeal).from(since).to_map().values()
+}
+
 // A moderator who could still be asked for a verdict sees only the brief. The record would tell
 // them whether they're the second.
 fn may_see_record(staff: Staff, case: Case) -> Bool {

@@ -80,7 +80,7 @@ fn rows_for(db: State, staff: Staff, checks: [Case]) -> List<Row> {
   rows
 }
 
-fn start_of(period: Period, now: Moment) -> Moment {
+pub fn start_of(period: Period, now: Moment) -> Moment {
   match period {
     :all_time => Moment.epoch()
     :last_90_days => now - 24h * 90

@@ -4,6 +4,7 @@ import server/http
 import ./account
 import ./account_mail
 import ./agreement
+import ./appeal_counts
 import ./appeal_queue
 import ./appeals
 import ./case_log
@@ -30,6 +31,7 @@ pub fn config() -> http.Config {
 pub fn add(edit router: backend.Router) {
   account.add_routes(edit router)
   agreement.add_routes(edit router)
+  appeal_counts.add_routes(edit router)
   appeal_queue.add_routes(edit router)
   appeals.add_routes(edit router)
   case_log.add_routes(edit router)

@@ -58,6 +58,7 @@ pub data CaseIndexes {
   noted: store.Index<(Text, Moment)>,  // by rule, if it has a note for next time
   appealed_post: store.Index<Text>,
   waiting_appeal: store.Index<Moment>,   // by when it was made
+  decided_appeal: store.Index<Moment>,   // by when it was decided
   removed_post: store.Index<Text>,       // Nothing else records that a post was removed.
 }
 
@@ -78,7 +79,10 @@ pub CaseIndexes is store.Indexes<Text, Case> {
 
     if case.appeal is some(appeal) {
       @appealed_post.add(case.subject.post_id)
-      if appeal.decision is none { @waiting_appeal.add(appeal.made_at) }
+      match appeal.decision {
+        none => @waiting_appeal.add(appeal.made_at)
+        some(decision) => @decided_appeal.add(decision.decided_at)
+      }
     }
 
     if case.outcome() == :remove { @removed_post.add(case.subject.post_id) }

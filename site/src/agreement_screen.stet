@@ -1,8 +1,10 @@
 // Which house rules the team applies differently.
 import icons
+import extra/data_table { column }
 import widgets/tabs
 import ../../share/tally { Tally }
 import ../../src/agreement { Period, Report }
+import ../../src/appeal_counts { Count, Counts }
 import ./chart { GroupChart, LeaningChart, Legend, RuleChart, percent }
 import ./layout { Empty }
 import ./shell { Shell }
@@ -20,6 +22,7 @@ view AgreementScreen(
   edit group: Grouping = :rule,
 ) at "/agreement" in Shell {
   live report = await Server.agreement.report(@period)
+  live appeals = await Server.appeal_counts.report(@period)
 
   <title>"Do our moderators agree?"</title>
   <header>
@@ -57,6 +60,7 @@ view AgreementScreen(
     </div>
     <Breakdown report={@report} grouping={edit @group}/>
   }
+  <Appeals counts={@appeals}/>
 }
 
 view Totals(total: Tally) {
@@ -92,4 +96,39 @@ view Breakdown(report: Report, edit grouping: Grouping) {
       }
     </tabs.Panel>
   </section>
+}
+
+view Appeals(counts: Counts) {
+  <section class="appeal-counts">
+    <hgroup>
+      <h2>"Appeals"</h2>
+      <p>
+        "These don't change agreement. "
+        "A double check counts once for its rule, and once for each of its moderators."
+      </p>
+    </hgroup>
+    if counts.by_rule.is_empty() {
+      <p class="muted">"No appeal was decided in this period."</p>
+    } else {
+      <div class="columns overview">
+        <CountTable counts={counts.by_rule} heading="Rule" label="Appeals by rule"/>
+        <CountTable counts={counts.by_moderator} heading="Moderator" label="Appeals by moderator"/>
+      </div>
+    }
+  </section>
+}
+
+view CountTable(counts: List<Count>, heading: Str, label: Str) {
+  live columns = [
+    column("name", heading, cell_class: "wrap"),
+    column("decided", "Decided"),
+    column("overturned", "Overturned"),
+  ]
+
+  live table = data_table.table(counts, count => count.id, @columns, default_sort: "-overturned,name")
+
+  <div class="stack">
+    <data_table.Table table={@table} label={label} cards={false}/>
+    if @table.page_count > 1 { <data_table.Footer table={@table}/> }
+  </div>
 }
