@@ -31,6 +31,8 @@ h1, h2, h3 { overflow-wrap: anywhere }
 
 .eyebrow { font: 600 .75rem var(--font-sans); letter-spacing: .05em; text-transform: uppercase; color: var(--muted-foreground) }
 .overview { --column-width: 22rem }
+.appeal-counts .overview { column-gap: 2.5rem }
+.appeal-counts .wrap { min-width: 0; overflow-wrap: anywhere }
 
 /* A screen that has one column of text is narrower. */
 main:has(.post, .rule, .queue, .flags) { max-width: 54rem }
@@ -123,6 +125,14 @@ main:has(.post) > form { max-width: none }
   .count { position: absolute; top: .15rem; inset-inline-start: calc(50% + .4rem) }
 }
 .own-name { max-width: 10rem; overflow: hidden; text-overflow: ellipsis }
+
+/* A lead has seven links, which need this to fit a small window or a small phone. */
+@media (52rem <= width < 76rem) {
+  .shell > header:has(nav a:nth-child(7)) :is(nav svg, .own-name) { display: none }
+}
+@media (width < 23rem) {
+  .shell > header nav:has(a:nth-child(7)) a { padding-inline: 0; font-size: .65rem }
+}
 
 .porch { max-width: 28rem; padding-top: 10vh }
 .porch > hgroup { text-align: center }

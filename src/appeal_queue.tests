@@ -1,3 +1,4 @@
+import calls { Edit }
 import test_tabs { css }
 import server/scenarios { TestClient, kill, start, wait }
 import ./account { joined }
@@ -188,5 +189,21 @@ test "the waiting appeals come a page at a time" with test_tabs {
     expect tab.texts(css("nav .count")) == ["26"] and tab.count(css("blockquote")) == 25
     tab.click(css("main nav button", text: "2"))
     expect tab.texts(css("blockquote")) == ["26"]
+  })
+}
+
+test "the lead's menus fit the window, with both counts and a long name" with test_tabs {
+  set_time_limit(2m)
+  play(() => {
+    team = Team()
+    team.appeal(team.ann, team.decided_case("Rude", :remove))
+    _ = team.double_check("Blunt", :keep, :remove)
+    _ = team.lead.send(Server.account.rename(Edit.of("Lead", "W".repeat(100))))
+    tab = team.lead.open_tab("/appeals")
+    for width in [320, 360, 832, 900, 1024, 1100, 1200] {
+      tab.resize(width, 900)
+      expect not tab.overflows_horizontally(css("html"))
+      expect not tab.overflows_horizontally(css("nav[aria-label=Main]"))
+    }
   })
 }

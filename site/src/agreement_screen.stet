@@ -125,7 +125,7 @@ view CountTable(counts: List<Count>, heading: Str, label: Str) {
     column("overturned", "Overturned"),
   ]
 
-  live table = data_table.table(counts, count => count.id, @columns, default_sort: "-overturned,name")
+  live table = data_table.table(counts, count => count.id, @columns, default_sort: "-overturned")
 
   <div class="stack">
     <data_table.Table table={@table} label={label} cards={false}/>

@@ -26,7 +26,7 @@ fn columns(rules: [ListedRule]) -> List<Column> {
   appeals = AppealStatus.all.map(it => FilterOption { value: it.name, label: appeal_label(it) })
   [
     column("number", "Case", width: 80),
-    column("text", "Post", sortable: false, width: 400),
+    column("text", "Post", sortable: false, width: 320),
     column("rule", "Rule", sortable: false, options: titles),
     column("check", "Double check", sortable: false, options: checks),
     column("status", "Status", sortable: false, options: statuses),
