@@ -3,6 +3,9 @@
 import calls { Edit }
 import server/scenarios { TestClient, anonymous }
 import server/two_worlds
+import ./appeal_queue
+import ./appeals
+import ./cases { Choice }
 import ./flags
 import ./forum
 import ./limits { set_limits }
@@ -184,5 +187,63 @@ test "a member can't tell what a removed reply said, even in their own topic" {
     )
     reply_id = team.ann.send(Server.forum.thread(topic_id, 1)).posts[1].id
     judge(team.mo, team.flag(reply_id), :remove)
+  })
+}
+
+// ## Appeals
+
+// Bo flagged the post and Cy didn't, so this would also show that an appellant was a flagger.
+test "neither the team, the author nor another member can tell who appealed a keep" {
+  set_time_limit(5m)
+  is_decided = each(false, true)
+  two_worlds.run(play, worlds => {
+    (team, (cy, _), (di, _)) = (Team(), invited("Cy"), invited("Di"))
+    case = team.decided_case("Rude", :keep)
+    appealing = Server.appeals.add(case.post_id, team.rule_id, "It's spiteful.")
+    outsiders = [team.mo, team.lead, team.ann, di]
+    _ = worlds.secretly_either(
+      owner: cy,
+      outsiders: outsiders,
+      () => cy.post_call(appealing),
+      () => team.bo.post_call(appealing),
+    )
+    if is_decided { team.decide(case, :overturn, "a") }
+    try_rewording(outsiders, case.id)
+  })
+}
+
+test "only leads and the appellant can tell what an appeal's reason was" {
+  set_time_limit(5m)
+  choice = each(Choice.keep, Choice.remove)
+  two_worlds.run(play, worlds => {
+    team = Team()
+    case = team.decided_case("Rude", choice)
+    (appellant, other) = if choice is :keep { (team.bo, team.ann) } else { (team.ann, team.bo) }
+    outsiders = [team.mo, team.nia, other]
+    _ = worlds.secretly_either(
+      owner: appellant,
+      outsiders: outsiders,
+      () => appellant.post_call(Server.appeals.add(case.post_id, team.rule_id, "Mo is biased.")),
+      () => appellant.post_call(Server.appeals.add(case.post_id, team.rule_id, "Look again.")),
+    )
+    team.decide(case, :overturn)
+    try_rewording(outsiders, case.id)
+  })
+}
+
+test "a member can't tell which lead decided an appeal" {
+  set_time_limit(5m)
+  two_worlds.run(play, worlds => {
+    (team, (lou, _)) = (Team(), invited("Lou", :lead))
+    case = team.decided_case("Rude", :remove)
+    team.appeal(team.ann, case)
+    deciding = Server.appeal_queue.decide(case.id, :overturn, "Jokes are fine.")
+    _ = worlds.secretly_either(
+      owner: team.lead,
+      outsiders: [team.ann, team.bo],
+      () => team.lead.post_call(deciding),
+      () => lou.post_call(deciding),
+    )
+    try_rewording([team.ann, team.bo], case.id)
   })
 }
