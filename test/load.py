@@ -20,6 +20,7 @@ MAX_REPLY_BYTES = 3_000_000  # A full queue has 50 cases, each with two posts of
 LARGEST_TEXT_BYTES = 1_900_000  # A request's body may have 2 MB.
 HIGHEST_LIMIT = 100_000
 LARGEST_POST = "😀" * 5_000
+LARGEST_REASON = "😀" * 1_000
 SUPPLIED_TYPES = ["User", "Staff", "State", "Now"]
 USUAL_VALUES = {
     "Int": 1,
@@ -125,9 +126,15 @@ class Forum:
     def flag(self, post_id, rule_id):
         self.bo.send("flags/add", post_id=post_id, rule_id=rule_id)
 
-    def remove_oldest_queued(self, moderator):
-        for brief in moderator.send("reviews/queue")["oldest"]:
-            moderator.send("reviews/give_verdict", id=brief["id"], choice="remove")
+    def judge_oldest_queued(self, moderator, choice):
+        ids = [brief["id"] for brief in moderator.send("reviews/queue")["oldest"]]
+        for_all(ids, lambda id: moderator.send("reviews/give_verdict", id=id, choice=choice))
+        return ids
+
+    # Ann appeals a removal and Bo a keep. The case has to be decided.
+    def appeal(self, post_id, rule_id, choice):
+        appellant = self.ann if choice == "remove" else self.bo
+        appellant.send("appeals/add", post_id=post_id, rule_id=rule_id, reason=LARGEST_REASON)
 
     def cpu_seconds(self):
         fields = Path(f"/proc/{self.server.pid}/stat").read_text().rsplit(")", 1)[1].split()
@@ -201,19 +208,43 @@ def a_flood_of_flags_breaks_no_screen():
             failures.append("The lead can't see the table of cases.")
 
         for _ in range(10):
-            forum.remove_oldest_queued(forum.mo)
-            forum.remove_oldest_queued(forum.nia)
+            forum.judge_oldest_queued(forum.mo, "remove")
+            forum.judge_oldest_queued(forum.nia, "remove")
 
-        # Each query has to answer someone, with one of these as its text.
-        texts = ["", topic_id, rule_ids[0], forum.mo.send("reviews/queue")["oldest"][0]["id"]]
-        for route, parameters in queries():
-            statuses = [
-                forum.check_is_cheap(client, route, usual_arguments(parameters, text))
-                for client in [forum.ann, forum.bo, forum.mo, forum.lead]
-                for text in (texts if "Text" in parameters.values() else [""])
-            ]
-            if 200 not in statuses:
-                failures.append(f"{route} answered nobody")
+        case_id = forum.mo.send("reviews/queue")["oldest"][0]["id"]
+        check_every_query(forum, ["", topic_id, rule_ids[0], case_id])
+
+
+def a_flood_of_appeals_breaks_no_screen():
+    with Forum() as forum:
+        rule_id = forum.add_rule("Be kind")
+        topic_id = forum.lead.send("forum/start_topic", title="Flood", text=LARGEST_POST)
+        for_all(range(2_000), lambda _: forum.reply(topic_id, LARGEST_POST))
+        post_ids = forum.post_ids(topic_id)[1:]
+        case_ids = []
+        for choice, flagged in [("keep", post_ids[:1_000]), ("remove", post_ids[1_000:])]:
+            for_all(flagged, lambda post_id: forum.flag(post_id, rule_id))
+            for moderator in [forum.mo, forum.nia]:
+                while judged := forum.judge_oldest_queued(moderator, choice):
+                    case_ids += judged if moderator is forum.mo else []
+            for_all(flagged, lambda post_id: forum.appeal(post_id, rule_id, choice))
+
+        decision = {"answer": "overturn", "note": "😀" * 400}
+        for_all(case_ids[::2], lambda id: forum.lead.send("appeal_queue/decide", id=id, **decision))
+        assert forum.lead.send("appeal_queue/count") == 1_000
+        check_every_query(forum, ["", topic_id, rule_id, case_ids[0]])
+
+
+# Each query has to answer someone, with one of `texts` as its text.
+def check_every_query(forum, texts):
+    for route, parameters in queries():
+        statuses = [
+            forum.check_is_cheap(client, route, usual_arguments(parameters, text))
+            for client in [forum.ann, forum.bo, forum.mo, forum.lead]
+            for text in (texts if "Text" in parameters.values() else [""])
+        ]
+        if 200 not in statuses:
+            failures.append(f"{route} answered nobody")
 
 
 if not Path("/proc/self/stat").exists():
@@ -222,4 +253,5 @@ if not Path("/proc/self/stat").exists():
 
 a_long_request_is_read_only_once()
 a_flood_of_flags_breaks_no_screen()
+a_flood_of_appeals_breaks_no_screen()
 sys.exit("\n".join(failures) or 0)
