@@ -198,6 +198,7 @@ test "neither the team, the author nor another member can tell who appealed a ke
   is_decided = each(false, true)
   two_worlds.run(play, worlds => {
     (team, (cy, _), (di, _)) = (Team(), invited("Cy"), invited("Di"))
+    settled_id = add_settled_case(team)
     case = team.decided_case("Rude", :keep)
     appealing = Server.appeals.add(case.post_id, team.rule_id, "It's spiteful.")
     outsiders = [team.mo, team.lead, team.ann, di]
@@ -209,6 +210,7 @@ test "neither the team, the author nor another member can tell who appealed a ke
     )
     if is_decided { team.decide(case, :overturn, "a") }
     try_rewording(outsiders, case.id)
+    try_team_writes(outsiders, settled_id, team.lead)
   })
 }
 
