@@ -5,6 +5,7 @@ part proofs/access
 import calls
 import server/backend { Staff, User }
 import server/private_rows { Private }
+import ./appeal_counts
 import ./case_rules { Actor }
 import ./cases { Answer, Appeal, Case, Choice, Subject, Verdict }
 import ./counting
@@ -140,6 +141,7 @@ pub fn post(db: State, user: User, id: Str) -> VisiblePost {
 // The title of the rule that a post was removed under, or none if it's still up.
 fn removed_under(db: State, post_id: Str) -> Text? {
   claim (result is not none) == removal.is_removed(db, post_id)
+  claim if result is some(title) { removal.is_removed_under(db, post_id, title) }
 
   db.cases.all_with_key(it => it.removed_post, post_id).values().first()?.subject.wording.title
 }
@@ -432,8 +434,8 @@ pub fn own_appeals(db: State, user: User) -> List<OwnAppeal> {
   of_keeps = own_flag_rows(db, user).filter(flag => flag.is_appeal).map(flag => flag.case_id)
   own_post_ids = db.posts.all_with_key(it => it.author, user.id).keys()
   of_removals = own_post_ids
-    .flat_map(post_id => db.cases.all_with_key(it => it.appealed_post, post_id).keys())
-    .filter(id => db.cases.get(id)?.appeal_deadline() is not none)
+    .map(post_id => db.cases.all_with_key(it => it.appealed_removal, post_id).keys())
+    .flat_map(case_ids => case_ids)
   dated = (of_keeps + of_removals).map(id => (appeal_in(db, id).made_at, id))
   dated.sorted().reversed().map(((_, case_id)) => OwnAppeal { case_id })
 }
@@ -460,6 +462,13 @@ fn appeal_in(db: State, case_id: Str) -> Appeal {
 
 // The ids of their cases. The oldest appeal comes first.
 pub fn waiting_appeals(db: State, staff: Staff) -> List<Text> {
+  claim succeeds == (staff.role == Role.lead.rank())
+  claim if succeeds {
+    every id: Text {
+      result.has(id) == (db.cases.row(id)?.appeal is some(appeal) and appeal.decision is none)
+    }
+  }
+
   check_is_lead(staff.role)
   db.cases.all_by(it => it.waiting_appeal).keys()
 }
@@ -513,7 +522,15 @@ pub fn compared_cases(db: State, _staff: Staff, since: Moment) -> List<Case> {
 
 // The cases whose appeal was decided at `since` or later.
 pub fn decided_appeals(db: State, _staff: Staff, since: Moment) -> List<Case> {
-  db.cases.all_by(it => it.decided_appeal).from(since).to_map().values()
+  claim is_permutation(
+    result,
+    db.all_cases().filter(case => appeal_counts.was_decided_since(case, since)),
+  )
+
+  found = db.cases.all_by(it => it.decided_appeal).from(since).to_map()
+  prove every _, case in found { appeal_counts.was_decided_since(case, since) }
+  proof has_each_once(db, found, case => appeal_counts.was_decided_since(case, since))
+  found.values()
 }
 
 // A moderator who could still be asked for a verdict sees only the brief. The record would tell

@@ -4,7 +4,9 @@ import ./access
 import ./case_rules { Actor }
 import ./cases { Answer, Choice, Decision }
 import ./paging { Paging }
+import ./removal
 import ./reviews { Brief }
+import ./roles { Role }
 import ./splits { NamedVerdict }
 import ./state { State }
 import ./texts { NoteText }
@@ -50,6 +52,24 @@ export mutation decide(
   answer: Answer,
   note: NoteText,
 ) {
+  claim succeeds
+    == (tx.role == Role.lead.rank()
+      and (old db).cases.row(id) is some(was)
+      and was.appeal is some(appeal)
+      and appeal.decision is none
+      and was.verdicts().all(verdict => verdict.moderator_id != tx.user_id)
+      and db.posts.row(was.subject.post_id)?.author_id != tx.user_id)
+
+  claim if succeeds {
+    (old db).cases.row(id) is some(was)
+      and db.cases.row(id) is some(saved)
+      and saved.decision()?.note == note
+      and saved.stage == was.stage
+      and every choice: Choice {
+        removal.stands_at(saved, choice) == (removal.stands_at(was, choice) == (answer is :uphold))
+      }
+  }
+
   case = access.case_to_decide(db, Actor { id: tx.user_id, rank: tx.role }, id)
   decision = Decision { lead_id: tx.user_id, answer, note, decided_at: tx.now }
   db.cases.put(id, case.with_decision(decision))

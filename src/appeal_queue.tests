@@ -3,7 +3,6 @@ import test_tabs { css }
 import server/scenarios { TestClient, kill, start, wait }
 import ./account { joined }
 import ./appeals
-import ./flags
 import ./forum
 import ./house_rules { add_rule }
 import ./limits { set_limits }

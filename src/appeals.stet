@@ -4,8 +4,10 @@ import server/private_rows { Private }
 import ./access { AppealProgress, OwnAppeal }
 import ./case_rules { Actor }
 import ./cases { Appeal, Case, Choice }
+import ./flags
 import ./forum { Place }
 import ./paging { Paging }
+import ./removal
 import ./state { Flag, State, reason_owner }
 import ./texts { ReasonText }
 
@@ -17,6 +19,30 @@ export mutation add(
   rule_id: Text,
   reason: ReasonText,
 ) {
+  // `State.rules` would hold if every appeal were refused.
+  claim succeeds == (any id: Text {
+    (old db).cases.row(id) is some(was)
+      and is_about(was, post_id, rule_id)
+      and may_appeal(old db, old tx, was)
+  })
+
+  // It waits with its reason, and uses up a flag just if it's of a keep.
+  claim if succeeds {
+    every id: Text {
+      if db.cases.row(id) is some(saved) and is_about(saved, post_id, rule_id) {
+        saved.appeal == Appeal { made_at: tx.now }
+          and db.appeal_reasons.row(id) == Private(reason_owner, reason)
+          and db.flags.size() - (old db).flags.size() == Int(removal.stands_at(saved, :keep))
+      }
+    }
+  }
+
+  // It opens no case, and changes no outcome.
+  claim every id: Text {
+    db.cases.row(id)?.stage == (old db).cases.row(id)?.stage
+      and db.cases.row(id)?.outcome() == (old db).cases.row(id)?.outcome()
+  }
+
   actor = Actor { id: tx.user_id, rank: tx.role }
   (case_id, case) = access.case_to_appeal(db, actor, post_id, rule_id, tx.now)
   if case.outcome() == :keep {
@@ -27,6 +53,25 @@ export mutation add(
 
   db.appeal_reasons.insert(case_id, Private(reason_owner, reason))
   db.cases.put(case_id, Case { ..case, appeal: Appeal { made_at: tx.now } })
+}
+
+spec fn is_about(case: Case, post_id: Str, rule_id: Str) -> Bool {
+  case.subject.post_id == post_id and case.subject.rule_id == rule_id
+}
+
+spec fn may_appeal(db: State, tx: Tx, case: Case) -> Bool {
+  post = db.posts.row(case.subject.post_id) else return false
+  if case.appeal is not none { return false }
+  if post.author_id == tx.user_id {
+    return removal.moderators_chose(case, :remove)
+      and case.verdicts().last() is some(last)
+      and tx.now < last.given_at + 720h
+  }
+
+  removal.moderators_chose(case, :keep)
+    and not removal.is_removed(db, case.subject.post_id)
+    and db.house_rules.row(case.subject.rule_id)?.is_retired == false
+    and flags.may_flag(db, tx)
 }
 
 // `outcome` is the case's as it stands. The post may also have been removed under another rule.
@@ -49,6 +94,12 @@ export query mine(user: User, db: State, page: Int) -> AppealList {
 }
 
 fn listed_appeal(db: State, user: User, own: OwnAppeal) -> ListedAppeal {
+  claim if succeeds {
+    db.cases.row(own.case_id) is some(saved)
+      and removal.is_right_text(result.text, db, saved.subject.post_id, user.id)
+      and removal.stands_at(saved, result.outcome)
+  }
+
   case = access.public_case(db, own.case_id)
   post = access.post(db, user, case.subject.post_id)
   ListedAppeal {

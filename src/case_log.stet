@@ -9,7 +9,7 @@ import ./forum { Place }
 import ./labels
 import ./removal
 import ./reviews { Brief }
-import ./roles { Badge }
+import ./roles { Badge, Role }
 import ./splits { NamedVerdict }
 import ./state { State }
 import ./texts { NoteText }
@@ -141,6 +141,8 @@ export query one(staff: Staff, db: State, id: Text) -> CaseFile {
   claim if succeeds {
     db.cases.row(id) is some(saved) and forum.has_badge(db, saved.subject.post_id, result.badge)
   }
+
+  claim if succeeds and result.appeal?.reason is not none { staff.role == Role.lead.rank() }
 
   (user, case) = (User.of_staff(staff), access.visible_case(db, staff, id))
   post = access.evidence(db, staff, case).post

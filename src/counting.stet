@@ -127,3 +127,10 @@ pub spec fn was_compared_since(case: Case, since: Moment) -> Bool {
 pub proof fn settling_changes_no_count(case: Case, settlement: Settlement) {
   claim if case.needs_settling() { comparison(case.settled(settlement)) == comparison(case) }
 }
+
+// Nor does an appeal change a count, whether it's waiting, upheld or overturned.
+pub proof fn appealing_changes_no_count(was: Case, now: Case) {
+  require now.subject == was.subject and now.stage == was.stage
+
+  claim comparison(now) == comparison(was)
+}

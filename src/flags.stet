@@ -34,7 +34,7 @@ export mutation add(user: User, edit db: State, edit tx: Tx, post_id: Text, rule
   db.flags.insert((user.id, tx.new_id()), Private(user.id, Flag { case_id, flagged_at: tx.now }))
 }
 
-spec fn may_flag(db: State, tx: Tx) -> Bool {
+pub spec fn may_flag(db: State, tx: Tx) -> Bool {
   tx.role >= Role.moderator.rank() or limits.flags_left(db, tx.user_id, tx.now) > 0
 }
 

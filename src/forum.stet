@@ -90,6 +90,12 @@ export query thread(user: User, db: State, id: Text, page: Int) -> Thread {
     every shown in result.posts { has_badge(db, shown.id, shown.badge) }
   }
 
+  claim if succeeds {
+    every shown in result.posts {
+      if shown.removed_under is some(rule) { removal.is_removed_under(db, shown.id, rule) }
+    }
+  }
+
   claim if succeeds { result.is_removed == removal.is_removed(db, id) }
   claim if succeeds and removal.is_hidden_from(db, id, user.id) {
     result.title == "A removed topic"

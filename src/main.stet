@@ -20,9 +20,15 @@ import ./routes
 import ./sealing  // so that a release proves it
 import ./state { database }
 
-// Only these can look inside a sealed verdict, a flag or an appeal's reason. The first two give a user
-// just their own, the third is for leads, and the other two return nothing.
-claim never uses private_rows.read_as except [access.own, access.progress_of, access.reason_for_lead, reviews.give_verdict, state.State.rules]
+// Only these can look inside a sealed verdict, a flag or an appeal's reason. The first two give a
+// user just their own, the third is for leads, and the other two return nothing.
+claim never uses private_rows.read_as except [
+  access.own,
+  access.progress_of,
+  access.reason_for_lead,
+  reviews.give_verdict,
+  state.State.rules,
+]
 
 // An index can look inside one too, and this one only takes a flag's time.
 claim never uses private_rows.Private.read_for_index except [state.FlagIndexes.add_keys]

@@ -1,5 +1,6 @@
-// What it means for a case to stand at an outcome, and for a post to be removed. The claims about what
-// people are shown use this. It calls neither `Case.outcome` nor an index, since it checks those.
+// What it means for a case to stand at an outcome, and for a post to be removed. The claims about
+// what people are shown use this. It calls neither `Case.outcome` nor an index, since it checks
+// those.
 import ./cases { Case, Choice }
 import ./state { State }
 
@@ -26,6 +27,16 @@ pub spec fn is_removed(db: State, post_id: Str) -> Bool {
   any case_id: Text {
     db.cases.row(case_id) is some(case)
       and case.subject.post_id == post_id
+      and stands_at(case, :remove)
+  }
+}
+
+// Whether a case that stands at removal has a rule with this title.
+pub spec fn is_removed_under(db: State, post_id: Str, title: Str) -> Bool {
+  any case_id: Text {
+    db.cases.row(case_id) is some(case)
+      and case.subject.post_id == post_id
+      and case.subject.wording.title == title
       and stands_at(case, :remove)
   }
 }

@@ -6,6 +6,9 @@ import server/backend { Now, Staff, Tx, User }
 import server/private_rows { Private }
 import ./account
 import ./agreement { Period }
+import ./appeal_counts
+import ./appeal_queue
+import ./appeals
 import ./case_log
 import ./cases { Case, Choice, Verdict }
 import ./flags
@@ -40,8 +43,9 @@ fn with_case(db: State, id: Str, case: Case) -> State {
   changed
 }
 
-// Swapping someone else's sealed verdict for any other changes no reply and no refusal.
-pub fn sealed_verdict_changes_no_reply(
+// Swapping someone else's sealed verdict for any other changes no reply and no refusal. One proof
+// for all the queries would take too long, so there are three.
+pub fn sealed_verdict_changes_no_member_reply(
   edit db: State,
   case_id: Text,
   other_verdict: Verdict,
@@ -49,11 +53,43 @@ pub fn sealed_verdict_changes_no_reply(
 ) -> ProofOnly<Bool> fails nothing {
   claim result
 
+  changes_nothing(edit db, case_id, other_verdict, asking, state => member_replies(state, asking))
+}
+
+pub fn sealed_verdict_changes_no_team_reply(
+  edit db: State,
+  case_id: Text,
+  other_verdict: Verdict,
+  asking: Asking,
+) -> ProofOnly<Bool> fails nothing {
+  claim result
+
+  changes_nothing(edit db, case_id, other_verdict, asking, state => team_replies(state, asking))
+}
+
+pub fn sealed_verdict_changes_no_log_reply(
+  edit db: State,
+  case_id: Text,
+  other_verdict: Verdict,
+  asking: Asking,
+) -> ProofOnly<Bool> fails nothing {
+  claim result
+
+  changes_nothing(edit db, case_id, other_verdict, asking, state => log_replies(state, asking))
+}
+
+fn changes_nothing<T: Owned>(
+  edit db: State,
+  case_id: Text,
+  other_verdict: Verdict,
+  asking: Asking,
+  replies: fn(State) -> T,
+) -> ProofOnly<Bool> {
   owner = db.sealed_verdicts.get(case_id)?.owner else return proof_only(true)
   if owner == asking.user.id or owner == User.of_staff(asking.staff).id { return proof_only(true) }
-  before = replies(db, asking)
+  before = replies(db)
   db.sealed_verdicts.put(case_id, Private(owner, other_verdict))
-  after = replies(db, asking)
+  after = replies(db)
   proof_only(identical(before, after))
 }
 
@@ -68,17 +104,35 @@ pub data Asking {
   query: Query,
 }
 
-// Every query that takes `db`. Add a field for each new one.
-data Replies {
+// Every query that takes `db` is in one of these three. Add a field for each new one.
+data MemberReplies {
   me: Outcome<account.Me>,
-  report: Outcome<agreement.Report>,
-  case_list: Outcome<ServerPage<case_log.Entry>>,
-  case_file: Outcome<case_log.CaseFile>,
+  own_appeals: Outcome<appeals.AppealList>,
   flags: Outcome<flags.FlagList>,
   topics: Outcome<forum.TopicList>,
   thread: Outcome<forum.Thread>,
   removed_posts: Outcome<forum.RemovedList>,
   house_rules: Outcome<List<house_rules.ListedRule>>,
+}
+
+fn member_replies(db: State, asking: Asking) -> MemberReplies {
+  Asking { user, now, text, page, .. } = asking
+  MemberReplies {
+    me: outcome(() => account.me(user, db)),
+    own_appeals: outcome(() => appeals.mine(user, db, page)),
+    flags: outcome(() => flags.mine(user, db, page)),
+    topics: outcome(() => forum.topics(user, db, text, page)),
+    thread: outcome(() => forum.thread(user, db, text, page)),
+    removed_posts: outcome(() => forum.my_removed_posts(user, db, now, page)),
+    house_rules: outcome(() => house_rules.list(user, db)),
+  }
+}
+
+data TeamReplies {
+  report: Outcome<agreement.Report>,
+  appeal_counts: Outcome<appeal_counts.Counts>,
+  waiting_appeals: Outcome<appeal_queue.AppealQueue>,
+  waiting_count: Outcome<Int>,
   limits: Outcome<limits.Limits>,
   notes: Outcome<List<notes.Note>>,
   queue: Outcome<reviews.Queue>,
@@ -86,23 +140,31 @@ data Replies {
   splits: Outcome<List<splits.Split>>,
 }
 
-fn replies(db: State, asking: Asking) -> Replies {
-  Asking { user, staff, now, text, page, period, query } = asking
-  Replies {
-    me: outcome(() => account.me(user, db)),
+fn team_replies(db: State, asking: Asking) -> TeamReplies {
+  Asking { staff, now, text, page, period, .. } = asking
+  TeamReplies {
     report: outcome(() => agreement.report(staff, db, now, period)),
-    case_list: outcome(() => case_log.list(staff, db, query)),
-    case_file: outcome(() => case_log.one(staff, db, text)),
-    flags: outcome(() => flags.mine(user, db, page)),
-    topics: outcome(() => forum.topics(user, db, text, page)),
-    thread: outcome(() => forum.thread(user, db, text, page)),
-    removed_posts: outcome(() => forum.my_removed_posts(user, db, now, page)),
-    house_rules: outcome(() => house_rules.list(user, db)),
+    appeal_counts: outcome(() => appeal_counts.report(staff, db, now, period)),
+    waiting_appeals: outcome(() => appeal_queue.waiting(staff, db, page)),
+    waiting_count: outcome(() => appeal_queue.count(staff, db)),
     limits: outcome(() => limits.current(staff, db)),
     notes: outcome(() => notes.for_rule(staff, db, text)),
     queue: outcome(() => reviews.queue(staff, db)),
     review: outcome(() => reviews.one(staff, db, text)),
     splits: outcome(() => splits.waiting(staff, db)),
+  }
+}
+
+data LogReplies {
+  case_list: Outcome<ServerPage<case_log.Entry>>,
+  case_file: Outcome<case_log.CaseFile>,
+}
+
+fn log_replies(db: State, asking: Asking) -> LogReplies {
+  Asking { staff, text, query, .. } = asking
+  LogReplies {
+    case_list: outcome(() => case_log.list(staff, db, query)),
+    case_file: outcome(() => case_log.one(staff, db, text)),
   }
 }
 

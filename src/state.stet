@@ -54,12 +54,12 @@ pub data CaseIndexes {
   post_and_rule: store.Index<(Text, Text)>,
   needs_verdict: store.Index<Int>,
   needs_settling: store.Index<Int>,
-  compared: store.Index<Moment>,         // by when the second verdict was given
-  noted: store.Index<(Text, Moment)>,  // by rule, if it has a note for next time
-  appealed_post: store.Index<Text>,
-  waiting_appeal: store.Index<Moment>,   // by when it was made
-  decided_appeal: store.Index<Moment>,   // by when it was decided
-  removed_post: store.Index<Text>,       // Nothing else records that a post was removed.
+  compared: store.Index<Moment>,        // by when the second verdict was given
+  noted: store.Index<(Text, Moment)>,   // by rule, if it has a note for next time
+  appealed_removal: store.Index<Text>,  // by post
+  waiting_appeal: store.Index<Moment>,  // by when it was made
+  decided_appeal: store.Index<Moment>,  // by when it was decided
+  removed_post: store.Index<Text>,      // Nothing else records that a post was removed.
 }
 
 pub CaseIndexes is store.Indexes<Text, Case> {
@@ -78,7 +78,7 @@ pub CaseIndexes is store.Indexes<Text, Case> {
     }
 
     if case.appeal is some(appeal) {
-      @appealed_post.add(case.subject.post_id)
+      if case.appeal_deadline() is not none { @appealed_removal.add(case.subject.post_id) }
       match appeal.decision {
         none => @waiting_appeal.add(appeal.made_at)
         some(decision) => @decided_appeal.add(decision.decided_at)

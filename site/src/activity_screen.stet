@@ -10,7 +10,11 @@ import ./appeal_form { AppealDialog, Appealed }
 import ./layout { Ago, Empty, Pages }
 import ./shell { Shell }
 
-view ActivityScreen(edit flags_page: Int = 1, edit removed_page: Int = 1, edit appeals_page: Int = 1) at "/activity" in Shell {
+view ActivityScreen(
+  edit flags_page: Int = 1,
+  edit removed_page: Int = 1,
+  edit appeals_page: Int = 1,
+) at "/activity" in Shell {
   live own_flags = await Server.flags.mine(@flags_page)
   live removed = await Server.forum.my_removed_posts(@removed_page)
   live own_appeals = await Server.appeals.mine(@appeals_page)
@@ -36,7 +40,9 @@ view ActivityScreen(edit flags_page: Int = 1, edit removed_page: Int = 1, edit a
     <section>
       <h2>"Posts of yours that were removed"</h2>
       <ul class="list removed">
-        for own in @removed.posts key own.post.id { <RemovedRow own={own} on.appeal={@appealing = value}/> }
+        for own in @removed.posts key own.post.id {
+          <RemovedRow own={own} on.appeal={@appealing = value}/>
+        }
       </ul>
       <Pages paging={@removed.paging} page={edit @removed_page} label="Pages of removed posts"/>
     </section>
@@ -49,7 +55,9 @@ view ActivityScreen(edit flags_page: Int = 1, edit removed_page: Int = 1, edit a
       </Empty>
     }
     <ul class="list flags">
-      for i, flag in @own_flags.flags key i { <FlagRow flag={flag} on.appeal={@appealing = value}/> }
+      for i, flag in @own_flags.flags key i {
+        <FlagRow flag={flag} on.appeal={@appealing = value}/>
+      }
     </ul>
     <Pages paging={@own_flags.paging} page={edit @flags_page} label="Pages of flags"/>
   </section>
@@ -106,7 +114,9 @@ view RemovedRow(own: RemovedPost, on.appeal: Appealed) {
 
         <div class="removal row">
           <p>{describe(removal)}</p>
-          if removal.refusal is none { <button class="small" on.click={on.appeal(appealed)}>"Appeal"</button> }
+          if removal.refusal is none {
+            <button class="small" on.click={on.appeal(appealed)}>"Appeal"</button>
+          }
         </div>
       }
     </div>
@@ -114,7 +124,10 @@ view RemovedRow(own: RemovedPost, on.appeal: Appealed) {
 }
 
 fn describe(removal: Removal) -> Text {
-  if removal.is_on_appeal { return "Removed on appeal under “{removal.rule}”. That's final." }
+  if removal.is_on_appeal {
+    return "Removed on appeal under “{removal.rule}”. That's final."
+  }
+
   removed: Text = "Removed under “{removal.rule}”."
   deadline = removal.deadline else return "{removed} {removal.refusal else ""}"
   shown = locale.date_time(deadline, time_style: :medium)
@@ -145,7 +158,9 @@ view AppealRow(appeal: ListedAppeal) {
           " The post is hidden, since it's removed under “{other}”."
         }
       </p>
-      if progress.note is some(note) { <p class="sequel note written">"The lead's note: {note}"</p> }
+      if progress.note is some(note) {
+        <p class="sequel note written">"The lead's note: {note}"</p>
+      }
     </div>
     match progress.answer {
       none => <span class="badge">"Waiting"</span>

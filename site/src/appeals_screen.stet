@@ -75,7 +75,8 @@ view DecisionForm(appeal: WaitingAppeal) {
             required
           />
           <span>
-            <strong>{answer_label(answer)}</strong><small>{effect_of(answer, appeal.outcome)}</small>
+            <strong>{answer_label(answer)}</strong>
+            <small>{effect_of(answer, appeal.outcome)}</small>
           </span>
         </label>
       }

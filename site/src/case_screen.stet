@@ -67,6 +67,7 @@ view AppealRecord(case_id: Text, appeal: AppealFile, may_reword: Bool) {
     if appeal.decision is none { " It's waiting for a lead." }
   </p>
   if appeal.reason is some(reason) { <p class="reason written">{reason}</p> }
+
   decision = appeal.decision else return
 
   <div class="verdict">
@@ -74,14 +75,23 @@ view AppealRecord(case_id: Text, appeal: AppealFile, may_reword: Bool) {
     <div>
       <strong>{decision.name}</strong><small class="muted"><Ago at={decision.decided_at}/></small>
     </div>
-    <span class="badge">if decision.answer is :uphold { "Upheld" } else { "Overturned" }</span>
+    <span class="badge">
+      if decision.answer is :uphold { "Upheld" } else { "Overturned" }
+    </span>
   </div>
   <div class="note">
     if @is_editing {
-      <NoteEditor case_id={case_id} text={decision.note} is_on_appeal={true} on.close={@is_editing = false}/>
+      <NoteEditor
+        case_id={case_id}
+        text={decision.note}
+        is_on_appeal={true}
+        on.close={@is_editing = false}
+      />
     } else {
       <p class="written">{decision.note}</p>
-      if may_reword { <button class="link" on.click={@is_editing = true}>"Reword the note"</button> }
+      if may_reword {
+        <button class="link" on.click={@is_editing = true}>"Reword the note"</button>
+      }
     }
   </div>
 }

@@ -82,7 +82,9 @@ view CasesScreen(
           {check_label(entry.check)}
         </span>
         "status" => <StatusBadge status={entry.status}/>
-        "appeal" => <span class.muted={entry.appeal is :unappealed}>{appeal_label(entry.appeal)}</span>
+        "appeal" => <span class.muted={entry.appeal is :unappealed}>
+          {appeal_label(entry.appeal)}
+        </span>
         else => "{@table.cell_text(entry, field)}"
       }
     }

@@ -29,7 +29,9 @@ view PeopleScreen() at "/people" in Shell {
   <header>
     <hgroup>
       <h1>"People"</h1>
-      <p>"Moderators judge flagged posts. The lead writes the rules, settles splits and decides appeals."</p>
+      <p>
+        "Moderators judge flagged posts. The lead writes the rules, settles splits and decides appeals."
+      </p>
     </hgroup>
     <button class="primary" on.click={@is_inviting = true}>
       <Icon name={icons.plus}/>"Invite someone"

@@ -29,7 +29,12 @@ view NoteView(note: Note, may_reword: Bool) {
 
   <div class="note">
     if @is_editing {
-      <NoteEditor case_id={note.case_id} text={note.text} is_on_appeal={note.is_on_appeal} on.close={@is_editing = false}/>
+      <NoteEditor
+        case_id={note.case_id}
+        text={note.text}
+        is_on_appeal={note.is_on_appeal}
+        on.close={@is_editing = false}
+      />
     } else {
       <p class="written">{note.text}</p>
       <small class="muted">
