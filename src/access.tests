@@ -66,10 +66,11 @@ fn set_up_users(name: Str) -> Customer {
   // These give the team's routes a settled case, a split, an appeal and an open case to work on.
   rule_id = add_rule(lead, "Rule {name.size}")
   team = Team { lead, mo: leaver, nia: moderator, ann: user, bo: lead, rule_id }
-  lead.send(Server.splits.settle(team.double_check(name, :keep, :remove).id, :keep, "Close."))
+  settled = team.double_check(name, :keep, :remove)
   _ = team.double_check(name, :keep, :remove)
   team.appeal(user, team.double_check(name, :remove, :remove))
   _ = team.open_third_case(name)
+  lead.send(Server.splits.settle(settled.id, :keep, "Close."))
 
   Customer {
     people: [user],
