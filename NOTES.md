@@ -74,6 +74,7 @@ Appeals:
 - The chart dates a double check by its second verdict. It never rounds to 100% if there was a split, or to 0% if there was an agreement, and it marks a rule or a pair that has fewer than five double checks.
 - A removed reply leaves a marker with its author and the rule, and still counts among its topic's replies.
 - Only a lead can withdraw a disabled person's invitation, since that frees their address to join or be invited again.
+- On Activity, a removed post is headed by its topic's title, unless that's hidden from its author.
 - Two house rules can't share a title.
 - A badge comes before the name, in the list of topics, on a topic's page and in a case's record. The name there is drawn without color, even its emoji.
 - Anyone can change their own name, even to someone else's. If two people's names differ only in case, accents, spacing or invisible characters, the team's screens add a tag to each, as in Sam#5c2b, and People shows whose it is. A name with a # in it always gets one. Look-alike letters from another alphabet aren't noticed.
