@@ -33,16 +33,16 @@ These are proved in part:
 | Rule | Proved | Only tested |
 |-|-|-|
 | A fair request is accepted | A verdict, a settlement, an appeal or its decision is accepted just when the rules allow it, and saves the choice that was made or the reason that was given. Making an appeal opens no case and changes no outcome. The first fair flag on a post under a rule opens that case, if it's within the limit | Joining an open case, the other mutations, the words of a refusal, and where an appeal is offered, with what deadline |
-| A member is held to the limits, and no further | No change adds more of a member's posts or flags than they have left. What's counted is just their own, from the last 24 hours. A topic, or a reply to a topic that's up, is accepted just when its author is on the team or has some left. An appeal of a keep needs a flag in the same way and adds one, and an appeal of a removal does neither | Counting those rows and taking them from the limit, the time that a refusal gives, and that nobody else learns of it |
+| A member is held to the limits, and no further | No change adds more of a member's posts or flags than they have left. What's counted is just their own, from the last 24 hours. A topic, or a reply to a topic that's up, is accepted just when its author is on the team or has some left. A member's appeal of a keep needs a flag left and saves one, and an appeal of a removal does neither | Counting those rows and taking them from the limit, the time that a refusal gives, and that nobody else learns of it |
 | A badge is true | The list of topics, a topic's page and a case's record are sent the badge that was saved with each post | Drawing it, that no name covers it, and that the queue has none. That no name looks like it was only checked by eye |
 | A ban lasts until a lead lifts it | One mutation can enable an account, and it does so only for a lead | That an invitation, a password reset or joining again doesn't get around it, and what People offers |
-| No case is lost | A moderator's queue lists only cases that they may judge, and all of those unless it's full, at 50. Each has the flagged post's own words and its case's rule. The lead's list has just the unsettled splits, and the appeals are paged from just those that are waiting | That those lists answer at all, their order and paging, their counts, and the rest of what's shown of each |
+| No case is lost | A moderator's queue lists only cases that they may judge, and all of those unless it's full, at 50. Each has the flagged post's own words and its case's rule. The lead's list of splits has just the unsettled ones. A page of appeals has only waiting ones, each with its own post and rule | That those lists answer at all, that paging misses no appeal, their order, their counts, and the rest of what's shown of each |
 | The first verdict is blind | Giving it saves its choice in none of the app's tables but the sealed one. That choice changes no reply or refusal to anyone else, whatever their role, in the 18 queries that src/sealing.stet lists | The same for the mutations, the list of people and the lead's staffing alert. That giving it changes no reply to another moderator. They can still guess from the cases' numbers that it was given |
 | A double check shows no outcome early | Every third case has no outcome until two different moderators have answered, and a split has none until it's settled. A member's flag and a case's status show just that outcome, as it stands after any appeal | Which flags and cases each person is shown |
 | A post is hidden just when one of its cases stands at removal | A topic's page, a member's flags and their appeals leave out its words just then, for all but its author, and its marker names the rule of such a case. The same decides which topics are listed, and the checks on a new flag or reply | Searching and paging, and so that a page leaves out nothing else. That the mutations make those checks, that a restored post is in its old place, and that no other route tells a member its words |
 | Agreement comes from the original verdicts | The report counts each double check whose second verdict is in the period, once, and no others, whatever became of any appeal. Every count in it matches those two verdicts: the total, each rule's, each pair's, each pair's under each rule, and how often each moderator was stricter or gentler. Each row has the right rule, and its moderators' names, perhaps with a tag. A percentage is less than a point out, and the chart's sentence names whichever of a pair was stricter more often | That the tags tell namesakes apart, the order of the lists, a pair's heading, and drawing the chart |
 | Appeals are counted apart | Each rule and each moderator with an appeal that was decided in the period is listed once, with how many were decided and how many overturned | That the report answers at all, its names, and drawing it |
-| A reason is for leads and the appellant | Of the functions that a query can get one from, one gives it only to a lead, and a case's record has it only for a lead | That the other, which is for Activity, gives each person just their own appeals |
+| A reason is for leads and the appellant | The list of waiting appeals and a case's record give a reason only to a lead | That Activity gives each person just their own appeals, and that no other route has a reason |
 
 **Every proof stops** at the functions that it names, and says nothing of a call that panics. It takes Stet's word for the store, and for who is signed in with what role. The rules about changes don't cover rows that another release saved.
 

@@ -25,6 +25,15 @@ pub data AppealQueue { appeals: List<WaitingAppeal>, paging: Paging }
 
 // The oldest comes first.
 export query waiting(staff: Staff, db: State, page: Int) -> AppealQueue {
+  claim if succeeds { staff.role == Role.lead.rank() }
+  claim if succeeds {
+    every shown in result.appeals {
+      db.cases.row(shown.brief.id) is some(saved)
+        and saved.has_waiting_appeal()
+        and reviews.is_brief_of(shown.brief, saved, db)
+    }
+  }
+
   ids = access.waiting_appeals(db, staff)
   paging = Paging(page, ids.size)
   AppealQueue { appeals: paging.items(ids).map(id => waiting_appeal(db, staff, id)), paging }

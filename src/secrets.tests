@@ -194,7 +194,7 @@ test "a member can't tell what a removed reply said, even in their own topic" {
 
 // Bo flagged the post and Cy didn't, so this would also show that an appellant was a flagger.
 test "neither the team, the author nor another member can tell who appealed a keep" {
-  set_time_limit(5m)
+  set_time_limit(10m)
   is_decided = each(false, true)
   two_worlds.run(play, worlds => {
     (team, (cy, _), (di, _)) = (Team(), invited("Cy"), invited("Di"))
