@@ -1,7 +1,7 @@
 # Notes
 
 ## Open questions for the owner
-- May a lead who can't decide an appeal, because they judged the case or wrote the post, reword its note? For now any lead may, as with a split's note.
+None.
 
 ## Rules that always hold
 Who may see and do what:
@@ -14,7 +14,7 @@ Cases:
 1. A post is judged under the house rule that it was flagged for, and has at most one case under each rule.
 2. Every third case, in the order that they were opened, needs verdicts from two moderators. The others need one.
 3. A moderator never reviews the same case twice, and never judges their own post.
-4. The first verdict of a double check is sealed. Until the second is in, nobody else can find out what it was, not even the lead, and the case has no outcome.
+4. The first verdict of a double check is sealed, and so is its remark. Until the second is in, nobody else can find out what it was or whether it has a remark, not even the lead or by searching, and the case has no outcome.
 5. Only a moderator gives a verdict, and only in their own name. A verdict is never changed or taken back.
 6. When the two verdicts match, that's the outcome, unless it's overturned on appeal. When they differ, there's none until a lead settles the split, with a note.
 7. Only a split is settled, only once, and only by a lead who gave neither verdict.
@@ -49,6 +49,13 @@ Appeals:
 24. An outcome changes only by an appeal, at most once, and only by a lead who neither judged the case nor wrote the post. Having made the appeal is no bar. The decision is final.
 25. No appeal changes a verdict or an agreement figure, or shows who flagged a post.
 
+Remarks:
+
+26. A verdict may have a remark of up to 280 characters. A blank one counts as none, and with a longer one the verdict is refused.
+27. A remark is its moderator's own words. It's saved together with its verdict or not at all, and is never added later, changed or taken back.
+28. No member can read a remark or find one by searching, even on their own post, flag or appeal, or one that they wrote as a moderator.
+29. A remark changes no outcome and no figure on the chart, and doesn't join a rule's notes.
+
 ## Other rules that a user would notice
 - A moderator may judge a post that they flagged, since that's how they act on what they come across.
 - A split whose moderator has become a lead goes to another lead. A lead may settle a split about their own post.
@@ -62,7 +69,7 @@ Appeals:
 - A reworded rule is the same rule. A post that was kept under it can't be flagged under it again, and the chart adds up its verdicts under its present title. A case keeps the wording from when it was opened.
 - A retired rule takes no new flags. Its open cases go on, and it stays in the chart.
 - When a topic's first post is removed, the topic leaves the list, loses its title and takes no more replies. Its replies can still be read at its address. If it's restored, it's back in its old place, with its title, and takes replies.
-- A lead can reword a note later, but can't change the decision. An appeal's note can be reworded in its case's record.
+- Any lead can reword a note later, even one who couldn't have decided the case, but can't change the decision. An appeal's note can be reworded in its case's record.
 - A double check's 30 days for an appeal run from its second verdict. Activity shows the deadline by the author's own clock, for each rule that the post was removed under.
 - A refused appeal says why, and keeps what was typed. It doesn't tell an open case or an unsettled split from no case at all, and doesn't tell an author that their post was flagged and kept.
 - Leads see the waiting appeals oldest first, with a count in the main menu. One who can't decide an appeal is told that it waits for another lead. If two answer, the first counts and the second is told.
@@ -70,6 +77,9 @@ Appeals:
 - The note from an overturned appeal joins its rule's notes for next time, and an upheld one's doesn't.
 - The team sees each appeal in its case's record, with who decided it and the note, and can filter the cases by appeal.
 - Below the chart are the appeals that were decided in the period, and how many were overturned, for each rule and each moderator that has any. A double check counts once for its rule, and once for each of its moderators.
+- The verdict's form says that a remark is for the team, and starts empty for each case. If the remark is too long it says so, and keeps the choice and what was typed. A blank remark counts as none however long it is, and any other is saved just as it was typed.
+- A case's record, Splits and Appeals show each remark in full under its moderator's name, as plain text with its line breaks. While a verdict is sealed, its own moderator reads their remark in the record, below "You said".
+- The search on Cases looks in a case's number, its post, its rule's title and the remarks that the searcher can read in its record. It ignores case and accents, and each word may be found in a different place.
 - In a split, the stricter moderator is the one who said remove.
 - The chart dates a double check by its second verdict. It never rounds to 100% if there was a split, or to 0% if there was an agreement, and it marks a rule or a pair that has fewer than five double checks.
 - A removed reply leaves a marker with its author and the rule, and still counts among its topic's replies.
