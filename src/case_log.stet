@@ -177,7 +177,12 @@ fn appeal_file(db: State, staff: Staff, id: Str, case: Case) -> AppealFile? {
 fn ruling(db: State, case: Case) -> Ruling? {
   Settlement { lead_id, choice, note, settled_at } = try case.settlement()
   Ruling {
-    decision: NamedVerdict { name: labels.label_of(db, lead_id), choice, given_at: settled_at },
+    decision: NamedVerdict {
+      name: labels.label_of(db, lead_id),
+      choice,
+      given_at: settled_at,
+      remark: none,
+    },
     note,
   }
 }

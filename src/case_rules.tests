@@ -3,7 +3,7 @@
 import server/private_rows { Private }
 import server/saved_state
 import ./cases {
-  Choice, Stage, appealed, case_at, decision, mo_and_nia, settlement, verdict, wording,
+  Choice, DoubleCheck, Stage, appealed, case_at, decision, mo_and_nia, settlement, verdict, wording,
 }
 import ./state { HouseRule, State, post_by }
 
@@ -81,6 +81,29 @@ test "a verdict is never changed or taken back" {
   })
 
   expect resealing == rule
+}
+
+test "a remark is never added later, changed or taken back" {
+  rule = "a verdict is never changed or taken back"
+  plain = verdict("mo", :remove)
+  (said, other) = (Verdict { ..plain, remark: "Rude." }, Verdict { ..plain, remark: "Fine." })
+  (was, now) = each((plain, said), (said, other), (said, plain))
+  expect moving("mo", :moderator, :decided(was), :decided(now), number: 1) == rule
+
+  var sealed = state_with(case_at(3, :sealed("mo")))
+  sealed.sealed_verdicts.put("case", Private("mo", was))
+  expect editing("mo", :moderator, sealed, db => db.sealed_verdicts.put("case", Private("mo", now)))
+    == rule
+
+  changed = DoubleCheck { first: now, second: verdict("nia", :keep) }
+  expect editing(
+    "nia",
+    :moderator,
+    sealed,
+    db => db.cases.put("case", case_at(3, :compared(changed))),
+  ) == rule
+  split = Stage.compared(DoubleCheck { ..changed, first: was })
+  expect moving("lee", :lead, split, :settled(changed, settlement("lee", :keep))) == rule
 }
 
 test "only a moderator judges a case, in their own name, and not on their own post" {

@@ -5,11 +5,17 @@
 //     unreviewed → sealed → compared → settled    the same, if its verdicts differ
 //
 // A case that the moderators decided, and that wasn't a split, can then be appealed once.
-import ./texts { NoteText, Wording }
+import ./texts { NoteText, RemarkText, Wording }
 
 pub type Choice = keep | remove
 
-pub data Verdict { moderator_id: Text, choice: Choice, given_at: Moment }
+// A remark is part of its verdict, so it's saved, sealed and kept unchanged along with that.
+pub data Verdict {
+  moderator_id: Text,
+  choice: Choice,
+  given_at: Moment,
+  remark: RemarkText? = none,
+}
 
 pub data DoubleCheck { first: Verdict, second: Verdict }
   where first.moderator_id != second.moderator_id

@@ -6,7 +6,7 @@ import ./case_rules { Actor }
 import ./cases { Case, Choice, DoubleCheck, Stage, Verdict }
 import ./roles { Role }
 import ./state { State }
-import ./texts { Wording }
+import ./texts { RemarkText, TypedRemark, Wording }
 
 // What a moderator judges by. It has no number and no stage, so it's the same for the second
 // moderator as it was for the first.
@@ -92,7 +92,14 @@ export query one(staff: Staff, db: State, id: Text) -> Review {
 }
 
 // The second verdict breaks the seal on the first, in the same change that saves it.
-export mutation give_verdict(_: Staff, edit db: State, edit tx: Tx, id: Text, choice: Choice) {
+export mutation give_verdict(
+  _: Staff,
+  edit db: State,
+  edit tx: Tx,
+  id: Text,
+  choice: Choice,
+  remark: TypedRemark = "",
+) {
   // `State.rules` can't see the request, so it wouldn't notice a refusal or the wrong choice.
   claim succeeds
     == (tx.role == Role.moderator.rank()
@@ -100,12 +107,19 @@ export mutation give_verdict(_: Staff, edit db: State, edit tx: Tx, id: Text, ch
       and (was.stage is :unreviewed or (was.stage is :sealed(first_id) and first_id != tx.user_id))
       and db.posts.row(was.subject.post_id)?.author_id != tx.user_id)
 
+  spec words = if remark.is_blank() { none } else { some(remark) }
   claim if succeeds {
-    is_latest(Verdict { moderator_id: tx.user_id, choice, given_at: tx.now }, db, id)
+    is_latest(Verdict { moderator_id: tx.user_id, choice, given_at: tx.now, remark: words }, db, id)
   }
 
   case = access.case_to_review(db, Actor { id: tx.user_id, rank: tx.role }, id)
-  verdict = Verdict { moderator_id: tx.user_id, choice, given_at: tx.now }
+  verdict = Verdict {
+    moderator_id: tx.user_id,
+    choice,
+    given_at: tx.now,
+    remark: RemarkText.of(remark),
+  }
+
   stage: Stage = if not cases.is_double_checked(case.number) {
     :decided(verdict)
   } else if case.stage is :unreviewed {

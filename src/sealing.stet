@@ -19,21 +19,27 @@ import ./notes
 import ./reviews
 import ./splits
 import ./state { State }
+import ./texts { TypedRemark }
 
-// Whatever a first verdict says, it changes the same things apart from its own sealed row.
+// Whatever a first verdict and its remark say, it changes the same things apart from its own sealed
+// row.
 pub fn first_verdict_goes_nowhere_else(
   staff: Staff,
   edit db: State,
   edit tx: Tx,
   id: Text,
   choice: Choice,
+  remark: TypedRemark,
 ) -> ProofOnly<Bool> fails nothing {
   claim result
 
   case = db.cases.get(id) else return proof_only(true)
   if case.number % 3 != 0 or case.stage is not :unreviewed { return proof_only(true) }
   expected = with_case(db, id, Case { ..case, stage: :sealed(tx.user_id) })
-  reviews.give_verdict(staff, edit db, edit tx, id, choice) catch _ { return proof_only(true) }
+  reviews.give_verdict(staff, edit db, edit tx, id, choice, remark: remark) catch _ {
+    return proof_only(true)
+  }
+
   proof_only(identical(db, State { ..expected, sealed_verdicts: db.sealed_verdicts }))
 }
 

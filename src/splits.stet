@@ -9,13 +9,14 @@ import ./roles { Role }
 import ./state { State }
 import ./texts { NoteText }
 
-pub data NamedVerdict { name: Text, choice: Choice, given_at: Moment }
+pub data NamedVerdict { name: Text, choice: Choice, given_at: Moment, remark: Text? }
 
 pub fn named(db: State, verdict: Verdict) -> NamedVerdict {
   NamedVerdict {
     name: labels.label_of(db, verdict.moderator_id),
     choice: verdict.choice,
     given_at: verdict.given_at,
+    remark: verdict.remark,
   }
 }
 

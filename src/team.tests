@@ -89,8 +89,8 @@ pub fn Team.is_up(self, case: Opened) -> Bool {
   @bo.send(Server.forum.thread(case.post_id, 1)).posts[0].text is not none
 }
 
-pub fn judge(moderator: TestClient, case_id: Str, choice: Choice) {
-  moderator.send(Server.reviews.give_verdict(case_id, choice))
+pub fn judge(moderator: TestClient, case_id: Str, choice: Choice, remark: Str = "") {
+  moderator.send(Server.reviews.give_verdict(case_id, choice, remark: remark))
 }
 
 // The texts of the posts in a moderator's queue.

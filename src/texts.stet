@@ -22,3 +22,9 @@ pub type NoteText = Text
 
 pub type ReasonText = Text
   where not it.is_blank() and it.char_count() <= 1_000, "Give a reason of up to 1,000 characters."
+
+pub type RemarkText = Text where not it.is_blank() and it.char_count() <= 280
+
+// A remark as it's sent. A blank one counts as none, so it isn't refused.
+pub type TypedRemark = Text
+  where it.is_blank() or it.char_count() <= 280, "A remark can have up to 280 characters."
