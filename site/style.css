@@ -99,6 +99,10 @@ main:has(.post) > form { max-width: none }
 .verdicts { display: grid; grid-template-columns: repeat(auto-fit, minmax(13rem, 1fr)); gap: .5rem }
 .verdict { display: flex; align-items: center; gap: .75rem; padding: .75rem 1rem; border-radius: var(--radius); background: var(--muted) }
 .verdict > div { display: grid; flex: 1; overflow-wrap: anywhere }
+.verdicts:has(.remark) { align-items: start }
+.verdict:has(.remark) { flex-wrap: wrap }
+.verdict:has(.remark) > p { flex: 1; margin: 0 }
+.verdict > p.remark { flex: 0 1 100%; min-width: 0; max-width: none }
 .reason { padding-inline-start: .75rem; border-inline-start: 3px solid var(--input) }
 
 /* On a phone the table's rows are cards, where a long post would fill the screen. */

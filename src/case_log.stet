@@ -133,6 +133,7 @@ pub data CaseFile {
   status: Status,
   verdicts: List<NamedVerdict>,
   own_sealed_choice: Choice?,  // This is none unless the user gave the first of two verdicts.
+  own_sealed_remark: Text?,
   ruling: Ruling?,
   appeal: AppealFile?,
 }
@@ -146,6 +147,7 @@ export query one(staff: Staff, db: State, id: Text) -> CaseFile {
 
   (user, case) = (User.of_staff(staff), access.visible_case(db, staff, id))
   post = access.evidence(db, staff, case).post
+  own_sealed = access.own_sealed_verdict(db, user, id)
   CaseFile {
     brief: reviews.brief(db, staff, id, case),
     number: case.number,
@@ -154,7 +156,8 @@ export query one(staff: Staff, db: State, id: Text) -> CaseFile {
     place: forum.place_of(db, user, case.subject.post_id),
     status: status_of(case),
     verdicts: case.verdicts().map(verdict => splits.named(db, verdict)),
-    own_sealed_choice: access.own_sealed_verdict(db, user, id)?.choice,
+    own_sealed_choice: own_sealed?.choice,
+    own_sealed_remark: own_sealed?.remark,
     ruling: ruling(db, case),
     appeal: appeal_file(db, staff, id, case),
   }

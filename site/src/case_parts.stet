@@ -76,9 +76,14 @@ pub view Verdicts(verdicts: List<NamedVerdict>) {
           <strong>{verdict.name}</strong><small class="muted"><Ago at={verdict.given_at}/></small>
         </div>
         <ChoiceBadge choice={verdict.choice}/>
+        <Remark text={verdict.remark}/>
       </div>
     }
   </div>
+}
+
+pub view Remark(text: Text?) {
+  if text is some(words) { <p class="remark written">{words}</p> }
 }
 
 // A form's field called "choice". Neither option starts out chosen, so as not to sway anyone.

@@ -4,7 +4,7 @@ import icons { Icon }
 import ../../src/account
 import ../../src/case_log { AppealFile, CaseFile }
 import ./authors { Author }
-import ./case_parts { FlaggedPost, RulePanel, StatusBadge, Verdicts }
+import ./case_parts { FlaggedPost, Remark, RulePanel, StatusBadge, Verdicts }
 import ./layout { Ago, BackLink }
 import ./rule_notes { NoteEditor }
 import ./shell { Shell }
@@ -48,6 +48,7 @@ view Decisions(case: CaseFile) {
         if case.own_sealed_choice is some(choice) { "You said {choice.name}. " }
         "The first verdict is sealed until the second is in."
       </p>
+      <Remark text={case.own_sealed_remark}/>
     </div>
     else => <Verdicts verdicts={case.verdicts}/>
   }

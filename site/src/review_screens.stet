@@ -4,7 +4,7 @@ import router
 import widgets/toasts
 import ../../src/reviews { Brief }
 import ./case_parts { ChoiceField, FlaggedPost, RulePanel }
-import ./layout { Ago, BackLink, Empty }
+import ./layout { Ago, BackLink, Empty, LongField }
 import ./shell { Shell }
 
 view QueueScreen() at "/queue" in Shell {
@@ -84,9 +84,13 @@ view ReviewForm(brief: Brief, on.done) {
     >
       <FlaggedPost brief={brief}/>
       <ChoiceField question="Under this rule alone, should it stay?"/>
+      <LongField label="Remark (optional)" name="remark" aria-describedby="remark-readers"/>
+      <p id="remark-readers" class="muted">
+        "Say why, in up to 280 characters. Your remark is for the team, and members can't read it."
+      </p>
       <div class="row">
         <button class="primary">"Give verdict"</button>
-        <small class="muted">"A verdict can't be changed afterward."</small>
+        <small class="muted">"A verdict and its remark can't be changed afterward."</small>
       </div>
     </form>
   </div>
