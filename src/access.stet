@@ -553,3 +553,10 @@ pub fn visible_case(db: State, staff: Staff, id: Str) -> Case {
 pub fn own_sealed_verdict(db: State, user: User, case_id: Str) -> Verdict? {
   own(user, try db.sealed_verdicts.get(case_id))
 }
+
+// The remarks that this person can read in a case's record. A sealed one is only for its moderator.
+pub fn remarks(db: State, staff: Staff, case_id: Str, case: Case) -> List<Text> {
+  if case.stage is not :sealed(_) { return case.verdicts().filter_map(verdict => verdict.remark) }
+  own_remark = own_sealed_verdict(db, User.of_staff(staff), case_id)?.remark else return []
+  [own_remark]
+}

@@ -66,7 +66,9 @@ pub Entry is fields.Fields
 export query list(staff: Staff, db: State, query: Query) -> ServerPage<Entry> {
   (filters, words) = (Filters(query), query.search_words())
   var found = access.visible_cases(db, staff)
-  found.retain(((_, case)) => filters.let_through(case) and mentions_all(db, staff, case, words))
+  found.retain(
+    ((id, case)) => filters.let_through(case) and mentions_all(db, staff, id, case, words)
+  )
   if query.order("-number").is_descending { found.reverse() }
 
   // An entry has a copy of its post, so they're made only for the page.
@@ -75,11 +77,17 @@ export query list(staff: Staff, db: State, query: Query) -> ServerPage<Entry> {
   ServerPage { rows, total: page.total, query: page.query }
 }
 
-fn mentions_all(db: State, staff: Staff, case: Case, folded_words: [Text]) -> Bool {
+fn mentions_all(db: State, staff: Staff, id: Str, case: Case, folded_words: [Text]) -> Bool {
   if folded_words.is_empty() { return true }
   text = text_search.fold(access.evidence(db, staff, case).post.text)
   rule = text_search.fold(case.subject.wording.title)
-  folded_words.all(word => word == "{case.number}" or text.contains(word) or rule.contains(word))
+  remarks = access.remarks(db, staff, id, case).map(remark => text_search.fold(remark))
+  folded_words.all(word => {
+    word == "{case.number}"
+      or text.contains(word)
+      or rule.contains(word)
+      or remarks.any(remark => remark.contains(word))
+  })
 }
 
 // The values that are checked in each column. They're read once, and not for each case.

@@ -1,9 +1,11 @@
 // A moderator's remark, from the verdict's form to the screens that show it.
 import test_tabs { BrowserTab, css }
+import extra/data_table { Query }
 import server/scenarios { TestClient, kill, start, wait }
 import ../share/tally { Tally }
 import ./agreement
 import ./case_log
+import ./forum
 import ./main { play }
 import ./notes
 import ./people { id_of }
@@ -123,6 +125,7 @@ test "a remark that comes too late is dropped, and doesn't follow to the next ca
     wait(10s)
     expect tab.has_text(css("main"), "Another moderator has already answered this case.")
     expect remarks_in(team.lead, id) == [("Mo", "Fine.")]
+      and found_by(team.nia, "spiteful").is_empty()
     tab.click("Carry on")
     expect tab.is_visible("Blunt") and tab.value(remark_field) == ""
   })
@@ -239,6 +242,7 @@ test "a moderator who becomes a member can no longer read their remark" with tes
     wait(3s)
     expect not tab.screen().contains("Fine.")
     expect remarks_in(team.mo, id) fails e and e.kind is :forbidden
+    expect found_by(team.mo, "fine") fails e and e.kind is :forbidden
     if is_sealed { judge(team.nia, id, :keep) }
     expect remarks_in(team.nia, id)[0] == ("Mo", "Fine.")
   })
@@ -269,4 +273,48 @@ fn expect_fits(tab: BrowserTab) {
   tab.resize(320, 800)
   expect tab.count(css(".remark")) > 0 and not tab.overflows_horizontally(css("html"))
   expect not tab.overflows_horizontally(css(".verdict:first-of-type:has(.remark)"))
+}
+
+// ## Searching
+
+// The numbers of the cases, lowest first.
+fn found_by(searcher: TestClient, search: Str) -> List<Int> {
+  searcher.send(Server.case_log.list(Query { search, sort: "number" })).rows.map(row => row.number)
+}
+
+test "the search on Cases looks in the remarks, and the search of the topics doesn't"
+    with test_tabs {
+  play(() => {
+    team = Team()
+    judge(team.mo, team.open_case("Lovely tomatoes").id, :keep, "Just SARCASM, café talk")
+    _ = team.decided_case("Sarcasm suits you", :remove)
+    for searcher in [team.lead, team.nia] {
+      tab = searcher.open_tab("/cases")
+      for (search, numbers) in [
+        ("sarcasm", "2 1"), ("cafe", "1"), ("tomatoes+cafe", "1"), ("suits+cafe", ""),
+      ] {
+        tab.visit("/cases?search={search}")
+        expect tab.texts(css("tbody tr:has(a) td:first-child")).join(" ") == numbers
+      }
+    }
+
+    expect team.ann.send(Server.forum.topics("tomatoes", 1)).topics.size == 1
+    expect team.ann.send(Server.forum.topics("cafe", 1)).topics.is_empty()
+  })
+}
+
+test "only its moderator finds a sealed remark, and then each word may be in either remark" {
+  play(() => {
+    team = Team()
+    id = team.open_third_case("Rude").id
+    judge(team.mo, id, :remove, "Plain\nsarcasm")
+    expect found_by(team.mo, "sarcasm") == [3]
+    expect found_by(team.lead, "sarcasm").is_empty() and found_by(team.nia, "sarcasm").is_empty()
+
+    judge(team.nia, id, :keep, "Teasing")
+    for searcher in [team.lead, team.mo, team.nia] {
+      expect found_by(searcher, "TÉAS sarcasm rude kind 3") == [3]
+      expect found_by(searcher, "sarcasmteasing").is_empty()
+    }
+  })
 }
