@@ -13,6 +13,7 @@ import ./forum
 import ./limits { set_limits }
 import ./main { play }
 import ./people { id_of, invited }
+import ./remarks { remarks_in }
 import ./reviews
 import ./splits
 import ./team { Team, judge, queued }
@@ -36,7 +37,9 @@ test "three moderators each answer a double check twice at once, and two differe
     id = team.open_third_case("Rude").id
     replies = at_once(
       6,
-      i => moderators[i / 2].post_call(Server.reviews.give_verdict(id, Choice.all[i % 2])),
+      i => moderators[i / 2].post_call(
+        Server.reviews.give_verdict(id, Choice.all[i % 2], remark: "{i}")
+      ),
     )
 
     expect replies.count(reply => reply.status() == 200) == 2
@@ -46,6 +49,7 @@ test "three moderators each answer a double check twice at once, and two differe
     for i, reply in replies {
       is_saved = verdicts.any(it => it.name == names[i / 2] and it.choice == Choice.all[i % 2])
       expect is_saved == (reply.status() == 200)
+      expect is_saved == verdicts.any(it => it.name == names[i / 2] and it.remark == "{i}")
     }
   })
 }
@@ -193,8 +197,10 @@ test "a sealed verdict is saved once through any crash, and a restart doesn't lo
     team = Team()
     case = team.open_third_case("Rude")
     same_call = team.mo.with_header("idempotency-key", "first-verdict")
-    _ = simulate(() => same_call.post_call(Server.reviews.give_verdict(case.id, :remove)))
-    judge(same_call, case.id, :remove)
+    _ = simulate(
+      () => same_call.post_call(Server.reviews.give_verdict(case.id, :remove, remark: "Why."))
+    )
+    judge(same_call, case.id, :remove, "Why.")
     judge(team.mo, team.open_case("4").id, :keep)
     kill()
     start([])
@@ -204,5 +210,6 @@ test "a sealed verdict is saved once through any crash, and a restart doesn't lo
     expect team.is_up(case)
     judge(team.nia, case.id, :remove)
     expect not team.is_up(case)
+    expect remarks_in(team.lead, case.id) == [("Mo", "Why."), ("Nia", none)]
   })
 }

@@ -48,7 +48,7 @@ fn add_settled_case(team: Team) -> Text {
   id
 }
 
-test "nobody else can tell what the first verdict of a double check was" {
+test "nobody else can tell what the first verdict of a double check was, or its remark" {
   set_time_limit(5m)
   two_worlds.run(play, except: [second_verdict], worlds => {
     team = Team()
@@ -59,7 +59,7 @@ test "nobody else can tell what the first verdict of a double check was" {
       owner: team.mo,
       outsiders: outsiders,
       () => team.mo.post_call(Server.reviews.give_verdict(id, :keep)),
-      () => team.mo.post_call(Server.reviews.give_verdict(id, :remove)),
+      () => team.mo.post_call(Server.reviews.give_verdict(id, :remove, remark: "Sarcasm")),
     )
     try_rewording(outsiders, id)
     try_team_writes(outsiders, settled_id, team.lead)
@@ -78,7 +78,7 @@ test "a sealed verdict stays sealed when people change roles" {
       owner: team.mo,
       outsiders: outsiders,
       () => team.mo.post_call(Server.reviews.give_verdict(id, :keep)),
-      () => team.mo.post_call(Server.reviews.give_verdict(id, :remove)),
+      () => team.mo.post_call(Server.reviews.give_verdict(id, :remove, remark: "Sarcasm")),
     )
     expect team.mo.send(Server.case_log.one(id)).own_sealed_choice is not none
     for (name, role) in [
@@ -105,7 +105,7 @@ test "a moderator can't tell that a case in their queue has a verdict, and nor c
     _ = worlds.secretly(
       owner: team.mo,
       outsiders: outsiders,
-      () => team.mo.post_call(Server.reviews.give_verdict(id, :remove)),
+      () => team.mo.post_call(Server.reviews.give_verdict(id, :remove, remark: "Sarcasm")),
     )
     try_rewording(outsiders, id)
   })
@@ -247,5 +247,28 @@ test "a member can't tell which lead decided an appeal" {
       () => lou.post_call(deciding),
     )
     try_rewording([team.ann, team.bo], case.id)
+  })
+}
+
+// ## Remarks
+
+// Ann wrote the post and appeals, Bo flagged it, and Nia has left the team.
+test "a member can't tell what a remark was, or that there was one" {
+  set_time_limit(5m)
+  is_decided = each(false, true)
+  two_worlds.run(play, worlds => {
+    team = Team()
+    case = team.open_case("Rude")
+    team.lead.send(Server.people.set_role(id_of(team.lead, "Nia"), :member))
+    outsiders = [team.ann, team.bo, team.nia, anonymous()]
+    _ = worlds.secretly_either(
+      owner: team.mo,
+      outsiders: outsiders,
+      () => team.mo.post_call(Server.reviews.give_verdict(case.id, :remove, remark: "Sarcasm")),
+      () => team.mo.post_call(Server.reviews.give_verdict(case.id, :remove)),
+    )
+    team.appeal(team.ann, case)
+    if is_decided { team.decide(case, :overturn) }
+    try_rewording(outsiders, case.id)
   })
 }
