@@ -21,6 +21,7 @@ LARGEST_TEXT_BYTES = 1_900_000  # A request's body may have 2 MB.
 HIGHEST_LIMIT = 100_000
 LARGEST_POST = "😀" * 5_000
 LARGEST_REASON = "😀" * 1_000
+LARGEST_REMARK = "😀" * 280
 SUPPLIED_TYPES = ["User", "Staff", "State", "Now"]
 USUAL_VALUES = {
     "Int": 1,
@@ -128,7 +129,8 @@ class Forum:
 
     def judge_oldest_queued(self, moderator, choice):
         ids = [brief["id"] for brief in moderator.send("reviews/queue")["oldest"]]
-        for_all(ids, lambda id: moderator.send("reviews/give_verdict", id=id, choice=choice))
+        verdict = {"choice": choice, "remark": LARGEST_REMARK}
+        for_all(ids, lambda id: moderator.send("reviews/give_verdict", id=id, **verdict))
         return ids
 
     # Ann appeals a removal and Bo a keep. The case has to be decided.
@@ -193,6 +195,21 @@ def a_long_request_is_read_only_once():
                         forum.check_is_cheap(client, route, arguments)
 
 
+def a_search_of_the_longest_remarks_is_cheap():
+    with Forum() as forum:
+        rule_id = forum.add_rule("Be kind")
+        for_all(range(1_500), lambda n: forum.flag(forum.start_topic(f"{n}", "Hi"), rule_id))
+        for moderator in [forum.mo, forum.nia]:
+            while forum.judge_oldest_queued(moderator, "keep"):
+                pass
+
+        every_part = " ".join(LARGEST_REMARK[:n] for n in range(1, 281))
+        for search, total in [(LARGEST_REMARK, 1_500), (every_part, 1_500), (repeated("😀"), 0)]:
+            query = USUAL_VALUES["Query"] | {"search": search}
+            forum.check_is_cheap(forum.lead, "case_log/list", {"query": query})
+            assert forum.lead.send("case_log/list", query=query)["total"] == total
+
+
 # Lower limits only make this take more days or more accounts, since nothing is ever deleted.
 def a_flood_of_flags_breaks_no_screen():
     with Forum() as forum:
@@ -252,6 +269,7 @@ if not Path("/proc/self/stat").exists():
     sys.exit()
 
 a_long_request_is_read_only_once()
+a_search_of_the_longest_remarks_is_cheap()
 a_flood_of_flags_breaks_no_screen()
 a_flood_of_appeals_breaks_no_screen()
 sys.exit("\n".join(failures) or 0)
