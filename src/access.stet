@@ -317,6 +317,10 @@ pub fn evidence(db: State, _staff: Staff, case: Case) -> Evidence {
   }
 }
 
+pub fn flagged_text(db: State, _staff: Staff, case: Case) -> Text {
+  db.posts.get(case.subject.post_id)?.text else panic("a post is never deleted")
+}
+
 // ## Settling
 
 // The oldest comes first.

@@ -65,21 +65,28 @@ pub Entry is fields.Fields
 
 export query list(staff: Staff, db: State, query: Query) -> ServerPage<Entry> {
   (filters, words) = (Filters(query), query.search_words())
-  var found = access.visible_cases(db, staff)
-  found.retain(
-    ((id, case)) => filters.let_through(case) and mentions_all(db, staff, id, case, words)
-  )
+
+  // This isn't a filter, since the proof in src/sealing.stet can't follow one that reads a seal.
+  ids = access.visible_cases(db, staff).map(((id, case)) => {
+    if filters.let_through(case) and mentions_all(db, staff, id, case, words) {
+      some(id)
+    } else {
+      none
+    }
+  })
+
+  var found = ids.filter_map(id => id)
   if query.order("-number").is_descending { found.reverse() }
 
   // An entry has a copy of its post, so they're made only for the page.
   page = query.page_of(found)
-  rows = page.rows.map(((id, case)) => entry(db, staff, id, case))
+  rows = page.rows.map(id => entry(db, staff, id, access.visible_case(db, staff, id)))
   ServerPage { rows, total: page.total, query: page.query }
 }
 
 fn mentions_all(db: State, staff: Staff, id: Str, case: Case, folded_words: [Text]) -> Bool {
   if folded_words.is_empty() { return true }
-  text = text_search.fold(access.evidence(db, staff, case).post.text)
+  text = text_search.fold(access.flagged_text(db, staff, case))
   rule = text_search.fold(case.subject.wording.title)
   remarks = access.remarks(db, staff, id, case).map(remark => text_search.fold(remark))
   folded_words.all(word => {

@@ -49,8 +49,8 @@ fn with_case(db: State, id: Str, case: Case) -> State {
   changed
 }
 
-// Swapping someone else's sealed verdict for any other changes no reply and no refusal. One proof
-// for all the queries would take too long, so there are three.
+// Swapping someone else's sealed verdict for any other, with any remark or none, changes no reply
+// and no refusal. One proof for all the queries would take too long, so there are four.
 pub fn sealed_verdict_changes_no_member_reply(
   edit db: State,
   case_id: Text,
@@ -73,7 +73,7 @@ pub fn sealed_verdict_changes_no_team_reply(
   changes_nothing(edit db, case_id, other_verdict, asking, state => team_replies(state, asking))
 }
 
-pub fn sealed_verdict_changes_no_log_reply(
+pub fn sealed_verdict_changes_no_case_list(
   edit db: State,
   case_id: Text,
   other_verdict: Verdict,
@@ -81,7 +81,18 @@ pub fn sealed_verdict_changes_no_log_reply(
 ) -> ProofOnly<Bool> fails nothing {
   claim result
 
-  changes_nothing(edit db, case_id, other_verdict, asking, state => log_replies(state, asking))
+  changes_nothing(edit db, case_id, other_verdict, asking, state => case_list(state, asking))
+}
+
+pub fn sealed_verdict_changes_no_case_file(
+  edit db: State,
+  case_id: Text,
+  other_verdict: Verdict,
+  asking: Asking,
+) -> ProofOnly<Bool> fails nothing {
+  claim result
+
+  changes_nothing(edit db, case_id, other_verdict, asking, state => case_file(state, asking))
 }
 
 fn changes_nothing<T: Owned>(
@@ -110,7 +121,8 @@ pub data Asking {
   query: Query,
 }
 
-// Every query that takes `db` is in one of these three. Add a field for each new one.
+// Every query that takes `db` is in one of these four. Add a field to one of the first two for each
+// new query.
 data MemberReplies {
   me: Outcome<account.Me>,
   own_appeals: Outcome<appeals.AppealList>,
@@ -161,17 +173,12 @@ fn team_replies(db: State, asking: Asking) -> TeamReplies {
   }
 }
 
-data LogReplies {
-  case_list: Outcome<ServerPage<case_log.Entry>>,
-  case_file: Outcome<case_log.CaseFile>,
+fn case_list(db: State, asking: Asking) -> Outcome<ServerPage<case_log.Entry>> {
+  outcome(() => case_log.list(asking.staff, db, asking.query))
 }
 
-fn log_replies(db: State, asking: Asking) -> LogReplies {
-  Asking { staff, text, query, .. } = asking
-  LogReplies {
-    case_list: outcome(() => case_log.list(staff, db, query)),
-    case_file: outcome(() => case_log.one(staff, db, text)),
-  }
+fn case_file(db: State, asking: Asking) -> Outcome<case_log.CaseFile> {
+  outcome(() => case_log.one(asking.staff, db, asking.text))
 }
 
 type Outcome<T> = replied(T) | refused(CallError) | failed(error.Error)
