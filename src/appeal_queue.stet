@@ -31,6 +31,7 @@ export query waiting(staff: Staff, db: State, page: Int) -> AppealQueue {
       db.cases.row(shown.brief.id) is some(saved)
         and saved.has_waiting_appeal()
         and reviews.is_brief_of(shown.brief, saved, db)
+        and splits.are_verdicts_of(shown.verdicts, saved, db)
     }
   }
 

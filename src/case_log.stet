@@ -158,6 +158,10 @@ export query one(staff: Staff, db: State, id: Text) -> CaseFile {
     db.cases.row(id) is some(saved) and forum.has_badge(db, saved.subject.post_id, result.badge)
   }
 
+  claim if succeeds {
+    db.cases.row(id) is some(saved) and splits.are_verdicts_of(result.verdicts, saved, db)
+  }
+
   claim if succeeds and result.appeal?.reason is not none { staff.role == Role.lead.rank() }
 
   (user, case) = (User.of_staff(staff), access.visible_case(db, staff, id))

@@ -1,6 +1,6 @@
 // Counts agreement, for each rule and each pair of moderators.
 import ../share/tally { Tally }
-import ./cases { Case, Choice, Settlement }
+import ./cases { Case, Choice, Settlement, Stage, Verdict }
 
 // The moderator with the lower id is on the left, so it doesn't matter who answered first.
 pub data Pairing { rule_id: Text, left_id: Text, right_id: Text }
@@ -133,4 +133,26 @@ pub proof fn appealing_changes_no_count(was: Case, now: Case) {
   require now.subject == was.subject and now.stage == was.stage
 
   claim comparison(now) == comparison(was)
+}
+
+// Two cases that differ only in their remarks have the same outcome, and add the same to the count.
+pub proof fn remarks_change_no_outcome_or_count(one: Case, other: Case) {
+  require (one.number, one.subject, one.appeal) == (other.number, other.subject, other.appeal)
+  require differ_only_in_remarks(one.stage, other.stage)
+
+  claim one.outcome() == other.outcome() and comparison(one) == comparison(other)
+}
+
+spec fn differ_only_in_remarks(one: Stage, other: Stage) -> Bool {
+  match (one, other) {
+    (:decided(a), :decided(b)) => are_alike(a, b)
+    (:compared(a), :compared(b)) => are_alike(a.first, b.first) and are_alike(a.second, b.second)
+    (:settled(a, ruling), :settled(b, other_ruling)) =>
+      are_alike(a.first, b.first) and are_alike(a.second, b.second) and ruling == other_ruling
+    else => one == other
+  }
+}
+
+spec fn are_alike(one: Verdict, other: Verdict) -> Bool {
+  one == Verdict { ..other, remark: one.remark }
 }

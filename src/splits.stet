@@ -20,6 +20,24 @@ pub fn named(db: State, verdict: Verdict) -> NamedVerdict {
   }
 }
 
+// Each of the case's open verdicts is there, with its own remark and its own moderator's name.
+pub spec fn are_verdicts_of(shown: [NamedVerdict], case: Case, db: State) -> Bool {
+  match case.stage {
+    :unreviewed | :sealed(_) => shown.is_empty()
+    :decided(only) => shown.size == 1 and is_shown_as(only, shown[0], db)
+    :compared(both) | :settled(both, _) => shown.size == 2
+      and is_shown_as(both.first, shown[0], db)
+      and is_shown_as(both.second, shown[1], db)
+  }
+}
+
+spec fn is_shown_as(verdict: Verdict, shown: NamedVerdict, db: State) -> Bool {
+  own_name = db.names.row(verdict.moderator_id) else ""
+  shown.choice == verdict.choice
+    and shown.remark == verdict.remark
+    and (shown.name == own_name or shown.name.starts_with("{own_name}#"))
+}
+
 // `refusal` says why this lead may not settle it, if they may not.
 pub data Split { brief: Brief, number: Int, verdicts: List<NamedVerdict>, refusal: Text? }
 
@@ -29,6 +47,12 @@ export query waiting(staff: Staff, db: State) -> List<Split> {
       result.any(split => split.brief.id == id)
         == (db.cases.row(id)?.stage is some(:compared(both))
           and both.first.choice != both.second.choice)
+    }
+  }
+
+  claim if succeeds {
+    every split in result {
+      db.cases.row(split.brief.id) is some(saved) and are_verdicts_of(split.verdicts, saved, db)
     }
   }
 
