@@ -17,14 +17,14 @@ A lead should know these. NOTES.md has the rules in full.
 - **A reworded rule is the same rule,** with the same cases and the same figures in the chart. For a fresh start, retire it and add another, under a different title.
 
 ## What's proved, and what's tested
-`stet prove` shows that no mutation can break these. They're also checked at every change.
-- A moderator never gives two verdicts on one case, or one on their own post. Only moderators give verdicts, each from their own account. A sealed verdict belongs to whoever gave it, and names them.
+`stet prove` shows that no request can break these. They're also checked at every change.
+- A moderator never gives two verdicts on one case, or one on their own post. Only moderators give verdicts, and each verdict, sealed or not, is saved as its giver's own.
 - A verdict is never changed or taken back, even when a lead settles its case or overturns it. Nor is its remark, and none is added later.
-- An outcome changes only by an appeal, at most once, and only by a lead who neither judged the case nor wrote the post. After the decision, only its note can change.
+- Once a case has an outcome, that changes only by an appeal, at most once, and only by a lead who neither judged the case nor wrote the post. After the decision, only its note can change.
 - A case is appealed at most once, and only if the moderators decided it by one verdict or two that match. Only its author appeals a removal, within 30 days. Only someone else appeals a keep, while the post is up and the rule isn't retired. An appeal's reason is never changed.
 - A split is settled at most once, by a lead who gave neither verdict. After that, only its note can change.
 - Cases are numbered in turn, and keep their post and their rule.
-- A post has at most one case under each rule. A unique index holds it to that too.
+- A post has at most one case under each rule.
 - Only a lead changes the house rules. Nobody posts or flags from another's account, and a post is never edited.
 - Only a lead changes the limits. A post or a flag is dated when it's made.
 - A new post is saved with a badge just when its author is a lead or a moderator, and it's that role's.
@@ -33,24 +33,37 @@ These are proved in part:
 
 | Rule | Proved | Only tested |
 |-|-|-|
-| A fair request is accepted | A verdict, a settlement, an appeal or its decision is accepted just when the rules allow it, and saves the choice that was made or the reason that was given. A verdict is saved with the remark that was sent, or with none if that's blank. Making an appeal opens no case and changes no outcome. The first fair flag on a post under a rule opens that case, if it's within the limit | Joining an open case, the other mutations, the words of a refusal, and where an appeal is offered, with what deadline |
-| A member is held to the limits, and no further | No change adds more of a member's posts or flags than they have left. What's counted is just their own, from the last 24 hours. A topic, or a reply to a topic that's up, is accepted just when its author is on the team or has some left. A member's appeal of a keep needs a flag left and saves one, and an appeal of a removal does neither | Counting those rows and taking them from the limit, the time that a refusal gives, and that nobody else learns of it |
-| A badge is true | The list of topics, a topic's page and a case's record are sent the badge that was saved with each post | Drawing it, that no name covers it, and that the queue has none. That no name looks like it was only checked by eye |
-| A ban lasts until a lead lifts it | One mutation can enable an account, and it does so only for a lead | That an invitation, a password reset or joining again doesn't get around it, and what People offers |
-| No case is lost | A moderator's queue lists only cases that they may judge, and all of those unless it's full, at 50. Each has the flagged post's own words and its case's rule. The lead's list of splits has just the unsettled ones. A page of appeals has only waiting ones, each with its own post and rule | That those lists answer at all, that paging misses no appeal, their order, their counts, and the rest of what's shown of each |
-| The first verdict is blind | Giving it saves its choice and its remark in none of the app's tables but the sealed one. Neither changes any reply or refusal to anyone else, whatever their role, in the 18 queries that src/sealing.stet lists, which include the search on Cases | The same for the mutations, the list of people and the lead's staffing alert. That giving it changes no reply to another moderator. They can still guess from the cases' numbers that it was given |
-| A double check shows no outcome early | Every third case has no outcome until two different moderators have answered, and a split has none until it's settled. A member's flag and a case's status show just that outcome, as it stands after any appeal | Which flags and cases each person is shown |
-| A post is hidden just when one of its cases stands at removal | A topic's page, a member's flags and their appeals leave out its words just then, for all but its author, and its marker names the rule of such a case. The same decides which topics are listed, and the checks on a new flag or reply | Searching and paging, and so that a page leaves out nothing else. That the mutations make those checks, that a restored post is in its old place, and that no other route tells a member its words |
-| Agreement comes from the original verdicts | The report counts each double check whose second verdict is in the period, once, and no others, whatever became of any appeal. Every count in it matches those two verdicts: the total, each rule's, each pair's, each pair's under each rule, and how often each moderator was stricter or gentler. Each row has the right rule, and its moderators' names, perhaps with a tag. A percentage is less than a point out, and the chart's sentence names whichever of a pair was stricter more often | That the tags tell namesakes apart, the order of the lists, a pair's heading, and drawing the chart |
-| Appeals are counted apart | Each rule and each moderator with an appeal that was decided in the period is listed once, with how many were decided and how many overturned | That the report answers at all, its names, and drawing it |
-| A remark says why, and does no more | A case's record, Splits and Appeals are sent each verdict that isn't sealed, with its own remark and its moderator's name, perhaps with a tag. Two cases that differ only in their remarks have the same outcome, and add the same to the count of agreement | That no member can read or find a remark, that none joins a rule's notes, what a search finds, that a moderator reads their own sealed remark, the form, and drawing it |
-| A reason is for leads and the appellant | The list of waiting appeals and a case's record give a reason only to a lead | That Activity gives each person just their own appeals, and that no other route has a reason |
+| A fair request is accepted | A verdict, a settlement, an appeal or its decision is accepted just when the rules allow it. Its choice, remark, note or reason is saved as it was sent, and a blank remark as none. Making an appeal opens no case and changes no outcome. The first fair flag on a post under a rule opens that case, if it's within the limit | Joining an open case, every other kind of request, the words of a refusal, and where an appeal is offered, with what deadline |
+| A member is held to the limits, and no further | A member never posts or flags more than they have left, and no post is refused for the limit while they have some left. Only their own posts and flags from the last 24 hours count. An appeal of a keep uses up a flag, and an appeal of a removal doesn't | The sum that says how many are left, the time that a refusal gives, and that nobody else learns of it |
+| A badge is true | The list of topics, a topic's page and a case's record are sent the badge that was saved with each post | That no name covers it, and that the queue has none. That no name looks like it was only checked by eye |
+| A ban lasts until a lead lifts it | There's one way to enable an account, and only a lead can use it | That an invitation, a password reset or joining again doesn't get around it |
+| No case is lost | A moderator's queue has only cases that they may judge, and has all of them unless it's full. Splits has just the unsettled splits, and Appeals has only waiting appeals. In the queue and on Appeals, each case comes with its own post and rule | That a full queue has the oldest 50, that no waiting appeal is left out, and that a split comes with its own post and rule |
+| The first verdict is blind | Its choice and its remark are saved only in the table of sealed verdicts. Whatever they say, everyone else gets the same answers from the 18 queries in src/sealing.stet, which include the search on Cases | That nothing else gives them away: the reply to a change, the list of people or the lead's staffing alert. That another moderator isn't told that a verdict has been given, though they can guess it from the cases' numbers |
+| A double check shows no outcome early | Every third case has no outcome until two different moderators have answered, and a split has none until it's settled. The code that words a case's status, or the result of a member's flag, gives just that outcome, as it stands after any appeal | That Cases, a case's record and Activity pass that on unchanged, and which cases and flags each person is shown |
+| A post is hidden just when one of its cases stands at removal | On a topic's page, a post's words are left out just then, for all but its author, and the marker names a rule that removed it. A removed topic isn't listed and takes no replies. The code that makes a row for a member's flag or appeal leaves the words out too | That Activity sends only those rows, that nothing else tells a member the words, that a removed post can't be flagged, and that a restored topic is back in its place |
+| Agreement comes from the original verdicts | Each double check whose second verdict is in the period is counted once, and nothing else is, whatever a lead decided. Every count matches those two verdicts: in all, by rule, by pair, by both, and how often each moderator was stricter or gentler. Each row has the right rule and moderators. A percentage is less than a point out, and the chart's sentence names the stricter of a pair | A pair's heading, and the figures in that sentence |
+| Appeals are counted apart | Each rule and each moderator with an appeal that was decided in the period is listed once, with how many were decided and how many overturned | The names beside those counts |
+| A remark says why, and does no more | A case's record, Splits and Appeals are sent each verdict that isn't sealed, with its own remark and its moderator's name. Two cases that differ only in their remarks have the same outcome, and count the same toward agreement | That no member can read or find a remark, that none joins a rule's notes, what a search finds, and that a moderator reads their own sealed remark |
+| A reason is for leads and the appellant | Appeals and a case's record give a reason only to a lead | That it's that case's reason, that Activity gives each person just their own appeals, and that nothing else has a reason |
 
-**Every proof stops** at the functions that it names, and says nothing of a call that panics. It takes Stet's word for the store, and for who is signed in with what role. The rules about changes don't cover rows that another release saved.
+**The proofs share these gaps.**
+- **The page.** Apart from the chart's percentages and its sentence, the proofs are about the server. The forms, and how everything is drawn, are only tested.
+- **Lists.** That a list loads at all is mostly only tested, and so are its order, its count, its search and its pages.
+- **Roles.** The proofs take Stet's word for the store, and for who is signed in with what role. That only a lead gives out roles is only tested.
+- **Names.** Two people can have the same name. That the tags on the team's screens tell them apart is only tested.
+- **Panics and old data.** No proof says anything of a call that panics, and the rules about changes don't cover rows that another release saved.
 
-**These are checked at run time:** that only the team sets someone else's name, the limits on what people type, and that a case's stage fits its number and any appeal, which the proofs about outcomes rest on. So is that a sealed case and its sealed verdict have the same moderator, which is checked on older rows too.
+**These are checked at run time, and not proved:**
+- Only the team sets someone else's name.
+- What people type is within its length limit.
+- Only every third case is double-checked, and only a case that the moderators decided has an appeal. The proofs about outcomes rest on this check.
+- A sealed case and its sealed verdict have the same moderator. This is checked on older rows too.
 
-Everything else is only tested, including the page, the accounts, who may call what, which notes a rule shows, and that a flagger, the appellant of a keep, a post's judges and the lead who decides an appeal stay hidden from those who mustn't know them. `stet test --thorough --scripts` runs those tests, which include lost replies, crashes, and nine races that are each run about 200 times. test/load.py, which needs Python 3.9 and Linux, holds every query of the built server to a second of CPU, for the longest request, for a search of 2,000 of the longest remarks, and after floods of 15,000 flags and of 2,000 appeals under the highest limits. It leaves out a search of the table of cases after those floods, which reads every flagged post and takes a few seconds. Nothing checks whether a reply's timing gives a secret away. Whoever runs the server can read its data and its log, and so could see who flagged or appealed what, and who has reached a limit.
+**Everything else is only tested,** by `stet test --thorough --scripts`. That includes the accounts, who may call what, and which notes a rule shows. It also includes hiding who flagged a post, who appealed a keep, who judged a post and which lead decided an appeal. The tests have lost replies, crashes, and nine races that are each run about 200 times.
+
+test/load.py, which needs Python 3.9 and Linux, holds every query of the built server to a second of CPU. It tries the longest request, a search of 2,000 of the longest remarks, and floods of 15,000 flags and of 2,000 appeals. It doesn't try a flood of splits, which aren't paged, or a search on Cases after a flood, which takes a few seconds.
+
+Nothing checks whether a reply's timing gives a secret away. Whoever runs the server can read its data and its log, and so could see who flagged or appealed what, and who has reached a limit.
 
 ## Reading the code
 Start with src/cases.stet, which has the life of a case. src/state.stet and src/case_rules.stet have what's saved and how it may change, src/access.stet says who may see and do what, src/appeals.stet and src/appeal_queue.stet have the two sides of an appeal, src/limits.stet counts what a member has posted and flagged, and src/counting.stet counts agreement. src/removal.stet, src/sealing.stet and src/proofs/ are only for the proofs. The screens are in site/src/.
