@@ -33,3 +33,34 @@ README.md, NOTES.md or the last closing note already names each of these. I trie
 - **A moderator can tell that they're the second.** Nia's Cases listed 1 to 8 and 10, so the one in her queue was 9, a double check. She learned nothing of its first verdict.
 - **The server's log names whoever sends a flag,** by account id and time.
 - **Splits isn't paged.** 300 splits opened in a second. 5,000, with the longest posts and remarks, made a reply of 116 MB, and the lead's menu fetches that list for its count. A search of those 15,000 cases took about 2 seconds.
+
+## 2027-01-08, at 695ab47 (a second review of the same code)
+I looked where the review above didn't, and found three more small bugs. Its own three still stand, since the code hasn't changed. I found none in accounts, mail or saved data.
+
+### What I tried
+- **Accounts and mail:** joining over an invitation, an account or a ban. A disabled invitee's link, a restart after the first lead was disabled, and another ADMIN_EMAIL. A relay that was down through a restart, and then refused one address of three.
+- **Saved data:** forums from 716fef9 and c864740, each with a sealed verdict, a split and a note, were upgraded whole. Both old builds then refused the newer data. A second server on one folder was refused. A journal that was cut short gave a warning, and a damaged or empty one stopped the start.
+- **At once:** 300 replies, each of which was on the page that its writer was sent to. Sixteen new rules with one title, and sixteen rewordings of one note, where one of each was accepted.
+- **In Chromium:** half-typed replies, flags, appeals, rules and notes, through a live change, a reload, a sign-out or a change of user. A reply whose answer was lost, with and without a kill. Nine tabs, a ban or a new role with a tab open, joining, odd limits and bad addresses. The chart with five moderators and 400 double checks, at 360 and 1,200 pixels.
+- **Not tried:** backups, since `stet deploy docker` needs Stet's extra tools, which I didn't have.
+
+### Bugs, worst first
+1. **A click beside the form throws away a new topic or an appeal.**
+   - Input: Ann opens New topic, types a title and 3,000 characters, and clicks once on the page behind it. Or, 360 pixels wide, she types an appeal's reason and clicks just above that form.
+   - Right: the form stays, asks first or keeps her words. She didn't press Cancel, and the page saves her typing elsewhere, as by quoting a reply whose topic has just been removed.
+   - Seen: the form closes with no warning, and is empty when she opens it again. Nothing quotes the text, even after a reload.
+2. **Two house rules can share a title, if one has an extra space.**
+   - Input: the lead adds `No spam`, and then `No  spam`, with two spaces. A no-break space in place of the space, or U+200B at the end, is accepted too.
+   - Right: "There's already a rule with that title", as for other capitals or a space at either end. NOTES.md says that two rules can't share a title, and the chart has to say which rule divides the team.
+   - Seen: both are added. The flag's form offers "No spam" twice, and the chart has "No spam" at 45% and "No spam" at 86%, with nothing to tell them apart.
+3. **On a phone, the chart's bar shows 13 as 1.**
+   - Input: under one rule, Mo and Nia agree on 255 of 300 double checks. Mo is the stricter in 13, and Nia in 32. The lead opens Agreement 360 pixels wide.
+   - Right: Mo's end of the bar says 13, or has no figure if that won't fit.
+   - Seen: the bar reads "1", "255" and "32 →". The 3 and most of Mo's arrow are cut off, and nothing shows that a digit is missing. The sentence below it is right.
+
+### For the owner to decide
+These add to the list above. I tried each, and README.md or NOTES.md names all but the first.
+- **A disabled lead's invitations still work.** Lee invited a second address as a lead, and was then disabled. The link still made that account a lead, which may disable the others. People lists the invitation, but not who sent it. Should disabling someone end the invitations that they sent?
+- **With two moderators, nobody can remove a moderator's post if its case is a third one.** Nia said remove to Mo's post. It stayed up, and the lead couldn't settle it. It waits for a third moderator, though NOTES.md says that a forum needs only two.
+- **A moderator can stop an appeal of their own verdict.** Mo removed Ann's post and disabled her, so she couldn't appeal, and her 30 days don't pause. People doesn't say who disabled her, and the lead isn't told.
+- **A ban is for one spelling of an address.** Once ann@example.com was disabled, ann+1@example.com joined and posted. Many mail services deliver both to one inbox. Each such account has its own limits too.
