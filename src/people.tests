@@ -77,7 +77,7 @@ test "making someone a lead is confirmed first" with scenarios, test_tabs {
 
 // ## Bans
 
-fn can_sign_in(name: Str) -> Bool {
+pub fn can_sign_in(name: Str) -> Bool {
   anonymous().post_call(Server.account.sign_in(email_of(name), "a-password")).status() == 200
 }
 

@@ -1,0 +1,111 @@
+// An invitation only lasts while its sender keeps their place.
+import test_tabs { css }
+import server/scenarios { TestClient, anonymous, checkpoint, kill, start, wait }
+import ./account { email_of, joined, mailed_code, signed_in }
+import ./main { play }
+import ./people { can_sign_in, id_of, invited }
+import ./reset
+import ./roles { Role }
+import ./team { Team }
+
+with scenarios
+
+// Returns the code in their link.
+pub fn send_invitation(sender: TestClient, name: Str, role: Role) -> Text {
+  since = checkpoint()
+  sender.send(Server.people.invite(name, email_of(name), role))
+  mailed_code(name, since)
+}
+
+fn link_works(code: Str) -> Bool {
+  anonymous().post_call(Server.reset.set_password(code, "a-password")).status() == 200
+}
+
+fn role_of(person: TestClient) -> Role { person.send(Server.account.me()).role }
+
+// How People shows someone's role and standing. It's empty if they aren't listed.
+fn standing_of(lead: TestClient, name: Str) -> Text {
+  row = "tr:has([aria-label='Change {email_of(name)}'])"
+  lead.open_tab("/people").texts(css("{row} :is(.badge, small)")).join(" ")
+}
+
+test "a disabled lead's invitation is withdrawn for good, and the others stay" with test_tabs {
+  play(() => {
+    (lead, (lee, lee_id)) = (Team().lead, invited("Lee", :lead))
+    pats_code = send_invitation(lee, "Pat", :lead)
+    expect link_works(send_invitation(lee, "Quin", :moderator))
+    rays_code = send_invitation(lead, "Ray", :moderator)
+    kill()
+    start([])
+    expect standing_of(lead, "Pat") == "lead invited"
+
+    lead.send(Server.people.set_disabled(lee_id, true))
+    expect not link_works(pats_code)
+    expect standing_of(lead, "Pat") == ""
+    wait(11m)  // Until then, a second link wouldn't be mailed to anyone.
+    since = checkpoint()
+    anonymous().send(Server.reset.send_link(email_of("Pat")))
+    wait(1m)
+    expect since.outgoing_calls("MAIL {email_of("Pat")}").is_empty()
+    expect role_of(signed_in("Quin")) is :moderator
+    expect link_works(rays_code) and role_of(signed_in("Ray")) is :moderator
+
+    lead.send(Server.people.set_disabled(lee_id, false))
+    expect not link_works(pats_code) and not can_sign_in("Pat")
+    expect role_of(joined("Pat")) is :member
+  })
+}
+
+test "a demotion withdraws the invitations that someone sent last, and a promotion doesn't" {
+  play(() => {
+    (team, (lee, lee_id)) = (Team(), invited("Lee", :lead))
+    pats_code = send_invitation(lee, "Pat", :lead)
+    _ = send_invitation(lee, "Sam", :moderator)
+    sams_code = send_invitation(team.lead, "Sam", :moderator)
+    team.lead.send(Server.people.set_role(lee_id, :moderator))
+    expect not link_works(pats_code)
+    expect link_works(sams_code) and role_of(signed_in("Sam")) is :moderator
+
+    umas_code = send_invitation(team.nia, "Uma", :member)
+    team.lead.send(Server.people.set_role(id_of(team.lead, "Nia"), :lead))
+    expect link_works(umas_code)
+  })
+}
+
+test "a disabled invitee stays banned when their sender goes, until a lead enables them"
+    with test_tabs {
+  is_sender_back = each(false, true)
+  play(() => {
+    team = Team()
+    (lead, email) = (team.lead, email_of("Val"))
+    vals_code = send_invitation(team.mo, "Val", :member)
+    _ = send_invitation(team.mo, "Wes", :member)
+    for name in ["Val", "Mo"] {
+      lead.send(Server.people.set_disabled(id_of(lead, name), true))
+    }
+
+    expect standing_of(lead, "Wes") == ""
+    expect standing_of(lead, "Val") == "member invited disabled"
+
+    expect not link_works(vals_code)
+    since = checkpoint()
+    anonymous().send(Server.account.join("Val", email, "a-password", none))
+    joining = Server.account.join("Val", email, "a-password", mailed_code("Val", since))
+    expect anonymous().send(joining) fails _
+    for sender in [team.nia, lead] {
+      expect sender.post_call(Server.people.invite("Val", email, :member)).status() == 409
+    }
+
+    expect not can_sign_in("Val")
+
+    if is_sender_back {
+      lead.send(Server.people.set_disabled(id_of(lead, "Mo"), false))
+    }
+
+    lead.send(Server.people.set_disabled(id_of(lead, "Val"), false))
+    expect standing_of(lead, "Val") == ""
+    expect not link_works(vals_code)
+    wait(1h)  // An address is only mailed a code to join now and then.
+    expect role_of(joined("Val")) is :member
+  })
+}
