@@ -109,3 +109,112 @@ test "a disabled invitee stays banned when their sender goes, until a lead enabl
     expect role_of(joined("Val")) is :member
   })
 }
+
+// ## Any order of events
+
+type Sender = lee | mo
+type Invitee = pat | sam
+
+type Step =
+  | invite(Sender, Invitee, Role)
+  | give_role(Sender, Role)
+  | set_disabled(Sender, Bool)
+  | set_banned(Invitee, Bool)
+  | withdraw(Invitee)
+  | accept(Invitee)
+  | restart
+
+type Steps = List<Step> where it.size <= 10
+
+// What should have become of an invitation. A ban ends its link, and `code` is then none.
+data Sent {
+  sender: Sender,
+  role: Role,
+  code: Text?,
+  is_accepted: Bool = false,
+  is_banned: Bool = false,
+  is_sender_ousted: Bool = false,
+}
+
+fn oust(edit model: Map<Invitee, Sent>, sender: Sender) {
+  for invitee in Invitee.all {
+    if edit model.get(invitee) is some(sent) and sent.sender == sender and not sent.is_accepted {
+      sent.is_sender_ousted = true
+    }
+  }
+}
+
+test "in any order of events, a link gives its role just while its last sender keeps theirs" (
+  steps: Steps,
+  last_ousted: Sender,
+) {
+  set_time_limit(5m)
+  play(() => {
+    lead = signed_in("lead")
+    var ranks = [Role.lead.rank(), Role.moderator.rank()], are_disabled = [false, false]
+    ids = [invited("lee", :lead).1, invited("mo", :moderator).1]
+    var model = Map<Invitee, Sent>(), last_codes = Map<Invitee, Text>()
+    opening: List<Step> = [:invite(:lee, :pat, :lead), :invite(:mo, :sam, :member)]
+    ending: List<Step> = [
+      :set_disabled(last_ousted, true),
+      :set_banned(:pat, false),
+      :accept(:pat),
+      :accept(:sam),
+    ]
+
+    for step in opening + steps + ending {
+      match step {
+        :invite(sender, invitee, role) => {
+          if are_disabled[Int(sender)] { continue }
+          (client, since) = (signed_in(sender.name), checkpoint())
+          inviting = Server.people.invite(invitee.name, email_of(invitee.name), role)
+          if client.post_call(inviting).status() == 200 {
+            expect model.get(invitee)?.is_banned != true
+            last_codes[invitee] = mailed_code(invitee.name, since)
+            model[invitee] = Sent { sender, role, code: last_codes.get(invitee) }
+          }
+        }
+        :give_role(sender, role) => {
+          lead.send(Server.people.set_role(ids[Int(sender)], role))
+          if role.rank() < ranks[Int(sender)] { oust(edit model, sender) }
+          ranks[Int(sender)] = role.rank()
+        }
+        :set_disabled(sender, is_disabled) => {
+          lead.send(Server.people.set_disabled(ids[Int(sender)], is_disabled))
+          if is_disabled { oust(edit model, sender) }
+          are_disabled[Int(sender)] = is_disabled
+        }
+        :set_banned(invitee, is_banned) => if edit model.get(invitee) is some(sent) {
+          lead.send(Server.people.set_disabled(id_of(lead, invitee.name), is_banned))
+          sent.is_banned = is_banned
+          if is_banned { sent.code = none }
+        }
+        :withdraw(invitee) => if model.get(invitee)?.is_accepted == false {
+          lead.send(Server.people.withdraw(id_of(lead, invitee.name)))
+          _ = model.swap_remove(invitee)
+        }
+        :accept(invitee) => {
+          code = last_codes.get(invitee) else panic("everyone is invited at the start")
+          is_due = model.get(invitee)?.code is not none
+          expect link_works(code) == is_due
+          if is_due and edit model.get(invitee) is some(sent) {
+            sent.is_accepted = true
+            sent.code = none
+          }
+        }
+        :restart => {
+          kill()
+          start([])
+        }
+      }
+
+      model.retain((_, sent) => sent.is_banned or not sent.is_sender_ousted)
+      everyone = lead.send(Server.people.list())
+      for invitee in Invitee.all {
+        listed = everyone.first_where(it => it.email == email_of(invitee.name))
+        expect listed.map(it => (it.role, it.is_invited, it.is_disabled))
+          == model.get(invitee).map(it => (it.role, not it.is_accepted, it.is_banned))
+      }
+    }
+  })
+}

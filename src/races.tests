@@ -2,18 +2,20 @@
 import random
 import tasks
 import extra/data_table { Query }
-import server/scenarios { Reply, kill, start }
-import ./account { joined, signed_in }
+import server/scenarios { Reply, TestClient, anonymous, kill, start }
+import ./account { email_of, joined, signed_in }
 import ./appeal_queue
 import ./appeals
 import ./case_log
 import ./cases { Answer, Choice }
 import ./flags
 import ./forum
+import ./invitations { send_invitation }
 import ./limits { set_limits }
 import ./main { play }
-import ./people { id_of, invited }
+import ./people { can_sign_in, id_of, invited }
 import ./remarks { remarks_in }
+import ./reset
 import ./reviews
 import ./splits
 import ./team { Team, judge, queued }
@@ -188,6 +190,48 @@ test "two leads remove each other at once, and one is left" {
     expect replies.count(reply => reply.status() == 200) == 1
     winner = if replies[0].status() == 200 { 0 } else { 1 }
     expect leads[winner].send(Server.account.me()).role is :lead
+  })
+}
+
+// What the first lead does to oust Lee.
+fn post_ousting(lead: TestClient, lee_id: Text, is_demotion: Bool) -> Reply {
+  if is_demotion {
+    return lead.post_call(Server.people.set_role(lee_id, :moderator))
+  }
+
+  lead.post_call(Server.people.set_disabled(lee_id, true))
+}
+
+test "a lead is ousted as they invite someone and another accepts, and no invitation is left" {
+  set_time_limit(5m)
+  is_demotion = each(false, true)
+  play(() => {
+    (lead, (lee, lee_id)) = (signed_in("lead"), invited("Lee", :lead))
+    code = send_invitation(lee, "Pat", :lead)
+    replies = at_once(3, i => match i {
+      0 => post_ousting(lead, lee_id, is_demotion)
+      1 => anonymous().post_call(Server.reset.set_password(code, "a-password"))
+      else => lee.post_call(Server.people.invite("Sam", email_of("Sam"), :lead))
+    })
+
+    expect replies[0].status() == 200
+    everyone = lead.send(Server.people.list())
+    expect not everyone.any(it => it.is_invited)
+    expect everyone.any(it => it.name == "Pat") == (replies[1].status() == 200)
+    expect can_sign_in("Pat") == (replies[1].status() == 200)
+  })
+}
+
+test "through any crash, a lead is ousted just when their invitation is withdrawn" {
+  set_time_limit(2m)
+  is_demotion = each(false, true)
+  play(() => {
+    (lead, (lee, lee_id)) = (signed_in("lead"), invited("Lee", :lead))
+    _ = send_invitation(lee, "Pat", :lead)
+    _ = simulate(() => post_ousting(lead, lee_id, is_demotion))
+    everyone = lead.send(Server.people.list())
+    is_in_place = everyone.any(it => it.id == lee_id and it.role is :lead and not it.is_disabled)
+    expect everyone.any(it => it.name == "Pat") == is_in_place
   })
 }
 
