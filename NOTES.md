@@ -1,7 +1,7 @@
 # Notes
 
 ## Open questions for the owner
-None.
+- Should enabling a disabled invitee always withdraw their invitation? For now it does only if its sender has been disabled or demoted since sending it. Otherwise they're still invited.
 
 ## Rules that always hold
 Who may see and do what:
@@ -56,6 +56,12 @@ Remarks:
 28. No member can read a remark or find one by searching, even on their own post, flag or appeal, or one that they wrote as a moderator.
 29. A remark changes no outcome and no figure on the chart, and doesn't join a rule's notes.
 
+Invitations:
+
+30. Nobody gets a role from an invitation whose sender was disabled or demoted before it was accepted, even when the two happen together. The one exception is an invitation from before senders were saved, until it's sent again.
+31. When someone is disabled or given a lower role, every unaccepted invitation that they sent is withdrawn in the same step. Enabling or promoting them doesn't bring it back. One that was sent again belongs to its last sender, and accepted ones stay.
+32. Only a lead lifts a ban. So an invitee who is disabled when their sender goes stays disabled, and their address isn't freed. Their invitation is withdrawn when a lead enables them.
+
 ## Other rules that a user would notice
 - A moderator may judge a post that they flagged, since that's how they act on what they come across.
 - A split whose moderator has become a lead goes to another lead. A lead may settle a split about their own post.
@@ -84,6 +90,7 @@ Remarks:
 - The chart dates a double check by its second verdict. It never rounds to 100% if there was a split, or to 0% if there was an agreement, and it marks a rule or a pair that has fewer than five double checks.
 - A removed reply leaves a marker with its author and the rule, and still counts among its topic's replies.
 - Only a lead can withdraw a disabled person's invitation, since that frees their address to join or be invited again.
+- Giving an invitee another role on People doesn't send the invitation again, so it still belongs to its sender.
 - On Activity, a removed post is headed by its topic's title, unless that's hidden from its author.
 - Two house rules can't share a title.
 - A badge comes before the name, in the list of topics, on a topic's page and in a case's record. The name there is drawn without color, even its emoji.

@@ -26,7 +26,10 @@ fn role_of(person: TestClient) -> Role { person.send(Server.account.me()).role }
 // How People shows someone's role and standing. It's empty if they aren't listed.
 fn standing_of(lead: TestClient, name: Str) -> Text {
   row = "tr:has([aria-label='Change {email_of(name)}'])"
-  lead.open_tab("/people").texts(css("{row} :is(.badge, small)")).join(" ")
+  tab = lead.open_tab("/people")
+  standing = tab.texts(css("{row} :is(.badge, small)")).join(" ")
+  tab.close()  // An open tab makes a long wait slow.
+  standing
 }
 
 test "a disabled lead's invitation is withdrawn for good, and the others stay" with test_tabs {
@@ -107,6 +110,35 @@ test "a disabled invitee stays banned when their sender goes, until a lead enabl
     expect not link_works(vals_code)
     wait(1h)  // An address is only mailed a code to join now and then.
     expect role_of(joined("Val")) is :member
+  })
+}
+
+test "a ban that's lifted leaves the invitation, if its sender is still in place" {
+  play(() => {
+    team = Team()
+    _ = send_invitation(team.mo, "Val", :member)
+    id = id_of(team.lead, "Val")
+    for is_disabled in [true, false] { team.lead.send(Server.people.set_disabled(id, is_disabled)) }
+    expect team.lead.send(Server.people.list()).any(it => it.id == id and it.is_invited)
+  })
+}
+
+test "more invitations than one change clears are all cleared, through a restart, but for a ban" {
+  set_time_limit(2m)
+  play(() => {
+    (lead, (lee, lee_id)) = (signed_in("lead"), invited("Lee", :lead))
+    names = List.filled_by(2 * batch_size + 1, n => "p{n}")
+    for name in names { lee.send(Server.people.invite(name, email_of(name), :lead)) }
+    banned = names[batch_size - 1]
+    lead.send(Server.people.set_disabled(id_of(lead, banned), true))
+    lead.send(Server.people.set_role(lee_id, :member))
+    kill()
+    start([])
+    expect lead.send(Server.people.list()).map(it => it.name) == ["Lead", "Lee", banned]
+    wait(1m)
+    for name in [names[0], names[batch_size], names[2 * batch_size]] {
+      expect role_of(joined(name)) is :member
+    }
   })
 }
 

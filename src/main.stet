@@ -14,6 +14,7 @@ import server/members
 import server/private_rows
 import server/saved_state
 import ./access
+import ./invitations
 import ./people
 import ./reviews
 import ./routes
@@ -35,6 +36,15 @@ claim never uses private_rows.Private.read_for_index except [state.FlagIndexes.a
 
 // `set_disabled` claims that only a lead enables an account, so there mustn't be another way to.
 claim never uses members.enable except [people.set_disabled]
+
+// Freeing a banned address lifts the ban too. The first leaves that to a lead, and the second skips
+// anyone who is banned.
+claim never uses members.withdraw_invitation except [people.withdraw, invitations.clear_batch]
+
+// These two end the invitations of whoever they disable or demote. `save` only sets the role of an
+// invitee, who has sent none.
+claim never uses members.disable except [people.set_disabled]
+claim never uses members.set_role except [people.set_role, people.Invitation.save]
 
 fn main() {
   system.private_file_modes()  // so that this machine's other users can't read what it saves

@@ -1,6 +1,7 @@
 // What the team does to other people's accounts. Each can change those of a lower rank, and leads
 // can also demote or disable each other. Nobody can change their own, so a lead is always left.
-// Once an account is disabled, only a lead can let its owner back in.
+// Once an account is disabled, only a lead can let its owner back in. Whoever is disabled or
+// demoted loses their invitations in the same change.
 //
 // Nothing here sets a password or an address, since whoever can do that can sign in as anyone, and
 // read what's private to them. People choose their own passwords, by a link that's mailed to them.
@@ -11,6 +12,7 @@ import server/password_reset
 import ./access
 import ./account { UserName }
 import ./account_mail
+import ./invitations
 import ./labels
 import ./roles
 import ./roles { Role }
@@ -41,9 +43,14 @@ pub data Person {
 pub Person is fields.Fields
 
 export query list(staff: Staff) -> List<Person> {
-  database.members().list().items.map(member => Person {
+  everyone = database.members().list().items
+  db = database.state()
+
+  // `db` is the newer of the two, so it has no name for an invitee who was removed in between.
+  listed = everyone.filter(it => db.names.has(it.id) and not invitations.is_withdrawn(db, it))
+  listed.map(member => Person {
     id: member.id,
-    name: labels.label_of(database.state(), member.id),
+    name: labels.label_of(db, member.id),
     email: member.name,
     role: roles.with_rank(member.role),
     is_invited: member.invited,
@@ -72,6 +79,7 @@ Invitation is backend.Change {
     member = password_reset.invite(edit tx, @email, members.as_staff(staff), database)
     members.set_role(edit tx, member.id, @role.rank(), members.as_staff(staff), database)
     db.names.put(member.id, @name)
+    invitations.record(edit db, tx.user_id, member.id)
   }
 }
 
@@ -79,30 +87,38 @@ Invitation is backend.Change {
 export mutation withdraw(staff: Staff, edit db: State, edit tx: Tx, id: Text) {
   // Otherwise a moderator could lift a ban by freeing the address.
   if tx.members.get(id)?.disabled == true { access.check_is_lead(staff.role) }
-  members.withdraw_invitation(edit tx, id, members.as_staff(staff), database)
-  db.names.remove(id)
+  invitations.remove(edit db, edit tx, id, members.as_staff(staff))
 }
 
-export mutation set_role(staff: Staff, edit _db: State, edit tx: Tx, id: Text, role: Role) {
+export mutation set_role(staff: Staff, edit db: State, edit tx: Tx, id: Text, role: Role) {
+  claim if succeeds and (old tx).members.get(id) is some(was) and role.rank() < was.role {
+    invitations.are_all_ended(old db, db, id)
+  }
+
   access.check_is_lead(staff.role)
+  is_demotion = tx.members.get(id) is some(member) and role.rank() < member.role
   members.set_role(edit tx, id, role.rank(), members.as_staff(staff), database)
+  if is_demotion { invitations.end_all_from(edit db, edit tx, id) }
 }
 
 // For someone who has left. They're signed out and can't sign in, and their rows stay.
 export mutation set_disabled(
   staff: Staff,
-  edit _db: State,
+  edit db: State,
   edit tx: Tx,
   id: Text,
   is_disabled: Bool,
 ) {
   claim if succeeds and not is_disabled { staff.role == Role.lead.rank() }
   claim if staff.role != Role.lead.rank() { members.enable never called }
+  claim if succeeds and is_disabled { invitations.are_all_ended(old db, db, id) }
 
   if is_disabled {
     members.disable(edit tx, id, members.as_staff(staff), database)
+    invitations.end_all_from(edit db, edit tx, id)
   } else {
     access.check_is_lead(staff.role)
     members.enable(edit tx, id, members.as_staff(staff), database)
+    if invitations.has_lapsed(db, id) { withdraw(staff, edit db, edit tx, id) }
   }
 }

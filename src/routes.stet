@@ -11,6 +11,7 @@ import ./case_log
 import ./flags
 import ./forum
 import ./house_rules
+import ./invitations
 import ./limits
 import ./notes
 import ./people
@@ -48,6 +49,7 @@ pub fn add(edit router: backend.Router) {
   backend.add_sign_out(edit router, database)
   router.background(() => account_mail.send_codes(database))
   router.background(() => account_mail.send_links(database))
+  router.background(() => invitations.clear_the_rest())
 }
 
 // Says who sent each request.

@@ -17,6 +17,25 @@ pub NameIndexes is store.Indexes<Text, UserName> {
   fn add_keys(edit self, _id: Text, name: UserName) { @likeness.add(labels.likeness_key(name)) }
 }
 
+// An invitation that hasn't been accepted. `times_ousted` is its sender's count when they sent it.
+pub data Pending { sender_id: Text, times_ousted: Int }
+pub data PendingIndexes { sender: store.Index<Text> }
+
+pub PendingIndexes is store.Indexes<Text, Pending> {
+  fn add_keys(edit self, _invitee_id: Text, invitation: Pending) {
+    @sender.add(invitation.sender_id)
+  }
+}
+
+// How often someone has been disabled or demoted, and how far the clearing of their invitations has
+// got. `cleared_through` is an invitee's id.
+pub data Ousting { count: Int, cleared_through: Text = "", next_batch_at: Moment? = none }
+pub data OustingIndexes { next_batch: store.Due }
+
+pub OustingIndexes is store.Indexes<Text, Ousting> {
+  fn add_keys(edit self, _id: Text, ousting: Ousting) { @next_batch.add(ousting.next_batch_at) }
+}
+
 pub data HouseRule { wording: Wording, is_retired: Bool = false }
 
 // A topic has the same id as its first post.
@@ -118,6 +137,11 @@ pub type State {
   // By case id. An owner isn't private, so theirs is `reason_owner` and not the appellant.
   pub appeal_reasons: store.Table<Text, Private<ReasonText>> = store.Table(),
 
+  // By the invitee's id. One that was sent before senders were saved has no row.
+  pub invitations: store.Table<Text, Pending, store.InMemory, PendingIndexes> = store.Table(),
+  // by id
+  pub oustings: store.Table<Text, Ousting, store.InMemory, OustingIndexes> = store.Table(),
+
   // The most that one member may make in any 24 hours.
   pub post_limit: Limit = 50,
   pub flag_limit: Limit = 20,
@@ -157,15 +181,37 @@ pub State is saved_state.Stored {
       sealed_verdicts,
       flags,
       appeal_reasons,
+      invitations,
+      oustings,
       post_limit,
       flag_limit,
     } = after
 
-    only_own_name = names.all_changes(before.names, (member_id, _, _) => member_id == tx.user_id)
+    only_own_name = names.all_changes(before.names, (member_id, _, name) => {
+      member_id == tx.user_id or (name is none and tx.members.get(member_id) is none)
+    })
+
     tx.guard_rule(
       "only the team can set someone else's name",
       only_own_name or tx.role >= Role.moderator.rank(),
     )
+
+    own_invitations = invitations.all_new_values(
+      before.invitations,
+      it => (it.sender_id, it.times_ousted),
+      ((id, count)) => id == tx.user_id and count == (oustings.get(id)?.count else 0),
+    )
+
+    kept_own_invitations =
+      tx.keeps_rule("an invitation is saved as its sender's, as of now", own_invitations)
+    proved require kept_own_invitations
+
+    oustings_stay = oustings.all_changes(before.oustings, (_, was, now) => {
+      now is some(ousting) and ousting.count >= (was?.count else 0)
+    })
+
+    kept_oustings_stay = tx.keeps_rule("an ousting is never forgotten", oustings_stay)
+    proved require kept_oustings_stay
 
     only_lead = house_rules.all_changes(before.house_rules, (_, _, rule) => {
       tx.role == Role.lead.rank() and rule is not none

@@ -14,6 +14,7 @@ fn is_allowed(user_id: Str, role: Int = 0, make_edit: fn(edit State)) -> Bool {
   before.topics.insert("post", Topic { title: "Slugs", last_post_id: "post" })
   before.posts.insert("post", post_by("ann"))
   before.appeal_reasons.insert("case", Private(reason_owner, "Look again."))
+  before.oustings.insert("lee", Ousting { count: 2 })
   var after = copy before, tx = saved_state.fake_tx(user_id, Moment.epoch(), role)
   make_edit(edit after)
   saved_state.run_rules(before, after, edit tx)
@@ -24,6 +25,18 @@ test "only the team can set someone else's name" {
   expect is_allowed("ann", current => current.names.put("ann", "Ann"))
   expect not is_allowed("bo", current => current.names.put("ann", "Ann"))
   expect is_allowed("bo", Role.moderator.rank(), current => current.names.put("ann", "Ann"))
+}
+
+test "an invitation is saved as its sender's, as of now" {
+  invitation = Pending { sender_id: each("lee", "lou"), times_ousted: each(0, 2, 3) }
+  expect is_allowed("lee", Role.lead.rank(), db => db.invitations.put("pat", invitation))
+    == (invitation == Pending { sender_id: "lee", times_ousted: 2 })
+}
+
+test "an ousting is never forgotten" {
+  (rank, count) = (Role.lead.rank(), each(1, 2, 3))
+  expect is_allowed("lou", rank, db => db.oustings.put("lee", Ousting { count })) == (count >= 2)
+  expect not is_allowed("lou", rank, db => db.oustings.remove("lee"))
 }
 
 test "only a lead changes a house rule, and none is deleted" {

@@ -104,10 +104,12 @@ class Forum:
             time.sleep(0.05)
         sys.exit(f"The server never logged {pattern}:\n{self.log.read_text()}")
 
+    def mailed_code(self, name):
+        return self.wait_for_log(rf'to "{name}@example.com".*?/reset#(\w+)"')[1]
+
     def invited(self, name, role):
         self.lead.send("people/invite", name=name, email=f"{name}@example.com", role=role)
-        code = self.wait_for_log(rf'to "{name}@example.com".*?/reset#(\w+)"')[1]
-        Client().send("reset/set_password", code=code, password=PASSWORD)
+        Client().send("reset/set_password", code=self.mailed_code(name), password=PASSWORD)
         return signed_in(name)
 
     def add_rule(self, title):
@@ -252,6 +254,23 @@ def a_flood_of_appeals_breaks_no_screen():
         check_every_query(forum, ["", topic_id, rule_id, case_ids[0]])
 
 
+# The last link is tried at once, while the server is still clearing the invitations before it.
+def a_flood_of_invitations_keeps_no_lead_in_place():
+    with Forum() as forum:
+        lee = forum.invited("lee", "lead")
+        lee_id = forum.lead.send("people/list")[-1]["id"]
+        invite = lambda name: lee.send("people/invite", name="Pat", email=f"{name}@example.com", role="lead")
+        for_all(range(20_000), invite)
+        invite("last")
+        code = forum.mailed_code("last")
+
+        ousting = {"id": lee_id, "is_disabled": True}
+        assert forum.check_is_cheap(forum.lead, "people/set_disabled", ousting) == 200
+        choose = lambda code: Client().post("reset/set_password", {"code": code, "password": PASSWORD})
+        assert choose(code) == choose("no-such-code")
+        assert not any(person["is_invited"] for person in forum.lead.send("people/list"))
+
+
 # Each query has to answer someone, with one of `texts` as its text.
 def check_every_query(forum, texts):
     for route, parameters in queries():
@@ -272,4 +291,5 @@ a_long_request_is_read_only_once()
 a_search_of_the_longest_remarks_is_cheap()
 a_flood_of_flags_breaks_no_screen()
 a_flood_of_appeals_breaks_no_screen()
+a_flood_of_invitations_keeps_no_lead_in_place()
 sys.exit("\n".join(failures) or 0)
