@@ -56,3 +56,54 @@ test "a stray click or Escape asks before a topic or an appeal is lost, and Canc
     expect team.ann.send(Server.appeals.mine(1)).appeals.is_empty()
   })
 }
+
+// Every field that's in a dialog, but for the flag's, which is one click to choose again.
+table Entry   | address: Str | button: Str      | field: Str      | text: Str {
+  topic_title | "/"          | "New topic"      | "Title"         | "Slugs"
+  topic_text  | "/"          | "New topic"      | "Your post"     | "Help."
+  reason      | "/activity"  | "Appeal"         | "Your reason"   | "Look again."
+  rule_title  | "/rules"     | "New rule"       | "Title"         | "No spam"
+  rule_text   | "/rules"     | "New rule"       | "What it means" | "Just that."
+  new_title   | "/rules"     | "Reword Be kind" | "Title"         | "Be nice"
+  new_text    | "/rules"     | "Reword Be kind" | "What it means" | ""
+  name        | "/people"    | "Invite someone" | "Their name"    | "Pat"
+  email       | "/people"    | "Invite someone" | "Their email"   | "pat@"
+  role        | "/people"    | "Invite someone" | "Their role"    | "lead"
+}
+
+fn stray(tab: BrowserTab, is_click: Bool) {
+  if is_click { click_outside(tab) } else { tab.press("escape") }
+}
+
+test "whichever field has been changed, it's only discarded by Cancel or after a question" {
+  set_time_limit(5m)
+  is_click = each(false, true)
+  play(() => {
+    team = Team()
+    judge(team.mo, team.flag(team.lead.send(Server.forum.start_topic("Hi", "Hi"))), :remove)
+    tab = team.lead.open_tab("/")
+    for entry in Entry.all {
+      if tab.address() != entry.address { tab.visit(entry.address) }
+      tab.click(entry.button)
+      untouched = tab.value(entry.field)
+      stray(tab, is_click)
+      expect tab.count(css("dialog")) == 0
+
+      tab.click(entry.button)
+      tab.type(entry.field, entry.text)
+      stray(tab, is_click)
+      expect tab.is_visible(question)
+      tab.press("escape")  // This declines, as the other button does.
+      expect tab.value(entry.field) == entry.text
+      stray(tab, is_click)
+      tab.click("Discard")
+      expect tab.count(css("dialog")) == 0
+
+      tab.click(entry.button)
+      expect tab.value(entry.field) == untouched
+      tab.type(entry.field, entry.text)
+      tab.click("Cancel")
+      expect tab.count(css("dialog")) == 0
+    }
+  })
+}
