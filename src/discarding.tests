@@ -28,7 +28,7 @@ test "a stray click or Escape asks before a topic or an appeal is lost, and Canc
 
     tab.click("New topic")
     tab.type("Title", "Slugs")
-    tab.type("Your post", text)
+    tab.paste("Your post", text)
     click_outside(tab)
     expect tab.is_visible(question)
     tab.click("Keep editing")
@@ -54,6 +54,25 @@ test "a stray click or Escape asks before a topic or an appeal is lost, and Canc
     tab.click("Cancel")
     expect not tab.is_visible("Your reason") and not tab.is_visible(question)
     expect team.ann.send(Server.appeals.mine(1)).appeals.is_empty()
+  })
+}
+
+test "what was typed is still kept after it's been refused, however often Escape is pressed" {
+  set_time_limit(2m)
+  play(() => {
+    tab = Team().lead.open_tab("/rules")
+    tab.click("New rule")
+    tab.type("Title", "Be kind")
+    tab.type("What it means", "Just that.")
+    tab.click("Add rule")
+    expect tab.is_visible("There's already a rule with that title.")
+    click_outside(tab)
+    for _ in 0..7 { tab.press("escape") }
+    expect not tab.is_visible(question)
+    expect (tab.value("Title"), tab.value("What it means")) == ("Be kind", "Just that.")
+    tab.type("Title", "Be brief")
+    tab.click("Add rule")
+    expect tab.texts(css(".rule h2")) == ["Be kind", "Be brief"]
   })
 }
 

@@ -1,17 +1,17 @@
 // Where someone asks a lead to look at a case again.
-import widgets/dialog { Dialog }
 import widgets/toasts
 import ../../src/appeals
 import ../../src/cases { Choice }
-import ./layout { FormButtons, LongField }
+import ./layout { FormButtons, FormDialog, LongField }
 import ./local_times
 
 // What's being appealed. `rule` is its title.
 pub data Appealed { post_id: Text, rule_id: Text, rule: Text, outcome: Choice }
 
 pub view AppealDialog(appealed: Appealed, on.close) {
-  <Dialog aria-label="Appeal to the lead" on.close={on.close()}>
+  <FormDialog form_id="appeal" label="Appeal to the lead" on.close={on.close()}>
     <form
+      id="appeal"
       key={"{appealed.post_id} {appealed.rule_id}"}
       on.submit={
         await Server.appeals.add(appealed.post_id, appealed.rule_id, form) catch e {
@@ -41,5 +41,5 @@ pub view AppealDialog(appealed: Appealed, on.close) {
       </p>
       <FormButtons submit="Send appeal" on.cancel={on.close()}/>
     </form>
-  </Dialog>
+  </FormDialog>
 }

@@ -2,12 +2,11 @@
 import avatar { Avatar }
 import icons { Icon }
 import router
-import widgets/dialog { Dialog }
 import ../../src/account
 import ../../src/forum { ListedTopic, TopicList }
 import ../../src/house_rules { ListedRule }
 import ./authors { Author }
-import ./layout { Ago, Empty, Field, FormButtons, LongField, Pages }
+import ./layout { Ago, Empty, Field, FormButtons, FormDialog, LongField, Pages }
 import ./lead_alerts { LeadAlerts }
 import ./local_times
 import ./shell { Shell }
@@ -90,8 +89,9 @@ view TopicRow(topic: ListedTopic) {
 }
 
 view NewTopicDialog(on.close) {
-  <Dialog aria-label="Start a topic" on.close={on.close()}>
+  <FormDialog form_id="new-topic" label="Start a topic" on.close={on.close()}>
     <form
+      id="new-topic"
       on.submit={
         id = await Server.forum.start_topic(form) catch e { fail local_times.localize(e) }
         router.push("/topics/{id}")
@@ -102,5 +102,5 @@ view NewTopicDialog(on.close) {
       <LongField label="Your post" name="text" required/>
       <FormButtons submit="Post" on.cancel={on.close()}/>
     </form>
-  </Dialog>
+  </FormDialog>
 }

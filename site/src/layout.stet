@@ -1,6 +1,8 @@
 // What the screens share.
+import form_state
 import icons { Icon }
 import extra/data_table/pagination { Pagination }
+import widgets/dialog { Dialog }
 import widgets/relative_time { RelativeTime }
 import ../../src/paging { Paging }
 import ./sign_in { SignInAgain }
@@ -36,6 +38,32 @@ pub view Field(label: Str, ...input) {<div><label>{label} <input .../></label></
 
 pub view LongField(label: Str, ...textarea) {
   <div><label>{label} <textarea rows="4" ...></textarea></label></div>
+}
+
+// A dialog round the form that has this id. A click outside or Escape may be a slip, so once that
+// form has been changed, they ask first.
+pub view FormDialog(form_id: Str, label: Str, on.close, children: view()) {
+  action dismiss() {
+    skip if running
+
+    if form_state.is_dirty(form_id) {
+      is_sure = await dialog.confirm(
+        "Discard what you've entered?",
+        accept: "Discard",
+        decline: "Keep editing",
+        is_destructive: true,
+      )
+      if not is_sure {
+        // Chromium may send one Escape to both dialogs, which would then ask again at once.
+        await sleep(0s)
+        return
+      }
+    }
+
+    await on.close()
+  }
+
+  <Dialog aria-label={label} on.close={dismiss()}>children()</Dialog>
 }
 
 pub view FormButtons(submit: Str, on.cancel) {

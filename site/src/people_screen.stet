@@ -1,12 +1,12 @@
 // The team's list of accounts. For anyone else the query is refused, and they get the error page.
 import icons { Icon }
 import extra/data_table { DataTable, column }
-import widgets/dialog { Dialog }
+import widgets/dialog
 import widgets/menus { Menu, MenuItem }
 import ../../src/account
 import ../../src/people { Person }
 import ../../src/roles { Role }
-import ./layout { Field, FormButtons }
+import ./layout { Field, FormButtons, FormDialog }
 import ./shell { Shell }
 
 const about_leads =
@@ -85,8 +85,9 @@ view PersonMenu(person: Person, is_lead: Bool) {
 }
 
 view InviteDialog(is_lead: Bool, on.close) {
-  <Dialog aria-label="Invitation" on.close={on.close()}>
+  <FormDialog form_id="invitation" label="Invitation" on.close={on.close()}>
     <form
+      id="invitation"
       on.submit={
         await Server.people.invite(form)
         on.close()
@@ -106,5 +107,5 @@ view InviteDialog(is_lead: Bool, on.close) {
       if is_lead { <p class="muted">{about_leads}</p> }
       <FormButtons submit="Invite" on.cancel={on.close()}/>
     </form>
-  </Dialog>
+  </FormDialog>
 }

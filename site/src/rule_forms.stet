@@ -1,12 +1,12 @@
 // The lead's forms for adding a house rule and rewording one.
 import editing { Draft }
-import widgets/dialog { Dialog }
 import ../../src/house_rules { ListedRule }
-import ./layout { Field, FormButtons, LongField }
+import ./layout { Field, FormButtons, FormDialog, LongField }
 
 pub view NewRuleDialog(on.close) {
-  <Dialog aria-label="New house rule" on.close={on.close()}>
+  <FormDialog form_id="new-rule" label="New house rule" on.close={on.close()}>
     <form
+      id="new-rule"
       on.submit={
         _ = await Server.house_rules.add(form)
         on.close()
@@ -17,14 +17,15 @@ pub view NewRuleDialog(on.close) {
       <LongField label="What it means" name="text" required/>
       <FormButtons submit="Add rule" on.cancel={on.close()}/>
     </form>
-  </Dialog>
+  </FormDialog>
 }
 
 pub view RewordDialog(rule: ListedRule, on.close) {
   var draft = Draft.of(rule.wording)
 
-  <Dialog aria-label="Reword a rule" on.close={on.close()}>
+  <FormDialog form_id="reword-rule" label="Reword a rule" on.close={on.close()}>
     <form
+      id="reword-rule"
       edits={edit @draft}
       key={rule.id}
       on.submit={
@@ -37,5 +38,5 @@ pub view RewordDialog(rule: ListedRule, on.close) {
       <LongField label="What it means" value={edit @draft.text} required/>
       <FormButtons submit="Save" on.cancel={on.close()}/>
     </form>
-  </Dialog>
+  </FormDialog>
 }
