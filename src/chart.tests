@@ -1,0 +1,48 @@
+// Each figure on the chart is drawn whole, or left out. These tests need a real browser's layout.
+import test_tabs { BrowserTab, css }
+import server/scenarios
+import ./cases { Choice }
+import ./limits { set_limits }
+import ./main { play }
+import ./team { Team, judge }
+
+with scenarios, test_tabs
+
+// Has Mo and Nia make this many double checks of each kind, under one rule.
+fn add_checks(team: Team, rule_id: Text, mo_stricter: Int, agreed: Int, nia_stricter: Int) {
+  set_limits(team.lead, posts: 100_000, flags: 100_000)
+  kinds: List<(Int, Choice, Choice)> = [
+    (mo_stricter, :remove, :keep),
+    (agreed, :keep, :keep),
+    (nia_stricter, :keep, :remove),
+  ]
+  for (count, by_mo, by_nia) in kinds {
+    for _ in 0..count {
+      for _ in 0..2 { _ = team.decided_case("Harmless", :keep) }
+      id = team.open_case("Rude", rule_id).id
+      judge(team.mo, id, by_mo)
+      judge(team.nia, id, by_nia)
+    }
+  }
+}
+
+fn is_any_figure_cut(tab: BrowserTab) -> Bool { tab.overflows_horizontally(css(".bar > *")) }
+
+test "13 of 300 isn't cut down to 1 on a phone" {
+  set_time_limit(5m)
+  play(() => {
+    team = Team()
+    add_checks(team, team.rule_id, 13, 255, 32)
+    tab = team.lead.open_tab("/agreement")
+    for grouping in ["By rule", "By pair"] {
+      tab.click(grouping)
+      for width in [360, 1200] {
+        tab.resize(width, 900)
+        expect not is_any_figure_cut(tab)
+        expect tab.texts(css(".pair small")) == ["Nia was stricter, 32 to 13"]
+      }
+
+      expect tab.texts(css(".bar > *"))[1..] == ["255", "32"]
+    }
+  })
+}
