@@ -2,6 +2,7 @@
 import test_tabs { BrowserTab, css }
 import server/scenarios
 import ./cases { Choice }
+import ./house_rules { add_rule }
 import ./limits { set_limits }
 import ./main { play }
 import ./team { Team, judge }
@@ -43,6 +44,31 @@ test "13 of 300 isn't cut down to 1 on a phone" {
       }
 
       expect tab.texts(css(".bar > *"))[1..] == ["255", "32"]
+    }
+  })
+}
+
+test "at any width, each figure is whole or left out, and one that has room is shown" {
+  set_time_limit(5m)
+  play(() => {
+    team = Team()
+
+    // The chart puts these in this order, since each has more agreement than the last.
+    bars = [[100, 1, 10], [11, 10, 9], [1, 20, 2]]
+    for i, counts in bars {
+      add_checks(team, add_rule(team.lead, "Rule {i}"), counts[0], counts[1], counts[2])
+    }
+
+    counts = bars.flat_map(it => it[..].map(count => "{count}"))
+    tab = team.lead.open_tab("/agreement")
+    for width in 280..1400 by 37 {
+      tab.resize(width, 900)
+      expect not is_any_figure_cut(tab)
+      expect not tab.overflows_horizontally(css("html, .stats dd, li :is(strong, small)"))
+      parts = tab.bounding_boxes(css(".bar > *"))
+      for i, figure in tab.texts(css(".bar > *")) {
+        expect figure == counts[i] or (figure == "" and parts[i].width < 30.0)
+      }
     }
   })
 }
