@@ -62,6 +62,10 @@ Invitations:
 31. When someone is disabled or given a lower role, every unaccepted invitation that they sent is withdrawn in the same step. Enabling or promoting them doesn't bring it back. One that was sent again belongs to its last sender, and accepted ones stay.
 32. Only a lead lifts a ban. So an invitee who is disabled when their sender goes stays disabled, and their address isn't freed. Their invitation is withdrawn when a lead enables them.
 
+The chart:
+
+33. No figure on the chart is shown in part. One that won't fit its part of a bar is left out, and the sentence below still gives the counts.
+
 ## Other rules that a user would notice
 - A moderator may judge a post that they flagged, since that's how they act on what they come across.
 - A split whose moderator has become a lead goes to another lead. A lead may settle a split about their own post.

@@ -64,7 +64,10 @@ test "at any width, each figure is whole or left out, and one that has room is s
     for width in 280..1400 by 37 {
       tab.resize(width, 900)
       expect not is_any_figure_cut(tab)
-      expect not tab.overflows_horizontally(css("html, .stats dd, li :is(strong, small)"))
+      expect not tab.overflows_horizontally(css("main, .stats dd, li :is(strong, small)"))
+      name = tab.bounding_box(css(".leanings span", text: "Nia"))
+      expect tab.bounding_box(css(".to-keep small", text: "112")).x > name.x + name.width + 4.0
+
       parts = tab.bounding_boxes(css(".bar > *"))
       for i, figure in tab.texts(css(".bar > *")) {
         expect figure == counts[i] or (figure == "" and parts[i].width < 30.0)

@@ -11,10 +11,11 @@ li, .pair { font-variant-numeric: tabular-nums; overflow-wrap: anywhere }
 .by-rule :is(strong, small) { text-align: end; white-space: nowrap }
 .track { display: flex; height: 1.1rem; overflow: hidden; border-radius: 4px; background: var(--secondary) }
 
-.leanings { grid-template-columns: fit-content(40%) 1fr 1fr; gap: 0 }
+/* The longest bar fills its column, so its figure is drawn in the margin. */
+.leanings { --figure-room: max(2rem, var(--digits) * 1ch + .75rem); grid-template-columns: fit-content(40%) 1fr 1fr; gap: 0 }
 .to-keep, .to-remove { display: flex; align-items: center; gap: .4rem; min-width: 0; padding-block: .4rem }
-.to-keep { justify-content: flex-end; margin-inline-start: 2rem; border-inline-end: 1px solid var(--input) }
-.to-remove { margin-inline-end: 2rem }
+.to-keep { justify-content: flex-end; margin-inline-start: var(--figure-room); border-inline-end: 1px solid var(--input) }
+.to-remove { margin-inline-end: var(--figure-room) }
 small:is(.to-keep, .to-remove) { padding: 0 .5rem; color: var(--muted-foreground); white-space: nowrap }
 :is(.to-keep, .to-remove) > * { flex: none }
 :is(.to-keep, .to-remove) > div { height: 1.1rem }
@@ -30,10 +31,19 @@ small:is(.to-keep, .to-remove) { padding: 0 .5rem; color: var(--muted-foreground
 .pair { display: grid; grid-template-columns: 8rem 1fr 8rem 15rem; gap: .25rem .75rem; align-items: center }
 .pair .left { text-align: end }
 .pair p { display: grid }
-.bar { display: flex; height: 1.75rem; overflow: hidden; border-radius: 4px }
-.bar > div { display: flex; gap: .3rem; align-items: center; justify-content: center; overflow: hidden; white-space: nowrap; font-size: .8rem; font-weight: 600 }
-.from-left::before { content: "←" }
-.from-right::after { content: "→" }
+.bar { display: flex; height: 1.75rem; overflow: hidden; border-radius: 4px; font-size: .8rem; font-weight: 600 }
+.bar span { display: flex; gap: .3rem; font-size: .8rem; white-space: nowrap }
+
+/* A figure is left out unless it fits, and so is its arrow. A container query can't read a variable,
+   so each part's em is made the width that its figure needs, with a little to spare. */
+.bar > div { display: flex; align-items: center; justify-content: center; container-type: inline-size; font-size: calc(var(--digits) * 1.1ch + 1px) }
+@container (width < 1em) {
+  .bar span { display: none }
+}
+@container (width >= calc(1em + 1.2rem)) {
+  .from-left span::before { content: "←" }
+  .from-right span::after { content: "→" }
+}
 
 @media (width < 52rem) {
   .group h4 { margin: 0 }

@@ -31,7 +31,7 @@ pub view RuleChart(groups: List<Group>) {
 pub view LeaningChart(leanings: List<Leaning>) {
   live most = leanings.map(it => max(it.stricter, it.gentler)).max() else 0
 
-  <ul class="leanings">
+  <ul class="leanings" style.--digits="{"{@most}".size}">
     <li aria-hidden="true">
       <span></span><small class="to-keep">"Keep"</small><small class="to-remove">"Remove"</small>
     </li>
@@ -101,7 +101,10 @@ view PairBar(row: Row) {
 
 view Segment(count: Int, total: Int, ...div) {
   if count > 0 {
-    <div style.width="{width(count, total)}%" ...>"{count}"</div>
+    figure = "{count}"
+    <div style.width="{width(count, total)}%" style.--digits="{figure.size}" ...>
+      <span>{figure}</span>
+    </div>
   }
 }
 
