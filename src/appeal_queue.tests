@@ -199,7 +199,7 @@ test "the lead's menus fit the window, with both counts and a long name" with te
     _ = team.double_check("Blunt", :keep, :remove)
     _ = team.lead.send(Server.account.rename(Edit.of("Lead", "W".repeat(100))))
     tab = team.lead.open_tab("/appeals")
-    for width in [320, 360, 832, 900, 1024, 1100, 1200] {
+    for width in [320, 360, 767, 768, 769, 800, 831, 832, 900, 1024, 1100, 1200] {
       tab.resize(width, 900)
       expect not tab.overflows_horizontally(css("html"))
       expect not tab.overflows_horizontally(css("nav[aria-label=Main]"))
