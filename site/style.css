@@ -124,15 +124,19 @@ main:has(.post) > form { max-width: none }
   min-width: 1.25rem; padding-inline: .35rem; border-radius: 1rem; text-align: center;
   font: 600 .75rem/1.25rem var(--font-sans); background: var(--primary); color: var(--primary-foreground);
 }
-@media (width < 52rem) {
+/* Up to 48rem, Stet's look moves the links to the foot of the window. */
+@media (width <= 48rem) {
   nav a:has(.count) { position: relative }
   .count { position: absolute; top: .15rem; inset-inline-start: calc(50% + .4rem) }
 }
 .own-name { max-width: 10rem; overflow: hidden; text-overflow: ellipsis }
 
 /* A lead has seven links, which need this to fit a small window or a small phone. */
-@media (52rem <= width < 76rem) {
+@media (48rem < width < 76rem) {
   .shell > header:has(nav a:nth-child(7)) :is(nav svg, .own-name) { display: none }
+}
+@media (48rem < width < 52rem) {
+  .shell > header nav:has(a:nth-child(7)) a { padding-inline: .3rem }
 }
 @media (width < 23rem) {
   .shell > header nav:has(a:nth-child(7)) a { padding-inline: 0; font-size: .65rem }
