@@ -1,4 +1,5 @@
 import calls { Edit }
+import test_tabs { css }
 import server/scenarios { TestClient }
 import ./account { email_of }
 import ./agreement
@@ -66,5 +67,25 @@ test "copying what the team calls someone doesn't pass for them" {
     rename(team.ann, "Nia")
     rename(team.mo, listed_name(team, "Nia"))
     expect listed_name(team, "Mo") != listed_name(team, "Nia")
+  })
+}
+
+test "a blank Braille cell hides no namesake, and an override turns no name round" with test_tabs {
+  play(() => {
+    team = Team()
+    id = team.double_check("Rude", :remove, :keep).id
+    rename(team.ann, "Bo\u{2800}")
+    (anns, bos) = (listed_name(team, "Ann"), listed_name(team, "Bo"))
+    expect anns.has('#') and bos.has('#') and anns.cut('#').1 != bos.cut('#').1
+    tab = team.lead.open_tab("/cases/{id}")
+    expect tab.texts(css(".author")) == [anns]
+
+    rename(team.ann, "\u{202e}aiN")
+    rename(team.mo, "Mo\u{202e}")
+    rename(team.bo, "דנה")
+    tab.visit("/people")
+    expect tab.texts(css("tbody tr > :first-child")) == ["Lead", "Mo", "Nia", "aiN", "דנה"]
+    tab.visit("/agreement")
+    expect tab.texts(css(".pair small")) == ["Mo was stricter, 1 to 0"]
   })
 }
