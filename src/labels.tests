@@ -89,3 +89,93 @@ test "a blank Braille cell hides no namesake, and an override turns no name roun
     expect tab.texts(css(".pair small")) == ["Mo was stricter, 1 to 0"]
   })
 }
+
+// ## Characters that can't be seen
+
+// The characters that Unicode gives this property.
+pub fn chars_with(property: Str) -> List<Char> {
+  ranges = unicode.property_ranges(property) else panic("no such property")
+  var chars = List<Char>()
+  for i in 0..ranges.size by 2 {
+    for code in ranges[i]..=ranges[i + 1] { chars.push(Char(code)) }
+  }
+
+  chars
+}
+
+// Besides whitespace, the Braille blank and the Hangul fillers are drawn as a gap.
+pub fn blanks() -> List<Char> {
+  chars_with("White_Space") + ['\u{2800}', '\u{115f}', '\u{1160}', '\u{3164}', '\u{ffa0}']
+}
+
+// Chromium draws nothing for the last four either.
+pub fn invisibles() -> List<Char> {
+  all = chars_with("Default_Ignorable_Code_Point")
+    + chars_with("Cc")
+    + ['\u{fff9}', '\u{fffa}', '\u{fffb}', '\u{fffc}']
+  gaps = blanks()
+  all.filter(char => not gaps.has(char))
+}
+
+test "no blank or invisible character, wherever it is, tells one name from another" {
+  for char in blanks() + invisibles() {
+    for name in ["{char}Zo\u{eb}", "Zoe{char}\u{308}", "Zo\u{eb}{char}"] {
+      expect likeness_key(name) == likeness_key("Zo\u{eb}")
+    }
+  }
+}
+
+test "every screen is the same, whatever characters in a name would set the direction of writing"
+    with test_tabs {
+  set_time_limit(2m)
+  play(() => {
+    team = Team()
+    (settled, overturned) =
+      (team.double_check("Rude", :remove, :keep), team.decided_case("Blunt", :remove))
+    team.lead.send(Server.splits.settle(settled.id, :keep, "Close."))
+    team.appeal(team.ann, overturned)
+    team.decide(overturned, :overturn)
+    team.appeal(team.ann, team.decided_case("Curt", :remove))
+    _ = team.double_check("Gruff", :keep, :remove)
+    addresses: List<Text> = [
+      "/", "/topics/{settled.post_id}", "/cases", "/cases/{settled.id}", "/cases/{overturned.id}",
+      "/splits", "/appeals", "/agreement", "/agreement?group=pair", "/rules", "/people", "/account",
+    ]
+
+    // The Persian name needs its non-joiner, which isn't about direction.
+    people = [(team.lead, "Lee"), (team.mo, "דנה"), (team.nia, "علی\u{200c}رضا"), (team.ann, "Bo")]
+    var screens = List<List<Text>>()
+    for marks in ["", chars_with("Bidi_Control").map(char => "{char}").join("")] {
+      for (person, name) in people { rename(person, "{marks}{name}{marks}") }
+      tab = team.lead.open_tab("/")
+      var seen = List<Text>()
+      for address in addresses {
+        tab.visit(address)
+        seen.push(tab.screen())
+      }
+
+      screens.push(seen)
+    }
+
+    for i, plain in screens[0] { expect screens[1][i] == plain }
+    expect listed_name(team, "Mo") == "דנה" and listed_name(team, "Nia") == "علی\u{200c}رضا"
+  })
+}
+
+test "a name that only sets the direction of writing breaks no screen, and can be changed"
+    with test_tabs {
+  play(() => {
+    team = Team()
+    rename(team.ann, "\u{202e}")
+    _ = team.open_case("Rude")
+    tab = team.ann.open_tab("/")
+    expect tab.is_visible("About Rude")
+    tab.visit("/account")
+    tab.type("What others see", "Ann\u{202e}")
+    tab.click("Change name")
+    expect tab.value("What others see") == "Ann"
+    tab.type("What others see", "Annie")
+    tab.click("Change name")
+    expect listed_name(team, "Ann") == "Annie"
+  })
+}
