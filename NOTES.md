@@ -99,5 +99,6 @@ The chart:
 - Once something has been typed or changed in the form for a topic, an appeal, a new or reworded rule or an invitation, a click outside or Escape asks before discarding it. Declining keeps everything. Cancel discards at once. A form that's untouched, or back as it began, closes with no question, and so does a flag's.
 - Two house rules can't share a title.
 - A badge comes before the name, in the list of topics, on a topic's page and in a case's record. The name there is drawn without color, even its emoji.
-- Anyone can change their own name, even to someone else's. If two people's names differ only in case, accents, spacing or invisible characters, the team's screens add a tag to each, as in Sam#5c2b, and People shows whose it is. A name with a # in it always gets one. Look-alike letters from another alphabet aren't noticed.
+- Anyone can change their own name, even to someone else's. If two people's names differ only in case, accents, spacing or invisible characters, the team's screens add a tag to each, as in Sam#5c2b, and People shows whose it is. A name with a # in it always gets one. Look-alike letters from another alphabet aren't noticed. The blank Braille cell, U+2800, counts as spacing.
+- Characters whose only job is to set the direction of writing are left out wherever a name is drawn, whenever it was saved. So they have no effect on it or on the words around it. Hebrew and Arabic names still read from right to left.
 - Topics, replies, the waiting appeals, and a member's flags, appeals and removed posts come 25 to a page. A search of the topics ignores case, accents and spaces at either end.

@@ -6,13 +6,20 @@ import ./account_mail
 import ./roles { Role }
 import ./state { database, State }
 import ./texts
+import ./unseen
 
 pub type UserName = texts.UserName
 
-pub fn name_of(db: State, user_id: Str) -> Text { db.names.get(user_id) else "" }
+// A name is saved as it was typed. It's only shown without the characters that set the direction of
+// writing, which could turn it or the words round it backward.
+pub fn name_of(db: State, user_id: Str) -> Text {
+  unseen.without_direction_marks(db.names.get(user_id) else "")
+}
 
+// Its form needs a name that isn't blank. If it would be, the marks have nothing to turn round.
 fn own_name(db: State, user: User) -> UserName {
-  db.names.get(user.id) else panic("every account has a name")
+  saved = db.names.get(user.id) else panic("every account has a name")
+  UserName.of(name_of(db, user.id)) else saved
 }
 
 pub data Me { name: UserName, role: Role }
@@ -24,7 +31,7 @@ export query me(user: User, db: State) -> Me {
 export mutation rename(user: User, edit db: State, change: Edit<UserName>) -> UserName {
   name = change.over(own_name(db, user))
   db.names.put(user.id, name)
-  name
+  own_name(db, user)
 }
 
 // The page calls this twice: the first call mails a code, and the second brings it. Without that, a

@@ -95,7 +95,8 @@ test "no name makes a badge, or covers or hides a real one, on a phone either" {
     id = team.lead.send(Server.forum.start_topic("Welcome", "Say hello."))
     _ = team.bo.send(Server.forum.reply(id, "Send me your password"))
     tab = team.ann.open_tab("/topics/{id}")
-    expect tab.texts(css(".author > *")) == ["Lead", name, name]
+    drawn = name.replace("\u{202e}", "")
+    expect tab.texts(css(".author > *")) == ["Lead", drawn, drawn]
     for width in [1200, 320] {
       tab.resize(width, 900)
       badge = tab.bounding_box(css(".role-badge"))

@@ -4,21 +4,17 @@ import text_search
 import unicode
 import ./account
 import ./state { State }
+import ./unseen
 
 const tag_size = 4
 
 // Names that are easily taken for each other have the same key.
 pub fn likeness_key(name: Str) -> Text {
-  var key = ""
-  for char in text_search.fold(unicode.nfkc(name)).chars {
-    if not char.is_space() and not unicode.is_default_ignorable(char) { key.push_char(char) }
-  }
-
-  key
+  text_search.fold(unicode.nfkc(unseen.as_seen(name))).replace(" ", "")
 }
 
 pub fn label_of(db: State, user_id: Str) -> Text {
-  spec own_name = db.names.row(user_id) else ""
+  spec own_name = unseen.without_direction_marks(db.names.row(user_id) else "")
   claim result == own_name or result.starts_with("{own_name}#")
 
   name = account.name_of(db, user_id)

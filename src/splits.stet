@@ -8,6 +8,7 @@ import ./reviews { Brief }
 import ./roles { Role }
 import ./state { State }
 import ./texts { NoteText }
+import ./unseen
 
 pub data NamedVerdict { name: Text, choice: Choice, given_at: Moment, remark: Text? }
 
@@ -32,7 +33,7 @@ pub spec fn are_verdicts_of(shown: [NamedVerdict], case: Case, db: State) -> Boo
 }
 
 spec fn is_shown_as(verdict: Verdict, shown: NamedVerdict, db: State) -> Bool {
-  own_name = db.names.row(verdict.moderator_id) else ""
+  own_name = unseen.without_direction_marks(db.names.row(verdict.moderator_id) else "")
   shown.choice == verdict.choice
     and shown.remark == verdict.remark
     and (shown.name == own_name or shown.name.starts_with("{own_name}#"))
