@@ -1,3 +1,4 @@
+import calls { CallError }
 import test_tabs { css, open_tab }
 import server/scenarios { TestClient }
 import ./account { join_by_form, joined, signed_in }
@@ -51,5 +52,32 @@ test "neither a member nor a moderator can change the house rules" with scenario
     expect other.send(Server.house_rules.reword(id, Edit.of(was, now))) fails e
       and e.kind is :forbidden
     expect other.send(Server.house_rules.set_retired(id, true)) fails e and e.kind is :forbidden
+  })
+}
+
+// ## Titles
+
+const taken = "There's already a rule with that title."
+
+fn change_wording(lead: TestClient, id: Text, title: Str, text: Str = "Just that.") {
+  rule = lead.send(Server.house_rules.list()).first_where(it => it.id == id) else panic("no rule")
+  _ = lead.send(Server.house_rules.reword(id, Edit.of(rule.wording, Wording { title, text })))
+}
+
+test "a title that differs only in its blanks or invisible characters is taken" with scenarios {
+  is_retired = each(false, true)
+  play(() => {
+    lead = signed_in("lead")
+    (kind, spam) = (add_rule(lead, "Kind"), add_rule(lead, "No spam"))
+    lead.send(Server.house_rules.set_retired(spam, is_retired))
+    for twin in ["No  spam", "No\u{a0}spam", "No spam\u{200b}", "NO\u{2800}SPAM"] {
+      expect add_rule(lead, twin) fails CallError(e) and e.message == taken
+      expect change_wording(lead, kind, twin) fails CallError(e) and e.message == taken
+    }
+
+    for title in ["Nospam", "No spám"] { _ = add_rule(lead, title) }
+    change_wording(lead, spam, "No Spam")
+    expect lead.send(Server.house_rules.list()).map(it => it.wording.title)
+      == ["Kind", "No Spam", "Nospam", "No spám"]
   })
 }
