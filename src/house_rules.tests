@@ -1,7 +1,9 @@
 import calls { CallError }
 import test_tabs { css, open_tab }
+import server/backend
 import server/scenarios { TestClient }
 import ./account { join_by_form, joined, signed_in }
+import ./labels { blanks, invisibles }
 import ./main { play }
 import ./people { invited }
 
@@ -80,4 +82,41 @@ test "a title that differs only in its blanks or invisible characters is taken" 
     expect lead.send(Server.house_rules.list()).map(it => it.wording.title)
       == ["Kind", "No Spam", "Nospam", "No spám"]
   })
+}
+
+// Whether the rule `id` may take this title, when the saved rules "0", "1", … have `titles`.
+fn is_free(titles: [Text], id: Str, title: Str) -> Bool {
+  var db = State {}
+  for i, saved in titles {
+    db.house_rules.insert("{i}", HouseRule {
+      wording: Wording { title: saved, text: "Just that." },
+    })
+  }
+
+  check_title_is_free(db, backend.fake_user("lead"), id, title) catch _ { return false }
+  true
+}
+
+test "any run of blanks is one space, or none at an end, and any invisible character is nothing" {
+  saved: List<Text> = ["No sp\u{e1}m"]
+  for blank in blanks() {
+    for twin in ["No{blank}sp\u{e1}m", "{blank}NO {blank}\u{200b}{blank}SP\u{c1}M{blank}"] {
+      expect not is_free(saved, "new", twin) and not is_free([twin], "new", saved[0])
+    }
+
+    expect is_free(saved, "new", "No sp{blank}\u{e1}m")
+  }
+
+  for unseen in invisibles() {
+    expect not is_free(saved, "new", "{unseen}No {unseen} spa{unseen}\u{301}m {unseen}")
+    expect is_free(saved, "new", "No{unseen}sp\u{e1}m")
+  }
+}
+
+test "a twin that was saved earlier can keep its title or take a free one, but no other twin's" {
+  twins: List<Text> = ["No spam", "No  spam", "Kind"]
+  expect is_free(twins, "0", "No spam") and is_free(twins, "1", "No  spam")
+  expect is_free(twins, "1", "No ads")
+  expect not is_free(twins, "1", "No spam") and not is_free(twins, "1", "No   spam")
+  expect not is_free(twins, "2", "No  spam")
 }
