@@ -97,7 +97,8 @@ The chart:
 - Giving an invitee another role on People doesn't send the invitation again, so it still belongs to its sender.
 - On Activity, a removed post is headed by its topic's title, unless that's hidden from its author.
 - Once something has been typed or changed in the form for a topic, an appeal, a new or reworded rule or an invitation, a click outside or Escape asks before discarding it. Declining keeps everything. Cancel discards at once. A form that's untouched, or back as it began, closes with no question, and so does a flag's.
-- Two house rules can't share a title.
+- A house rule can't take another's title, even a retired one's. In comparing titles, any run of blanks counts as one space, and as none at either end. U+2800 and the Hangul fillers are blanks. Other invisible characters and capitals are ignored, but accents count.
+- Rules that were saved with matching titles go on working. Each can keep its title while its text is reworded, or take one that's free.
 - A badge comes before the name, in the list of topics, on a topic's page and in a case's record. The name there is drawn without color, even its emoji.
 - Anyone can change their own name, even to someone else's. If two people's names differ only in case, accents, spacing or invisible characters, the team's screens add a tag to each, as in Sam#5c2b, and People shows whose it is. A name with a # in it always gets one. Look-alike letters from another alphabet aren't noticed. The blank Braille cell, U+2800, counts as spacing.
 - Characters whose only job is to set the direction of writing are left out wherever a name is drawn, whenever it was saved. So they have no effect on it or on the words around it. Hebrew and Arabic names still read from right to left.

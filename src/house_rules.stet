@@ -5,6 +5,7 @@ import server/backend { Tx, User }
 import ./access
 import ./state { HouseRule, State }
 import ./texts { Wording }
+import ./unseen
 
 pub data ListedRule { key id: Text, wording: Wording, is_retired: Bool }
 
@@ -37,11 +38,17 @@ export mutation set_retired(user: User, edit db: State, id: Text, is_retired: Bo
 
 // Two rules with one title couldn't be told apart in the chart, which has the retired ones too.
 fn check_title_is_free(db: State, user: User, id: Str, title: Str) {
-  is_taken = access.house_rules(db, user).any(((other_id, other)) => {
-    other_id != id and unicode.name_key(other.wording.title) == unicode.name_key(title)
-  })
+  // Twins that were saved before titles were compared in this way can still have their text
+  // reworded.
+  if db.house_rules.get(id)?.wording.title == title { return }
+
+  wanted = title_key(title)
+  is_taken = access.house_rules(db, user)
+    .any(((other_id, other)) => { other_id != id and title_key(other.wording.title) == wanted })
 
   if is_taken {
     fail calls.invalid("There's already a rule with that title.", field: "title")
   }
 }
+
+fn title_key(title: Str) -> Text { unicode.name_key(unseen.as_seen(title)) }
