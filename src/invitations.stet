@@ -10,7 +10,7 @@ import ./state { database, Ousting, Pending, State }
 // How many invitations one change looks through.
 const batch_size = 200
 
-pub fn times_ousted(db: State, user_id: Str) -> Int { db.oustings.get(user_id)?.count else 0 }
+fn times_ousted(db: State, user_id: Str) -> Int { db.oustings.get(user_id)?.count else 0 }
 
 pub fn has_lapsed(db: State, invitee_id: Str) -> Bool {
   db.invitations.get(invitee_id) is some(it) and it.times_ousted != times_ousted(db, it.sender_id)
@@ -21,6 +21,7 @@ pub fn is_withdrawn(db: State, member: members.Member) -> Bool {
   has_lapsed(db, member.id) and not member.disabled
 }
 
+// One that's sent again belongs to its last sender.
 pub fn record(edit db: State, sender_id: Str, invitee_id: Str) {
   db.invitations.put(invitee_id, Pending { sender_id, times_ousted: times_ousted(db, sender_id) })
 }

@@ -41,8 +41,8 @@ claim never uses members.enable except [people.set_disabled]
 // anyone who is banned.
 claim never uses members.withdraw_invitation except [people.withdraw, invitations.clear_batch]
 
-// These two end the invitations of whoever they disable or demote. `save` only sets the role of an
-// invitee, who has sent none.
+// `set_disabled` and `set_role` end the invitations of whoever they oust. `save` only sets the role
+// of an invitee, who has sent none.
 claim never uses members.disable except [people.set_disabled]
 claim never uses members.set_role except [people.set_role, people.Invitation.save]
 

@@ -139,7 +139,8 @@ pub type State {
 
   // By the invitee's id. One that was sent before senders were saved has no row.
   pub invitations: store.Table<Text, Pending, store.InMemory, PendingIndexes> = store.Table(),
-  // by id
+
+  // By user id. Someone who has never been ousted has no row.
   pub oustings: store.Table<Text, Ousting, store.InMemory, OustingIndexes> = store.Table(),
 
   // The most that one member may make in any 24 hours.
