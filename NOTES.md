@@ -94,6 +94,7 @@ The chart:
 - The chart dates a double check by its second verdict. It never rounds to 100% if there was a split, or to 0% if there was an agreement, and it marks a rule or a pair that has fewer than five double checks.
 - A removed reply leaves a marker with its author and the rule, and still counts among its topic's replies.
 - Only a lead can withdraw a disabled person's invitation, since that frees their address to join or be invited again.
+- If an ousted sender had more than 200 invitations, all the links end at once and People leaves them all out, but it may be a few seconds before the later addresses are free to join.
 - Giving an invitee another role on People doesn't send the invitation again, so it still belongs to its sender.
 - On Activity, a removed post is headed by its topic's title, unless that's hidden from its author.
 - Once something has been typed or changed in the form for a topic, an appeal, a new or reworded rule or an invitation, a click outside or Escape asks before discarding it. Declining keeps everything. Cancel discards at once. A form that's untouched, or back as it began, closes with no question, and so does a flag's.
