@@ -1,7 +1,7 @@
 # Notes
 
 ## Open questions for the owner
-- Should enabling a disabled invitee always withdraw their invitation? For now it does only if its sender has been disabled or demoted since sending it. Otherwise they're still invited.
+There are none.
 
 ## Rules that always hold
 Who may see and do what:
@@ -60,7 +60,7 @@ Invitations:
 
 30. Nobody gets a role from an invitation whose sender was disabled or demoted before it was accepted, even when the two happen together. The one exception is an invitation from before senders were saved, until it's sent again.
 31. When someone is disabled or given a lower role, every unaccepted invitation that they sent is withdrawn in the same step. Enabling or promoting them doesn't bring it back. One that was sent again belongs to its last sender, and accepted ones stay.
-32. Only a lead lifts a ban. So an invitee who is disabled when their sender goes stays disabled, and their address isn't freed. Their invitation is withdrawn when a lead enables them.
+32. Only a lead lifts a ban. So an invitee who is disabled when their sender goes stays disabled, and their address isn't freed. Enabling a disabled invitee withdraws their invitation only if its sender was ousted since sending it.
 
 The chart:
 
