@@ -1,12 +1,11 @@
 import server/access_test { Customer }
 import server/scenarios { anonymous }
 import server/two_worlds
-import ./account { joined, signed_in }
-import ./house_rules { add_rule }
 import ./main { play }
-import ./people { invited }
+import ./people
 import ./splits
-import ./team { Team }
+import ./team { Team, add_rule }
+import ./users { invited, joined, signed_in }
 
 // This finds each export by itself, and fails if a user can see or change what's another's, or use
 // what's only for the team. What's meant for everyone is listed as shared.

@@ -1,14 +1,12 @@
 import calls { Edit }
 import test_tabs { BrowserTab, css }
 import server/scenarios { TestClient, wait }
-import ./account { signed_in }
+import ./account
 import ./cases { Choice }
-import ./house_rules { add_rule }
-import ./limits { set_limits }
 import ./main { play }
-import ./people { invited }
 import ./splits
-import ./team { Team, judge }
+import ./team { Team, add_rule, judge, set_limits }
+import ./users { invited, signed_in }
 
 with scenarios
 

@@ -1,13 +1,13 @@
 import calls { Edit }
 import test_tabs { BrowserTab, css }
 import server/scenarios { TestClient, move_clock }
-import ./account { signed_in }
-import ./house_rules { add_rule }
 import ./appeals
 import ./cases { Answer }
-import ./texts { Wording }
+import ./house_rules
 import ./main { play }
-import ./team { Team, judge }
+import ./team { Team, add_rule, judge }
+import ./texts { Wording }
+import ./users { signed_in }
 
 with scenarios
 

@@ -1,14 +1,14 @@
 import calls { Edit }
 import test_tabs { css }
 import server/scenarios { TestClient, kill, start, wait }
-import ./account { joined }
+import ./account
 import ./appeals
 import ./forum
-import ./house_rules { add_rule }
-import ./limits { set_limits }
+import ./house_rules
 import ./main { play }
-import ./people { id_of, invited }
-import ./team { Opened, Team, judge }
+import ./people
+import ./team { Opened, Team, add_rule, judge, set_limits }
+import ./users { id_of, invited, joined }
 
 with scenarios
 

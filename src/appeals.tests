@@ -1,18 +1,16 @@
 import test_tabs { css, open_blank_tab }
 import extra/data_table { Query }
 import server/scenarios { TestClient, move_clock, wait }
-import ./account { joined, sign_in_by_form, signed_in }
 import ./appeal_queue
 import ./case_log
 import ./cases { Answer }
 import ./flags
-import ./house_rules { add_rule }
-import ./limits { set_limits }
+import ./house_rules
 import ./main { play }
-import ./people { invited }
-import ./splits
-import ./team { Opened, Team, judge }
 import ./reviews
+import ./splits
+import ./team { Opened, Team, add_rule, judge, set_limits }
+import ./users { invited, joined, sign_in_by_form, signed_in }
 
 with scenarios
 

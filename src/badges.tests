@@ -6,10 +6,10 @@ import ./account
 import ./flags
 import ./forum
 import ./main { play }
-import ./people { id_of }
+import ./people
 import ./roles { Badge, Role }
 import ./team { Team, judge }
-import ./flags
+import ./users { id_of }
 
 with scenarios, test_tabs
 

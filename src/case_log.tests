@@ -2,11 +2,11 @@ import calls { Edit }
 import test_tabs { css }
 import server/scenarios { wait }
 import ./appeals
-import ./house_rules { add_rule }
 import ./main { play }
 import ./notes
-import ./people { id_of }
-import ./team { Team, judge }
+import ./people
+import ./team { Team, add_rule, judge }
+import ./users { id_of }
 
 with scenarios
 

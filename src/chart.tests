@@ -2,10 +2,8 @@
 import test_tabs { BrowserTab, css }
 import server/scenarios
 import ./cases { Choice }
-import ./house_rules { add_rule }
-import ./limits { set_limits }
 import ./main { play }
-import ./team { Team, judge }
+import ./team { Team, add_rule, judge, set_limits }
 
 with scenarios, test_tabs
 

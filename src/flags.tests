@@ -1,10 +1,9 @@
 import test_tabs { css }
 import server/scenarios
-import ./account { joined, signed_in }
-import ./house_rules { add_rule }
-import ./limits { set_limits }
+import ./house_rules
 import ./main { play }
-import ./team { Team, judge, queued }
+import ./team { Team, add_rule, judge, queued, set_limits }
+import ./users { joined, signed_in }
 
 with scenarios
 

@@ -1,12 +1,11 @@
 import test_tabs { css }
 import server/scenarios { anonymous, wait }
-import ./account { joined }
+import ./case_log
 import ./cases { Choice }
 import ./flags
-import ./house_rules { add_rule }
 import ./main { play }
-import ./team { Team, judge }
-import ./case_log
+import ./team { Team, add_rule, judge }
+import ./users { joined }
 
 with scenarios
 

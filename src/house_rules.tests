@@ -2,10 +2,10 @@ import calls { CallError }
 import test_tabs { css, open_tab }
 import server/backend
 import server/scenarios { TestClient }
-import ./account { join_by_form, joined, signed_in }
-import ./labels { blanks, invisibles }
 import ./main { play }
-import ./people { invited }
+import ./team { add_rule }
+import ./unseen { blanks, invisibles }
+import ./users { invited, join_by_form, joined, signed_in }
 
 test "a new forum has no house rules" with scenarios, test_tabs {
   play(() => {
@@ -13,11 +13,6 @@ test "a new forum has no house rules" with scenarios, test_tabs {
     join_by_form(tab, "ann")
     expect tab.is_visible("There are no house rules yet.")
   })
-}
-
-// Returns the new rule's id.
-pub fn add_rule(lead: TestClient, title: Str) -> Text {
-  lead.send(Server.house_rules.add(Wording { title, text: "What {title} means." }))
 }
 
 test "the lead adds, rewords and retires rules, and a member reads them" with scenarios, test_tabs {

@@ -1,21 +1,17 @@
 // An invitation only lasts while its sender keeps their place.
 import test_tabs { css }
 import server/scenarios { TestClient, anonymous, checkpoint, kill, start, wait }
-import ./account { email_of, joined, mailed_code, signed_in }
+import ./account
 import ./main { play }
-import ./people { can_sign_in, id_of, invited }
+import ./people
 import ./reset
 import ./roles { Role }
 import ./team { Team }
+import ./users {
+  can_sign_in, email_of, id_of, invited, joined, mailed_code, send_invitation, signed_in,
+}
 
 with scenarios
-
-// Returns the code in their link.
-pub fn send_invitation(sender: TestClient, name: Str, role: Role) -> Text {
-  since = checkpoint()
-  sender.send(Server.people.invite(name, email_of(name), role))
-  mailed_code(name, since)
-}
 
 fn link_works(code: Str) -> Bool {
   anonymous().post_call(Server.reset.set_password(code, "a-password")).status() == 200

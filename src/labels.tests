@@ -1,13 +1,14 @@
 import calls { Edit }
 import test_tabs { css }
 import server/scenarios { TestClient }
-import ./account { email_of }
 import ./agreement
 import ./case_log
 import ./main { play }
 import ./people
 import ./splits
 import ./team { Team }
+import ./unseen { blanks, chars_with, invisibles }
+import ./users { email_of, rename }
 
 with scenarios
 
@@ -19,10 +20,6 @@ table Spelling | text: Str             | reads_as: Str {
   decomposed   | "Zoe\u{308} Li"       | "Zoe"
   invisible    | "Z\u{200b}o\u{eb} Li" | "Zoe"
   another      | "Zak"                 | "Zak"
-}
-
-fn rename(person: TestClient, name: Str) {
-  _ = person.send(Server.account.rename(Edit.of(person.send(Server.account.me()).name, name)))
 }
 
 // What the list of people calls whoever has this address.
@@ -91,31 +88,6 @@ test "a blank Braille cell hides no namesake, and an override turns no name roun
 }
 
 // ## Characters that can't be seen
-
-// The characters that Unicode gives this property.
-pub fn chars_with(property: Str) -> List<Char> {
-  ranges = unicode.property_ranges(property) else panic("no such property")
-  var chars = List<Char>()
-  for i in 0..ranges.size by 2 {
-    for code in ranges[i]..=ranges[i + 1] { chars.push(Char(code)) }
-  }
-
-  chars
-}
-
-// Besides whitespace, the Braille blank and the Hangul fillers are drawn as a gap.
-pub fn blanks() -> List<Char> {
-  chars_with("White_Space") + ['\u{2800}', '\u{115f}', '\u{1160}', '\u{3164}', '\u{ffa0}']
-}
-
-// Chromium draws nothing for the last four either.
-pub fn invisibles() -> List<Char> {
-  all = chars_with("Default_Ignorable_Code_Point")
-    + chars_with("Cc")
-    + ['\u{fff9}', '\u{fffa}', '\u{fffb}', '\u{fffc}']
-  gaps = blanks()
-  all.filter(char => not gaps.has(char))
-}
 
 test "no blank or invisible character, wherever it is, tells one name from another" {
   for char in blanks() + invisibles() {

@@ -3,24 +3,18 @@ import calls { ExportCall }
 import test_tabs { BrowserTab, css, open_blank_tab }
 import extra/data_table { Query }
 import server/scenarios { TestClient, kill, move_clock, start, wait }
-import ./account { joined, sign_in_by_form, signed_in }
 import ./case_log
 import ./case_rules { Actor }
 import ./flags
 import ./forum
-import ./house_rules { add_rule }
 import ./main { play }
-import ./people { id_of }
+import ./people
 import ./roles { Role }
 import ./state { post_by }
-import ./team { Team, judge, queued }
+import ./team { Team, add_rule, judge, queued, set_limits }
+import ./users { id_of, joined, sign_in_by_form, signed_in }
 
 with scenarios
-
-pub fn set_limits(lead: TestClient, posts: Limit = 50, flags: Limit = 20) {
-  change = Edit.of(lead.send(Server.limits.current()), Limits { posts, flags })
-  _ = lead.send(Server.limits.set(change))
-}
 
 fn start_topic(author: TestClient, text: Str = "Hello") -> Text {
   author.send(Server.forum.start_topic("About {text}", text))

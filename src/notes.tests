@@ -1,10 +1,9 @@
 import test_tabs { css }
 import server/scenarios
-import ./house_rules { add_rule }
+import ./appeals
 import ./main { play }
 import ./splits
-import ./team { Team }
-import ./appeals
+import ./team { Team, add_rule }
 
 with scenarios
 

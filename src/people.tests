@@ -1,24 +1,10 @@
 import test_tabs { css, open_tab }
-import server/scenarios { TestClient, anonymous, checkpoint, wait }
-import ./account { email_of, mailed_code, signed_in }
+import server/scenarios { anonymous, checkpoint, wait }
 import ./main { play }
 import ./people
 import ./reset
-import ./roles { Role }
 import ./team { Team }
-
-// Returns someone whom the lead has invited, and their account's id.
-pub fn invited(name: Str, role: Role = :member) -> (TestClient, Text) {
-  (lead, since) = (signed_in("lead"), checkpoint())
-  lead.send(Server.people.invite(name, email_of(name), role))
-  anonymous().send(Server.reset.set_password(mailed_code(name, since), "a-password"))
-  (signed_in(name), id_of(lead, name))
-}
-
-pub fn id_of(staff: TestClient, name: Str) -> Text {
-  everyone = staff.send(Server.people.list())
-  copy (everyone.first_where(it => it.email == email_of(name)) else panic("not listed")).id
-}
+import ./users { can_sign_in, email_of, id_of, invited, mailed_code, signed_in }
 
 test "a lead invites someone as a moderator, demotes them, and disables them"
     with scenarios, test_tabs {
@@ -76,10 +62,6 @@ test "making someone a lead is confirmed first" with scenarios, test_tabs {
 }
 
 // ## Bans
-
-pub fn can_sign_in(name: Str) -> Bool {
-  anonymous().post_call(Server.account.sign_in(email_of(name), "a-password")).status() == 200
-}
 
 test "only a lead enables an account, whoever disabled it" with scenarios, test_tabs {
   play(() => {

@@ -3,22 +3,20 @@ import random
 import tasks
 import extra/data_table { Query }
 import server/scenarios { Reply, TestClient, anonymous, kill, start }
-import ./account { email_of, joined, signed_in }
+import ./account
 import ./appeal_queue
 import ./appeals
 import ./case_log
 import ./cases { Answer, Choice }
 import ./flags
 import ./forum
-import ./invitations { send_invitation }
-import ./limits { set_limits }
 import ./main { play }
-import ./people { can_sign_in, id_of, invited }
-import ./remarks { remarks_in }
+import ./people
 import ./reset
 import ./reviews
 import ./splits
-import ./team { Team, judge, queued }
+import ./team { Team, judge, queued, remarks_in, set_limits }
+import ./users { can_sign_in, email_of, id_of, invited, joined, send_invitation, signed_in }
 
 with scenarios
 

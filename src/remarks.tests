@@ -8,15 +8,11 @@ import ./case_log
 import ./forum
 import ./main { play }
 import ./notes
-import ./people { id_of }
-import ./team { Opened, Team, judge, queued }
+import ./people
+import ./team { Opened, Team, judge, queued, remarks_in }
+import ./users { id_of }
 
 with scenarios
-
-// Each verdict in a case's record, as its moderator's name and their remark.
-pub fn remarks_in(reader: TestClient, case_id: Str) -> List<(Text, Text?)> {
-  reader.send(Server.case_log.one(case_id)).verdicts.map(it => (it.name, it.remark))
-}
 
 test "a remark is saved as it was typed, and a blank one counts as none" {
   play(() => {

@@ -3,11 +3,10 @@ import test_tabs { css }
 import server/scenarios { wait }
 import ./flags
 import ./forum
-import ./house_rules { add_rule }
-import ./limits { set_limits }
+import ./house_rules
 import ./main { play }
-import ./people { invited }
-import ./team { Team, judge, queued }
+import ./team { Team, add_rule, judge, queued, set_limits }
+import ./users { invited }
 
 with scenarios
 

@@ -5,19 +5,18 @@ import server/scenarios { TestClient, anonymous }
 import server/two_worlds
 import ./appeal_queue
 import ./appeals
+import ./case_log
 import ./cases { Choice }
 import ./flags
 import ./forum
-import ./limits { set_limits }
 import ./main { play }
 import ./notes
-import ./people { id_of, invited }
+import ./people
 import ./reviews
 import ./roles { Role }
 import ./splits
-import ./team { Team, judge }
-import ./account { email_of }
-import ./case_log
+import ./team { Team, judge, set_limits }
+import ./users { email_of, id_of, invited }
 
 with scenarios
 

@@ -1,8 +1,9 @@
 import test_tabs { css }
 import server/scenarios
 import ./main { play }
-import ./people { id_of }
+import ./people
 import ./team { Team, judge }
+import ./users { id_of }
 
 with scenarios
 

@@ -1,10 +1,10 @@
 import test_tabs { css }
 import server/scenarios
-import ./account { signed_in }
-import ./main { play }
-import ./people { id_of, invited }
-import ./team { Team, judge }
 import ./forum
+import ./main { play }
+import ./people
+import ./team { Team, judge }
+import ./users { id_of, invited, signed_in }
 
 with scenarios
 

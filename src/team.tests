@@ -1,16 +1,18 @@
 // The people that most scenes need.
+import calls { Edit }
 import extra/data_table { Query }
 import server/scenarios { TestClient }
-import ./account { joined, signed_in }
 import ./appeal_queue
 import ./appeals
 import ./case_log
 import ./cases { Answer, Choice }
 import ./flags
 import ./forum
-import ./house_rules { add_rule }
-import ./people { invited }
+import ./house_rules
+import ./limits { Limit, Limits }
 import ./reviews
+import ./texts { Wording }
+import ./users { invited, joined, signed_in }
 
 // Mo and Nia moderate. Ann writes the posts, and Bo flags them.
 pub data Team {
@@ -96,4 +98,19 @@ pub fn judge(moderator: TestClient, case_id: Str, choice: Choice, remark: Str = 
 // The texts of the posts in a moderator's queue.
 pub fn queued(moderator: TestClient) -> List<Text> {
   moderator.send(Server.reviews.queue()).oldest.map(brief => brief.text)
+}
+
+// Each verdict in a case's record, as its moderator's name and their remark.
+pub fn remarks_in(reader: TestClient, case_id: Str) -> List<(Text, Text?)> {
+  reader.send(Server.case_log.one(case_id)).verdicts.map(it => (it.name, it.remark))
+}
+
+// Returns the new rule's id.
+pub fn add_rule(lead: TestClient, title: Str) -> Text {
+  lead.send(Server.house_rules.add(Wording { title, text: "What {title} means." }))
+}
+
+pub fn set_limits(lead: TestClient, posts: Limit = 50, flags: Limit = 20) {
+  change = Edit.of(lead.send(Server.limits.current()), Limits { posts, flags })
+  _ = lead.send(Server.limits.set(change))
 }
