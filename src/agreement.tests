@@ -1,8 +1,7 @@
 import calls { Edit }
 import test_tabs { BrowserTab, css }
-import server/scenarios { TestClient, wait }
+import server/scenarios { wait }
 import ./account
-import ./cases { Choice }
 import ./main { play }
 import ./splits
 import ./team { Team, add_rule, judge, set_limits }
@@ -72,29 +71,16 @@ fn team_with_history() -> Team {
   (team, (oz, _)) = (Team(), invited("Oz", :moderator))
   (mo, nia, kind, spam) = (team.mo, team.nia, team.rule_id, add_rule(team.lead, "No spam"))
   set_limits(team.lead, flags: 27)
-  compare(team, spam, mo, :remove, nia, :remove)
-  compare(team, spam, nia, :remove, mo, :remove)
-  compare(team, spam, mo, :remove, oz, :keep)
-  compare(team, spam, oz, :remove, mo, :keep)
-  compare(team, kind, mo, :keep, nia, :keep)
-  compare(team, kind, mo, :remove, nia, :keep)
-  compare(team, kind, nia, :keep, mo, :remove)
-  compare(team, kind, nia, :remove, mo, :keep)
-  compare(team, kind, nia, :keep, oz, :remove)
+  _ = team.double_check("Rude", :remove, :remove, spam, judges: (mo, nia))
+  _ = team.double_check("Rude", :remove, :remove, spam, judges: (nia, mo))
+  _ = team.double_check("Rude", :remove, :keep, spam, judges: (mo, oz))
+  _ = team.double_check("Rude", :remove, :keep, spam, judges: (oz, mo))
+  _ = team.double_check("Rude", :keep, :keep, kind, judges: (mo, nia))
+  _ = team.double_check("Rude", :remove, :keep, kind, judges: (mo, nia))
+  _ = team.double_check("Rude", :keep, :remove, kind, judges: (nia, mo))
+  _ = team.double_check("Rude", :remove, :keep, kind, judges: (nia, mo))
+  _ = team.double_check("Rude", :keep, :remove, kind, judges: (nia, oz))
   team
-}
-
-fn compare(
-  team: Team,
-  rule_id: Text,
-  first: TestClient,
-  by_first: Choice,
-  second: TestClient,
-  by_second: Choice,
-) {
-  id = team.open_third_case("Rude", rule_id).id
-  judge(first, id, by_first)
-  judge(second, id, by_second)
 }
 
 fn has_width(tab: BrowserTab, selector: Str, percent: Int) -> Bool {

@@ -52,8 +52,7 @@ test "until both verdicts are in, only its moderator sees the first" with test_t
 test "a settled case still shows both original verdicts" with test_tabs {
   play(() => {
     team = Team()
-    id = team.double_check("Rude", :remove, :keep).id
-    team.lead.send(Server.splits.settle(id, :keep, "Jokes are fine."))
+    _ = team.settled_split("Jokes are fine.")
     tab = team.nia.open_tab("/rules")
     tab.click("Case 3")
     expect tab.has_text(css("main"), "Posted by Ann")

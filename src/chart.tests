@@ -3,7 +3,7 @@ import test_tabs { BrowserTab, css }
 import server/scenarios
 import ./cases { Choice }
 import ./main { play }
-import ./team { Team, add_rule, judge, set_limits }
+import ./team { Team, add_rule, set_limits }
 
 with scenarios, test_tabs
 
@@ -16,12 +16,7 @@ fn add_checks(team: Team, rule_id: Text, mo_stricter: Int, agreed: Int, nia_stri
     (nia_stricter, :keep, :remove),
   ]
   for (count, by_mo, by_nia) in kinds {
-    for _ in 0..count {
-      for _ in 0..2 { _ = team.decided_case("Harmless", :keep) }
-      id = team.open_case("Rude", rule_id).id
-      judge(team.mo, id, by_mo)
-      judge(team.nia, id, by_nia)
-    }
+    for _ in 0..count { _ = team.double_check("Rude", by_mo, by_nia, rule_id) }
   }
 }
 

@@ -102,9 +102,7 @@ test "every screen is the same, whatever characters in a name would set the dire
   set_time_limit(2m)
   play(() => {
     team = Team()
-    (settled, overturned) =
-      (team.double_check("Rude", :remove, :keep), team.decided_case("Blunt", :remove))
-    team.lead.send(Server.splits.settle(settled.id, :keep, "Close."))
+    (settled, overturned) = (team.settled_split("Close."), team.decided_case("Rude", :remove))
     team.appeal(team.ann, overturned)
     team.decide(overturned, :overturn)
     team.appeal(team.ann, team.decided_case("Curt", :remove))

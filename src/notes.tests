@@ -2,23 +2,15 @@ import test_tabs { css }
 import server/scenarios
 import ./appeals
 import ./main { play }
-import ./splits
 import ./team { Team, add_rule }
 
 with scenarios
 
-// Returns the case's id.
-fn leave_note(team: Team, note: NoteText, rule_id: Text? = none) -> Text {
-  id = team.double_check("Rude", :remove, :keep, rule_id).id
-  team.lead.send(Server.splits.settle(id, :keep, note))
-  id
-}
-
 test "a moderator sees the latest notes on the rule that they're judging by" with test_tabs {
   play(() => {
     team = Team()
-    for number in 1..=4 { _ = leave_note(team, "Note {number}") }
-    _ = leave_note(team, "About spam", add_rule(team.lead, "No spam"))
+    for number in 1..=4 { _ = team.settled_split("Note {number}") }
+    _ = team.settled_split("About spam", add_rule(team.lead, "No spam"))
     tab = team.mo.open_tab("/queue/{team.open_case("Blunt").id}")
     expect tab.texts(css(".note p")) == ["Note 4", "Note 3", "Note 2"]
     expect tab.texts(css(".note small"))[0] == "Case 12 · kept"
@@ -30,7 +22,7 @@ test "a moderator sees the latest notes on the rule that they're judging by" wit
 test "only the lead can reword a note, and a member can't read it" with test_tabs {
   play(() => {
     team = Team()
-    id = leave_note(team, "Draft")
+    id = team.settled_split("Draft").id
     tab = team.lead.open_tab("/rules")
     tab.click("Reword the note on case 3")
     tab.type("Note", "Jokes are fine.")
@@ -54,7 +46,7 @@ test "an overturned appeal's note joins its rule's notes, and an upheld one's do
     team.appeal(team.bo, kept)
     team.decide(kept, :overturn, "First")
     team.decide(upheld, :uphold, "Not for next time")
-    _ = leave_note(team, "Second")
+    _ = team.settled_split("Second")
     team.decide(removed, :overturn, "Third")
     expect team.nia.open_tab("/rules").texts(css(".note :is(p, small)")) == [
       "Third", "Case 1 · kept on appeal",

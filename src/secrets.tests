@@ -14,7 +14,6 @@ import ./notes
 import ./people
 import ./reviews
 import ./roles { Role }
-import ./splits
 import ./team { Team, judge, set_limits }
 import ./users { email_of, id_of, invited }
 
@@ -40,18 +39,11 @@ fn try_team_writes(outsiders: [TestClient], settled_id: Str, lead: TestClient) {
   }
 }
 
-// Returns its id.
-fn add_settled_case(team: Team) -> Text {
-  id = team.double_check("Blunt", :keep, :remove).id
-  team.lead.send(Server.splits.settle(id, :keep, "Blunt is fine."))
-  id
-}
-
 test "nobody else can tell what the first verdict of a double check was, or its remark" {
   set_time_limit(5m)
   two_worlds.run(play, except: [second_verdict], worlds => {
     team = Team()
-    settled_id = add_settled_case(team)
+    settled_id = team.settled_split("Blunt is fine.").id
     id = team.open_third_case("Rude").id
     outsiders = [team.nia, team.lead, team.ann, team.bo, anonymous()]
     _ = worlds.secretly_either(
@@ -70,7 +62,7 @@ test "a sealed verdict stays sealed when people change roles" {
   mos_role: Role = each(:member, :lead)
   two_worlds.run(play, except: [second_verdict], worlds => {
     (team, (lou, _)) = (Team(), invited("Lou", :lead))
-    settled_id = add_settled_case(team)
+    settled_id = team.settled_split("Blunt is fine.").id
     id = team.open_third_case("Rude").id
     outsiders = [team.nia, team.lead, team.ann]
     _ = worlds.secretly_either(
@@ -197,7 +189,7 @@ test "neither the team, the author nor another member can tell who appealed a ke
   is_decided = each(false, true)
   two_worlds.run(play, worlds => {
     (team, (cy, _), (di, _)) = (Team(), invited("Cy"), invited("Di"))
-    settled_id = add_settled_case(team)
+    settled_id = team.settled_split("Blunt is fine.").id
     case = team.decided_case("Rude", :keep)
     appealing = Server.appeals.add(case.post_id, team.rule_id, "It's spiteful.")
     outsiders = [team.mo, team.lead, team.ann, di]

@@ -11,6 +11,7 @@ import ./forum
 import ./house_rules
 import ./limits { Limit, Limits }
 import ./reviews
+import ./splits
 import ./texts { Wording }
 import ./users { invited, joined, signed_in }
 
@@ -57,17 +58,26 @@ pub fn Team.open_third_case(self, text: Str, rule_id: Text? = none) -> Opened {
   @open_case(text, rule_id)
 }
 
-// Opens a third case, and has Mo and then Nia judge it.
+// Opens a third case, and has two moderators judge it in turn. They're Mo and then Nia, unless
+// `judges` names others.
 pub fn Team.double_check(
   self,
   text: Str,
-  by_mo: Choice,
-  by_nia: Choice,
+  first: Choice,
+  second: Choice,
   rule_id: Text? = none,
+  judges: (TestClient, TestClient)? = none,
 ) -> Opened {
   case = @open_third_case(text, rule_id)
-  judge(@mo, case.id, by_mo)
-  judge(@nia, case.id, by_nia)
+  judge(judges?.0 else @mo, case.id, first)
+  judge(judges?.1 else @nia, case.id, second)
+  case
+}
+
+// Mo says remove and Nia keep, and the lead settles it as keep.
+pub fn Team.settled_split(self, note: Str, rule_id: Text? = none) -> Opened {
+  case = @double_check("Blunt", :remove, :keep, rule_id)
+  @lead.send(Server.splits.settle(case.id, :keep, note))
   case
 }
 
