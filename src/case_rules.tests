@@ -1,11 +1,11 @@
 // These break each rule about cases on purpose, since the mutations never do. Each names the rule
 // that has to refuse the change, so that one rule can't cover for a slip in another.
 import server/private_rows { Private }
-import server/saved_state
-import ./cases {
-  Choice, DoubleCheck, Stage, appealed, case_at, decision, mo_and_nia, settlement, verdict, wording,
+import ./cases { Choice, DoubleCheck, Stage }
+import ./samples {
+  appealed, case_at, decision, editing, mo_and_nia, post_by, settlement, verdict, wording,
 }
-import ./state { HouseRule, State, post_by }
+import ./state { HouseRule, State }
 
 // Ann has two posts, and the first is the subject of `case`. If it's past its first of two
 // verdicts, that was Mo's, to remove it.
@@ -21,14 +21,6 @@ fn state_with(case: Case) -> State {
 
 fn seal(edit db: State, moderator_id: Str) {
   db.sealed_verdicts.put("case", Private(moderator_id, verdict(moderator_id, :remove)))
-}
-
-// Returns the first rule that the edit breaks, or none if it's allowed.
-fn editing(user_id: Str, role: Role, before: State, make_edit: fn(edit State)) -> Text? {
-  var after = copy before, tx = saved_state.fake_tx(user_id, Moment.epoch(), role.rank())
-  make_edit(edit after)
-  saved_state.run_rules(before, after, edit tx)
-  tx.broken_rule.map(rule => "{rule.text()}")
 }
 
 fn moving(user_id: Str, role: Role, from: Stage, to: Stage, number: Int = 3) -> Text? {

@@ -1,21 +1,4 @@
-pub const wording = Wording { title: "Be kind", text: "No insults." }
-
-pub fn verdict(moderator_id: Str, choice: Choice) -> Verdict {
-  Verdict { moderator_id, choice, given_at: Moment.epoch() }
-}
-
-// Mo answers first, and Nia second.
-pub fn mo_and_nia(first: Choice, second: Choice) -> DoubleCheck {
-  DoubleCheck { first: verdict("mo", first), second: verdict("nia", second) }
-}
-
-pub fn settlement(lead_id: Str, choice: Choice, note: Str = "Jokes are fine.") -> Settlement {
-  Settlement { lead_id, choice, note, settled_at: Moment.epoch() }
-}
-
-pub fn case_at(number: Int, stage: Stage, post_id: Str = "post", rule_id: Str = "kind") -> Case {
-  Case { number, subject: Subject { post_id, rule_id, wording }, opened_at: Moment.epoch(), stage }
-}
+import ./samples { appealed, case_at, decision, mo_and_nia, settlement, verdict }
 
 test "the third, sixth and ninth cases are double-checked" {
   expect [1, 2, 3, 4, 5, 6, 7, 8, 9, 10].filter(is_double_checked) == [3, 6, 9]
@@ -35,14 +18,6 @@ test "each stage has the right outcome" {
   expect case_at(3, :compared(mo_and_nia(:keep, :keep))).outcome() == :keep
   expect case_at(3, :compared(split)).outcome() is none
   expect case_at(3, :settled(split, settlement("lee", :keep))).outcome() == :keep
-}
-
-pub fn decision(lead_id: Str, answer: Answer, note: Str = "Jokes are fine.") -> Decision {
-  Decision { lead_id, answer, note, decided_at: Moment.epoch() }
-}
-
-pub fn appealed(case: Case, decision: Decision? = none) -> Case {
-  Case { ..case, appeal: Appeal { made_at: Moment.epoch(), decision } }
 }
 
 test "an outcome stands while its appeal waits or is upheld, and is reversed if it's overturned" {

@@ -10,7 +10,7 @@ import ./forum
 import ./main { play }
 import ./people
 import ./roles { Role }
-import ./state { post_by }
+import ./samples { post_by }
 import ./team { Team, add_rule, judge, queued, set_limits }
 import ./users { id_of, joined, sign_in_by_form, signed_in }
 
