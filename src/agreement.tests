@@ -121,6 +121,22 @@ test "the chart shows the figures that were worked out by hand" with test_tabs {
   })
 }
 
+test "of two rules that tie, the one with more double checks is first" with test_tabs {
+  play(() => {
+    (team, (oz, _)) = (Team(rule: "Kind"), invited("Oz", :moderator))
+    spam = add_rule(team.lead, "Spam")
+    _ = team.double_check("Rude", :remove, :keep)
+    _ = team.double_check("Rude", :keep, :keep, judges: (team.mo, oz))
+    for _ in 0..2 { _ = team.double_check("Buy now", :remove, :keep, spam) }
+    for _ in 0..2 { _ = team.double_check("Buy now", :keep, :keep, spam) }
+
+    tab = team.lead.open_tab("/agreement")
+    expect tab.texts(css(".by-rule :is(span, strong, small)"))
+      == ["Spam", "50%", "2 of 4", "Kind", "50%", "1 of 2"]
+    expect tab.texts(css(".leanings li + li :is(span, small)")).join(" ") == "Mo 0 3 Oz 0 0 Nia 3 0"
+  })
+}
+
 test "the chart says which of two moderators was stricter, even if they share a name"
     with test_tabs {
   play(() => {

@@ -2,10 +2,13 @@ import calls { Edit }
 import test_tabs { css }
 import server/scenarios { wait }
 import ./appeals
+import ./flags
+import ./house_rules
 import ./main { play }
 import ./notes
 import ./people
-import ./team { Team, add_rule, judge }
+import ./team { Team, add_rule, found_by, judge, verdicts_on }
+import ./texts { Wording }
 import ./users { id_of }
 
 with scenarios
@@ -35,6 +38,39 @@ test "the table shows how far each case has got, and can be narrowed" with test_
   })
 }
 
+test "a number in a search finds just the case that has that whole number" {
+  play(() => {
+    team = Team(rule: "Kind")
+    for _ in 0..12 { _ = team.open_case("Hello") }
+    expect found_by(team.lead, "1") == [1] and found_by(team.lead, "12") == [12]
+    expect found_by(team.lead, "kind 1") == [1] and found_by(team.lead, "1 2").is_empty()
+  })
+}
+
+test "a case keeps its rule's old title, while the filter and the chart take the new one"
+    with test_tabs {
+  play(() => {
+    team = Team(rule: "Kind")
+    post_id = team.ann.send(Server.forum.start_topic("Hello", "Hello"))
+    team.mo.send(Server.flags.add(post_id, team.rule_id))
+    judge(team.mo, team.mo.send(Server.reviews.queue()).oldest[0].id, :remove)
+    expect team.mo.open_tab("/activity").texts(css(".flags .badge")) == ["Removed"]
+    _ = team.decided_case("Hello", :keep)
+    _ = team.double_check("Hello", :keep, :keep)
+
+    was = team.lead.send(Server.house_rules.list())[0].wording
+    change = Edit.of(was, Wording { ..was, title: "Gentle" })
+    _ = team.lead.send(Server.house_rules.reword(team.rule_id, change))
+    expect team.bo.open_tab("/topics/{post_id}").texts(css(".removal")) == ["Removed under “Kind”."]
+    expect found_by(team.lead, "kind") == [1, 2, 3] and found_by(team.lead, "gentle").is_empty()
+
+    tab = team.lead.open_tab("/agreement")
+    expect tab.texts(css(".by-rule span")) == ["Gentle"]
+    tab.click("Cases under Gentle")
+    expect tab.texts(css("tbody td:first-child")) == ["3", "2", "1"]
+  })
+}
+
 test "until both verdicts are in, only its moderator sees the first" with test_tabs {
   play(() => {
     team = Team()
@@ -59,6 +95,27 @@ test "a settled case still shows both original verdicts" with test_tabs {
     expect tab.texts(css("hgroup .badge, p.note")) == ["Kept", "Jokes are fine."]
     expect tab.texts(css(".verdict :is(strong, .badge)")).join(" ")
       == "Mo Remove Nia Keep Lead Keep"
+  })
+}
+
+test "once the seal is broken, the record has its moderator's verdict once, and then the lead's"
+    with test_tabs {
+  play(() => {
+    team = Team()
+    id = team.open_third_case("Rude").id
+    judge(team.mo, id, :remove, "Too sharp")
+    tab = team.mo.open_tab("/cases/{id}")
+    expect tab.has_text(css(".verdict"), "You said remove.")
+    expect tab.texts(css(".remark")) == ["Too sharp"]
+
+    judge(team.nia, id, :keep)
+    team.lead.send(Server.splits.settle(id, :keep, "Blunt is fine."))
+    tab.reload()
+    expect not tab.screen().contains("You said")
+    expect verdicts_on(tab) == ["Mo", "Remove", "Too sharp", "Nia", "Keep", "Lead", "Keep"]
+    expect tab.texts(css(".verdicts + h2, .verdicts + h2 + * :is(strong, .badge), p.note"))
+      == ["How the lead settled it", "Lead", "Keep", "Blunt is fine."]
+    expect team.lead.open_tab("/cases/{id}").count(css("main button")) == 0
   })
 }
 

@@ -55,6 +55,18 @@ test "spaces around a search make no difference" with test_tabs {
   })
 }
 
+test "a page of topics that doesn't exist gives the nearest one that does" {
+  play(() => {
+    ann = Team().ann
+    for number in 1..=26 { _ = ann.send(Server.forum.start_topic("{number}", "Hello")) }
+    expect ann.send(Server.forum.topics("", 99)).topics.map(it => it.title) == ["1"]
+    for page in [0, -3] {
+      expect ann.send(Server.forum.topics("", page)).topics.map(it => it.title)
+        == List.filled_by(25, i => "{26 - i}")
+    }
+  })
+}
+
 test "a reply that starts a new page takes its writer there" with test_tabs {
   play(() => {
     ann = joined("ann")

@@ -2,8 +2,9 @@ import calls { CallError }
 import test_tabs { css, open_tab }
 import server/backend
 import server/scenarios { TestClient }
+import ./forum
 import ./main { play }
-import ./team { add_rule }
+import ./team { Team, add_rule, queued }
 import ./unseen { blanks, invisibles }
 import ./users { invited, join_by_form, joined, signed_in }
 
@@ -36,6 +37,31 @@ test "the lead adds, rewords and retires rules, and a member reads them" with sc
     member = joined("ann").open_tab("/rules")
     expect member.texts(css(".rule h2, .rule .badge")) == ["Be kind", "No spam", "Retired"]
     expect member.count(css("main button")) == 0
+  })
+}
+
+test "a retired rule takes no flags until the lead restores it" with scenarios, test_tabs {
+  play(() => {
+    team = Team(rule: "Kind")
+    post_id = team.ann.send(Server.forum.start_topic("Hello", "Hello"))
+    office = team.lead.open_tab("/rules")
+    office.click("Retire Kind")
+    expect office.texts(css(".rule .badge")) == ["Retired"]
+    tab = team.bo.open_tab("/topics/{post_id}")
+    expect tab.count(css(".post")) == 1 and not tab.is_visible("Flag")
+
+    office.click("Restore Kind")
+    expect office.count(css(".rule .badge")) == 0
+    tab.reload()
+    tab.click("Flag")
+    tab.click(css("[aria-label=Kind]"))
+    tab.press("escape")
+    expect tab.count(css("dialog")) == 0 and queued(team.mo).is_empty()
+
+    tab.click("Flag")
+    tab.click(css("[aria-label=Kind]"))
+    tab.click("Send flag")
+    expect queued(team.mo) == ["Hello"]
   })
 }
 

@@ -71,6 +71,24 @@ test "a demotion withdraws the invitations that someone sent last, and a promoti
   })
 }
 
+test "giving an invitee another role sends no mail, and leaves the invitation its sender's"
+    with test_tabs {
+  play(() => {
+    team = Team()
+    code = send_invitation(team.mo, "Val", :member)
+    (tab, since) = (team.lead.open_tab("/people"), checkpoint())
+    tab.click("Change {email_of("Val")}")
+    tab.click("Make moderator")
+    wait(1m)
+    expect standing_of(team.lead, "Val") == "moderator invited"
+    expect since.outgoing_calls("MAIL {email_of("Val")}").is_empty()
+
+    tab.click("Change {email_of("Mo")}")
+    tab.click("Disable")
+    expect standing_of(team.lead, "Val") == "" and not link_works(code)
+  })
+}
+
 test "a disabled invitee stays banned when their sender goes, until a lead enables them"
     with test_tabs {
   is_sender_back = each(false, true)

@@ -1,15 +1,13 @@
 // A moderator's remark, from the verdict's form to the screens that show it.
 import test_tabs { BrowserTab, css }
-import extra/data_table { Query }
-import server/scenarios { TestClient, kill, start, wait }
+import server/scenarios { kill, start, wait }
 import ../share/tally { Tally }
 import ./agreement
-import ./case_log
 import ./forum
 import ./main { play }
 import ./notes
 import ./people
-import ./team { Opened, Team, judge, queued, remarks_in }
+import ./team { Opened, Team, found_by, judge, queued, remarks_in, verdicts_on }
 import ./users { id_of }
 
 with scenarios
@@ -128,11 +126,6 @@ test "a remark that comes too late is dropped, and doesn't follow to the next ca
 }
 
 // ## Reading them
-
-// The names, choices and remarks on the screen, in order.
-fn verdicts_on(tab: BrowserTab) -> List<Text> {
-  tab.texts(css(".verdict :is(strong, .badge, .remark)"))
-}
 
 // `texts` turns a line break into a space, so this measures the remark against a name's one line.
 fn remark_lines(tab: BrowserTab) -> Int? {
@@ -272,11 +265,6 @@ fn expect_fits(tab: BrowserTab) {
 }
 
 // ## Searching
-
-// The numbers of the cases, lowest first.
-fn found_by(searcher: TestClient, search: Str) -> List<Int> {
-  searcher.send(Server.case_log.list(Query { search, sort: "number" })).rows.map(row => row.number)
-}
 
 test "the search on Cases looks in the remarks, and the search of the topics doesn't"
     with test_tabs {

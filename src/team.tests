@@ -1,5 +1,6 @@
 // The people that most scenes need.
 import calls { Edit }
+import test_tabs { BrowserTab, css }
 import extra/data_table { Query }
 import server/scenarios { TestClient }
 import ./appeal_queue
@@ -25,14 +26,14 @@ pub data Team {
   rule_id: Text,
 }
 
-pub fn Team.new() -> Team {
+pub fn Team.new(rule: Str = "Be kind") -> Team {
   lead = signed_in("lead")
   Team {
     mo: invited("Mo", :moderator).0,
     nia: invited("Nia", :moderator).0,
     ann: joined("Ann"),
     bo: joined("Bo"),
-    rule_id: add_rule(lead, "Be kind"),
+    rule_id: add_rule(lead, rule),
     lead,
   }
 }
@@ -113,6 +114,16 @@ pub fn queued(moderator: TestClient) -> List<Text> {
 // Each verdict in a case's record, as its moderator's name and their remark.
 pub fn remarks_in(reader: TestClient, case_id: Str) -> List<(Text, Text?)> {
   reader.send(Server.case_log.one(case_id)).verdicts.map(it => (it.name, it.remark))
+}
+
+// The names, choices and remarks on the screen, in order.
+pub fn verdicts_on(tab: BrowserTab) -> List<Text> {
+  tab.texts(css(".verdict :is(strong, .badge, .remark)"))
+}
+
+// The numbers of the cases that a search on Cases finds, lowest first.
+pub fn found_by(searcher: TestClient, search: Str) -> List<Int> {
+  searcher.send(Server.case_log.list(Query { search, sort: "number" })).rows.map(row => row.number)
 }
 
 // Returns the new rule's id.
