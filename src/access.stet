@@ -1,30 +1,44 @@
-// Who may see and do what. Queries and mutations get their rows from these functions, and don't
-// test the user themselves.
+// Who may see and do what. Every test of who the caller is belongs here, and an export asks these
+// functions for the rows that its caller may have.
+//
+// Most of them take the export's `User` or `Staff`, which only the server can make. Those about the
+// limits, or about whether someone may judge, settle, appeal or decide a case, take an `Actor`:
+// - A mutation passes `Actor.of_tx(tx)`. Its claims are about `tx`, as `State.rules` is, and their
+//   proofs don't know that its `User` or `Staff` is the same person.
+// - A query has no `tx`. It passes `Actor.of_staff(staff)`, to show what a mutation would answer.
 part proofs/access
 
 import calls
 import server/backend { Staff, User }
+import server/members
 import server/private_rows { Private }
 import ./appeal_counts
-import ./case_rules { Actor }
 import ./cases { Answer, Appeal, Case, Choice, Subject, Verdict }
 import ./counting
 import ./limits { Limits }
 import ./removal
-import ./roles { Badge, Role }
+import ./roles { Actor, Badge, Role }
 import ./state { Flag, HouseRule, Post, State, Topic, reason_owner }
 
 // ## Roles
 
-pub fn check_is_lead(rank: Int) {
-  if rank != Role.lead.rank() { fail calls.forbidden("Only the lead can do that.") }
-}
-
+const only_the_lead = "Only the lead can do that."
 const only_moderators = "Only moderators give verdicts."
 
+pub fn check_is_lead(staff: Staff) {
+  if staff.role != Role.lead.rank() { fail calls.forbidden(only_the_lead) }
+}
+
 // This refuses a lead too, who would otherwise have to settle their own splits.
-pub fn check_is_moderator(rank: Int) {
-  if rank != Role.moderator.rank() { fail calls.forbidden(only_moderators) }
+pub fn check_is_moderator(staff: Staff) {
+  if staff.role != Role.moderator.rank() { fail calls.forbidden(only_moderators) }
+}
+
+// Whether People offers to change this account. The mutations leave the ranks to the library, and
+// test for a ban themselves.
+pub fn may_change_account(staff: Staff, member: members.Member) -> Bool {
+  if staff.role == Role.lead.rank() { return member.id != staff.id }
+  member.role < staff.role and not member.disabled
 }
 
 // ## House rules
@@ -34,8 +48,12 @@ pub fn house_rules(db: State, _user: User) -> List<(Text, HouseRule)> {
   db.house_rules.all().to_list()
 }
 
+pub fn check_may_change_rules(user: User) {
+  if user.role != Role.lead.rank() { fail calls.forbidden(only_the_lead) }
+}
+
 pub fn rule_to_change(db: State, user: User, id: Str) -> HouseRule {
-  check_is_lead(user.role)
+  check_may_change_rules(user)
   db.house_rules.get(id) else fail calls.not_found("There's no such house rule.")
 }
 
@@ -56,7 +74,7 @@ pub fn check_flag_limit(db: State, actor: Actor, now: Moment) {
 }
 
 pub fn limits_to_change(db: State, staff: Staff) -> Limits {
-  check_is_lead(staff.role)
+  check_is_lead(staff)
   Limits { posts: db.post_limit, flags: db.flag_limit }
 }
 
@@ -280,20 +298,21 @@ pub fn cases_to_review(db: State, staff: Staff) -> List<(Text, Case)> {
   claim if succeeds {
     every id: Text {
       result.map(it => it.0).has(id)
-        == (db.cases.row(id) is some(saved) and review_refusal(db, Actor(staff), saved) is none)
+        == (db.cases.row(id) is some(saved)
+          and review_refusal(db, Actor.of_staff(staff), saved) is none)
     }
   }
 
-  check_is_moderator(staff.role)
+  check_is_moderator(staff)
   db.cases
     .all_by(it => it.needs_verdict)
     .to_list()
-    .filter(((_, case)) => review_refusal(db, Actor(staff), case) is none)
+    .filter(((_, case)) => review_refusal(db, Actor.of_staff(staff), case) is none)
 }
 
 // Counts the cases that need more verdicts than these moderators may give.
 pub fn count_stuck_cases(db: State, staff: Staff, moderator_ids: [Text]) -> Int {
-  check_is_lead(staff.role)
+  check_is_lead(staff)
   moderators = moderator_ids.map(id => Actor { id, rank: Role.moderator.rank() })
   db.cases.all_by(it => it.needs_verdict).values().count(case => {
     moderators.count(it => review_refusal(db, it, case) is none) < case.verdicts_needed()
@@ -333,7 +352,7 @@ pub fn splits(db: State, staff: Staff) -> List<(Text, Case)> {
     }
   }
 
-  check_is_lead(staff.role)
+  check_is_lead(staff)
   db.cases.all_by(it => it.needs_settling).to_list()
 }
 
@@ -366,7 +385,7 @@ pub fn noted_cases(db: State, _staff: Staff, rule_id: Str) -> List<(Text, Case)>
 }
 
 pub fn case_to_annotate(db: State, staff: Staff, id: Str) -> Case {
-  check_is_lead(staff.role)
+  check_is_lead(staff)
   saved_case(db, id)
 }
 
@@ -473,7 +492,7 @@ pub fn waiting_appeals(db: State, staff: Staff) -> List<Text> {
     }
   }
 
-  check_is_lead(staff.role)
+  check_is_lead(staff)
   db.cases.all_by(it => it.waiting_appeal).keys()
 }
 

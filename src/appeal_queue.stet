@@ -1,12 +1,11 @@
 // The appeals that are waiting, which a lead upholds or overturns.
 import server/backend { Staff, Tx }
 import ./access
-import ./case_rules { Actor }
 import ./cases { Answer, Choice, Decision }
 import ./paging { Paging }
 import ./removal
 import ./reviews { Brief }
-import ./roles { Role }
+import ./roles { Actor, Role }
 import ./splits { NamedVerdict }
 import ./state { State }
 import ./texts { NoteText }
@@ -48,7 +47,7 @@ fn waiting_appeal(db: State, staff: Staff, id: Str) -> WaitingAppeal {
     verdicts: case.verdicts().map(verdict => splits.named(db, verdict)),
     outcome: case.outcome() else panic("only an outcome is appealed"),
     reason: access.reason_for_lead(db, staff, id) else panic("an appeal has a reason"),
-    refusal: access.deciding_refusal(db, Actor(staff), case),
+    refusal: access.deciding_refusal(db, Actor.of_staff(staff), case),
   }
 }
 
@@ -80,7 +79,7 @@ export mutation decide(
       }
   }
 
-  case = access.case_to_decide(db, Actor { id: tx.user_id, rank: tx.role }, id)
+  case = access.case_to_decide(db, Actor.of_tx(tx), id)
   decision = Decision { lead_id: tx.user_id, answer, note, decided_at: tx.now }
   db.cases.put(id, case.with_decision(decision))
 }

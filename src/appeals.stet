@@ -2,12 +2,12 @@
 import server/backend { Tx, User }
 import server/private_rows { Private }
 import ./access { AppealProgress, OwnAppeal }
-import ./case_rules { Actor }
 import ./cases { Appeal, Case, Choice }
 import ./flags
 import ./forum { Place }
 import ./paging { Paging }
 import ./removal
+import ./roles { Actor }
 import ./state { Flag, State, reason_owner }
 import ./texts { ReasonText }
 
@@ -43,7 +43,7 @@ export mutation add(
       and db.cases.row(id)?.outcome() == (old db).cases.row(id)?.outcome()
   }
 
-  actor = Actor { id: tx.user_id, rank: tx.role }
+  actor = Actor.of_tx(tx)
   (case_id, case) = access.case_to_appeal(db, actor, post_id, rule_id, tx.now)
   if case.outcome() == :keep {
     access.check_flag_limit(db, actor, tx.now)

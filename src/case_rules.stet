@@ -1,13 +1,7 @@
 // How one change may alter a case. `State.rules` applies these to every case that a change touches,
 // as it `was` before and is `now`.
-import server/backend { Staff }
 import ./cases { Appeal, Case, Decision, Settlement, Verdict }
-import ./roles { Role }
-
-// Whoever is making the change.
-pub data Actor { id: Text, rank: Int }
-
-pub fn Actor.new(staff: Staff) -> Actor { Actor { id: staff.id, rank: staff.role } }
+import ./roles { Actor, Role }
 
 pub fn is_same_case(was: Case, now: Case) -> Bool {
   now.number == was.number and now.subject == was.subject and now.opened_at == was.opened_at

@@ -4,13 +4,12 @@ import server/backend { Tx, User }
 import server/private_rows { Private }
 import ../share/appealing { may_appeal_code }
 import ./access
-import ./case_rules { Actor }
 import ./cases { Case, Choice, Subject }
 import ./forum { Place }
 import ./limits
 import ./paging { Paging }
 import ./removal
-import ./roles { Role }
+import ./roles { Actor, Role }
 import ./state { Flag, State }
 
 export mutation add(user: User, edit db: State, edit tx: Tx, post_id: Text, rule_id: Text) {
@@ -29,7 +28,7 @@ export mutation add(user: User, edit db: State, edit tx: Tx, post_id: Text, rule
   joined_id = case_to_join(db, user, subject)
 
   // This comes last, so that nobody is told to wait for a flag that would be refused anyway.
-  access.check_flag_limit(db, Actor { id: tx.user_id, rank: tx.role }, tx.now)
+  access.check_flag_limit(db, Actor.of_tx(tx), tx.now)
   case_id = joined_id else open_case(edit db, edit tx, subject)
   db.flags.insert((user.id, tx.new_id()), Private(user.id, Flag { case_id, flagged_at: tx.now }))
 }

@@ -4,11 +4,10 @@ import unicode
 import server/backend { Now, Tx, User }
 import ./access { Removal }
 import ./account
-import ./case_rules { Actor }
 import ./limits
 import ./paging { Paging, page_size }
 import ./removal
-import ./roles { Badge, Role }
+import ./roles { Actor, Badge, Role }
 import ./state { Post, State, Topic }
 import ./texts { PostText, TopicTitle }
 
@@ -136,7 +135,7 @@ export mutation start_topic(
   // `State.rules` would hold if every post were refused.
   claim succeeds == may_post(old db, old tx)
 
-  access.check_post_limit(db, Actor { id: tx.user_id, rank: tx.role }, tx.now)
+  access.check_post_limit(db, Actor.of_tx(tx), tx.now)
   id = tx.new_id()
   db.topics.insert(id, Topic { title, last_post_id: id })
   db.posts.insert(id, new_post(tx, id, text))
@@ -155,7 +154,7 @@ export mutation reply(
   claim succeeds == (is_open and may_post(old db, old tx))
 
   topic = access.topic_to_reply_to(db, user, topic_id)
-  access.check_post_limit(db, Actor { id: tx.user_id, rank: tx.role }, tx.now)
+  access.check_post_limit(db, Actor.of_tx(tx), tx.now)
   id = tx.new_id()
   db.topics.put(topic_id, Topic { ..topic, last_post_id: id })
   db.posts.insert(id, new_post(tx, topic_id, text))

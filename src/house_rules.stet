@@ -16,7 +16,7 @@ export query list(user: User, db: State) -> List<ListedRule> {
 }
 
 export mutation add(user: User, edit db: State, edit tx: Tx, wording: Wording) -> Text {
-  access.check_is_lead(user.role)
+  access.check_may_change_rules(user)
   id = tx.new_id()
   check_title_is_free(db, user, id, wording.title)
   db.house_rules.insert(id, HouseRule { wording })

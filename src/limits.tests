@@ -4,12 +4,11 @@ import test_tabs { BrowserTab, css, open_blank_tab }
 import extra/data_table { Query }
 import server/scenarios { TestClient, kill, move_clock, start, wait }
 import ./case_log
-import ./case_rules { Actor }
 import ./flags
 import ./forum
 import ./main { play }
 import ./people
-import ./roles { Role }
+import ./roles { Actor, Role }
 import ./samples { post_by }
 import ./team { Team, add_rule, judge, queued, set_limits }
 import ./users { id_of, joined, sign_in_by_form, signed_in }

@@ -14,7 +14,6 @@ import ./account { UserName }
 import ./account_mail
 import ./invitations
 import ./labels
-import ./roles
 import ./roles { Role }
 import ./state { database, State }
 
@@ -55,11 +54,7 @@ export query list(staff: Staff) -> List<Person> {
     role: roles.with_rank(member.role),
     is_invited: member.invited,
     is_disabled: member.disabled,
-    may_change: if staff.role == Role.lead.rank() {
-      member.id != staff.id
-    } else {
-      member.role < staff.role and not member.disabled
-    },
+    may_change: access.may_change_account(staff, member),
   })
 }
 
@@ -75,7 +70,7 @@ data Invitation { name: UserName, email: Text, role: Role }
 
 Invitation is backend.Change {
   fn save(self, staff: Staff, edit db: State, edit tx: Tx) {
-    if @role is not :member { access.check_is_lead(staff.role) }
+    if @role is not :member { access.check_is_lead(staff) }
     member = password_reset.invite(edit tx, @email, members.as_staff(staff), database)
     members.set_role(edit tx, member.id, @role.rank(), members.as_staff(staff), database)
     db.names.put(member.id, @name)
@@ -86,7 +81,7 @@ Invitation is backend.Change {
 // Removes someone who hasn't accepted, which ends their link and frees their address.
 export mutation withdraw(staff: Staff, edit db: State, edit tx: Tx, id: Text) {
   // Otherwise a moderator could lift a ban by freeing the address.
-  if tx.members.get(id)?.disabled == true { access.check_is_lead(staff.role) }
+  if tx.members.get(id)?.disabled == true { access.check_is_lead(staff) }
   invitations.remove(edit db, edit tx, id, members.as_staff(staff))
 }
 
@@ -95,7 +90,7 @@ export mutation set_role(staff: Staff, edit db: State, edit tx: Tx, id: Text, ro
     invitations.are_all_ended(old db, db, id)
   }
 
-  access.check_is_lead(staff.role)
+  access.check_is_lead(staff)
   is_demotion = tx.members.get(id) is some(member) and role.rank() < member.role
   members.set_role(edit tx, id, role.rank(), members.as_staff(staff), database)
   if is_demotion { invitations.end_all_from(edit db, edit tx, id) }
@@ -117,7 +112,7 @@ export mutation set_disabled(
     members.disable(edit tx, id, members.as_staff(staff), database)
     invitations.end_all_from(edit db, edit tx, id)
   } else {
-    access.check_is_lead(staff.role)
+    access.check_is_lead(staff)
     members.enable(edit tx, id, members.as_staff(staff), database)
     if invitations.has_lapsed(db, id) { withdraw(staff, edit db, edit tx, id) }
   }

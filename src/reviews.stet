@@ -2,9 +2,8 @@
 import server/backend { Staff, Tx }
 import server/private_rows { Private }
 import ./access
-import ./case_rules { Actor }
 import ./cases { Case, Choice, DoubleCheck, Stage, Verdict }
-import ./roles { Role }
+import ./roles { Actor, Role }
 import ./state { State }
 import ./texts { RemarkText, TypedRemark, Wording }
 
@@ -83,8 +82,8 @@ export query one(staff: Staff, db: State, id: Text) -> Review {
     shown.id == id and db.cases.row(id) is some(saved) and is_brief_of(shown, saved, db)
   }
 
-  access.check_is_moderator(staff.role)
-  case = access.case_to_review(db, Actor(staff), id) catch refusal {
+  access.check_is_moderator(staff)
+  case = access.case_to_review(db, Actor.of_staff(staff), id) catch refusal {
     return :closed(refusal.message)
   }
 
@@ -112,7 +111,7 @@ export mutation give_verdict(
     is_latest(Verdict { moderator_id: tx.user_id, choice, given_at: tx.now, remark: words }, db, id)
   }
 
-  case = access.case_to_review(db, Actor { id: tx.user_id, rank: tx.role }, id)
+  case = access.case_to_review(db, Actor.of_tx(tx), id)
   verdict = Verdict {
     moderator_id: tx.user_id,
     choice,

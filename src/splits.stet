@@ -1,11 +1,10 @@
 // The double checks whose verdicts differ, which the lead settles.
 import server/backend { Staff, Tx }
 import ./access
-import ./case_rules { Actor }
 import ./cases { Case, Choice, Settlement, Verdict }
 import ./labels
 import ./reviews { Brief }
-import ./roles { Role }
+import ./roles { Actor, Role }
 import ./state { State }
 import ./texts { NoteText }
 import ./unseen
@@ -61,7 +60,7 @@ export query waiting(staff: Staff, db: State) -> List<Split> {
     brief: reviews.brief(db, staff, id, case),
     number: case.number,
     verdicts: case.verdicts().map(verdict => named(db, verdict)),
-    refusal: access.settling_refusal(Actor(staff), case),
+    refusal: access.settling_refusal(Actor.of_staff(staff), case),
   })
 }
 
@@ -86,7 +85,7 @@ export mutation settle(
       and saved.settlement()?.note == note
   }
 
-  case = access.case_to_settle(db, Actor { id: tx.user_id, rank: tx.role }, id)
+  case = access.case_to_settle(db, Actor.of_tx(tx), id)
   db.cases.put(id, case.settled(Settlement {
     lead_id: tx.user_id,
     choice,

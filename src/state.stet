@@ -4,11 +4,11 @@ import server/members
 import server/private_rows { Private }
 import server/saved_state
 import server/store
-import ./case_rules { Actor, Setting }
+import ./case_rules { Setting }
 import ./cases { Case, Verdict }
 import ./labels
 import ./limits { Limit }
-import ./roles { Badge, Role }
+import ./roles { Actor, Badge, Role }
 import ./texts { PostText, ReasonText, TopicTitle, UserName, Wording }
 
 pub data NameIndexes { likeness: store.Index<Text> }
