@@ -13,7 +13,7 @@ import server/backend { Staff, User }
 import server/members
 import server/private_rows { Private }
 import ./appeal_counts
-import ./cases { Answer, Appeal, Case, Choice, Subject, Verdict }
+import ./cases { Answer, Case, Choice, Subject, Verdict }
 import ./counting
 import ./limits { Limits }
 import ./removal
@@ -175,25 +175,9 @@ pub fn own_removed_post_ids(db: State, user: User) -> List<Text> {
   own_ids.filter(id => removed_under(db, id) is not none)
 }
 
-// All that an author may know of a case that has removed their post. `refusal` says why they can't
-// appeal it, and `deadline` is none if that isn't a matter of time.
-pub data Removal {
-  key rule_id: Text,
-  rule: Text,
-  is_on_appeal: Bool,
-  deadline: Moment?,
-  refusal: Text?,
-}
-
-// `post_id` is one of `own_removed_post_ids`.
-pub fn removals(db: State, post_id: Str, now: Moment) -> List<Removal> {
-  db.cases.all_with_key(it => it.removed_post, post_id).values().map(case => Removal {
-    rule_id: case.subject.rule_id,
-    rule: case.subject.wording.title,
-    is_on_appeal: case.is_overturned(),
-    deadline: if case.appeal is none { case.appeal_deadline() } else { none },
-    refusal: removal_appeal_refusal(db, post_id, case.subject.rule_id, now),
-  })
+// The cases that stand at removal. `post_id` is one of `own_removed_post_ids`.
+pub fn removing_cases(db: State, post_id: Str) -> List<PublicCase> {
+  db.cases.all_with_key(it => it.removed_post, post_id).values().map(case => as_public(case))
 }
 
 fn saved_post(db: State, id: Str) -> Post {
@@ -249,7 +233,10 @@ pub fn public_case(db: State, id: Str) -> PublicCase {
       and (result.outcome == choice) == removal.stands_at(saved, choice)
   }
 
-  case = db.cases.get(id) else panic("a case is never deleted")
+  as_public(db.cases.get(id) else panic("a case is never deleted"))
+}
+
+fn as_public(case: Case) -> PublicCase {
   PublicCase { subject: case.subject, outcome: case.outcome(), is_overturned: case.is_overturned() }
 }
 
@@ -411,7 +398,7 @@ pub fn case_to_appeal(
 }
 
 // Returns why the post's author may not appeal, or none if they may.
-fn removal_appeal_refusal(db: State, post_id: Str, rule_id: Str, now: Moment) -> Text? {
+pub fn removal_appeal_refusal(db: State, post_id: Str, rule_id: Str, now: Moment) -> Text? {
   // This is all that they learn of a case that's open, or that kept their post.
   not_removed = "You can only appeal your own post if it was removed under that rule."
   case = case_for(db, post_id, rule_id) else return not_removed
@@ -420,6 +407,12 @@ fn removal_appeal_refusal(db: State, post_id: Str, rule_id: Str, now: Moment) ->
   deadline = case.appeal_deadline() else panic("the moderators removed it")
   if now >= deadline { return "The 30 days for appealing this removal are over." }
   none
+}
+
+// When the author's time to appeal runs out. It's none unless they have a removal to appeal.
+pub fn appeal_deadline(db: State, post_id: Str, rule_id: Str) -> Moment? {
+  case = try case_for(db, post_id, rule_id)
+  if case.appeal is none { case.appeal_deadline() } else { none }
 }
 
 // Returns why anyone else may not appeal, or none if they may.
@@ -449,8 +442,14 @@ fn case_for(db: State, post_id: Str, rule_id: Str) -> Case? {
   db.cases.get(try case_id_for(db, post_id, rule_id))
 }
 
+// All that an appellant may know of their appeal, but for its reason. It doesn't name the lead.
 // Only `own_appeals` makes one, so whoever holds it is asking for its appellant.
-pub type OwnAppeal { pub readonly case_id: Text }
+pub type OwnAppeal {
+  pub readonly case_id: Text,
+  pub readonly made_at: Moment,
+  pub readonly answer: Answer?,
+  pub readonly note: Text?,
+}
 
 // The newest comes first.
 pub fn own_appeals(db: State, user: User) -> List<OwnAppeal> {
@@ -459,26 +458,25 @@ pub fn own_appeals(db: State, user: User) -> List<OwnAppeal> {
   of_removals = own_post_ids
     .map(post_id => db.cases.all_with_key(it => it.appealed_removal, post_id).keys())
     .flat_map(case_ids => case_ids)
-  dated = (of_keeps + of_removals).map(id => (appeal_in(db, id).made_at, id))
-  dated.sorted().reversed().map(((_, case_id)) => OwnAppeal { case_id })
+  var appeals = (of_keeps + of_removals).map(case_id => own_appeal(db, case_id))
+  appeals.sort_by(it => (it.made_at, it.case_id[..]))
+  appeals.reverse()
+  appeals
 }
 
-// All that an appellant may know of their appeal. It doesn't name the lead.
-pub data AppealProgress { reason: Text, made_at: Moment, answer: Answer?, note: Text? }
-
-pub fn progress_of(db: State, own_appeal: OwnAppeal) -> AppealProgress {
-  Appeal { made_at, decision } = appeal_in(db, own_appeal.case_id)
-  row = db.appeal_reasons.get(own_appeal.case_id) else panic("an appeal has a reason")
-  AppealProgress {
-    reason: row.read(private_rows.read_as(reason_owner)) else panic("that's every reason's owner"),
-    made_at,
-    answer: decision?.answer,
-    note: decision?.note,
+fn own_appeal(db: State, case_id: Str) -> OwnAppeal {
+  appeal = db.cases.get(case_id)?.appeal else panic("an appeal is never taken back")
+  OwnAppeal {
+    case_id,
+    made_at: appeal.made_at,
+    answer: appeal.decision?.answer,
+    note: appeal.decision?.note,
   }
 }
 
-fn appeal_in(db: State, case_id: Str) -> Appeal {
-  db.cases.get(case_id)?.appeal else panic("an appeal is never taken back")
+pub fn reason_for_appellant(db: State, appeal: OwnAppeal) -> Text {
+  row = db.appeal_reasons.get(appeal.case_id) else panic("an appeal has a reason")
+  row.read(private_rows.read_as(reason_owner)) else panic("that's every reason's owner")
 }
 
 // ## Deciding appeals

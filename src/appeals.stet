@@ -1,8 +1,8 @@
 // Appealing what the moderators decided. src/appeal_queue.stet has the lead's side.
 import server/backend { Tx, User }
 import server/private_rows { Private }
-import ./access { AppealProgress, OwnAppeal }
-import ./cases { Appeal, Case, Choice }
+import ./access { OwnAppeal }
+import ./cases { Answer, Appeal, Case, Choice }
 import ./flags
 import ./forum { Place }
 import ./paging { Paging }
@@ -74,6 +74,9 @@ spec fn may_appeal(db: State, tx: Tx, case: Case) -> Bool {
     and flags.may_flag(db, tx)
 }
 
+// `answer` and `note` are none while it waits.
+pub data AppealProgress { reason: Text, made_at: Moment, answer: Answer?, note: Text? }
+
 // `outcome` is the case's as it stands. The post may also have been removed under another rule.
 pub data ListedAppeal {
   place: Place,
@@ -108,6 +111,11 @@ fn listed_appeal(db: State, user: User, own: OwnAppeal) -> ListedAppeal {
     removed_under: post.removed_under,
     rule: case.subject.wording.title,
     outcome: case.outcome else panic("only an outcome is appealed"),
-    progress: access.progress_of(db, own),
+    progress: AppealProgress {
+      reason: access.reason_for_appellant(db, own),
+      made_at: own.made_at,
+      answer: own.answer,
+      note: own.note,
+    },
   }
 }

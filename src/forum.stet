@@ -2,8 +2,9 @@
 import text_search
 import unicode
 import server/backend { Now, Tx, User }
-import ./access { Removal }
+import ./access { PublicCase }
 import ./account
+import ./cases { Subject }
 import ./limits
 import ./paging { Paging, page_size }
 import ./removal
@@ -171,6 +172,16 @@ spec fn may_post(db: State, tx: Tx) -> Bool {
 
 // ## The user's own removed posts
 
+// A case that has removed the post. `refusal` says why its author can't appeal it, and `deadline`
+// is none if that isn't a matter of time.
+pub data Removal {
+  key rule_id: Text,
+  rule: Text,
+  is_on_appeal: Bool,
+  deadline: Moment?,
+  refusal: Text?,
+}
+
 // `topic_title` is none if the post is a reply in someone else's topic, and that's been removed
 // too.
 pub data RemovedPost { post: ShownPost, place: Place, topic_title: Text?, removals: List<Removal> }
@@ -189,8 +200,19 @@ fn removed_post(db: State, user: User, id: Str, now: Moment) -> RemovedPost {
   RemovedPost {
     post: shown_post(db, user, id, is_flagged_by_me: false),
     topic_title: access.topic_title(db, user, place.topic_id),
-    removals: access.removals(db, id, now),
+    removals: access.removing_cases(db, id).map(case => removal_by(db, case, now)),
     place,
+  }
+}
+
+fn removal_by(db: State, case: PublicCase, now: Moment) -> Removal {
+  Subject { post_id, rule_id, wording } = case.subject
+  Removal {
+    rule_id,
+    rule: wording.title,
+    is_on_appeal: case.is_overturned,
+    deadline: access.appeal_deadline(db, post_id, rule_id),
+    refusal: access.removal_appeal_refusal(db, post_id, rule_id, now),
   }
 }
 

@@ -25,7 +25,7 @@ import ./state { database }
 // user just their own, the third is for leads, and the other two return nothing.
 claim never uses private_rows.read_as except [
   access.own,
-  access.progress_of,
+  access.reason_for_appellant,
   access.reason_for_lead,
   reviews.give_verdict,
   state.State.rules,

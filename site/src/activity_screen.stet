@@ -1,11 +1,10 @@
 // What became of a member's flags, posts and appeals.
 import icons
 import locale
-import ../../src/access { Removal }
 import ../../src/appeals { ListedAppeal }
 import ../../src/cases { Answer, Choice }
 import ../../src/flags { OwnFlag }
-import ../../src/forum { Place, RemovedPost }
+import ../../src/forum { Place, Removal, RemovedPost }
 import ./appeal_form { AppealDialog, Appealed }
 import ./layout { Ago, Empty, Pages }
 import ./shell { Shell }
