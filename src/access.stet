@@ -6,16 +6,11 @@
 // - A mutation passes `Actor.of_tx(tx)`. Its claims are about `tx`, as `State.rules` is, and their
 //   proofs don't know that its `User` or `Staff` is the same person.
 // - A query has no `tx`. It passes `Actor.of_staff(staff)`, to show what a mutation would answer.
-part proofs/access
-
 import calls
 import server/backend { Staff, User }
 import server/members
 import server/private_rows { Private }
-import ./appeal_counts
 import ./cases { Answer, Case, Choice, Subject, Verdict }
-import ./counting
-import ./limits { Limits }
 import ./removal
 import ./roles { Actor, Badge, Role }
 import ./state { Flag, HouseRule, Post, State, Topic, reason_owner }
@@ -33,6 +28,8 @@ pub fn check_is_lead(staff: Staff) {
 pub fn check_is_moderator(staff: Staff) {
   if staff.role != Role.moderator.rank() { fail calls.forbidden(only_moderators) }
 }
+
+pub fn has_limits(actor: Actor) -> Bool { actor.rank < Role.moderator.rank() }
 
 // Whether People offers to change this account. The mutations leave the ranks to the library, and
 // test for a ban themselves.
@@ -55,27 +52,6 @@ pub fn check_may_change_rules(user: User) {
 pub fn rule_to_change(db: State, user: User, id: Str) -> HouseRule {
   check_may_change_rules(user)
   db.house_rules.get(id) else fail calls.not_found("There's no such house rule.")
-}
-
-// ## Limits
-
-fn has_limits(actor: Actor) -> Bool { actor.rank < Role.moderator.rank() }
-
-pub fn check_post_limit(db: State, actor: Actor, now: Moment) {
-  if has_limits(actor) and limits.posts_left(db, actor.id, now) == 0 {
-    fail limits.post_refusal(db, actor.id, now)
-  }
-}
-
-pub fn check_flag_limit(db: State, actor: Actor, now: Moment) {
-  if has_limits(actor) and limits.flags_left(db, actor.id, now) == 0 {
-    fail limits.flag_refusal(db, actor.id, now)
-  }
-}
-
-pub fn limits_to_change(db: State, staff: Staff) -> Limits {
-  check_is_lead(staff)
-  Limits { posts: db.post_limit, flags: db.flag_limit }
 }
 
 // ## The forum
@@ -526,33 +502,6 @@ pub fn case_to_decide(db: State, actor: Actor, id: Str) -> Case {
 }
 
 // ## Looking back
-
-// The double checks whose second verdict was given at `since` or later.
-pub fn compared_cases(db: State, _staff: Staff, since: Moment) -> List<Case> {
-  claim is_permutation(
-    result,
-    db.all_cases().filter(case => counting.was_compared_since(case, since)),
-  )
-
-  // A proof doesn't know that an index gives each case only once, but a Map can't have one twice.
-  found = db.cases.all_by(it => it.compared).from(since).to_map()
-  prove every _, case in found { counting.was_compared_since(case, since) }
-  proof has_each_once(db, found, case => counting.was_compared_since(case, since))
-  found.values()
-}
-
-// The cases whose appeal was decided at `since` or later.
-pub fn decided_appeals(db: State, _staff: Staff, since: Moment) -> List<Case> {
-  claim is_permutation(
-    result,
-    db.all_cases().filter(case => appeal_counts.was_decided_since(case, since)),
-  )
-
-  found = db.cases.all_by(it => it.decided_appeal).from(since).to_map()
-  prove every _, case in found { appeal_counts.was_decided_since(case, since) }
-  proof has_each_once(db, found, case => appeal_counts.was_decided_since(case, since))
-  found.values()
-}
 
 // A moderator who could still be asked for a verdict sees only the brief. The record would tell
 // them whether they're the second.

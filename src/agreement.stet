@@ -41,7 +41,7 @@ export query report(staff: Staff, db: State, now: Now, period: Period) -> Report
   claim succeeds
     and every group in result.by_rule { db.house_rules.row(group.id)?.wording.title == group.title }
 
-  counted = access.compared_cases(db, staff, start_of(period, now))
+  counted = compared_cases(db, start_of(period, now))
   rows = rows_for(db, staff, counted)
   prove is_permutation(counted, checks)
   prove are_rows_for(rows, checks)
@@ -53,6 +53,20 @@ export query report(staff: Staff, db: State, now: Now, period: Period) -> Report
   leanings = leanings_of(rows)
   proof leanings_add_up(leanings, rows, checks, db)
   Report { total, by_rule, by_pair, leanings }
+}
+
+// The double checks whose second verdict was given at `since` or later.
+fn compared_cases(db: State, since: Moment) -> List<Case> {
+  claim is_permutation(
+    result,
+    db.all_cases().filter(case => counting.was_compared_since(case, since)),
+  )
+
+  // A proof doesn't know that an index gives each case only once, but a Map can't have one twice.
+  found = db.cases.all_by(it => it.compared).from(since).to_map()
+  prove every _, case in found { counting.was_compared_since(case, since) }
+  proof state.has_each_once(db, found, case => counting.was_compared_since(case, since))
+  found.values()
 }
 
 fn rows_for(db: State, staff: Staff, checks: [Case]) -> List<Row> {

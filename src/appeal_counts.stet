@@ -1,7 +1,6 @@
 // How many appeals were decided, and how many were overturned. None of this goes into agreement.
 import fields
 import server/backend { Now, Staff }
-import ./access
 import ./agreement { Period }
 import ./cases { Case }
 import ./labels
@@ -13,16 +12,26 @@ pub Count is fields.Fields
 
 pub data Counts { by_rule: List<Count>, by_moderator: List<Count> }
 
-export query report(staff: Staff, db: State, now: Now, period: Period) -> Counts {
+export query report(_: Staff, db: State, now: Now, period: Period) -> Counts {
   spec appealed = decided_in(db, period, now)
   claim if succeeds { are_counts_for(result.by_rule, :rule, appealed) }
   claim if succeeds { are_counts_for(result.by_moderator, :moderator, appealed) }
 
-  decided = access.decided_appeals(db, staff, agreement.start_of(period, now))
+  decided = decided_appeals(db, agreement.start_of(period, now))
   (by_rule, by_moderator) = (counts_of(db, decided, :rule), counts_of(db, decided, :moderator))
   proof order_is_no_matter(by_rule, :rule, decided, appealed)
   proof order_is_no_matter(by_moderator, :moderator, decided, appealed)
   Counts { by_rule, by_moderator }
+}
+
+// The cases whose appeal was decided at `since` or later.
+fn decided_appeals(db: State, since: Moment) -> List<Case> {
+  claim is_permutation(result, db.all_cases().filter(case => was_decided_since(case, since)))
+
+  found = db.cases.all_by(it => it.decided_appeal).from(since).to_map()
+  prove every _, case in found { was_decided_since(case, since) }
+  proof state.has_each_once(db, found, case => was_decided_since(case, since))
+  found.values()
 }
 
 type Grouping = rule | moderator
@@ -86,7 +95,7 @@ fn add_to(edit found: Map<Text, Total>, id: Str, case: Case) {
 
 // ## What's proved
 
-pub spec fn was_decided_since(case: Case, since: Moment) -> Bool {
+spec fn was_decided_since(case: Case, since: Moment) -> Bool {
   case.appeal?.decision is some(decision) and decision.decided_at >= since
 }
 

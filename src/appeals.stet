@@ -5,6 +5,7 @@ import ./access { OwnAppeal }
 import ./cases { Answer, Appeal, Case, Choice }
 import ./flags
 import ./forum { Place }
+import ./limits
 import ./paging { Paging }
 import ./removal
 import ./roles { Actor }
@@ -46,7 +47,7 @@ export mutation add(
   actor = Actor.of_tx(tx)
   (case_id, case) = access.case_to_appeal(db, actor, post_id, rule_id, tx.now)
   if case.outcome() == :keep {
-    access.check_flag_limit(db, actor, tx.now)
+    limits.check_may_flag(db, actor, tx.now)
     flag = Flag { case_id, flagged_at: tx.now, is_appeal: true }
     db.flags.insert((actor.id, tx.new_id()), Private(actor.id, flag))
   }

@@ -28,7 +28,7 @@ export mutation add(user: User, edit db: State, edit tx: Tx, post_id: Text, rule
   joined_id = case_to_join(db, user, subject)
 
   // This comes last, so that nobody is told to wait for a flag that would be refused anyway.
-  access.check_flag_limit(db, Actor.of_tx(tx), tx.now)
+  limits.check_may_flag(db, Actor.of_tx(tx), tx.now)
   case_id = joined_id else open_case(edit db, edit tx, subject)
   db.flags.insert((user.id, tx.new_id()), Private(user.id, Flag { case_id, flagged_at: tx.now }))
 }

@@ -136,7 +136,7 @@ export mutation start_topic(
   // `State.rules` would hold if every post were refused.
   claim succeeds == may_post(old db, old tx)
 
-  access.check_post_limit(db, Actor.of_tx(tx), tx.now)
+  limits.check_may_post(db, Actor.of_tx(tx), tx.now)
   id = tx.new_id()
   db.topics.insert(id, Topic { title, last_post_id: id })
   db.posts.insert(id, new_post(tx, id, text))
@@ -155,7 +155,7 @@ export mutation reply(
   claim succeeds == (is_open and may_post(old db, old tx))
 
   topic = access.topic_to_reply_to(db, user, topic_id)
-  access.check_post_limit(db, Actor.of_tx(tx), tx.now)
+  limits.check_may_post(db, Actor.of_tx(tx), tx.now)
   id = tx.new_id()
   db.topics.put(topic_id, Topic { ..topic, last_post_id: id })
   db.posts.insert(id, new_post(tx, topic_id, text))

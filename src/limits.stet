@@ -5,16 +5,20 @@ import server/private_rows { Private }
 import server/store
 import ../share/waiting { wait_code }
 import ./access
+import ./roles { Actor }
 import ./state { Flag, Post, State }
 
 pub type Limit = Int where 1 <= it <= 100_000, "Enter a whole number from 1 to 100,000."
 
 pub data Limits { posts: Limit, flags: Limit }
 
-export query current(staff: Staff, db: State) -> Limits { access.limits_to_change(db, staff) }
+export query current(staff: Staff, db: State) -> Limits {
+  access.check_is_lead(staff)
+  Limits { posts: db.post_limit, flags: db.flag_limit }
+}
 
 export mutation set(staff: Staff, edit db: State, change: Edit<Limits>) -> Limits {
-  chosen = change.over(access.limits_to_change(db, staff))
+  chosen = change.over(current(staff, db))
   db.post_limit = chosen.posts
   db.flag_limit = chosen.flags
   chosen
@@ -71,14 +75,18 @@ pub fn flags_left(db: State, user_id: Str, now: Moment) -> Int {
   max(0, db.flag_limit - counted_flags(db, user_id, now).count())
 }
 
-// ## Telling a member
+// ## Refusing a member
 
-pub fn post_refusal(db: State, user_id: Str, now: Moment) -> CallError {
-  refusal("post", db.post_limit, counted_posts(db, user_id, now))
+pub fn check_may_post(db: State, actor: Actor, now: Moment) {
+  if access.has_limits(actor) and posts_left(db, actor.id, now) == 0 {
+    fail refusal("post", db.post_limit, counted_posts(db, actor.id, now))
+  }
 }
 
-pub fn flag_refusal(db: State, user_id: Str, now: Moment) -> CallError {
-  refusal("flag", db.flag_limit, counted_flags(db, user_id, now))
+pub fn check_may_flag(db: State, actor: Actor, now: Moment) {
+  if access.has_limits(actor) and flags_left(db, actor.id, now) == 0 {
+    fail refusal("flag", db.flag_limit, counted_flags(db, actor.id, now))
+  }
 }
 
 fn refusal<K: store.SavedKey, V: Copy + Owned>(

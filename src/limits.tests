@@ -8,7 +8,7 @@ import ./flags
 import ./forum
 import ./main { play }
 import ./people
-import ./roles { Actor, Role }
+import ./roles { Role }
 import ./samples { post_by }
 import ./team { Team, add_rule, judge, queued, set_limits }
 import ./users { id_of, joined, sign_in_by_form, signed_in }
@@ -221,11 +221,7 @@ test "a member is refused just while they're at the limit, and is told when that
 fn refusal_for(db: State, role: Role, is_flag: Bool, now: Moment) -> Text? {
   ann = Actor { id: "ann", rank: role.rank() }
   {
-    if is_flag {
-      access.check_flag_limit(db, ann, now)
-    } else {
-      access.check_post_limit(db, ann, now)
-    }
+    if is_flag { check_may_flag(db, ann, now) } else { check_may_post(db, ann, now) }
   } catch refused {
     return refused.message
   }

@@ -1,5 +1,7 @@
 // What the server saves, and the rules that it follows. Rows are held in memory, and each change is
 // synced to a log on disk before the reply is sent.
+part proofs/state
+
 import server/members
 import server/private_rows { Private }
 import server/saved_state

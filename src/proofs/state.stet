@@ -1,7 +1,7 @@
-part of access
+part of state
 
 // A Map with just the wanted cases, under their ids, has each of them once.
-proof fn has_each_once(db: State, found: Map<Text, Case>, is_wanted: fn(Case) -> Bool) {
+pub proof fn has_each_once(db: State, found: Map<Text, Case>, is_wanted: fn(Case) -> Bool) {
   require every id, case in found { identical(db.cases.row(id), some(case)) and is_wanted(case) }
   require every id: Text {
     if db.cases.row(id) is some(case) and is_wanted(case) { found.has(id) }
