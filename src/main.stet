@@ -41,6 +41,9 @@ claim never uses members.enable except [people.set_disabled]
 // anyone who is banned.
 claim never uses members.withdraw_invitation except [people.withdraw, invitations.clear_batch]
 
+// This permission covers every account, so it's only for clearing lapsed invitations.
+claim never uses members.allowed_by_app except [invitations.clear_batch]
+
 // `set_disabled` and `set_role` end the invitations of whoever they oust. `save` only sets the role
 // of an invitee, who has sent none.
 claim never uses members.disable except [people.set_disabled]

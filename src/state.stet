@@ -81,7 +81,7 @@ pub State is saved_state.Stored {
       flag_limit,
     } = after
 
-    guard_names(before, names, edit tx)
+    guard_names(before, names, invitations, edit tx)
     guard_invitations(before, invitations, oustings, edit tx)
     guard_posts(before, topics, posts, edit tx)
     guard_flags(before, flags, edit tx)

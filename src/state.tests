@@ -29,6 +29,50 @@ test "only the team can set someone else's name" {
   expect trying("bo", :moderator, db => db.names.put("ann", "Ann")) is none
 }
 
+// Lee has been ousted twice, so Pat's invitation has lapsed if it's from before the second time.
+fn with_invitee(id: Str, times_ousted: Int) -> State {
+  var db = small_forum()
+  db.names.insert(id, "Pat")
+  db.invitations.insert(id, Pending { sender_id: "lee", times_ousted })
+  db
+}
+
+fn clear(edit db: State, id: Str) {
+  db.names.remove(id)
+  db.invitations.remove(id)
+}
+
+test "outside the team, only the job removes someone else's name, along with a lapsed invitation" {
+  rule = "only the team can set someone else's name"
+  (job, lapsed, standing) = ("", with_invitee("pat", 1), with_invitee("pat", 2))
+  expect editing(job, :member, lapsed, db => clear(edit db, "pat")) is none
+  expect editing("mo", :moderator, standing, db => clear(edit db, "pat")) is none
+
+  expect editing("bo", :member, lapsed, db => clear(edit db, "pat")) == rule
+  expect editing(job, :member, standing, db => clear(edit db, "pat")) == rule
+  expect editing(job, :member, lapsed, db => db.names.remove("pat")) == rule
+  renaming = editing(job, :member, lapsed, db => {
+    clear(edit db, "pat")
+    db.names.put("pat", "Sam")
+  })
+
+  expect renaming == rule
+
+  var departed = small_forum()
+  departed.names.insert("pat", "Pat")
+  expect editing(each(job, "bo"), :member, departed, db => db.names.remove("pat")) == rule
+}
+
+test "the job can't remove the name of an invitee who still has an account" {
+  var tx = saved_state.fake_tx("", Moment.epoch())
+  id = members.add_account(edit tx, "pat@example.com", members.no_password(), database).id
+  before = with_invitee(id, 1)
+  var after = copy before
+  clear(edit after, id)
+  saved_state.run_rules(before, after, edit tx)
+  expect tx.broken_rule.map(rule => "{rule.text()}") == "only the team can set someone else's name"
+}
+
 test "an invitation is saved as its sender's, as of now" {
   rule = "an invitation is saved as its sender's, as of now"
   invitation = Pending { sender_id: each("lee", "lou"), times_ousted: each(0, 2, 3) }

@@ -34,15 +34,26 @@ type Oustings = store.Table<Text, Ousting, store.InMemory, OustingIndexes>
 
 // ## Rules
 
-fn guard_names(before: State, names: Names, edit tx: Tx) {
+fn guard_names(before: State, names: Names, invitations: Invitations, edit tx: Tx) {
   only_own_name = names.all_changes(before.names, (member_id, _, name) => {
-    member_id == tx.user_id or (name is none and tx.members.get(member_id) is none)
+    member_id == tx.user_id
+      or (name is none and is_cleared_by_job(before, invitations, tx, member_id))
   })
 
   tx.guard_rule(
     "only the team can set someone else's name",
     only_own_name or tx.role >= Role.moderator.rank(),
   )
+}
+
+// The job that clears lapsed invitations acts for nobody. It removes an invitee's name together
+// with their account and their invitation.
+fn is_cleared_by_job(before: State, invitations: Invitations, tx: Tx, invitee_id: Str) -> Bool {
+  sent = before.invitations.get(invitee_id) else return false
+  tx.user_id == ""
+    and sent.times_ousted != (before.oustings.get(sent.sender_id)?.count else 0)
+    and tx.members.get(invitee_id) is none
+    and not invitations.has(invitee_id)
 }
 
 fn guard_invitations(before: State, invitations: Invitations, oustings: Oustings, edit tx: Tx) {
