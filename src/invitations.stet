@@ -1,11 +1,15 @@
-// An invitation gives a role on its sender's word, so it lapses when they're ousted, which is to
-// say disabled or demoted. That takes one write however many they've sent, or they could keep their
-// place by sending more than one change can remove.
+// An invitation gives a role on its sender's word. One that isn't accepted can go in two ways:
+// - It *lapses* when its sender is ousted, which is to say disabled or demoted. Its link is refused
+//   from then on. That takes one write however many they've sent, or they could keep their place by
+//   sending more than one change can remove.
+// - It's *withdrawn* when its invitee is removed, which frees their address. The team can withdraw
+//   one, and lapsed ones are *cleared*, which is to withdraw them a batch at a time.
 import error
-import server/backend { Tx }
+import server/backend { Staff, Tx }
 import server/jobs
 import server/members
-import ./state { database, Ousting, Pending, State }
+import ./access
+import ./state { database, Invitation, Ousting, State }
 
 // How many invitations one change looks through.
 const batch_size = 200
@@ -16,14 +20,17 @@ pub fn has_lapsed(db: State, invitee_id: Str) -> Bool {
   db.invitations.get(invitee_id) is some(it) and it.times_ousted != times_ousted(db, it.sender_id)
 }
 
-// A banned invitee stays even then, since removing them would free their address.
-pub fn is_withdrawn(db: State, member: members.Member) -> Bool {
+// A banned invitee is never cleared, since that would free their address.
+pub fn is_due_for_clearing(db: State, member: members.Member) -> Bool {
   has_lapsed(db, member.id) and not member.disabled
 }
 
 // One that's sent again belongs to its last sender.
 pub fn record(edit db: State, sender_id: Str, invitee_id: Str) {
-  db.invitations.put(invitee_id, Pending { sender_id, times_ousted: times_ousted(db, sender_id) })
+  db.invitations.put(invitee_id, Invitation {
+    sender_id,
+    times_ousted: times_ousted(db, sender_id),
+  })
 }
 
 // Call this in the change that sets someone's password from a mailed link.
@@ -37,23 +44,28 @@ pub fn accept(edit db: State, invitee_id: Str) {
   db.invitations.remove(invitee_id)
 }
 
-// Removes someone who hasn't accepted, which ends their link and frees their address.
-pub fn remove(edit db: State, edit tx: Tx, invitee_id: Str, permission: members.Permission) {
+pub fn withdraw(edit db: State, edit tx: Tx, staff: Staff, invitee_id: Str) {
+  // Otherwise a moderator could lift a ban by freeing the address.
+  if tx.members.get(invitee_id)?.disabled == true { access.check_is_lead(staff) }
+  remove_invitee(edit db, edit tx, invitee_id, members.as_staff(staff))
+}
+
+fn remove_invitee(edit db: State, edit tx: Tx, invitee_id: Str, permission: members.Permission) {
   members.withdraw_invitation(edit tx, invitee_id, permission, database)
   db.names.remove(invitee_id)
   db.invitations.remove(invitee_id)
 }
 
 // Call this in the change that ousts the sender.
-pub fn end_all_from(edit db: State, edit tx: Tx, sender_id: Str) {
-  claim if succeeds { are_all_ended(old db, db, sender_id) }
+pub fn lapse_all_from(edit db: State, edit tx: Tx, sender_id: Str) {
+  claim if succeeds { have_all_lapsed(old db, db, sender_id) }
 
   db.oustings.put(sender_id, Ousting { count: times_ousted(db, sender_id) + 1 })
   clear_batch(edit db, edit tx, sender_id)
 }
 
 // Each of the sender's invitations that stood before has lapsed or gone.
-pub spec fn are_all_ended(before: State, after: State, sender_id: Str) -> Bool {
+pub spec fn have_all_lapsed(before: State, after: State, sender_id: Str) -> Bool {
   every id: Text {
     if before.invitations.row(id)?.sender_id == sender_id and not has_lapsed(before, id) {
       after.invitations.row(id) is none or has_lapsed(after, id)
@@ -71,8 +83,8 @@ fn clear_batch(edit db: State, edit tx: Tx, sender_id: Str) {
   sent = db.invitations.all_with_key(it => it.sender, sender_id)
   ids = sent.after(ousting.cleared_through).limit(batch_size).keys()
   for id in ids {
-    if tx.members.get(id) is some(member) and is_withdrawn(db, member) {
-      remove(edit db, edit tx, id, members.allowed_by_app())
+    if tx.members.get(id) is some(member) and is_due_for_clearing(db, member) {
+      remove_invitee(edit db, edit tx, id, members.allowed_by_app())
     }
   }
 

@@ -28,7 +28,7 @@ fn standing_of(lead: TestClient, name: Str) -> Text {
   standing
 }
 
-test "a disabled lead's invitation is withdrawn for good, and the others stay" with test_tabs {
+test "a disabled lead's invitation lapses for good, and the others stay" with test_tabs {
   play(() => {
     (lead, (lee, lee_id)) = (Team().lead, invited("Lee", :lead))
     pats_code = send_invitation(lee, "Pat", :lead)
@@ -55,7 +55,7 @@ test "a disabled lead's invitation is withdrawn for good, and the others stay" w
   })
 }
 
-test "a demotion withdraws the invitations that someone sent last, and a promotion doesn't" {
+test "the invitations that someone sent last lapse at a demotion, and not at a promotion" {
   play(() => {
     (team, (lee, lee_id)) = (Team(), invited("Lee", :lead))
     pats_code = send_invitation(lee, "Pat", :lead)

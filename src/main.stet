@@ -39,15 +39,15 @@ claim never uses members.enable except [people.set_disabled]
 
 // Freeing a banned address lifts the ban too. The first leaves that to a lead, and the second skips
 // anyone who is banned.
-claim never uses members.withdraw_invitation except [people.withdraw, invitations.clear_batch]
+claim never uses members.withdraw_invitation except [invitations.withdraw, invitations.clear_batch]
 
 // This permission covers every account, so it's only for clearing lapsed invitations.
 claim never uses members.allowed_by_app except [invitations.clear_batch]
 
-// `set_disabled` and `set_role` end the invitations of whoever they oust. `save` only sets the role
-// of an invitee, who has sent none.
+// `set_disabled` and `set_role` make the invitations of whoever they oust lapse. `save` only sets
+// the role of an invitee, who has sent none.
 claim never uses members.disable except [people.set_disabled]
-claim never uses members.set_role except [people.set_role, people.Invitation.save]
+claim never uses members.set_role except [people.set_role, people.InviteRequest.save]
 
 fn main() {
   system.private_file_modes()  // so that this machine's other users can't read what it saves

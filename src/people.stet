@@ -1,7 +1,7 @@
 // What the team does to other people's accounts. Each can change those of a lower rank, and leads
 // can also demote or disable each other. Nobody can change their own, so a lead is always left.
-// Once an account is disabled, only a lead can let its owner back in. Whoever is disabled or
-// demoted loses their invitations in the same change.
+// Once an account is disabled, only a lead can let its owner back in. When someone is disabled or
+// demoted, their invitations lapse in the same change.
 //
 // Nothing here sets a password or an address, since whoever can do that can sign in as anyone, and
 // read what's private to them. People choose their own passwords, by a link that's mailed to them.
@@ -45,8 +45,10 @@ export query list(staff: Staff) -> List<Person> {
   everyone = database.members().list().items
   db = database.state()
 
-  // `db` is the newer of the two, so it has no name for an invitee who was removed in between.
-  listed = everyone.filter(it => db.names.has(it.id) and not invitations.is_withdrawn(db, it))
+  // `db` is the newer of the two, so it has no name for an invitee who was removed in between. One
+  // who is about to be cleared is left out too.
+  listed =
+    everyone.filter(it => db.names.has(it.id) and not invitations.is_due_for_clearing(db, it))
   listed.map(member => Person {
     id: member.id,
     name: labels.label_of(db, member.id),
@@ -60,15 +62,20 @@ export query list(staff: Staff) -> List<Person> {
 
 // Adds a member, and mails them a link. Until they've used it, inviting them again sends a new one.
 // Checking the mail settings needs a port, which a transaction can't use. So this returns `After`,
-// and Invitation's `save` is the transaction.
-export mutation invite(_: Staff, name: UserName, email: Text, role: Role) -> After<Invitation, ()> {
+// and InviteRequest's `save` is the transaction.
+export mutation invite(
+  _: Staff,
+  name: UserName,
+  email: Text,
+  role: Role,
+) -> After<InviteRequest, ()> {
   account_mail.check_can_send()
-  After(Invitation { name, email, role })
+  After(InviteRequest { name, email, role })
 }
 
-data Invitation { name: UserName, email: Text, role: Role }
+data InviteRequest { name: UserName, email: Text, role: Role }
 
-Invitation is backend.Change {
+InviteRequest is backend.Change {
   fn save(self, staff: Staff, edit db: State, edit tx: Tx) {
     if @role is not :member { access.check_is_lead(staff) }
     member = password_reset.invite(edit tx, @email, members.as_staff(staff), database)
@@ -78,22 +85,20 @@ Invitation is backend.Change {
   }
 }
 
-// Removes someone who hasn't accepted, which ends their link and frees their address.
+// Removes someone who hasn't accepted, so their link stops working and their address is free.
 export mutation withdraw(staff: Staff, edit db: State, edit tx: Tx, id: Text) {
-  // Otherwise a moderator could lift a ban by freeing the address.
-  if tx.members.get(id)?.disabled == true { access.check_is_lead(staff) }
-  invitations.remove(edit db, edit tx, id, members.as_staff(staff))
+  invitations.withdraw(edit db, edit tx, staff, id)
 }
 
 export mutation set_role(staff: Staff, edit db: State, edit tx: Tx, id: Text, role: Role) {
   claim if succeeds and (old tx).members.get(id) is some(was) and role.rank() < was.role {
-    invitations.are_all_ended(old db, db, id)
+    invitations.have_all_lapsed(old db, db, id)
   }
 
   access.check_is_lead(staff)
   is_demotion = tx.members.get(id) is some(member) and role.rank() < member.role
   members.set_role(edit tx, id, role.rank(), members.as_staff(staff), database)
-  if is_demotion { invitations.end_all_from(edit db, edit tx, id) }
+  if is_demotion { invitations.lapse_all_from(edit db, edit tx, id) }
 }
 
 // For someone who has left. They're signed out and can't sign in, and their rows stay.
@@ -106,14 +111,16 @@ export mutation set_disabled(
 ) {
   claim if succeeds and not is_disabled { staff.role == Role.lead.rank() }
   claim if staff.role != Role.lead.rank() { members.enable never called }
-  claim if succeeds and is_disabled { invitations.are_all_ended(old db, db, id) }
+  claim if succeeds and is_disabled { invitations.have_all_lapsed(old db, db, id) }
 
   if is_disabled {
     members.disable(edit tx, id, members.as_staff(staff), database)
-    invitations.end_all_from(edit db, edit tx, id)
+    invitations.lapse_all_from(edit db, edit tx, id)
   } else {
     access.check_is_lead(staff)
     members.enable(edit tx, id, members.as_staff(staff), database)
-    if invitations.has_lapsed(db, id) { withdraw(staff, edit db, edit tx, id) }
+
+    // The clearing passed over this invitation, since its invitee was banned.
+    if invitations.has_lapsed(db, id) { invitations.withdraw(edit db, edit tx, staff, id) }
   }
 }

@@ -220,7 +220,7 @@ test "a lead is ousted as they invite someone and another accepts, and no invita
   })
 }
 
-test "through any crash, a lead is ousted just when their invitation is withdrawn" {
+test "through any crash, a lead is ousted just when their invitation lapses" {
   set_time_limit(2m)
   is_demotion = each(false, true)
   play(() => {

@@ -33,7 +33,7 @@ test "only the team can set someone else's name" {
 fn with_invitee(id: Str, times_ousted: Int) -> State {
   var db = small_forum()
   db.names.insert(id, "Pat")
-  db.invitations.insert(id, Pending { sender_id: "lee", times_ousted })
+  db.invitations.insert(id, Invitation { sender_id: "lee", times_ousted })
   db
 }
 
@@ -75,9 +75,9 @@ test "the job can't remove the name of an invitee who still has an account" {
 
 test "an invitation is saved as its sender's, as of now" {
   rule = "an invitation is saved as its sender's, as of now"
-  invitation = Pending { sender_id: each("lee", "lou"), times_ousted: each(0, 2, 3) }
+  invitation = Invitation { sender_id: each("lee", "lou"), times_ousted: each(0, 2, 3) }
   expect trying("lee", :lead, db => db.invitations.put("pat", invitation))
-    == unless(invitation == Pending { sender_id: "lee", times_ousted: 2 }, rule)
+    == unless(invitation == Invitation { sender_id: "lee", times_ousted: 2 }, rule)
 }
 
 test "an ousting is never forgotten" {

@@ -10,16 +10,16 @@ pub NameIndexes is store.Indexes<Text, UserName> {
 type Names = store.Table<Text, UserName, store.InMemory, NameIndexes>
 
 // An invitation that hasn't been accepted. `times_ousted` is its sender's count when they sent it.
-pub data Pending { sender_id: Text, times_ousted: Int }
-pub data PendingIndexes { sender: store.Index<Text> }
+pub data Invitation { sender_id: Text, times_ousted: Int }
+pub data InvitationIndexes { sender: store.Index<Text> }
 
-pub PendingIndexes is store.Indexes<Text, Pending> {
-  fn add_keys(edit self, _invitee_id: Text, invitation: Pending) {
+pub InvitationIndexes is store.Indexes<Text, Invitation> {
+  fn add_keys(edit self, _invitee_id: Text, invitation: Invitation) {
     @sender.add(invitation.sender_id)
   }
 }
 
-type Invitations = store.Table<Text, Pending, store.InMemory, PendingIndexes>
+type Invitations = store.Table<Text, Invitation, store.InMemory, InvitationIndexes>
 
 // How often someone has been disabled or demoted, and how far the clearing of their invitations has
 // got. `cleared_through` is an invitee's id.
