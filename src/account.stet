@@ -1,14 +1,11 @@
 // Joining, signing in, and a user's own account.
 import calls { Edit }
 import server/backend { Password, Session, User }
-import ../share/joining { anyone_may_join }
 import ./account_mail
 import ./roles { Role }
 import ./state { database, State }
-import ./texts
+import ./texts { UserName }
 import ./unseen
-
-pub type UserName = texts.UserName
 
 // A name is saved as it was typed. It's only shown without the characters that set the direction of
 // writing, which could turn it or the words round it backward.
@@ -16,7 +13,9 @@ pub fn name_of(db: State, user_id: Str) -> Text {
   unseen.without_direction_marks(db.names.get(user_id) else "")
 }
 
-// Its form needs a name that isn't blank. If it would be, the marks have nothing to turn round.
+// The name in a user's own menu and form. It's the one that others see, unless the saved name has
+// nothing but direction marks. That one would be blank, which a UserName can't be, so it keeps
+// them.
 fn own_name(db: State, user: User) -> UserName {
   saved = db.names.get(user.id) else panic("every account has a name")
   UserName.of(name_of(db, user.id)) else saved
@@ -34,10 +33,9 @@ export mutation rename(user: User, edit db: State, change: Edit<UserName>) -> Us
   own_name(db, user)
 }
 
-// The page calls this twice: the first call mails a code, and the second brings it. Without that, a
-// stranger could take someone's address, and be given their records by staff who go by it. The
-// function that's passed last runs in the transaction that adds the user. It can refuse them or
-// save rows.
+// Anyone may join, as a member. The page calls this twice: the first call mails a code, and the
+// second brings it. Without that, a stranger could take someone's address, and be given a role by a
+// lead who goes by it. The name is saved in the same change that adds the account.
 export mutation join(
   edit session: Session,
   name: UserName,
@@ -47,7 +45,6 @@ export mutation join(
 ) by anyone {
   safe to repeat
 
-  if not anyone_may_join { fail calls.forbidden("You need an invitation to join.") }
   account_mail.check_can_send()
   backend.sign_up_with_code(edit session, email, password, code, database, (draft, user) => {
     draft.state.names.insert(user.id, name)

@@ -10,12 +10,12 @@ import server/backend { After, Staff, Tx }
 import server/members
 import server/password_reset
 import ./access
-import ./account { UserName }
 import ./account_mail
 import ./invitations
 import ./labels
 import ./roles { Role }
 import ./state { database, State }
+import ./texts { UserName }
 
 // If the role went to whoever joined first, a stranger could take over a new server. If no lead
 // can sign in, a new ADMIN_EMAIL adds another, who can then disable the old ones.

@@ -1,5 +1,6 @@
 import test_tabs { css, open_tab }
 import server/scenarios { anonymous, checkpoint, wait }
+import ./account
 import ./main { play }
 import ./people
 import ./reset

@@ -2,6 +2,7 @@
 import editing { Draft }
 import widgets/toasts
 import ../../src/account
+import ../../src/texts { UserName }
 import ./layout { Field }
 import ./shell { Shell }
 
@@ -16,7 +17,7 @@ view AccountScreen() at "/account" in Shell {
   </div>
 }
 
-view NameForm(name: account.UserName) {
+view NameForm(name: UserName) {
   var draft = Draft.of(name)
 
   <form
