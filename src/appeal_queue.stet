@@ -2,11 +2,11 @@
 import server/backend { Staff, Tx }
 import ./access
 import ./cases { Answer, Choice, Decision }
+import ./named { NamedVerdict }
 import ./paging { Paging }
 import ./removal
 import ./reviews { Brief }
 import ./roles { Actor, Role }
-import ./splits { NamedVerdict }
 import ./state { State }
 import ./texts { NoteText }
 
@@ -30,7 +30,7 @@ export query waiting(staff: Staff, db: State, page: Int) -> AppealQueue {
       db.cases.row(shown.brief.id) is some(saved)
         and saved.has_waiting_appeal()
         and reviews.is_brief_of(shown.brief, saved, db)
-        and splits.are_verdicts_of(shown.verdicts, saved, db)
+        and named.are_verdicts_of(shown.verdicts, saved, db)
     }
   }
 
@@ -44,7 +44,7 @@ fn waiting_appeal(db: State, staff: Staff, id: Str) -> WaitingAppeal {
   WaitingAppeal {
     brief: reviews.brief(db, staff, id, case),
     number: case.number,
-    verdicts: case.verdicts().map(verdict => splits.named(db, verdict)),
+    verdicts: named.verdicts(db, case),
     outcome: case.outcome() else panic("only an outcome is appealed"),
     reason: access.reason_for_lead(db, staff, id) else panic("an appeal has a reason"),
     refusal: access.deciding_refusal(db, Actor.of_staff(staff), case),

@@ -4,15 +4,14 @@ import text_search
 import extra/data_table { Query, ServerPage }
 import server/backend { Staff, User }
 import ./access
-import ./cases { Answer, Case, Choice, Settlement }
+import ./cases { Case }
 import ./forum { Place }
 import ./labels
+import ./named { NamedDecision, NamedSettlement, NamedVerdict }
 import ./removal
 import ./reviews { Brief }
 import ./roles { Badge, Role }
-import ./splits { NamedVerdict }
 import ./state { State }
-import ./texts { NoteText }
 
 pub type Status = needs_verdict | needs_second_verdict | needs_settling | kept | removed
 
@@ -132,10 +131,6 @@ fn entry(db: State, staff: Staff, id: Str, case: Case) -> Entry {
 
 // ## One case
 
-pub data Ruling { decision: NamedVerdict, note: Text }
-
-pub data NamedDecision { name: Text, answer: Answer, note: NoteText, decided_at: Moment }
-
 // `reason` is none unless the user is a lead.
 pub data AppealFile { made_at: Moment, reason: Text?, decision: NamedDecision? }
 
@@ -147,9 +142,8 @@ pub data CaseFile {
   place: Place,
   status: Status,
   verdicts: List<NamedVerdict>,
-  own_sealed_choice: Choice?,  // This is none unless the user gave the first of two verdicts.
-  own_sealed_remark: Text?,
-  ruling: Ruling?,
+  own_sealed_verdict: NamedVerdict?,  // Once the seal is broken, it's in `verdicts` instead.
+  settlement: NamedSettlement?,
   appeal: AppealFile?,
 }
 
@@ -159,25 +153,24 @@ export query one(staff: Staff, db: State, id: Text) -> CaseFile {
   }
 
   claim if succeeds {
-    db.cases.row(id) is some(saved) and splits.are_verdicts_of(result.verdicts, saved, db)
+    db.cases.row(id) is some(saved) and named.are_verdicts_of(result.verdicts, saved, db)
   }
 
   claim if succeeds and result.appeal?.reason is not none { staff.role == Role.lead.rank() }
 
-  (user, case) = (User.of_staff(staff), access.visible_case(db, staff, id))
+  case = access.visible_case(db, staff, id)
+  own_sealed = access.own_sealed_verdict(db, staff, id, case)
   post = access.evidence(db, staff, case).post
-  own_sealed = access.own_sealed_verdict(db, user, id)
   CaseFile {
     brief: reviews.brief(db, staff, id, case),
     number: case.number,
     author: labels.label_of(db, post.author_id),
     badge: post.badge,
-    place: forum.place_of(db, user, case.subject.post_id),
+    place: forum.place_of(db, User.of_staff(staff), case.subject.post_id),
     status: status_of(case),
-    verdicts: case.verdicts().map(verdict => splits.named(db, verdict)),
-    own_sealed_choice: own_sealed?.choice,
-    own_sealed_remark: own_sealed?.remark,
-    ruling: ruling(db, case),
+    verdicts: named.verdicts(db, case),
+    own_sealed_verdict: own_sealed.map(it => named.verdict(db, it)),
+    settlement: case.settlement().map(it => named.settlement(db, it)),
     appeal: appeal_file(db, staff, id, case),
   }
 }
@@ -187,24 +180,6 @@ fn appeal_file(db: State, staff: Staff, id: Str, case: Case) -> AppealFile? {
   AppealFile {
     made_at: appeal.made_at,
     reason: access.reason_for_lead(db, staff, id),
-    decision: appeal.decision.map(it => NamedDecision {
-      name: labels.label_of(db, it.lead_id),
-      answer: it.answer,
-      note: it.note,
-      decided_at: it.decided_at,
-    }),
-  }
-}
-
-fn ruling(db: State, case: Case) -> Ruling? {
-  Settlement { lead_id, choice, note, settled_at } = try case.settlement()
-  Ruling {
-    decision: NamedVerdict {
-      name: labels.label_of(db, lead_id),
-      choice,
-      given_at: settled_at,
-      remark: none,
-    },
-    note,
+    decision: appeal.decision.map(it => named.decision(db, it)),
   }
 }

@@ -7,6 +7,7 @@ import ./house_rules
 import ./main { play }
 import ./notes
 import ./people
+import ./splits
 import ./team { Team, add_rule, found_by, judge, verdicts_on }
 import ./texts { Wording }
 import ./users { id_of }
@@ -112,6 +113,7 @@ test "once the seal is broken, the record has its moderator's verdict once, and 
     team.lead.send(Server.splits.settle(id, :keep, "Blunt is fine."))
     tab.reload()
     expect not tab.screen().contains("You said")
+    expect team.mo.send(Server.case_log.one(id)).own_sealed_verdict is none
     expect verdicts_on(tab) == ["Mo", "Remove", "Too sharp", "Nia", "Keep", "Lead", "Keep"]
     expect tab.texts(css(".verdicts + h2, .verdicts + h2 + * :is(strong, .badge), p.note"))
       == ["How the lead settled it", "Lead", "Keep", "Blunt is fine."]
@@ -166,7 +168,7 @@ test "an appealed case keeps its verdict, and only a lead reads the reason or re
     tab = team.nia.open_tab("/cases/{case.id}")
     expect tab.has_text(css("main"), "It's waiting for a lead.")
 
-    answer = each(Answer.uphold, Answer.overturn)
+    answer = each(cases.Answer.uphold, cases.Answer.overturn)
     team.decide(case, answer, "Draft")
     leads_tab = team.lead.open_tab("/cases/{case.id}")
     expect leads_tab.texts(css(".reason")) == ["It was a joke."]

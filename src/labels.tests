@@ -49,7 +49,7 @@ test "whatever people call themselves, each name that the team sees leads to one
     team.lead.send(Server.splits.settle(id, :keep, "Close."))
     case = team.lead.send(Server.case_log.one(id))
     expect case.verdicts.map(it => it.name) == [mo, nia]
-    expect case.author == ann and case.ruling?.decision.name == lead
+    expect case.author == ann and case.settlement?.name == lead
 
     report = team.lead.send(Server.agreement.report(:all_time))
     expect report.leanings.map(it => it.name) == [mo, nia]

@@ -71,7 +71,7 @@ test "a sealed verdict stays sealed when people change roles" {
       () => team.mo.post_call(Server.reviews.give_verdict(id, :keep)),
       () => team.mo.post_call(Server.reviews.give_verdict(id, :remove, remark: "Sarcasm")),
     )
-    expect team.mo.send(Server.case_log.one(id)).own_sealed_choice is not none
+    expect team.mo.send(Server.case_log.one(id)).own_sealed_verdict is not none
     for (name, role) in [
       ("Mo", mos_role),
       ("Nia", :lead),

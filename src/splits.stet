@@ -1,42 +1,12 @@
 // The double checks whose verdicts differ, which the lead settles.
 import server/backend { Staff, Tx }
 import ./access
-import ./cases { Case, Choice, Settlement, Verdict }
-import ./labels
+import ./cases { Choice, Settlement }
+import ./named { NamedVerdict }
 import ./reviews { Brief }
 import ./roles { Actor, Role }
 import ./state { State }
 import ./texts { NoteText }
-import ./unseen
-
-pub data NamedVerdict { name: Text, choice: Choice, given_at: Moment, remark: Text? }
-
-pub fn named(db: State, verdict: Verdict) -> NamedVerdict {
-  NamedVerdict {
-    name: labels.label_of(db, verdict.moderator_id),
-    choice: verdict.choice,
-    given_at: verdict.given_at,
-    remark: verdict.remark,
-  }
-}
-
-// Each of the case's open verdicts is there, with its own remark and its own moderator's name.
-pub spec fn are_verdicts_of(shown: [NamedVerdict], case: Case, db: State) -> Bool {
-  match case.stage {
-    :unreviewed | :sealed(_) => shown.is_empty()
-    :decided(only) => shown.size == 1 and is_shown_as(only, shown[0], db)
-    :compared(both) | :settled(both, _) => shown.size == 2
-      and is_shown_as(both.first, shown[0], db)
-      and is_shown_as(both.second, shown[1], db)
-  }
-}
-
-spec fn is_shown_as(verdict: Verdict, shown: NamedVerdict, db: State) -> Bool {
-  own_name = unseen.without_direction_marks(db.names.row(verdict.moderator_id) else "")
-  shown.choice == verdict.choice
-    and shown.remark == verdict.remark
-    and (shown.name == own_name or shown.name.starts_with("{own_name}#"))
-}
 
 // `refusal` says why this lead may not settle it, if they may not.
 pub data Split { brief: Brief, number: Int, verdicts: List<NamedVerdict>, refusal: Text? }
@@ -52,14 +22,15 @@ export query waiting(staff: Staff, db: State) -> List<Split> {
 
   claim if succeeds {
     every split in result {
-      db.cases.row(split.brief.id) is some(saved) and are_verdicts_of(split.verdicts, saved, db)
+      db.cases.row(split.brief.id) is some(saved)
+        and named.are_verdicts_of(split.verdicts, saved, db)
     }
   }
 
   access.splits(db, staff).map(((id, case)) => Split {
     brief: reviews.brief(db, staff, id, case),
     number: case.number,
-    verdicts: case.verdicts().map(verdict => named(db, verdict)),
+    verdicts: named.verdicts(db, case),
     refusal: access.settling_refusal(Actor.of_staff(staff), case),
   })
 }

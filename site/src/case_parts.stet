@@ -3,8 +3,8 @@ import avatar { Avatar }
 import icons { Icon }
 import ../../src/case_log { Status }
 import ../../src/cases { Choice }
+import ../../src/named { NamedVerdict }
 import ../../src/reviews { Brief }
-import ../../src/splits { NamedVerdict }
 import ./layout { Ago }
 import ./rule_notes { RuleNotes }
 
@@ -70,15 +70,20 @@ pub view ChoiceBadge(choice: Choice) {
 pub view Verdicts(verdicts: List<NamedVerdict>) {
   <div class="verdicts">
     for i, verdict in verdicts key i {
-      <div class="verdict">
-        <Avatar name={verdict.name}/>
-        <div>
-          <strong>{verdict.name}</strong><small class="muted"><Ago at={verdict.given_at}/></small>
-        </div>
+      <DecidedBy name={verdict.name} at={verdict.given_at}>
         <ChoiceBadge choice={verdict.choice}/>
         <Remark text={verdict.remark}/>
-      </div>
+      </DecidedBy>
     }
+  </div>
+}
+
+// Who gave a verdict, a settlement or a decision, and when. `children` is what they said.
+pub view DecidedBy(name: Str, at: Moment, children: view()) {
+  <div class="verdict">
+    <Avatar name={name}/>
+    <div><strong>{name}</strong><small class="muted"><Ago at={at}/></small></div>
+    children()
   </div>
 }
 

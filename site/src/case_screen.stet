@@ -1,10 +1,11 @@
 // The record of one case.
-import avatar { Avatar }
 import icons { Icon }
 import ../../src/account
 import ../../src/case_log { AppealFile, CaseFile }
 import ./authors { Author }
-import ./case_parts { FlaggedPost, Remark, RulePanel, StatusBadge, Verdicts }
+import ./case_parts {
+  ChoiceBadge, DecidedBy, FlaggedPost, Remark, RulePanel, StatusBadge, Verdicts,
+}
 import ./layout { Ago, BackLink }
 import ./rule_notes { NoteEditor }
 import ./shell { Shell }
@@ -30,7 +31,7 @@ view CaseScreen(id: Text) at "/cases/{id}" in Shell {
     <RulePanel brief={@case.brief}/>
     <div class="stack">
       <FlaggedPost brief={@case.brief}/>
-      <Decisions case={@case}/>
+      <VerdictsAndSettlement case={@case}/>
       if @case.appeal is some(appeal) {
         <AppealRecord case_id={id} appeal={appeal} may_reword={@me.role is :lead}/>
       }
@@ -38,24 +39,28 @@ view CaseScreen(id: Text) at "/cases/{id}" in Shell {
   </div>
 }
 
-view Decisions(case: CaseFile) {
+view VerdictsAndSettlement(case: CaseFile) {
   <h2>"What the moderators said"</h2>
   match case.status {
     :needs_verdict => <p class="muted">"Nobody has answered yet."</p>
     :needs_second_verdict => <div class="verdict">
       <Icon name={icons.lock}/>
       <p>
-        if case.own_sealed_choice is some(choice) { "You said {choice.name}. " }
+        if case.own_sealed_verdict is some(own) { "You said {own.choice.name}. " }
         "The first verdict is sealed until the second is in."
       </p>
-      <Remark text={case.own_sealed_remark}/>
+      <Remark text={case.own_sealed_verdict?.remark}/>
     </div>
     else => <Verdicts verdicts={case.verdicts}/>
   }
-  if case.ruling is some(ruling) {
+  if case.settlement is some(settlement) {
     <h2>"How the lead settled it"</h2>
-    <Verdicts verdicts={[ruling.decision]}/>
-    <p class="note written">{ruling.note}</p>
+    <div class="verdicts">
+      <DecidedBy name={settlement.name} at={settlement.settled_at}>
+        <ChoiceBadge choice={settlement.choice}/>
+      </DecidedBy>
+    </div>
+    <p class="note written">{settlement.note}</p>
   }
 }
 
@@ -71,15 +76,11 @@ view AppealRecord(case_id: Text, appeal: AppealFile, may_reword: Bool) {
 
   decision = appeal.decision else return
 
-  <div class="verdict">
-    <Avatar name={decision.name}/>
-    <div>
-      <strong>{decision.name}</strong><small class="muted"><Ago at={decision.decided_at}/></small>
-    </div>
+  <DecidedBy name={decision.name} at={decision.decided_at}>
     <span class="badge">
       if decision.answer is :uphold { "Upheld" } else { "Overturned" }
     </span>
-  </div>
+  </DecidedBy>
   <div class="note">
     if @is_editing {
       <NoteEditor

@@ -18,15 +18,19 @@ pub fn visible_case(db: State, staff: Staff, id: Str) -> Case {
   case
 }
 
-pub fn own_sealed_verdict(db: State, user: User, case_id: Str) -> Verdict? {
-  own(user, try db.sealed_verdicts.get(case_id))
+// A verdict's sealed row is never removed, so it's the case that says whether it's still sealed.
+pub fn own_sealed_verdict(db: State, staff: Staff, case_id: Str, case: Case) -> Verdict? {
+  if case.stage is not :sealed(_) { return none }
+  own(User.of_staff(staff), try db.sealed_verdicts.get(case_id))
 }
 
 // The remarks that this person can read in a case's record. A sealed one is only for its moderator.
 pub fn remarks(db: State, staff: Staff, case_id: Str, case: Case) -> List<Text> {
-  if case.stage is not :sealed(_) { return case.verdicts().filter_map(verdict => verdict.remark) }
-  own_remark = own_sealed_verdict(db, User.of_staff(staff), case_id)?.remark else return []
-  [own_remark]
+  if own_sealed_verdict(db, staff, case_id, case)?.remark is some(own_remark) {
+    return [own_remark]
+  }
+
+  case.verdicts().filter_map(verdict => verdict.remark)
 }
 
 // A case's post, and what it was answering.
