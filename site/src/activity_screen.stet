@@ -6,6 +6,7 @@ import ../../src/cases { Answer, Choice }
 import ../../src/flags { OwnFlag }
 import ../../src/forum { Place, Removal, RemovedPost }
 import ./appeal_form { AppealDialog, Appealed }
+import ./case_parts { appeal_label }
 import ./layout { Ago, Empty, Pages }
 import ./shell { Shell }
 
@@ -161,11 +162,9 @@ view AppealRow(appeal: ListedAppeal) {
         <p class="sequel note written">"The lead's note: {note}"</p>
       }
     </div>
-    match progress.answer {
-      none => <span class="badge">"Waiting"</span>
-      some(:uphold) => <span class="badge">"Upheld"</span>
-      some(:overturn) => <span class="badge primary">"Overturned"</span>
-    }
+    <span class="badge" class.primary={progress.answer == :overturn}>
+      {appeal_label(progress.answer)}
+    </span>
   </li>
 }
 

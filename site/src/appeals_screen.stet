@@ -3,8 +3,8 @@ import icons
 import widgets/toasts
 import ../../src/appeal_queue { WaitingAppeal }
 import ../../src/cases { Answer, Choice }
-import ./case_parts { FlaggedPost, RulePanel, Verdicts }
-import ./layout { Empty, LongField, Pages }
+import ./case_parts { CaseForLead }
+import ./layout { Empty, LongField, Pages, RadioCard }
 import ./shell { Shell }
 
 view AppealsScreen(edit page: Int = 1) at "/appeals" in Shell {
@@ -20,27 +20,18 @@ view AppealsScreen(edit page: Int = 1) at "/appeals" in Shell {
       "A case comes here when someone asks you to look at it again."
     </Empty>
   }
-  for appeal in @waiting.appeals key appeal.brief.id { <AppealView appeal={appeal}/> }
+  for appeal in @waiting.appeals key appeal.brief.id {
+    <CaseForLead
+      brief={appeal.brief}
+      number={appeal.number}
+      verdicts={appeal.verdicts}
+      reason={appeal.reason}
+      refusal={appeal.refusal}
+    >
+      <DecisionForm appeal={appeal}/>
+    </CaseForLead>
+  }
   <Pages paging={@waiting.paging} page={edit @page}/>
-}
-
-view AppealView(appeal: WaitingAppeal) {
-  <section aria-label="Case {appeal.number}">
-    <h2>"Case {appeal.number}"</h2>
-    <div class="bench">
-      <RulePanel brief={appeal.brief}/>
-      <div class="stack">
-        <FlaggedPost brief={appeal.brief}/>
-        <Verdicts verdicts={appeal.verdicts}/>
-        <h3 class="eyebrow">"The reason for the appeal"</h3>
-        <p class="reason written">{appeal.reason}</p>
-        match appeal.refusal {
-          some(reason) => <p class="alert warning">{reason}</p>
-          none => <DecisionForm appeal={appeal}/>
-        }
-      </div>
-    </div>
-  </section>
 }
 
 table answer_label(answer: Answer) -> Str {
@@ -66,19 +57,12 @@ view DecisionForm(appeal: WaitingAppeal) {
     <fieldset class="options choices">
       <legend>"Your decision"</legend>
       for answer in Answer.all {
-        <label class="option">
-          <input
-            type="radio"
-            name="answer"
-            value={answer.name}
-            aria-label={answer_label(answer)}
-            required
-          />
-          <span>
-            <strong>{answer_label(answer)}</strong>
-            <small>{effect_of(answer, appeal.outcome)}</small>
-          </span>
-        </label>
+        <RadioCard
+          name="answer"
+          value={answer.name}
+          title={answer_label(answer)}
+          hint={effect_of(answer, appeal.outcome)}
+        />
       }
     </fieldset>
     <LongField label="Your note" name="note" required/>

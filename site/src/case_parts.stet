@@ -1,11 +1,11 @@
 // The pieces of a case that several screens draw.
 import avatar { Avatar }
-import icons { Icon }
+import icons
 import ../../src/case_log { Status }
-import ../../src/cases { Choice }
+import ../../src/cases { Answer, Choice }
 import ../../src/named { NamedVerdict }
 import ../../src/reviews { Brief }
-import ./layout { Ago }
+import ./layout { Ago, RadioCard }
 import ./rule_notes { RuleNotes }
 
 pub table choice_label(choice: Choice) -> Str {
@@ -19,6 +19,13 @@ pub table status_label(status: Status) -> Str {
   :needs_settling       => "With the lead"
   :kept                 => "Kept"
   :removed              => "Removed"
+}
+
+// How an appeal stands, by its answer.
+pub table appeal_label(answer: Answer?) -> Str {
+  none            => "Waiting"
+  some(:uphold)   => "Upheld"
+  some(:overturn) => "Overturned"
 }
 
 pub view StatusBadge(status: Status) {
@@ -87,29 +94,55 @@ pub view DecidedBy(name: Str, at: Moment, children: view()) {
   </div>
 }
 
+// A split or an appeal. `children` is the form that decides it, and gives way to `refusal` if this
+// lead may not. Only an appeal has a `reason`.
+pub view CaseForLead(
+  brief: Brief,
+  number: Int,
+  verdicts: List<NamedVerdict>,
+  refusal: Text?,
+  reason: Text? = none,
+  children: view(),
+) {
+  <section aria-label="Case {number}">
+    <h2>"Case {number}"</h2>
+    <div class="bench">
+      <RulePanel brief={brief}/>
+      <div class="stack">
+        <FlaggedPost brief={brief}/>
+        <Verdicts verdicts={verdicts}/>
+        if reason is some(words) {
+          <h3 class="eyebrow">"The reason for the appeal"</h3>
+          <p class="reason written">{words}</p>
+        }
+        if refusal is some(why) { <p class="alert warning">{why}</p> } else { children() }
+      </div>
+    </div>
+  </section>
+}
+
 pub view Remark(text: Text?) {
   if text is some(words) { <p class="remark written">{words}</p> }
+}
+
+table choice_hint(choice: Choice) -> Str {
+  :keep   => "It's within the rule."
+  :remove => "It breaks the rule."
 }
 
 // A form's field called "choice". Neither option starts out chosen, so as not to sway anyone.
 pub view ChoiceField(question: Str) {
   <fieldset class="options choices">
     <legend>{question}</legend>
-    <ChoiceOption choice={:keep} icon={icons.check} hint="It's within the rule."/>
-    <ChoiceOption choice={:remove} icon={icons.x} hint="It breaks the rule."/>
+    for choice in Choice.all {
+      <RadioCard
+        name="choice"
+        value={choice.name}
+        title={choice_label(choice)}
+        hint={choice_hint(choice)}
+        icon={if choice is :keep { icons.check } else { icons.x }}
+        class={choice.name}
+      />
+    }
   </fieldset>
-}
-
-view ChoiceOption(choice: Choice, icon: icons.Drawing, hint: Str) {
-  <label class="option {choice.name}">
-    <input
-      type="radio"
-      name="choice"
-      value={choice.name}
-      aria-label={choice_label(choice)}
-      required
-    />
-    <span><strong>{choice_label(choice)}</strong><small>{hint}</small></span>
-    <Icon name={icon} class="end"/>
-  </label>
 }

@@ -4,10 +4,10 @@ import ../../src/account
 import ../../src/case_log { AppealFile, CaseFile }
 import ./authors { Author }
 import ./case_parts {
-  ChoiceBadge, DecidedBy, FlaggedPost, Remark, RulePanel, StatusBadge, Verdicts,
+  ChoiceBadge, DecidedBy, FlaggedPost, Remark, RulePanel, StatusBadge, Verdicts, appeal_label,
 }
 import ./layout { Ago, BackLink }
-import ./rule_notes { NoteEditor }
+import ./rule_notes { EditableNote }
 import ./shell { Shell }
 
 view CaseScreen(id: Text) at "/cases/{id}" in Shell {
@@ -77,23 +77,16 @@ view AppealRecord(case_id: Text, appeal: AppealFile, may_reword: Bool) {
   decision = appeal.decision else return
 
   <DecidedBy name={decision.name} at={decision.decided_at}>
-    <span class="badge">
-      if decision.answer is :uphold { "Upheld" } else { "Overturned" }
-    </span>
+    <span class="badge">{appeal_label(decision.answer)}</span>
   </DecidedBy>
-  <div class="note">
-    if @is_editing {
-      <NoteEditor
-        case_id={case_id}
-        text={decision.note}
-        is_on_appeal={true}
-        on.close={@is_editing = false}
-      />
-    } else {
-      <p class="written">{decision.note}</p>
-      if may_reword {
-        <button class="link" on.click={@is_editing = true}>"Reword the note"</button>
-      }
+  <EditableNote
+    case_id={case_id}
+    text={decision.note}
+    is_on_appeal={true}
+    is_editing={edit @is_editing}
+  >
+    if may_reword {
+      <button class="link" on.click={@is_editing = true}>"Reword the note"</button>
     }
-  </div>
+  </EditableNote>
 }

@@ -2,7 +2,7 @@
 import extra/data_table { Column, DataTable, FilterOption, Query, column }
 import ../../src/case_log { AppealStatus, Check, Status }
 import ../../src/house_rules { ListedRule }
-import ./case_parts { StatusBadge, status_label }
+import ./case_parts { StatusBadge, appeal_label, status_label }
 import ./shell { Shell }
 
 table check_label(check: Check) -> Str {
@@ -12,18 +12,19 @@ table check_label(check: Check) -> Str {
   :split   => "Split"
 }
 
-table appeal_label(appeal: AppealStatus) -> Str {
+table appeal_status_label(appeal: AppealStatus) -> Str {
   :unappealed => "None"
-  :waiting    => "Waiting"
-  :upheld     => "Upheld"
-  :overturned => "Overturned"
+  :waiting    => appeal_label(none)
+  :upheld     => appeal_label(:uphold)
+  :overturned => appeal_label(:overturn)
 }
 
 fn columns(rules: [ListedRule]) -> List<Column> {
   titles = rules.map(rule => FilterOption { value: rule.id, label: rule.wording.title })
   checks = Check.all.map(it => FilterOption { value: it.name, label: check_label(it) })
   statuses = Status.all.map(it => FilterOption { value: it.name, label: status_label(it) })
-  appeals = AppealStatus.all.map(it => FilterOption { value: it.name, label: appeal_label(it) })
+  appeals =
+    AppealStatus.all.map(it => FilterOption { value: it.name, label: appeal_status_label(it) })
   [
     column("number", "Case", width: 80),
     column("text", "Post", sortable: false, width: 320),
@@ -34,6 +35,10 @@ fn columns(rules: [ListedRule]) -> List<Column> {
   ]
 }
 
+fn query_of(search: Str, filter: Str, sort: Str, page: Int, page_size: Int) -> Query {
+  Query { search, filter, sort, page, page_size }
+}
+
 view CasesScreen(
   edit search: Text = "",
   edit filter: Text = "",
@@ -42,21 +47,10 @@ view CasesScreen(
   edit page_size: Int = 25,
 ) at "/cases" in Shell {
   live rules = await Server.house_rules.list()
-  live found = await Server.case_log.list(Query {
-    search: @search,
-    filter: @filter,
-    sort: @sort,
-    page: @page,
-    page_size: @page_size,
-  })
 
-  live query = Query {
-    search: @search,
-    filter: @filter,
-    sort: @sort,
-    page: @page,
-    page_size: @page_size,
-  }
+  // An awaited call can only use the screen's parameters, so it can't be given `@query`.
+  live found = await Server.case_log.list(query_of(@search, @filter, @sort, @page, @page_size))
+  live query = query_of(@search, @filter, @sort, @page, @page_size)
 
   live table = data_table.table(
     @found.rows,
@@ -83,7 +77,7 @@ view CasesScreen(
         </span>
         "status" => <StatusBadge status={entry.status}/>
         "appeal" => <span class.muted={entry.appeal is :unappealed}>
-          {appeal_label(entry.appeal)}
+          {appeal_status_label(entry.appeal)}
         </span>
         else => "{@table.cell_text(entry, field)}"
       }

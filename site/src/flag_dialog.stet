@@ -5,7 +5,7 @@ import ../../share/appealing { may_appeal_code }
 import ../../src/flags
 import ../../src/house_rules { ListedRule }
 import ./appeal_form { AppealDialog, Appealed }
-import ./layout { FormButtons }
+import ./layout { FormButtons, RadioCard }
 import ./local_times
 
 pub view FlagDialog(post_id: Text, rules: List<ListedRule>, on.close) {
@@ -36,16 +36,12 @@ pub view FlagDialog(post_id: Text, rules: List<ListedRule>, on.close) {
       </hgroup>
       <fieldset class="options" aria-label="House rules">
         for rule in rules {
-          <label class="option">
-            <input
-              type="radio"
-              name="rule_id"
-              value={rule.id}
-              aria-label={rule.wording.title}
-              required
-            />
-            <span><strong>{rule.wording.title}</strong><small>{rule.wording.text}</small></span>
-          </label>
+          <RadioCard
+            name="rule_id"
+            value={rule.id}
+            title={rule.wording.title}
+            hint={rule.wording.text}
+          />
         }
       </fieldset>
       <FormButtons submit="Send flag" on.cancel={on.close()}/>

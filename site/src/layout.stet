@@ -40,6 +40,23 @@ pub view LongField(label: Str, ...textarea) {
   <div><label>{label} <textarea rows="4" ...></textarea></label></div>
 }
 
+// A radio button that's drawn as a card, with `icon` at its end if it has one. Its form can't be
+// sent until one is chosen.
+pub view RadioCard(
+  name: HtmlName,
+  value: Str,
+  title: Str,
+  hint: Str,
+  icon: icons.Drawing? = none,
+  ...label,
+) {
+  <label class="option" ...>
+    <input type="radio" name={name} value={value} aria-label={title} required/>
+    <span><strong>{title}</strong><small>{hint}</small></span>
+    if icon is some(drawing) { <Icon name={drawing} class="end"/> }
+  </label>
+}
+
 // A dialog round the form that has this id. A click outside or Escape may be a slip, so once that
 // form has been changed, they ask first.
 pub view FormDialog(form_id: Str, label: Str, on.close, children: view()) {

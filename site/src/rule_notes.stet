@@ -27,36 +27,54 @@ pub view RuleNotes(rule_id: Text, may_reword: Bool = false) {
 view NoteView(note: Note, may_reword: Bool) {
   var is_editing = false
 
+  <EditableNote
+    case_id={note.case_id}
+    text={note.text}
+    is_on_appeal={note.is_on_appeal}
+    is_editing={edit @is_editing}
+  >
+    <small class="muted">
+      <a href="/cases/{note.case_id}">"Case {note.number}"</a>
+      if note.choice is :keep { " · kept" } else { " · removed" }
+      if note.is_on_appeal { " on appeal" }
+      if may_reword {
+        " · "
+        <button
+          class="link"
+          aria-label="Reword the note on case {note.number}"
+          on.click={@is_editing = true}
+        >
+          "Reword"
+        </button>
+      }
+    </small>
+  </EditableNote>
+}
+
+// A note with `children` below it, or while `is_editing`, the form that rewords it.
+pub view EditableNote(
+  case_id: Text,
+  text: NoteText,
+  is_on_appeal: Bool,
+  edit is_editing: Bool,
+  children: view(),
+) {
   <div class="note">
     if @is_editing {
       <NoteEditor
-        case_id={note.case_id}
-        text={note.text}
-        is_on_appeal={note.is_on_appeal}
+        case_id={case_id}
+        text={text}
+        is_on_appeal={is_on_appeal}
         on.close={@is_editing = false}
       />
     } else {
-      <p class="written">{note.text}</p>
-      <small class="muted">
-        <a href="/cases/{note.case_id}">"Case {note.number}"</a>
-        if note.choice is :keep { " · kept" } else { " · removed" }
-        if note.is_on_appeal { " on appeal" }
-        if may_reword {
-          " · "
-          <button
-            class="link"
-            aria-label="Reword the note on case {note.number}"
-            on.click={@is_editing = true}
-          >
-            "Reword"
-          </button>
-        }
-      </small>
+      <p class="written">{text}</p>
+      children()
     }
   </div>
 }
 
-pub view NoteEditor(case_id: Text, text: NoteText, is_on_appeal: Bool, on.close) {
+view NoteEditor(case_id: Text, text: NoteText, is_on_appeal: Bool, on.close) {
   var draft = Draft.of(text)
 
   <form

@@ -1,8 +1,8 @@
 // Where the lead settles the cases that two moderators judged differently.
 import icons
 import widgets/toasts
-import ../../src/splits { Split }
-import ./case_parts { ChoiceField, FlaggedPost, RulePanel, Verdicts }
+import ../../src/splits
+import ./case_parts { CaseForLead, ChoiceField }
 import ./layout { Empty, LongField }
 import ./lead_alerts { LeadAlerts }
 import ./shell { Shell }
@@ -21,24 +21,16 @@ view SplitsScreen() at "/splits" in Shell {
       "A case comes here when its two verdicts differ."
     </Empty>
   }
-  for split in @waiting key split.brief.id { <SplitView split={split}/> }
-}
-
-view SplitView(split: Split) {
-  <section aria-label="Case {split.number}">
-    <h2>"Case {split.number}"</h2>
-    <div class="bench">
-      <RulePanel brief={split.brief}/>
-      <div class="stack">
-        <FlaggedPost brief={split.brief}/>
-        <Verdicts verdicts={split.verdicts}/>
-        match split.refusal {
-          some(reason) => <p class="alert warning">{reason}</p>
-          none => <SettleForm id={split.brief.id} number={split.number}/>
-        }
-      </div>
-    </div>
-  </section>
+  for split in @waiting key split.brief.id {
+    <CaseForLead
+      brief={split.brief}
+      number={split.number}
+      verdicts={split.verdicts}
+      refusal={split.refusal}
+    >
+      <SettleForm id={split.brief.id} number={split.number}/>
+    </CaseForLead>
+  }
 }
 
 view SettleForm(id: Text, number: Int) {
