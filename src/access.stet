@@ -12,7 +12,7 @@ import calls
 import server/backend { Staff, User }
 import server/members
 import server/private_rows { Private }
-import ./cases { Answer, Case, Choice, Subject, Verdict }
+import ./cases { Answer, Appeal, Case, Choice, Subject, Verdict }
 import ./removal
 import ./roles { Actor, Badge, Role }
 import ./state { Flag, HouseRule, Post, State, Topic, reason_owner }

@@ -106,6 +106,7 @@ fn listed_appeal(db: State, user: User, own: OwnAppeal) -> ListedAppeal {
 
   case = access.public_case(db, own.case_id)
   post = access.post(db, user, case.subject.post_id)
+  decided = access.answer_and_note(db, own)
   ListedAppeal {
     place: forum.place_of(db, user, case.subject.post_id),
     text: post.text,
@@ -115,8 +116,8 @@ fn listed_appeal(db: State, user: User, own: OwnAppeal) -> ListedAppeal {
     progress: AppealProgress {
       reason: access.reason_for_appellant(db, own),
       made_at: own.made_at,
-      answer: own.answer,
-      note: own.note,
+      answer: decided?.0,
+      note: decided?.1,
     },
   }
 }

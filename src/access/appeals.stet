@@ -63,14 +63,8 @@ fn finality(case: Case) -> Text? {
   none
 }
 
-// All that an appellant may know of their appeal, but for its reason. It doesn't name the lead.
 // Only `own_appeals` makes one, so whoever holds it is asking for its appellant.
-pub type OwnAppeal {
-  pub readonly case_id: Text,
-  pub readonly made_at: Moment,
-  pub readonly answer: Answer?,
-  pub readonly note: Text?,
-}
+pub type OwnAppeal { pub readonly case_id: Text, pub readonly made_at: Moment }
 
 // The newest comes first.
 pub fn own_appeals(db: State, user: User) -> List<OwnAppeal> {
@@ -79,25 +73,23 @@ pub fn own_appeals(db: State, user: User) -> List<OwnAppeal> {
   of_removals = own_post_ids
     .map(post_id => db.cases.all_with_key(it => it.appealed_removal, post_id).keys())
     .flat_map(case_ids => case_ids)
-  var appeals = (of_keeps + of_removals).map(case_id => own_appeal(db, case_id))
-  appeals.sort_by(it => (it.made_at, it.case_id[..]))
-  appeals.reverse()
-  appeals
+  dated = (of_keeps + of_removals).map(id => (appeal_in(db, id).made_at, id))
+  dated.sorted().reversed().map(((made_at, case_id)) => OwnAppeal { case_id, made_at })
 }
 
-fn own_appeal(db: State, case_id: Str) -> OwnAppeal {
-  appeal = db.cases.get(case_id)?.appeal else panic("an appeal is never taken back")
-  OwnAppeal {
-    case_id,
-    made_at: appeal.made_at,
-    answer: appeal.decision?.answer,
-    note: appeal.decision?.note,
-  }
+// All that an appellant may know of the decision, which doesn't include the lead who made it.
+pub fn answer_and_note(db: State, appeal: OwnAppeal) -> (Answer, Text)? {
+  decision = try appeal_in(db, appeal.case_id).decision
+  (decision.answer, decision.note)
 }
 
 pub fn reason_for_appellant(db: State, appeal: OwnAppeal) -> Text {
   row = db.appeal_reasons.get(appeal.case_id) else panic("an appeal has a reason")
   row.read(private_rows.read_as(reason_owner)) else panic("that's every reason's owner")
+}
+
+fn appeal_in(db: State, case_id: Str) -> Appeal {
+  db.cases.get(case_id)?.appeal else panic("an appeal is never taken back")
 }
 
 // ## Deciding
